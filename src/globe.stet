@@ -1,0 +1,47 @@
+// Geometry on a round Earth.
+//
+// A point is a unit vector, and longitudes exist only where one is read or shown. So nothing that's
+// built on this module has to know that there's a date line, or a pole.
+import vectors { Vec3, vec3 }
+
+pub const earth_radius_km = 6371.0
+
+pub type Latitude = F64 where -90.0 <= it <= 90.0, "must be from -90 to 90"
+pub type Longitude = F64 where -180.0 <= it <= 180.0, "must be from -180 to 180"
+
+// A unit vector from the Earth's center, or a unit direction along its surface.
+pub type Point = Vec3<F64>
+
+// The angles are in degrees. A longitude may go past 180, and then continues around the globe.
+pub fn point(latitude: F64, longitude: F64) -> Point {
+  (north, east) = (latitude.to_radians(), longitude.to_radians())
+  vec3(north.cos() * east.cos(), north.cos() * east.sin(), north.sin())
+}
+
+pub fn latitude(place: Point) -> F64 { place.z.atan2(place.x.hypot(place.y)).to_degrees() }
+pub fn longitude(place: Point) -> F64 { place.y.atan2(place.x).to_degrees() }
+
+// The distance along the surface. Unlike an arc cosine, this stays accurate for near neighbors.
+pub fn distance_km(from: Point, to: Point) -> F64 {
+  from.cross(to).length().atan2(from.dot(to)) * earth_radius_km
+}
+
+// A stretch of a great circle, which leaves `start` in the direction `heading`.
+pub data Arc { start: Point, heading: Point, length_km: F64 }
+
+// Returns the shortest way between two points. If they coincide or are opposite, every heading is
+// as good as any other.
+pub fn Arc.between(start: Point, end: Point) -> Arc {
+  heading = start.cross(end).cross(start).normalize()
+    else start.unit_perpendicular()
+    else panic("a point has length 1")
+
+  Arc { start, heading, length_km: distance_km(start, end) }
+}
+
+// Returns the position and the heading after going `km` from the start.
+pub fn Arc.after(self, km: F64) -> (Point, Point) {
+  angle = km / earth_radius_km
+  (cos, sin) = (angle.cos(), angle.sin())
+  (@start * cos + @heading * sin, @heading * cos - @start * sin)
+}

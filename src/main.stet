@@ -1,0 +1,63 @@
+// sunrise
+//
+// Reads the command line and the files that it names, and shows the flight until the user quits.
+import cli
+import io
+import screen_io { ScreenIo }
+import system
+import terminal
+import extra/term_ui as ui
+import ./app { App }
+import ./route { Route }
+import ./view
+
+// Shows what each side of an aircraft will see, and when.
+data Options {
+  route: cli.File,  // a CSV file of the places to fly over, with name,latitude,longitude
+}
+
+Options is cli.Cli { route as "ROUTE" }
+
+// How long the program has to finish after a signal such as SIGTERM.
+const time_to_stop = 5s
+
+type BadFile { message: LogLine }
+
+fn load_route(file: cli.File) -> Route {
+  text = io.read_text(file.path())
+  route.parse(text) catch e {
+    fail BadFile { message: "{file}: {system.unquoted_line("{e}")}" }
+  }
+}
+
+// Takes over the terminal, runs the view until it ends, and then puts the terminal back.
+fn run_on_screen(edit app: App) -> ui.Ending {
+  (ending, received) = terminal.full_screen(time_to_stop, screen => with ScreenIo = screen.io() {
+    ui.run(edit app, (edit draft, edit provider) => with ui.View = edit provider {
+      view.show(edit draft)
+    })
+  })
+
+  // If a signal stopped the program, it exits by that signal once main has returned.
+  if received is some(signal) { Signals.exit_with_signal(signal) }
+  ending
+}
+
+fn main() -> u8 {
+  options = cli.read<Options>("sunrise") catch e { return cli.report(e) }
+  var app = App.new(load_route(options.route)) catch e {
+    return match e {
+      BadFile(problem) => io.report(1, "sunrise: {problem.message}")
+      io.Error(problem) => io.report(1, "sunrise: {problem}")
+    }
+  }
+
+  ending = run_on_screen(edit app) catch e {
+    return io.report(1, "sunrise: can't use the terminal: {e}")
+  }
+
+  match ending {
+    :quit => 0
+    :interrupted => 130  // as a shell reports Ctrl-C
+  }
+}
