@@ -8,15 +8,24 @@ import system
 import terminal
 import extra/term_ui as ui
 import ./app { App }
+import ./flight { Altitude, Cruise, Speed, airliner }
 import ./route { Route }
 import ./view
 
 // Shows what each side of an aircraft will see, and when.
 data Options {
   route: cli.File,  // a CSV file of the places to fly over, with name,latitude,longitude
+  depart: Moment?,  // when it leaves, such as 2027-01-09T22:30:00+09:00, if that isn't now
+  speed: Speed = airliner.speed,  // the ground speed in km/h
+  altitude: Altitude = airliner.altitude,  // the cruising height in meters
 }
 
-Options is cli.Cli { route as "ROUTE" }
+Options is cli.Cli {
+  route as "ROUTE",
+  depart as "--depart TIME",
+  speed as "--speed KMH",
+  altitude as "--altitude METERS"
+}
 
 // How long the program has to finish after a signal such as SIGTERM.
 const time_to_stop = 5s
@@ -30,11 +39,16 @@ fn load_route(file: cli.File) -> Route {
   }
 }
 
+fn load(options: Options) -> App {
+  cruise = Cruise { speed: options.speed, altitude: options.altitude }
+  App.new(load_route(options.route), options.depart else Clock.now(), cruise)
+}
+
 // Takes over the terminal, runs the view until it ends, and then puts the terminal back.
 fn run_on_screen(edit app: App) -> ui.Ending {
   (ending, received) = terminal.full_screen(time_to_stop, screen => with ScreenIo = screen.io() {
     ui.run(edit app, (edit draft, edit provider) => with ui.View = edit provider {
-      view.show(edit draft)
+      view.show(edit draft, Clock.now())
     })
   })
 
@@ -45,7 +59,7 @@ fn run_on_screen(edit app: App) -> ui.Ending {
 
 fn main() -> u8 {
   options = cli.read<Options>("sunrise") catch e { return cli.report(e) }
-  var app = App.new(load_route(options.route)) catch e {
+  var app = load(options) catch e {
     return match e {
       BadFile(problem) => io.report(1, "sunrise: {problem.message}")
       io.Error(problem) => io.report(1, "sunrise: {problem}")

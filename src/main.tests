@@ -49,3 +49,17 @@ test "a mistake in the route is reported with its file and line" {
   expect main() == 1
   expect Log.lines == ["sunrise: route.csv: latitude: must be from -90 to 90, on line 2"]
 }
+
+test "the flight goes on by the clock" {
+  run_as_written()
+  Env.arguments = ["route.csv", "--speed", "1000"]
+  Stdin.after(2m, "q")
+  expect main() == 0 and Stdout.out.contains("Lands in 7:42:")
+}
+
+test "a number that's out of range, or a time with no offset, is refused" {
+  (option, value) =
+    each(("--speed", "0"), ("--altitude", "99000"), ("--depart", "2027-01-09T10:00"))
+  Env.arguments = ["route.csv", option, value]
+  expect main() == 2 and Log.lines[0].contains(option)
+}

@@ -1,9 +1,17 @@
 // A Session runs the view with no terminal.
-import ./route
+import ./flight { airliner }
+import ./samples { at, route_over, seattle, tokyo }
 
-test "the screen names the route and the keys" {
-  var app = App.new(route.parse("name,latitude,longitude\nOslo,60,11\nRome,42,12\n"))
+fn screen(edit app: App, now: Moment) -> Text {
   var session = ui.Session.new((80, 24))
-  frame = session.render((edit provider) => with ui.View = edit provider { show(edit app) })
-  expect frame.text().contains("Oslo → Rome") and frame.text().contains("quit")
+  session.render((edit provider) => with ui.View = edit provider { show(edit app, now) }).text()
+}
+
+test "the header counts down to the departure, and then to the landing" {
+  departure = at("2027-01-09T12:00:00Z")
+  var app = App.new(route_over([tokyo, seattle]), departure, airliner)
+  expect screen(edit app, departure - 5m).contains("Departs in 0:05:00")
+  expect screen(edit app, app.flight.arrival - 2h).contains("Lands in 2:00:00")
+  expect screen(edit app, app.flight.arrival).contains("Landed")
+  expect screen(edit app, departure).contains("35.5°N 139.8°E  0 m  7,712 km to go")
 }

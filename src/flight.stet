@@ -1,0 +1,81 @@
+// Where the aircraft will be at each moment, from a start to its landing.
+//
+// It follows great circles at a steady ground speed. It climbs to its cruising height, and comes
+// down to sea level at the last point.
+import ./globe { Arc, Point }
+import ./route { Route }
+
+// Kilometers an hour over the ground.
+pub type Speed = F64 where 50.0 <= it <= 5000.0, "must be from 50 to 5000"
+
+// Meters above sea level. Some airfields are below it.
+pub type Altitude = F64 where -500.0 <= it <= 30_000.0, "must be from -500 to 30000"
+
+pub data Cruise { speed: Speed, altitude: Altitude }
+
+pub const airliner = Cruise { speed: 880.0, altitude: 11_000.0 }
+
+const climb_meters_per_km = 45.0
+const descent_meters_per_km = 52.0  // the usual slope of 3°
+
+// Where an aircraft is, which way it's going, and how high it is in meters.
+pub data Pose { position: Point, heading: Point, altitude: F64 }
+
+type Leg { arc: Arc, starts_at_km: F64 }
+
+pub type Flight {
+  pub readonly start: Moment,
+  pub readonly arrival: Moment,
+  pub readonly length_km: F64,
+  pub readonly cruise: Cruise,
+  start_altitude: Altitude,
+  legs: List<Leg>,
+} where start <= arrival, legs.size >= 1
+
+pub fn Flight.new(path: [Point], start: Moment, altitude: Altitude, cruise: Cruise) -> Flight {
+  require path.size >= 2
+
+  var legs = List<Leg>(), length_km = 0.0
+  for i in 1..path.size {
+    arc = Arc.between(path[i - 1], path[i])
+    legs.push(Leg { arc, starts_at_km: length_km })
+    length_km += arc.length_km
+  }
+
+  seconds = (length_km / cruise.speed * 3600.0).round().to_int(0, Int.max_value())
+    else panic("a path has a finite length")
+  arrival = start + Duration.from_seconds(seconds)
+  Flight { start, arrival, length_km, cruise, start_altitude: altitude, legs }
+}
+
+// The whole of a route, from the ground at its origin.
+pub fn Flight.planned(route: Route, departure: Moment, cruise: Cruise) -> Flight {
+  Flight.new(route.waypoints.map(place => place.point), departure, 0.0, cruise)
+}
+
+pub fn Flight.time_left(self, now: Moment) -> Duration { max(@arrival - now, 0s) }
+
+// The aircraft waits at the start until it leaves, and stays at the end once it has landed.
+pub fn Flight.km_flown(self, time: Moment) -> F64 {
+  if time >= @arrival { return @length_km }
+  if time <= @start { return 0.0 }
+  @length_km * (time - @start).float_seconds() / (@arrival - @start).float_seconds()
+}
+
+pub fn Flight.pose_at(self, time: Moment) -> Pose {
+  km = @km_flown(time)
+
+  // The first leg starts at 0, so it's always among those that have begun.
+  leg = @legs[@legs.partition_point(each => each.starts_at_km <= km) - 1]
+  (position, heading) = leg.arc.after(km - leg.starts_at_km)
+  Pose { position, heading, altitude: @altitude_after(km) }
+}
+
+fn Flight.altitude_after(self, km: F64) -> F64 {
+  climbing = @start_altitude + km * climb_meters_per_km
+  ceiling = max(@cruise.altitude, @start_altitude)
+
+  // An aircraft that starts above the usual slope has to come down more steeply.
+  slope = max(descent_meters_per_km, @start_altitude / max(@length_km, route.same_place_km))
+  min(min(climbing, ceiling), (@length_km - km) * slope)
+}

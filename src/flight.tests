@@ -1,0 +1,59 @@
+import ./globe { Latitude, Longitude, distance_km, point }
+import ./samples { at, flight_over, london, new_york, seattle, tokyo }
+
+const noon = "2027-01-09T12:00:00Z"
+
+test "a flight takes its distance divided by its speed" {
+  flight = flight_over([new_york, london], noon)
+  expect (flight.time_left(at(noon)) - (6h + 18m)).abs() < 1m
+  expect flight.time_left(flight.arrival + 1h) == 0s
+}
+
+test "it waits at the origin, cruises, and ends on the ground at the destination" {
+  flight = flight_over([new_york, london], noon)
+  (waiting, landed) = (flight.pose_at(flight.start - 1h), flight.pose_at(flight.arrival + 1h))
+  expect distance_km(waiting.position, point(new_york.0, new_york.1)) < 0.001
+  expect distance_km(landed.position, point(london.0, london.1)) < 0.001
+  expect waiting.altitude == 0.0 and landed.altitude == 0.0
+  expect flight.pose_at(flight.start + 3h).altitude == 11_000.0
+}
+
+test "a short hop never reaches cruising height" {
+  flight = flight_over([(0.0, 0.0), (0.0, 1.0)], noon)
+  expect 2000.0 < flight.pose_at(flight.start + 4m).altitude < 3000.0
+}
+
+test "an aircraft that's high and close starts at its real height" {
+  flight = Flight.new([point(0.0, 0.0), point(0.0, 0.5)], at(noon), 9000.0, airliner)
+  expect flight.pose_at(flight.start).altitude.is_near(9000.0, 0.001)
+  expect flight.pose_at(flight.arrival).altitude == 0.0
+}
+
+test "an aircraft that's already there has landed" {
+  flight = Flight.new([point(1.0, 2.0), point(1.0, 2.0)], at(noon), 30.0, airliner)
+  expect flight.arrival == at(noon) and flight.pose_at(at(noon)).altitude == 0.0
+}
+
+test "every minute covers the same ground, over the date line or the pole" {
+  places = each([tokyo, seattle], [seattle, tokyo], [(70.0, 10.0), (70.0, -170.0)])
+  flight = flight_over(places, noon)
+  for minute in 0..(flight.arrival - flight.start) / 1m {
+    now = flight.start + 1m * minute
+    km = distance_km(flight.pose_at(now).position, flight.pose_at(now + 1m).position)
+    expect km.is_near(880.0 / 60.0, 0.01)
+    expect flight.time_left(now) - flight.time_left(now + 1m) == 1m
+  }
+}
+
+test "a path takes as long wherever the date line falls" (
+  places: [(Latitude, Longitude); 3],
+  shift: Longitude,
+) {
+  here = places.map(((north, east)) => point(north, east))
+  there =
+    places.map(((north, east)) => point(north, (east + shift + 180.0).floor_mod(360.0) - 180.0))
+  arrivals = [here, there].map(path => Flight.new(path, at(noon), 0.0, airliner).arrival)
+
+  // Each is rounded to a second.
+  expect (arrivals[0] - arrivals[1]).abs() <= 1s
+}

@@ -1,0 +1,31 @@
+// Routes and times that the tests share.
+import time
+import ./flight { Flight, airliner }
+import ./globe
+import ./places { Place }
+import ./route { Route }
+
+pub fn at(timestamp: Str) -> Moment { time.parse(timestamp) else panic("that's not a time") }
+
+pub fn place(name: Str, latitude: F64, longitude: F64) -> Place {
+  Place { name, point: globe.point(latitude, longitude) }
+}
+
+// The places are pairs of latitude and longitude, and are named A, B, C and so on.
+pub fn route_over(places: [(F64, F64)]) -> Route {
+  var named = List<Place>()
+  for i, (latitude, longitude) in places {
+    named.push(place("{Char(u8('A' + i))}", latitude, longitude))
+  }
+
+  Route.new(named) catch _ { panic("that's not a route") }
+}
+
+pub fn flight_over(places: [(F64, F64)], departure: Str) -> Flight {
+  Flight.planned(route_over(places), at(departure), airliner)
+}
+
+pub const new_york = (40.64, -73.78)
+pub const london = (51.47, -0.45)
+pub const tokyo = (35.55, 139.78)
+pub const seattle = (47.45, -122.31)

@@ -1,0 +1,34 @@
+// How times, distances and positions are written on the screen.
+import time
+import ./globe { Point }
+
+// Rounds up, so that a countdown reaches 0:00:00 when its event happens and not before.
+pub fn countdown(left: Duration) -> Text {
+  require left >= 0s
+
+  seconds = left.round_up(1s).seconds()
+  "{seconds / 3600}:{(seconds / 60 % 60).zero_pad(2)}:{(seconds % 60).zero_pad(2)}"
+}
+
+// Every time is shown in UTC, which doesn't jump at a time zone or at the date line.
+pub fn date_and_time(moment: Moment) -> Text {
+  clock = time.time_of_day(moment)
+  "{time.date(moment)} {clock.hour.zero_pad(2)}:{clock.minute.zero_pad(2)} UTC"
+}
+
+pub fn whole(amount: F64) -> Text {
+  (amount.round().to_int() else panic("an amount is finite")).with_commas()
+}
+
+pub fn position(point: Point) -> Text {
+  "{degrees(globe.latitude(point), 'N', 'S')} {degrees(globe.longitude(point), 'E', 'W')}"
+}
+
+fn degrees(angle: F64, positive: Char, negative: Char) -> Text {
+  "{angle.abs().to_fixed(1)}°{if angle < 0.0 { negative } else { positive }}"
+}
+
+expect countdown(0s) == "0:00:00" and countdown(1ms) == "0:00:01"
+expect countdown(26h + 3m + 9s) == "26:03:09"
+expect date_and_time(Moment.epoch() + 65m) == "1970-01-01 01:05 UTC"
+expect position(globe.point(-33.94, -179.96)) == "33.9°S 180.0°W"
