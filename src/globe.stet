@@ -45,3 +45,14 @@ pub fn Arc.after(self, km: F64) -> (Point, Point) {
   (cos, sin) = (angle.cos(), angle.sin())
   (@start * cos + @heading * sin, @heading * cos - @start * sin)
 }
+
+// Returns the cosine of `horizon_degrees`. At sea level and below it, the horizon is underfoot.
+pub fn horizon_cosine(altitude: F64) -> F64 {
+  earth_radius_km / (earth_radius_km + max(altitude, 0.0) / 1000.0)
+}
+
+// Returns how far the horizon is below level, from this many meters up. It's also how far away the
+// horizon is, as an angle at the Earth's center.
+pub fn horizon_degrees(altitude: F64) -> F64 { horizon_cosine(altitude).acos().to_degrees() }
+
+pub fn horizon_km(altitude: F64) -> F64 { horizon_cosine(altitude).acos() * earth_radius_km }

@@ -28,3 +28,9 @@ test "the shortest way from Tokyo to San Francisco curves north of both" {
   (middle, _) = arc.after(arc.length_km / 2.0)
   expect latitude(middle).is_near(48.5, 0.2) and longitude(middle).is_near(-172.2, 0.2)
 }
+
+test "the horizon is lower and farther from higher up" {
+  expect horizon_km(11_000.0).is_near(374.1, 0.1) and horizon_degrees(11_000.0).is_near(3.36, 0.01)
+  expect horizon_km(2.0).is_near(5.05, 0.01)
+  expect horizon_km(each(0.0, -400.0)) == 0.0
+}
