@@ -1,0 +1,84 @@
+// The sunrises and sunsets of a flight.
+import ./flight { Pose }
+import ./sun
+import ./track { Sample }
+import ./window { Side }
+
+pub table Crossing | title: Str {
+  sunrise          | "Sunrise"
+  sunset           | "Sunset"
+}
+
+// `side` is none if it happens ahead of the nose or behind the tail.
+pub data SunEvent { crossing: Crossing, time: Moment, side: Side?, bearing: F64 }
+
+pub fn is_daylight(sample: Sample) -> Bool {
+  sun.is_up(sun.position(sample.time), sample.pose.position, sample.pose.altitude)
+}
+
+// Whether the sun makes this crossing between sample `i` and the one before it.
+pub spec fn crosses_at(samples: [Sample], i: Int, crossing: Crossing) -> Bool {
+  1 <= i < samples.size and match crossing {
+    :sunrise => not is_daylight(samples[i - 1]) and is_daylight(samples[i])
+    :sunset => is_daylight(samples[i - 1]) and not is_daylight(samples[i])
+  }
+}
+
+pub fn find(samples: [Sample]) -> List<SunEvent> {
+  require samples.size >= 1
+
+  // Every event is real, and names the side that faces the sun at that moment.
+  claim every event in result {
+    any i in 1..samples.size {
+      crosses_at(samples, i, event.crossing)
+        and event.time == samples[i].time
+        and event.side == window.side_facing(samples[i].pose, sun.position(event.time))
+    }
+  }
+
+  // None is missed.
+  claim every i in 1..samples.size {
+    every crossing: Crossing {
+      if crosses_at(samples, i, crossing) {
+        any event in result { event.crossing == crossing and event.time == samples[i].time }
+      }
+    }
+  }
+
+  var events = List<SunEvent>(), was_daylight = is_daylight(samples[0])
+  for i in 1..samples.size {
+    if is_daylight(samples[i]) == was_daylight { continue }
+    was_daylight = not was_daylight
+    events.push(event_at(samples[i], if was_daylight { :sunrise } else { :sunset }))
+  }
+
+  events
+}
+
+fn event_at(sample: Sample, crossing: Crossing) -> SunEvent {
+  toward = sun.position(sample.time)
+  SunEvent {
+    crossing,
+    time: sample.time,
+    side: window.side_facing(sample.pose, toward),
+    bearing: window.bearing(sample.pose, toward),
+  }
+}
+
+// Returns the first such crossing that's still to come.
+pub fn next(events: [SunEvent], crossing: Crossing, now: Moment) -> SunEvent? {
+  claim (result is none)
+    == every event in events { event.crossing != crossing or event.time <= now }
+  claim if result is some(first) {
+    first.crossing == crossing
+      and first.time > now
+      and (any event in events { identical(event, first) })
+      and every event in events {
+        if event.crossing == crossing and event.time > now { first.time <= event.time }
+      }
+  }
+
+  events
+    .filter(event => event.crossing == crossing and event.time > now)
+    .min_by(event => event.time)
+}

@@ -1,0 +1,35 @@
+// A flight as a list of moments, which the forecasts search.
+import ./flight { Flight, Pose }
+
+pub data Sample { time: Moment, pose: Pose }
+
+// This is enough for a sample every second of any airline's flight. One that's longer than 27 hours
+// is sampled less often, so that no route can use up the memory.
+const max_steps = 100_000
+
+pub spec fn is_in_order(samples: [Sample]) -> Bool {
+  every later in 0..samples.size {
+    every earlier in 0..later { samples[earlier].time < samples[later].time }
+  }
+}
+
+pub fn of(flight: Flight) -> List<Sample> {
+  // The samples are of this flight, from its start to its landing.
+  claim result.size >= 1 and result[0].time == flight.start
+  claim result[result.size - 1].time == flight.arrival
+  claim is_in_order(result)
+  claim every sample in result { identical(sample.pose, flight.pose_at(sample.time)) }
+  claim if flight.arrival - flight.start <= 27h {
+    every i in 1..result.size { result[i].time - result[i - 1].time <= 1s }
+  }
+
+  step = max((flight.arrival - flight.start) / max_steps, 1s)
+  var time = flight.start
+  var samples: List<Sample> = [Sample { time, pose: flight.pose_at(time) }]
+  while time < flight.arrival {
+    time = min(time + step, flight.arrival)
+    samples.push(Sample { time, pose: flight.pose_at(time) })
+  }
+
+  samples
+}
