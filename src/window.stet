@@ -25,3 +25,21 @@ pub fn side_facing(pose: Pose, target: Point) -> Side? {
 pub fn bearing(pose: Pose, target: Point) -> F64 {
   target.dot(pose.heading.cross(pose.position)).atan2(target.dot(pose.heading)).to_degrees()
 }
+
+// Whether a point on the ground is inside the horizon and on this side. It shares no helper with
+// `side_showing`, so that a slip in one of those doesn't pass for the truth.
+pub spec fn is_in_sight(pose: Pose, ground: Point, side: Side) -> Bool {
+  leftward = ground.dot(pose.position.cross(pose.heading))
+  ground.dot(pose.position) >= 6371.0 / (6371.0 + max(pose.altitude, 0.0) / 1000.0) and match side {
+    :left => leftward > 0.0
+    :right => leftward < 0.0
+  }
+}
+
+// Returns the side from which a point on the ground can be seen, if there is one.
+pub fn side_showing(pose: Pose, ground: Point) -> Side? {
+  claim if result is some(side) { is_in_sight(pose, ground, side) }
+
+  is_within_horizon = ground.dot(pose.position) >= globe.horizon_cosine(pose.altitude)
+  if is_within_horizon { side_facing(pose, ground) } else { none }
+}

@@ -20,3 +20,11 @@ test "neither side sees straight ahead, behind or below" {
   expect side_facing(pose, point(each(1.0, -1.0), 30.18)) == :right
   expect side_facing(pose, pose.position) is none
 }
+
+test "the ground shows only as far as the horizon" {
+  (near, far) = (point(0.0, 3.36), point(0.0, 3.37))
+  expect side_showing(northbound(0.0, 11_000.0), near) == :right
+  expect side_showing(northbound(0.0, 11_000.0), far) is none
+  expect side_showing(northbound(0.0, each(10_000.0, 0.0, -100.0)), near) is none
+  expect side_showing(northbound(0.0, 11_000.0), point(0.0, 179.0)) is none
+}
