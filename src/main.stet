@@ -9,12 +9,14 @@ import terminal
 import extra/term_ui as ui
 import ./app { App }
 import ./flight { Altitude, Cruise, Speed, airliner }
+import ./places { Place }
 import ./route { Route }
 import ./view
 
 // Shows what each side of an aircraft will see, and when.
 data Options {
   route: cli.File,  // a CSV file of the places to fly over, with name,latitude,longitude
+  landmarks: cli.File?,  // a CSV file of the places to look out for, with the same columns
   depart: Moment?,  // when it leaves, such as 2027-01-09T22:30:00+09:00, if that isn't now
   speed: Speed = airliner.speed,  // the ground speed in km/h
   altitude: Altitude = airliner.altitude,  // the cruising height in meters
@@ -32,16 +34,24 @@ const time_to_stop = 5s
 
 type BadFile { message: LogLine }
 
+fn bad_file(file: cli.File, problem: Str) -> BadFile {
+  BadFile { message: "{file}: {system.unquoted_line(problem)}" }
+}
+
 fn load_route(file: cli.File) -> Route {
   text = io.read_text(file.path())
-  route.parse(text) catch e {
-    fail BadFile { message: "{file}: {system.unquoted_line("{e}")}" }
-  }
+  route.parse(text) catch e { fail bad_file(file, "{e}") }
+}
+
+fn load_landmarks(file: cli.File) -> List<Place> {
+  text = io.read_text(file.path())
+  places.parse(text) catch e { fail bad_file(file, "{e}") }
 }
 
 fn load(options: Options) -> App {
   cruise = Cruise { speed: options.speed, altitude: options.altitude }
-  App.new(load_route(options.route), options.depart else Clock.now(), cruise)
+  landmarks = if options.landmarks is some(file) { load_landmarks(file) } else { List<Place>() }
+  App.new(load_route(options.route), landmarks, options.depart else Clock.now(), cruise)
 }
 
 // Takes over the terminal, runs the view until it ends, and then puts the terminal back.

@@ -24,26 +24,29 @@ pub spec fn crosses_at(samples: [Sample], i: Int, crossing: Crossing) -> Bool {
   }
 }
 
-pub fn find(samples: [Sample]) -> List<SunEvent> {
-  require samples.size >= 1
-
-  // Every event is real, and names the side that faces the sun at that moment.
-  claim every event in result {
-    any i in 1..samples.size {
-      crosses_at(samples, i, event.crossing)
-        and event.time == samples[i].time
-        and event.side == window.side_facing(samples[i].pose, sun.position(event.time))
-    }
+// Whether the event happens, and names the side that faces the sun at that moment.
+pub spec fn is_real(event: SunEvent, samples: [Sample]) -> Bool {
+  any i in 1..samples.size {
+    crosses_at(samples, i, event.crossing)
+      and event.time == samples[i].time
+      and event.side == window.side_facing(samples[i].pose, sun.position(event.time))
   }
+}
 
-  // None is missed.
-  claim every i in 1..samples.size {
+pub spec fn misses_none(events: [SunEvent], samples: [Sample]) -> Bool {
+  every i in 1..samples.size {
     every crossing: Crossing {
       if crosses_at(samples, i, crossing) {
-        any event in result { event.crossing == crossing and event.time == samples[i].time }
+        any event in events { event.crossing == crossing and event.time == samples[i].time }
       }
     }
   }
+}
+
+pub fn find(samples: [Sample]) -> List<SunEvent> {
+  require samples.size >= 1
+  claim every event in result { is_real(event, samples) }
+  claim misses_none(result, samples)
 
   var events = List<SunEvent>(), was_daylight = is_daylight(samples[0])
   for i in 1..samples.size {

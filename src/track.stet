@@ -13,15 +13,19 @@ pub spec fn is_in_order(samples: [Sample]) -> Bool {
   }
 }
 
+// Whether the samples are of this flight, from its start to its landing, with no gaps.
+pub spec fn follows(samples: [Sample], flight: Flight) -> Bool {
+  samples.size >= 1
+    and samples[0].time == flight.start
+    and samples[samples.size - 1].time == flight.arrival
+    and is_in_order(samples)
+    and (every sample in samples { identical(sample.pose, flight.pose_at(sample.time)) })
+    and (flight.arrival - flight.start > 27h
+      or every i in 1..samples.size { samples[i].time - samples[i - 1].time <= 1s })
+}
+
 pub fn of(flight: Flight) -> List<Sample> {
-  // The samples are of this flight, from its start to its landing.
-  claim result.size >= 1 and result[0].time == flight.start
-  claim result[result.size - 1].time == flight.arrival
-  claim is_in_order(result)
-  claim every sample in result { identical(sample.pose, flight.pose_at(sample.time)) }
-  claim if flight.arrival - flight.start <= 27h {
-    every i in 1..result.size { result[i].time - result[i - 1].time <= 1s }
-  }
+  claim follows(result, flight)
 
   step = max((flight.arrival - flight.start) / max_steps, 1s)
   var time = flight.start

@@ -1,11 +1,15 @@
 // What the screen shows, and what each key does.
 import extra/term_ui as ui
 import extra/tui { Style }
+import ./advice
 import ./app { App }
 import ./flight { Flight }
+import ./panel
+import ./window { Side }
 import ./words
 
 const redraw_interval = 250ms
+const panel_rows = 6
 
 // This runs again after every key or timer, so the state changes only inside a handler.
 pub fn show(edit app: App, now: Moment) {
@@ -14,7 +18,9 @@ pub fn show(edit app: App, now: Moment) {
 
   header(app, now)
   ui.spacer()
-  status_line(app.flight, now)
+  ui.label(advice.at(app.forecast, now).sentence(now), Style { bold: true }, align: :center)
+  ui.row(() => for side in Side.all { panel.show(app.forecast, side, now, panel_rows) })
+  status_line(app.forecast.flight, now)
   if ui.is_pressed(:char('q'), help: "quit") { ui.quit() }
   ui.key_help()
 }
@@ -24,7 +30,7 @@ fn header(app: App, now: Moment) {
   ui.row(gap: 2, () => {
     ui.label("{app.route.origin().name} → {app.route.destination().name}", bold, width: :fill)
     ui.label(words.date_and_time(now))
-    ui.label(progress(app.flight, now), bold)
+    ui.label(progress(app.forecast.flight, now), bold)
   })
 }
 

@@ -1,6 +1,7 @@
 // How times, distances and positions are written on the screen.
 import time
 import ./globe { Point }
+import ./sun_events { SunEvent }
 
 // Rounds up, so that a countdown reaches 0:00:00 when its event happens and not before.
 pub fn countdown(left: Duration) -> Text {
@@ -8,6 +9,13 @@ pub fn countdown(left: Duration) -> Text {
 
   seconds = left.round_up(1s).seconds()
   "{seconds / 3600}:{(seconds / 60 % 60).zero_pad(2)}:{(seconds % 60).zero_pad(2)}"
+}
+
+pub fn minutes(left: Duration) -> Text {
+  require left >= 0s
+
+  count = left.round_up(1m) / 1m
+  if count < 60 { "{count} min" } else { "{count / 60} h {(count % 60).zero_pad(2)} min" }
 }
 
 // Every time is shown in UTC, which doesn't jump at a time zone or at the date line.
@@ -28,6 +36,22 @@ fn degrees(angle: F64, positive: Char, negative: Char) -> Text {
   "{angle.abs().to_fixed(1)}°{if angle < 0.0 { negative } else { positive }}"
 }
 
+pub fn direction(event: SunEvent) -> Text {
+  match event.side {
+    some(side) => "on the {side.name}"
+    none => if event.bearing.abs() < 90.0 { "dead ahead" } else { "behind us" }
+  }
+}
+
+// Says where to look from a side window.
+pub fn part_of_window(bearing: F64) -> Str {
+  if bearing.abs() < 60.0 { return "toward the nose" }
+  if bearing.abs() > 120.0 { "toward the tail" } else { "off the wing" }
+}
+
+expect part_of_window(-12.0) == "toward the nose" and part_of_window(150.0) == "toward the tail"
+expect part_of_window(90.0) == "off the wing" and part_of_window(-90.0) == "off the wing"
+expect minutes(59m + 1s) == "1 h 00 min" and minutes(1s) == "1 min"
 expect countdown(0s) == "0:00:00" and countdown(1ms) == "0:00:01"
 expect countdown(26h + 3m + 9s) == "26:03:09"
 expect date_and_time(Moment.epoch() + 65m) == "1970-01-01 01:05 UTC"

@@ -1,0 +1,25 @@
+import ./samples { flight_over, london, new_york }
+
+fn to_london(departure: Str) -> Forecast {
+  Forecast.new(flight_over([new_york, london], departure), [])
+}
+
+fn said(forecast: Forecast, now: Moment) -> Text { at(forecast, now).sentence(now) }
+
+test "the advice changes as the sunrise comes and goes" {
+  forecast = to_london("2027-01-09T22:00:00-05:00")
+  sunrise = forecast.sun_events[0].time
+  expect said(forecast, sunrise - 3h - 5m)
+    == "There's time to sleep. Sunrise is in 3 h 05 min, on the right."
+  expect said(forecast, sunrise - 45m) == "Stay awake! Sunrise is in 45 min, on the right."
+  expect said(forecast, sunrise - 1s) == "Stay awake! Sunrise is in 1 min, on the right."
+  expect said(forecast, sunrise)
+    == "No sunrise during the rest of this flight. The sun is already up."
+  expect at(forecast, forecast.flight.arrival) is :landed
+}
+
+test "a flight that's dark all the way says so, even in the daylight before it leaves" {
+  forecast = to_london("2027-01-09T18:30:00-05:00")
+  expect said(forecast, forecast.flight.start + each(-6h, 0s, 6h))
+    == "No sunrise during the rest of this flight. Sleep well."
+}
