@@ -11,19 +11,22 @@ import ./app { App }
 import ./flight { Altitude, Cruise, Speed, airliner }
 import ./places { Place }
 import ./route { Route }
+import ./trips { Trip }
 import ./view
 
 // Shows what each side of an aircraft will see, and when.
 data Options {
-  route: cli.File,  // a CSV file of the places to fly over, with name,latitude,longitude
+  route: cli.File?,  // a CSV file of the places to fly over, with name,latitude,longitude
+  trip: Trip?,  // an invented trip to fly, in place of a route
   landmarks: cli.File?,  // a CSV file of the places to look out for, with the same columns
   depart: Moment?,  // when it leaves, such as 2027-01-09T22:30:00+09:00, if that isn't now
   speed: Speed = airliner.speed,  // the ground speed in km/h
   altitude: Altitude = airliner.altitude,  // the cruising height in meters
-}
+} where route is none or trip is none, "give a ROUTE or a --trip, but not both"
 
 Options is cli.Cli {
   route as "ROUTE",
+  trip as "--trip",
   depart as "--depart TIME",
   speed as "--speed KMH",
   altitude as "--altitude METERS"
@@ -50,8 +53,14 @@ fn load_landmarks(file: cli.File) -> List<Place> {
 
 fn load(options: Options) -> App {
   cruise = Cruise { speed: options.speed, altitude: options.altitude }
-  landmarks = if options.landmarks is some(file) { load_landmarks(file) } else { List<Place>() }
-  App.new(load_route(options.route), landmarks, options.depart else Clock.now(), cruise)
+  landmarks = if options.landmarks is some(file) { load_landmarks(file) } else { trips.landmarks() }
+  departure = options.depart else Clock.now()
+  planned = match options.route {
+    some(file) => load_route(file)
+    none => (options.trip else trips.choose(departure, cruise)).route()
+  }
+
+  App.new(planned, landmarks, departure, cruise)
 }
 
 // Takes over the terminal, runs the view until it ends, and then puts the terminal back.

@@ -63,3 +63,27 @@ test "a number that's out of range, or a time with no offset, is refused" {
   Env.arguments = ["route.csv", option, value]
   expect main() == 2 and Log.lines[0].contains(option)
 }
+
+test "with no route, it flies an invented trip into a sunrise" {
+  run_as_written()
+  Env.arguments = []
+  Stdin.after(1s, "q")
+  expect main() == 0 and Stdout.out.contains("Sunrise is in")
+}
+
+test "a trip can be chosen, with a departure and landmarks of one's own" {
+  run_as_written()
+  Fs.write_file("sights.csv", "name,latitude,longitude\nThe Titanic,50.5,-40\n")
+  Env.arguments = [
+    "--trip", "new-york-london", "--landmarks", "sights.csv", "--depart", "2090-01-09T23:00:00Z",
+  ]
+  Stdin.after(1s, "q")
+  expect main() == 0 and Stdout.out.contains("New York → London")
+  expect Stdout.out.contains("The Titanic") and not Stdout.out.contains("Cape Cod")
+}
+
+test "a route and a trip together are refused" {
+  run_as_written()
+  Env.arguments = ["route.csv", "--trip", "new-york-london"]
+  expect main() == 2 and Log.lines[0].contains("not both")
+}
