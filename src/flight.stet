@@ -62,9 +62,9 @@ pub fn Flight.km_flown(self, time: Moment) -> F64 {
   @length_km * (time - @start).float_seconds() / (@arrival - @start).float_seconds()
 }
 
-pub fn Flight.pose_at(self, time: Moment) -> Pose {
-  km = @km_flown(time)
+pub fn Flight.pose_at(self, time: Moment) -> Pose { @pose_after(@km_flown(time)) }
 
+fn Flight.pose_after(self, km: F64) -> Pose {
   // The first leg starts at 0, so it's always among those that have begun.
   leg = @legs[@legs.partition_point(each => each.starts_at_km <= km) - 1]
   (position, heading) = leg.arc.after(km - leg.starts_at_km)
@@ -78,4 +78,23 @@ fn Flight.altitude_after(self, km: F64) -> F64 {
   // An aircraft that starts above the usual slope has to come down more steeply.
   slope = max(descent_meters_per_km, @start_altitude / max(@length_km, route.same_place_km))
   min(min(climbing, ceiling), (@length_km - km) * slope)
+}
+
+// Points that are this close can be joined by straight lines on a map.
+const path_step_km = 40.0
+
+// Returns points along the flight between two distances from its start, including both ends.
+pub fn Flight.path(self, from_km: F64, to_km: F64) -> List<Point> {
+  var points = List<Point>()
+  for leg in @legs {
+    first = max(from_km - leg.starts_at_km, 0.0)
+    last = min(to_km - leg.starts_at_km, leg.arc.length_km)
+    var km = first
+    while km < last {
+      points.push(leg.arc.after(km).0)
+      km += path_step_km
+    }
+  }
+
+  points + [@pose_after(to_km).position]
 }

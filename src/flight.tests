@@ -57,3 +57,14 @@ test "a path takes as long wherever the date line falls" (
   // Each is rounded to a second.
   expect (arrivals[0] - arrivals[1]).abs() <= 1s
 }
+
+test "the path to draw has short steps, and goes through each waypoint" {
+  flight = flight_over([tokyo, (50.0, 180.0), seattle], noon)
+  path = flight.path(0.0, flight.length_km)
+  for i in 1..path.size { expect distance_km(path[i - 1], path[i]) < 40.001 }
+  for (north, east) in [tokyo, (50.0, 180.0), seattle] {
+    expect path.any(each => distance_km(each, point(north, east)) < 0.001)
+  }
+
+  expect flight.path(100.0, 100.0).size == 1 and flight.path(100.0, 200.0).size == 4
+}

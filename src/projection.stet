@@ -1,0 +1,75 @@
+// Lays the globe flat, with north up, so that a path never jumps from one edge to the other.
+import ./globe { Point }
+
+// A position on a map that goes on east and west without end, in degrees. So a path that flies east
+// over the date line goes from 179 to 181.
+pub data Spot { east: F64, north: F64 }
+
+// Returns the copy of `point` that's nearest to the longitude `near`.
+pub fn spot_near(point: Point, near: F64) -> Spot {
+  longitude = globe.longitude(point)
+  Spot {
+    east: longitude + 360.0 * ((near - longitude) / 360.0).round(),
+    north: globe.latitude(point),
+  }
+}
+
+// Places each point of a path beside the one before it.
+pub fn unroll(path: [Point]) -> List<Spot> {
+  var spots = List<Spot>()
+  for point in path { spots.push(spot_near(point, spots.last()?.east else 0.0)) }
+  spots
+}
+
+pub table Zoom | next: Zoom {
+  route        | :nearby
+  nearby       | :world
+  world        | :route
+}
+
+// The part of the map that's shown, in degrees.
+pub data Viewport { west: F64, north: F64, width: F64, height: F64 }
+
+// This is a little more than the horizon spans from an airliner.
+const nearby_degrees = 8.0
+
+// It leaves room around the route for the names at its ends.
+const margin = 1.3
+
+// `aspect` is the width of the picture divided by its height.
+pub fn Viewport.new(zoom: Zoom, path: [Spot], aircraft: Spot, aspect: F64) -> Viewport {
+  var (low, high) = (aircraft, aircraft)
+  if zoom is not :nearby {
+    for spot in path {
+      low = Spot { east: min(low.east, spot.east), north: min(low.north, spot.north) }
+      high = Spot { east: max(high.east, spot.east), north: max(high.north, spot.north) }
+    }
+  }
+
+  center = Spot { east: (low.east + high.east) / 2.0, north: (low.north + high.north) / 2.0 }
+  (wide, tall) = ((high.east - low.east) * margin, (high.north - low.north) * margin)
+  whole_width = max(wide, 360.0)
+  if zoom is :world { return around(center, whole_width, 180.0) }
+
+  // A degree of longitude shrinks toward the poles. This keeps shapes true in the middle.
+  stretch = aspect / max(center.north.to_radians().cos(), 0.1)
+  height = max(max(tall, wide / stretch), nearby_degrees)
+  around(center, min(height * stretch, whole_width), min(height, 180.0))
+}
+
+// Slides the viewport if it would go past a pole.
+fn around(center: Spot, width: F64, height: F64) -> Viewport {
+  north = (center.north + height / 2.0).clamp(height - 90.0, 90.0)
+  Viewport { west: center.east - width / 2.0, north, width, height }
+}
+
+// Returns how far across and how far down a spot is, where 0 to 1 is inside the viewport.
+pub fn Viewport.locate(self, spot: Spot) -> (F64, F64) {
+  ((spot.east - @west) / @width, (@north - spot.north) / @height)
+}
+
+pub fn Viewport.spot_at(self, across: F64, down: F64) -> Spot {
+  Spot { east: @west + across * @width, north: @north - down * @height }
+}
+
+pub fn Viewport.nearest(self, point: Point) -> Spot { spot_near(point, @west + @width / 2.0) }
