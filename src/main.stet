@@ -9,6 +9,7 @@ import terminal
 import extra/term_ui as ui
 import ./app { App }
 import ./flight { Altitude, Cruise, Speed, airliner }
+import ./light { Look }
 import ./places { Place }
 import ./route { Route }
 import ./trips { Trip }
@@ -65,9 +66,10 @@ fn load(options: Options) -> App {
 
 // Takes over the terminal, runs the view until it ends, and then puts the terminal back.
 fn run_on_screen(edit app: App) -> ui.Ending {
+  look: Look = if terminal.palette(:output) is :ansi256 | :true_color { :colored } else { :shaded }
   (ending, received) = terminal.full_screen(time_to_stop, screen => with ScreenIo = screen.io() {
     ui.run(edit app, (edit draft, edit provider) => with ui.View = edit provider {
-      view.show(edit draft, Clock.now())
+      view.show(edit draft, Clock.now(), look)
     })
   })
 

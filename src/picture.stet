@@ -49,11 +49,11 @@ fn part(position: F64, count: Int) -> Int? {
 }
 
 // Returns the column and row of a position.
-pub fn Picture.cell_at(self, position: (F64, F64)) -> (Int, Int)? {
+fn Picture.cell_at(self, position: (F64, F64)) -> (Int, Int)? {
   (try part(position.0, @columns), try part(position.1, @rows))
 }
 
-pub fn Picture.dot(edit self, position: (F64, F64), ink: Rgb) {
+fn Picture.dot(edit self, position: (F64, F64), ink: Rgb) {
   x = part(position.0, @columns * 2) else return
   y = part(position.1, @rows * 4) else return
   edit cell = @cells[y / 4 * @columns + x / 2]
@@ -74,7 +74,7 @@ pub fn Picture.line(edit self, from: (F64, F64), to: (F64, F64), ink: Rgb) {
 }
 
 // Writes text, unless it would leave the picture or touch earlier text. Returns whether it did.
-pub fn Picture.write(edit self, column: Int, row: Int, text: Str, ink: Rgb) -> Bool {
+fn Picture.write(edit self, column: Int, row: Int, text: Str, ink: Rgb) -> Bool {
   end = column + tui.display_width(text)
   if column < 0 or end > @columns or row < 0 or row >= @rows { return false }
   edit covered = @cells[row * @columns + column..row * @columns + end]
@@ -82,6 +82,13 @@ pub fn Picture.write(edit self, column: Int, row: Int, text: Str, ink: Rgb) -> B
   for edit cell in covered { cell.is_taken = true }
   @labels.push(Label { column, row, text, ink })
   true
+}
+
+// Whether the position is inside the picture, with no line or text on it.
+pub fn Picture.is_blank(self, position: (F64, F64)) -> Bool {
+  (column, row) = @cell_at(position) else return false
+  cell = @cells[row * @columns + column]
+  cell.dots == 0 and not cell.is_taken
 }
 
 pub fn Picture.mark(edit self, position: (F64, F64), symbol: Str, ink: Rgb) -> Bool {

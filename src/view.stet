@@ -4,6 +4,8 @@ import extra/tui { Style }
 import ./advice
 import ./app { App }
 import ./flight { Flight }
+import ./light { Look }
+import ./map
 import ./panel
 import ./window { Side }
 import ./words
@@ -12,15 +14,23 @@ const redraw_interval = 250ms
 const panel_rows = 6
 
 // This runs again after every key or timer, so the state changes only inside a handler.
-pub fn show(edit app: App, now: Moment) {
+pub fn show(edit app: App, now: Moment, look: Look) {
   // The timer's only job is to make the view run again.
   _ = ui.every("redraw", redraw_interval)
 
   header(app, now)
-  ui.spacer()
+  ui.canvas((edit frame) => {
+    map.draw(
+      edit frame,
+      map.Scene { route: app.route, forecast: app.forecast, now, zoom: app.zoom },
+      look,
+    )
+  })
+
   ui.label(advice.at(app.forecast, now).sentence(now), Style { bold: true }, align: :center)
   ui.row(() => for side in Side.all { panel.show(app.forecast, side, now, panel_rows) })
   status_line(app.forecast.flight, now)
+  if ui.is_pressed(:char('z'), help: "zoom") { app.zoom = app.zoom.next }
   if ui.is_pressed(:char('q'), help: "quit") { ui.quit() }
   ui.key_help()
 }

@@ -4,7 +4,9 @@ import ./samples { at, place, route_over, seattle, tokyo }
 
 fn screen(edit app: App, now: Moment) -> Text {
   var session = ui.Session.new((80, 24))
-  session.render((edit provider) => with ui.View = edit provider { show(edit app, now) }).text()
+  session
+    .render((edit provider) => with ui.View = edit provider { show(edit app, now, :shaded) })
+    .text()
 }
 
 test "the header counts down to the departure, and then to the landing" {

@@ -1,0 +1,109 @@
+// The map: the route over daylight and darkness, with the line between them as it is at the
+// aircraft's height. So the aircraft crosses that line just as a countdown ends.
+import extra/tui { Frame }
+import ./flight { Pose }
+import ./forecast { Forecast }
+import ./globe { Point }
+import ./light { Look, rgb }
+import ./picture { Picture, Pixel }
+import ./projection { Spot, Viewport, Zoom }
+import ./route { Route }
+import ./sun
+import ./window { Side }
+
+const white = rgb(255.0, 255.0, 255.0)
+const flown_ink = rgb(255.0, 96.0, 96.0)
+const grid_ink = rgb(140.0, 160.0, 196.0)
+const sun_ink = rgb(255.0, 232.0, 80.0)
+const landmark_ink = rgb(170.0, 255.0, 190.0)
+
+// How much paler the ground is inside the aircraft's horizon.
+const horizon_glow = 0.16
+
+const arrows = ["→", "↗", "↑", "↖", "←", "↙", "↓", "↘"]
+
+pub data Scene { route: read Route, forecast: read Forecast, now: Moment, zoom: Zoom }
+
+pub fn draw(edit frame: Frame, scene: Scene, look: Look) {
+  if frame.columns == 0 or frame.rows == 0 { return }
+  flight = scene.forecast.flight
+  pose = flight.pose_at(scene.now)
+  km = flight.km_flown(scene.now)
+  behind = flight.path(0.0, km)
+  path = projection.unroll(behind + flight.path(km, flight.length_km))
+  aircraft = behind.size - 1
+
+  // A cell is about twice as tall as it's wide.
+  aspect = F64(frame.columns) / F64(frame.rows * 2)
+  viewport = Viewport.new(scene.zoom, path, path[aircraft], aspect)
+  sun_position = sun.position(scene.now)
+  var picture = Picture.new(frame.columns, frame.rows, (across, down) => {
+    ground(viewport.spot_at(across, down), sun_position, pose)
+  })
+
+  for i in 1..path.size {
+    ink = if i <= aircraft { flown_ink } else { white }
+    picture.line(viewport.locate(path[i - 1]), viewport.locate(path[i]), ink)
+  }
+
+  // Whatever is written first keeps its place.
+  _ = picture.mark(viewport.locate(path[aircraft]), arrow(pose), sun_ink)
+  ends = [
+    (path[0], scene.route.origin().name),
+    (path[path.size - 1], scene.route.destination().name),
+  ]
+  for (spot, _) in ends { _ = picture.mark(viewport.locate(spot), "●", white) }
+  for (spot, name) in ends { picture.name(viewport.locate(spot), name, white) }
+  _ = picture.mark(viewport.locate(viewport.nearest(sun_position)), "☀", sun_ink)
+  if scene.zoom is not :world { mark_landmarks(edit picture, viewport, scene) }
+  mark_grid(edit picture, viewport)
+  picture.draw(edit frame, look)
+}
+
+fn ground(spot: Spot, sun_position: Point, pose: Pose) -> Pixel {
+  place = globe.point(spot.north, spot.east)
+  height = light.sun_height(sun_position, place, pose.altitude)
+  glow = if place.dot(pose.position) > globe.horizon_cosine(pose.altitude) {
+    horizon_glow
+  } else {
+    0.0
+  }
+
+  Pixel { color: light.sea.at(height).toward(white, glow), shade: light.shade(height) }
+}
+
+fn arrow(pose: Pose) -> Str {
+  (north, east) = (globe.latitude(pose.position), globe.longitude(pose.position))
+  (northward, eastward) = (globe.point(north + 90.0, east), globe.point(0.0, east + 90.0))
+  eighths = pose.heading.dot(northward).atan2(pose.heading.dot(eastward)).to_degrees() / 45.0
+  arrows[(eighths.round().to_int() else panic("a heading is finite")).floor_mod(8)]
+}
+
+// A landmark is named while it's in view, or whenever the map is close enough to have room.
+fn mark_landmarks(edit picture: Picture, viewport: Viewport, scene: Scene) {
+  promised = Side.all.flat_map(side => scene.forecast.promised(side, scene.now))
+  for sighting in promised {
+    position = viewport.locate(viewport.nearest(sighting.landmark.point))
+    if not picture.is_blank(position) or not picture.mark(position, "▲", landmark_ink) { continue }
+    if sighting.first <= scene.now or scene.zoom is :nearby {
+      picture.name(position, sighting.landmark.name, landmark_ink)
+    }
+  }
+}
+
+// Marks where round latitudes and longitudes cross, and dashes the 180th meridian.
+fn mark_grid(edit picture: Picture, viewport: Viewport) {
+  date_line = viewport.locate(viewport.nearest(globe.point(0.0, 180.0))).0
+  for row in 0..picture.rows {
+    position = (date_line, (F64(row) + 0.5) / F64(picture.rows))
+    if picture.is_blank(position) { _ = picture.mark(position, "┊", grid_ink) }
+  }
+
+  step = if viewport.height > 60.0 { 30 } else if viewport.height > 15.0 { 10 } else { 5 }
+  for north in step - 90..90 by step {
+    for east in -180..180 by step {
+      position = viewport.locate(viewport.nearest(globe.point(F64(north), F64(east))))
+      if picture.is_blank(position) { _ = picture.mark(position, "·", grid_ink) }
+    }
+  }
+}

@@ -1,0 +1,76 @@
+import ./samples { flight_over, london, new_york, route_over, seattle, tokyo }
+
+const red_eye = "2027-01-09T22:00:00-05:00"
+
+fn drawn(places: [(F64, F64)], forecast: Forecast, now: Moment, zoom: Zoom) -> List<List<Char>> {
+  var frame = Frame.new((80, 20))
+  route = route_over(places)
+  draw(edit frame, Scene { route, forecast, now, zoom }, :shaded)
+  frame.text().lines().map(line => line.char_list())
+}
+
+// Returns the column and row of each cell that has a piece of the route.
+fn route_cells(lines: [List<Char>]) -> List<(Int, Int)> {
+  var cells = List<(Int, Int)>()
+  for row, line in lines {
+    for column, char in line {
+      if char is '⠁'..='⣿' | '●' or arrows.has("{char}") { cells.push((column, row)) }
+    }
+  }
+
+  cells
+}
+
+fn is_one_piece(cells: [(Int, Int)]) -> Bool {
+  var reached = [cells[0]] + List<(Int, Int)>(), done = 0
+  while done < reached.size {
+    (column, row) = reached[done]
+    for cell in cells {
+      if (cell.0 - column).abs() <= 1 and (cell.1 - row).abs() <= 1 { reached.push_unique(cell) }
+    }
+
+    done += 1
+  }
+
+  reached.size == cells.size
+}
+
+test "the route is one unbroken line, over the date line, over the pole and around the world" {
+  places: List<(F64, F64)> = each(
+    [tokyo, seattle],
+    [seattle, tokyo],
+    [(-37.0, 174.8), (-33.4, -70.8)],
+    [(10.0, 180.0), (40.0, -180.0)],
+    [(60.0, 20.0), (60.0, -160.0)],
+    [london, tokyo, seattle, new_york, london],
+  )
+
+  forecast = Forecast.new(flight_over(places, red_eye), [])
+  cells = route_cells(drawn(places, forecast, forecast.flight.start + 2h, each(Zoom.all)))
+  expect cells.size >= 3 and is_one_piece(cells)
+}
+
+test "the path curves toward the pole" {
+  forecast = Forecast.new(flight_over([tokyo, seattle], red_eye), [])
+  cells = route_cells(drawn([tokyo, seattle], forecast, forecast.flight.start, :route))
+  (west, east) = (cells.min_by(cell => cell.0), cells.max_by(cell => cell.0))
+  expect west is some((_, west_row))
+    and east is some((_, east_row))
+    and cells[0].1 < min(west_row, east_row)
+}
+
+test "the line between day and night passes the aircraft when the countdown ends" {
+  forecast = Forecast.new(flight_over([new_york, london], red_eye), [])
+  sunrise = forecast.sun_events[0].time
+
+  // The aircraft is in the middle, and this cell is just to the north of it.
+  expect drawn([new_york, london], forecast, sunrise - 4m, :nearby)[8][40] == ' '
+  expect drawn([new_york, london], forecast, sunrise + 4m, :nearby)[8][40] == '░'
+}
+
+test "the aircraft points the way that it's going" {
+  (to, symbol) = each(((0.0, 9.0), '→'), ((9.0, 0.0), '↑'), ((-9.0, -9.0), '↙'))
+  places = [(0.0, 0.0), to]
+  forecast = Forecast.new(flight_over(places, red_eye), [])
+  expect drawn(places, forecast, forecast.flight.start, :route).any(line => line.has(symbol))
+}
