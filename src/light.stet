@@ -35,6 +35,13 @@ pub const sea = Palette {
   day: rgb(48.0, 122.0, 190.0),
 }
 
+pub const land = Palette {
+  night: rgb(34.0, 42.0, 60.0),
+  twilight: rgb(104.0, 74.0, 116.0),
+  dawn: rgb(200.0, 116.0, 48.0),
+  day: rgb(92.0, 142.0, 78.0),
+}
+
 const twilight_degrees = 10.0
 const dawn_degrees = 7.0
 
@@ -44,6 +51,9 @@ pub fn Palette.at(self, sun_height: F64) -> Rgb {
   @twilight.toward(@night, -sun_height / twilight_degrees)
 }
 
-pub fn shade(sun_height: F64) -> Char {
-  if sun_height > 0.0 { '░' } else { ' ' }
+pub table shade(is_day: Bool, is_land: Bool) -> Char {
+  true  | true  => '▒'
+  true  | false => '░'
+  false | true  => ':'
+  false | false => ' '
 }

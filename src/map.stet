@@ -4,6 +4,7 @@ import extra/tui { Frame }
 import ./flight { Pose }
 import ./forecast { Forecast }
 import ./globe { Point }
+import ./land { Parallel }
 import ./light { Look, rgb }
 import ./picture { Picture, Pixel }
 import ./projection { Spot, Viewport, Zoom }
@@ -17,8 +18,8 @@ const grid_ink = rgb(140.0, 160.0, 196.0)
 const sun_ink = rgb(255.0, 232.0, 80.0)
 const landmark_ink = rgb(170.0, 255.0, 190.0)
 
-// How much paler the ground is inside the aircraft's horizon.
-const horizon_glow = 0.16
+// The ground inside the aircraft's horizon is tinted with this.
+const horizon_tint = rgb(90.0, 230.0, 255.0)
 
 const arrows = ["→", "↗", "↑", "↖", "←", "↙", "↓", "↘"]
 
@@ -37,9 +38,7 @@ pub fn draw(edit frame: Frame, scene: Scene, look: Look) {
   aspect = F64(frame.columns) / F64(frame.rows * 2)
   viewport = Viewport.new(scene.zoom, path, path[aircraft], aspect)
   sun_position = sun.position(scene.now)
-  var picture = Picture.new(frame.columns, frame.rows, (across, down) => {
-    ground(viewport.spot_at(across, down), sun_position, pose)
-  })
+  var picture = ground(frame.columns, frame.rows, viewport, sun_position, pose)
 
   for i in 1..path.size {
     ink = if i <= aircraft { flown_ink } else { white }
@@ -47,7 +46,7 @@ pub fn draw(edit frame: Frame, scene: Scene, look: Look) {
   }
 
   // Whatever is written first keeps its place.
-  _ = picture.mark(viewport.locate(path[aircraft]), arrow(pose), sun_ink)
+  _ = picture.mark(viewport.locate(path[aircraft]), arrow(pose), white, is_reversed: true)
   ends = [
     (path[0], scene.route.origin().name),
     (path[path.size - 1], scene.route.destination().name),
@@ -60,16 +59,27 @@ pub fn draw(edit frame: Frame, scene: Scene, look: Look) {
   picture.draw(edit frame, look)
 }
 
-fn ground(spot: Spot, sun_position: Point, pose: Pose) -> Pixel {
-  place = globe.point(spot.north, spot.east)
-  height = light.sun_height(sun_position, place, pose.altitude)
-  glow = if place.dot(pose.position) > globe.horizon_cosine(pose.altitude) {
-    horizon_glow
-  } else {
-    0.0
-  }
-
-  Pixel { color: light.sea.at(height).toward(white, glow), shade: light.shade(height) }
+fn ground(
+  columns: Size,
+  rows: Size,
+  viewport: Viewport,
+  sun_position: Point,
+  pose: Pose,
+) -> Picture {
+  // All of the pixels in a row are on one parallel.
+  var parallels = Map<u64, Parallel>()
+  Picture.new(columns, rows, (across, down) => {
+    spot = viewport.spot_at(across, down)
+    is_land = parallels.get_or_insert_by(down.bits(), () => Parallel(spot.north)).is_land(spot.east)
+    place = globe.point(spot.north, spot.east)
+    height = light.sun_height(sun_position, place, pose.altitude)
+    color = (if is_land { light.land } else { light.sea }).at(height)
+    is_in_sight = place.dot(pose.position) > globe.horizon_cosine(pose.altitude)
+    Pixel {
+      color: if is_in_sight { color.toward(horizon_tint, 0.2) } else { color },
+      shade: light.shade(height > 0.0, is_land),
+    }
+  })
 }
 
 fn arrow(pose: Pose) -> Str {

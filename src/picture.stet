@@ -15,7 +15,7 @@ type Cell {
   is_taken: Bool = false,
 }
 
-type Label { column: Int, row: Int, text: Text, ink: Rgb }
+type Label { column: Int, row: Int, text: Text, ink: Rgb, is_reversed: Bool = false }
 
 pub type Picture {
   pub readonly columns: Size,
@@ -74,13 +74,14 @@ pub fn Picture.line(edit self, from: (F64, F64), to: (F64, F64), ink: Rgb) {
 }
 
 // Writes text, unless it would leave the picture or touch earlier text. Returns whether it did.
-fn Picture.write(edit self, column: Int, row: Int, text: Str, ink: Rgb) -> Bool {
-  end = column + tui.display_width(text)
+fn Picture.write(edit self, take label: Label) -> Bool {
+  (column, row) = (label.column, label.row)
+  end = column + tui.display_width(label.text)
   if column < 0 or end > @columns or row < 0 or row >= @rows { return false }
   edit covered = @cells[row * @columns + column..row * @columns + end]
   if covered.any(cell => cell.is_taken) { return false }
   for edit cell in covered { cell.is_taken = true }
-  @labels.push(Label { column, row, text, ink })
+  @labels.push(label)
   true
 }
 
@@ -91,9 +92,15 @@ pub fn Picture.is_blank(self, position: (F64, F64)) -> Bool {
   cell.dots == 0 and not cell.is_taken
 }
 
-pub fn Picture.mark(edit self, position: (F64, F64), symbol: Str, ink: Rgb) -> Bool {
+pub fn Picture.mark(
+  edit self,
+  position: (F64, F64),
+  symbol: Str,
+  ink: Rgb,
+  is_reversed: Bool = false,
+) -> Bool {
   (column, row) = @cell_at(position) else return false
-  @write(column, row, symbol, ink)
+  @write(Label { column, row, text: symbol, ink, is_reversed })
 }
 
 // Writes a name beside a position, in the first place where it doesn't cover a line or other text.
@@ -107,7 +114,8 @@ pub fn Picture.name(edit self, position: (F64, F64), name: Str, ink: Rgb) {
     (centered, row + 1),
     (centered, row - 1),
   ] {
-    if @is_clear(start - 1, start + width + 1, line) and @write(start, line, name, ink) { return }
+    if not @is_clear(start - 1, start + width + 1, line) { continue }
+    if @write(Label { column: start, row: line, text: name, ink }) { return }
   }
 }
 
@@ -139,12 +147,8 @@ pub fn Picture.draw(self, edit frame: Frame, look: Look) {
     var column = label.column
     for grapheme in unicode.graphemes(label.text) {
       if column >= @columns { break }
-      frame.put(
-        column,
-        label.row,
-        grapheme,
-        @cells[label.row * @columns + column].style(label.ink, look),
-      )
+      style = @cells[label.row * @columns + column].style(label.ink, look)
+      frame.put(column, label.row, grapheme, Style { ..style, reverse: label.is_reversed })
       column += tui.display_width(grapheme)
     }
   }
