@@ -18,7 +18,7 @@ pub fn at(forecast: Forecast, now: Moment) -> Advice {
     some(sunrise) if sunrise.time - now <= worth_waiting => :wait_up(sunrise)
     some(sunrise) => :sleep_until(sunrise)
     none => {
-      time = max(now, forecast.flight.start)
+      time = forecast.flight.nearest_time(now)
       :no_sunrise(sun_events.is_daylight(Sample { time, pose: forecast.flight.pose_at(time) }))
     }
   }

@@ -55,6 +55,9 @@ pub fn Flight.planned(route: Route, departure: Moment, cruise: Cruise) -> Flight
 
 pub fn Flight.time_left(self, now: Moment) -> Duration { max(@arrival - now, 0s) }
 
+// Returns the moment of the flight that's nearest to `time`.
+pub fn Flight.nearest_time(self, time: Moment) -> Moment { min(max(time, @start), @arrival) }
+
 // The aircraft waits at the start until it leaves, and stays at the end once it has landed.
 pub fn Flight.km_flown(self, time: Moment) -> F64 {
   if time >= @arrival { return @length_km }

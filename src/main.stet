@@ -7,7 +7,7 @@ import screen_io { ScreenIo }
 import system
 import terminal
 import extra/term_ui as ui
-import ./app { App }
+import ./app { App, Plan }
 import ./flight { Altitude, Cruise, Speed, airliner }
 import ./light { Look }
 import ./places { Place }
@@ -56,12 +56,12 @@ fn load(options: Options) -> App {
   cruise = Cruise { speed: options.speed, altitude: options.altitude }
   landmarks = if options.landmarks is some(file) { load_landmarks(file) } else { trips.landmarks() }
   departure = options.depart else Clock.now()
-  planned = match options.route {
-    some(file) => load_route(file)
-    none => (options.trip else trips.choose(departure, cruise)).route()
+  if options.route is some(file) {
+    return App.new(Plan { route: load_route(file), landmarks, cruise }, departure)
   }
 
-  App.new(planned, landmarks, departure, cruise)
+  trip = options.trip else trips.choose(departure, cruise)
+  App.new(Plan { route: trip.route(), trip, landmarks, cruise }, departure)
 }
 
 // Takes over the terminal, runs the view until it ends, and then puts the terminal back.

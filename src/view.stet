@@ -10,35 +10,48 @@ import ./panel
 import ./window { Side }
 import ./words
 
-const redraw_interval = 250ms
+const look_step = 10m
 const panel_rows = 6
 
-// This runs again after every key or timer, so the state changes only inside a handler.
-pub fn show(edit app: App, now: Moment, look: Look) {
+const bold = Style { bold: true }
+
+// This runs again after every key or timer, so the state changes only inside a handler. `wall` is
+// the time on the computer's clock.
+pub fn show(edit app: App, wall: Moment, look: Look) {
   // The timer's only job is to make the view run again.
-  _ = ui.every("redraw", redraw_interval)
+  _ = ui.every("redraw", if app.pace().times > 1 { 100ms } else { 250ms })
+  handle_keys(edit app, wall)
 
+  now = app.shown_time(wall)
   header(app, now)
-  ui.canvas((edit frame) => {
-    map.draw(
-      edit frame,
-      map.Scene { route: app.route, forecast: app.forecast, now, zoom: app.zoom },
-      look,
-    )
-  })
-
-  ui.label(advice.at(app.forecast, now).sentence(now), Style { bold: true }, align: :center)
+  scene = map.Scene { route: app.plan.route, forecast: app.forecast, now, zoom: app.zoom }
+  ui.canvas((edit frame) => map.draw(edit frame, scene, look))
+  ui.label(advice.at(app.forecast, now).sentence(now), bold, align: :center)
   ui.row(() => for side in Side.all { panel.show(app.forecast, side, now, panel_rows) })
-  status_line(app.forecast.flight, now)
-  if ui.is_pressed(:char('z'), help: "zoom") { app.zoom = app.zoom.next }
-  if ui.is_pressed(:char('q'), help: "quit") { ui.quit() }
+  status_line(app, now)
   ui.key_help()
 }
 
+fn handle_keys(edit app: App, wall: Moment) {
+  if ui.is_pressed(:left, help: "back") { app.look_by(-look_step, wall) }
+  if ui.is_pressed(:right, help: "ahead") { app.look_by(look_step, wall) }
+  if ui.is_pressed(:char('s'), help: "sun") { app.look_at_next_sun(wall) }
+  if ui.is_pressed(:char('l'), help: "sight") { app.look_at_next_landmark(wall) }
+  if ui.is_pressed(:char('+'), help: "fast") or ui.is_pressed(:char('=')) {
+    app.set_pace(app.pace().faster, wall)
+  }
+
+  if ui.is_pressed(:char('-'), help: "slow") { app.set_pace(app.pace().slower, wall) }
+  if ui.is_pressed(:escape) { app.return_to_now() }
+  if ui.is_pressed(:char('z'), help: "zoom") { app.zoom = app.zoom.next }
+  if app.plan.trip is not none and ui.is_pressed(:char('t'), help: "trip") { app.next_trip(wall) }
+  if ui.is_pressed(:char('q'), help: "quit") { ui.quit() }
+}
+
 fn header(app: App, now: Moment) {
-  bold = Style { bold: true }
+  route = app.plan.route
   ui.row(gap: 2, () => {
-    ui.label("{app.route.origin().name} → {app.route.destination().name}", bold, width: :fill)
+    ui.label("{route.origin().name} → {route.destination().name}", bold, width: :fill)
     ui.label(words.date_and_time(now))
     ui.label(progress(app.forecast.flight, now), bold)
   })
@@ -50,10 +63,23 @@ fn progress(flight: Flight, now: Moment) -> Text {
   "Lands in {words.countdown(flight.time_left(now))}"
 }
 
-fn status_line(flight: Flight, now: Moment) {
+fn status_line(app: App, now: Moment) {
+  ui.row(gap: 2, () => {
+    ui.label(whereabouts(app.forecast.flight, now), width: :fill)
+    if app.preview is some(preview) {
+      pace = if preview.pace is :paused { "paused" } else { "at {preview.pace.times}×" }
+      ui.label(" Preview {pace}, Esc for now ", Style { color: :yellow, reverse: true })
+    } else {
+      ui.label(
+        if app.plan.trip is none { "Flying by the clock" } else { "An invented trip" },
+        Style { dim: true },
+      )
+    }
+  })
+}
+
+fn whereabouts(flight: Flight, now: Moment) -> Text {
   pose = flight.pose_at(now)
   km_left = flight.length_km - flight.km_flown(now)
-  ui.label(
-    "{words.position(pose.position)}  {words.whole(pose.altitude)} m  {words.whole(km_left)} km to go"
-  )
+  "{words.position(pose.position)}  {words.whole(pose.altitude)} m  {words.whole(km_left)} km to go"
 }

@@ -1,9 +1,19 @@
 // A Session runs the view with no terminal.
+import ./app { Plan }
 import ./flight { airliner }
-import ./samples { at, place, route_over, seattle, tokyo }
+import ./places { Place }
+import ./route { Route }
+import ./samples { at, london, new_york, place, route_over, seattle, tokyo }
+import ./trips { Trip }
 
-fn screen(edit app: App, now: Moment) -> Text {
+fn flying(route: Route, landmarks: [Place], departure: Moment) -> App {
+  App.new(Plan { route, landmarks, cruise: airliner }, departure)
+}
+
+// Types the keys, and returns the text on the screen.
+fn screen(edit app: App, now: Moment, keys: Str = "") -> Text {
   var session = ui.Session.new((80, 24))
+  session.send_keys(keys)
   session
     .render((edit provider) => with ui.View = edit provider { show(edit app, now, :shaded) })
     .text()
@@ -11,7 +21,7 @@ fn screen(edit app: App, now: Moment) -> Text {
 
 test "the header counts down to the departure, and then to the landing" {
   departure = at("2027-01-09T12:00:00Z")
-  var app = App.new(route_over([tokyo, seattle]), [], departure, airliner)
+  var app = flying(route_over([tokyo, seattle]), [], departure)
   expect screen(edit app, departure - 5m).contains("Departs in 0:05:00")
   expect screen(edit app, app.forecast.flight.arrival - 2h).contains("Lands in 2:00:00")
   expect screen(edit app, app.forecast.flight.arrival).contains("Landed")
@@ -33,7 +43,7 @@ fn halves(text: Str) -> (Text, Text) {
 test "each panel has its own side's sunrise and landmarks" {
   departure = at("2027-01-09T18:00:00+09:00")
   landmarks = [place("Attu", 52.0, 173.0), place("Mount Rainier", 46.85, -121.76)]
-  var app = App.new(route_over([tokyo, (50.0, 175.0), seattle]), landmarks, departure, airliner)
+  var app = flying(route_over([tokyo, (50.0, 175.0), seattle]), landmarks, departure)
   (left, right) = halves(screen(edit app, app.forecast.sun_events[0].time - 7h))
   expect right.contains("Sunrise toward the nose   in 7:00:00")
   expect left.contains("Sunrise on the right      in 7:00:00")
@@ -45,7 +55,7 @@ test "each panel has its own side's sunrise and landmarks" {
 test "a landmark counts down, is in view, and goes" {
   departure = at("2027-01-09T12:00:00Z")
   route = route_over([(0.0, 0.0), (0.0, 20.0)])
-  var app = App.new(route, [place("Peak", 1.0, 10.0)], departure, airliner)
+  var app = flying(route, [place("Peak", 1.0, 10.0)], departure)
   (first, last) = (app.forecast.sightings[0].first, app.forecast.sightings[0].last)
   expect screen(edit app, first - 61s).contains("▲ Peak                    in 0:01:01")
   expect screen(edit app, last - 5m).contains("▲ Peak                now, for 5 min")
@@ -55,7 +65,82 @@ test "a landmark counts down, is in view, and goes" {
 test "landmarks that don't fit are counted" {
   departure = at("2027-01-09T12:00:00Z")
   landmarks = List.filled_by(9, i => place("Peak {i}", 1.0, 5.0 + F64(i)))
-  var app = App.new(route_over([(0.0, 0.0), (0.0, 20.0)]), landmarks, departure, airliner)
+  var app = flying(route_over([(0.0, 0.0), (0.0, 20.0)]), landmarks, departure)
   shown = screen(edit app, departure)
   expect shown.contains("Peak 2") and not shown.contains("Peak 3") and shown.contains("and 6 more")
+}
+
+const right_key = "\x1b[C"
+const left_key = "\x1b[D"
+const escape = "\x1b"
+
+fn red_eye() -> App {
+  flying(route_over([new_york, london]), trips.landmarks(), at("2027-01-10T03:00:00Z"))
+}
+
+test "the arrows look ahead and back, and Esc returns to the real time" {
+  var app = red_eye()
+  now = at("2027-01-10T04:00:00Z")
+  ahead = screen(edit app, now, "{right_key}{right_key}{right_key}{left_key}")
+  expect ahead.contains("04:20 UTC") and ahead.contains("Preview")
+  back = screen(edit app, now + 1m, escape)
+  expect back.contains("04:01 UTC") and not back.contains("Preview")
+}
+
+test "a preview runs at its own pace, and stops at each end of the flight" {
+  var app = red_eye()
+  now = at("2027-01-10T04:00:00Z")
+  expect screen(edit app, now, "++").contains("120×")
+  expect screen(edit app, now + 30s, "---").contains("05:00 UTC")
+  expect screen(edit app, now + 1h).contains("05:00 UTC")
+  expect screen(edit app, now + 1h, left_key.repeat(20) + right_key).contains("03:10 UTC")
+  expect screen(edit app, now + 1h, right_key.repeat(99)).contains("Landed")
+  expect screen(edit app, now + 1h, left_key).contains("Lands in 0:10:00")
+}
+
+test "a flight that hasn't left, or is long over, can be previewed" {
+  var app = red_eye()
+  expect screen(edit app, at("2026-01-01T00:00:00Z"), right_key).contains("2027-01-10 03:10 UTC")
+  app.return_to_now()
+  expect screen(edit app, at("2028-01-01T00:00:00Z"), left_key).contains("Lands in 0:10:00")
+}
+
+test "s and l jump to just before the next sunrise and the next landmark" {
+  var app = red_eye()
+  now = at("2027-01-10T03:00:00Z")
+  expect screen(edit app, now, "l").contains("Cape Cod                in 0:00:05")
+  expect screen(edit app, now, "l").contains("Mount Washington        in 0:00:05")
+  expect screen(edit app, now, "++s").contains("Sunrise toward the nose   in 0:00:05")
+  expect screen(edit app, now + 5s, "s").contains("The sun is already up")
+}
+
+test "t flies the next invented trip, but never replaces a route of one's own" {
+  now = at("2027-01-10T03:00:00Z")
+  var own = red_eye()
+  expect screen(edit own, now, "t").contains("A → B")
+
+  trip = Trip.auckland_santiago
+  var invented = App.new(Plan { route: trip.route(), trip, landmarks: [], cruise: airliner }, now)
+  expect screen(edit invented, now, "t").contains("Tokyo → Seattle")
+}
+
+test "any keys can be pressed at any time, on a screen of any size" (
+  size: (u8, u8),
+  presses: List<(u8, i16)>,
+  look: Look,
+) {
+  var app = flying(
+    route_over([(0.0, 179.0), (1.0, -179.0)]),
+    [place("Reef", 1.0, 180.0)],
+    at("2027-01-10T18:00:00Z"),
+  )
+  var session = ui.Session.new((Int(size.0), Int(size.1) / 4))
+  for (choice, seconds) in presses.first_items(8) {
+    wall = app.forecast.flight.start + 1s * seconds
+    frame =
+      session.render((edit provider) => with ui.View = edit provider { show(edit app, wall, look) })
+    if frame.columns >= 80 and frame.rows >= 24 { expect frame.text().contains("Right window") }
+    events = session.active_events()
+    if not events.is_empty() { session.send_event(events[choice % events.size]) }
+  }
 }
