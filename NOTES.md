@@ -14,4 +14,6 @@
    that will see it.
 3. If there's no sunrise to wait for, I'm told so. I'm never told so when there is one.
 4. Crossing the date line never breaks the drawn route, and never changes the time remaining.
-5. A half-written, damaged or late line in the position log never moves the aircraft.
+5. A half-written, damaged or late line in the position log never moves the aircraft. The one
+   exception is two lines in a row that go on from over an hour before the latest. Those mean that
+   the latest had the wrong date, and the display follows them.

@@ -1,0 +1,88 @@
+import ./samples { at }
+
+const first = "2027-01-09T12:00:00Z,10,179.9,11000\n"
+const second = "2027-01-09T12:01:00Z,10,-179.9,11000\n"
+
+fn log_of(text: Str) -> PositionLog {
+  var log = PositionLog.new()
+  log.add(text)
+  log
+}
+
+test "a header, blank lines, spaces and CR LF are all fine" {
+  log = log_of(
+    "\u{feff}Time, Latitude, Longitude, Altitude\r\n\r\n 2027-01-09T21:00:00+09:00, -5.5, 20, 300.5\r\n"
+  )
+  expect log.skipped_count == 0
+  expect log.latest
+    == Fix { time: at("2027-01-09T12:00:00Z"), position: globe.point(-5.5, 20.0), altitude: 300.5 }
+}
+
+test "a line counts only once it has ended" {
+  var log = log_of("{first}2027-01-09T12:01:00Z,10,-179.9,11")
+  expect log.latest == log_of(first).latest and log.skipped_count == 0
+  log.add("000\n")
+  expect log.latest == log_of(second).latest
+}
+
+test "it doesn't matter how the log is cut into pieces" (sizes: List<u8>) {
+  text = "{first}junk\n{second}{first}2027"
+  var log = PositionLog.new(), rest = text.bytes
+  for size in sizes {
+    piece = rest.first_items(size % 40)
+    log.add(piece)
+    rest = rest[piece.size..]
+  }
+
+  log.add(rest)
+  expect log == log_of(text)
+}
+
+test "a bad line is skipped and reported, and the next is read" {
+  (line, problem) = each(
+    ("2027-01-09T12:00:30Z,10,179", Problem.not_four_fields),
+    ("2027-01-09T12:00:30Z,10,179,112027-01-09T12:00:40Z,10,179,11000", Problem.not_four_fields),
+    ("2027-01-09T12:00:30,10,179,11000", Problem.bad_time),
+    ("2027-01-09T12:00:30Z,90.1,179,11000", Problem.bad_latitude),
+    ("2027-01-09T12:00:30Z,NaN,179,11000", Problem.bad_latitude),
+    ("2027-01-09T12:00:30Z,10,181,11000", Problem.bad_longitude),
+    ("2027-01-09T12:00:30Z,10,179,", Problem.bad_altitude),
+    ("2027-01-09T12:00:30Z,10,179,36000", Problem.bad_altitude),
+    ("2027-01-09T12:00:00Z,11,179,11000", Problem.late),
+    ("2027-01-09T11:59:00Z,11,179,11000", Problem.late),
+    ("1999-01-09T12:00:00Z,11,179,11000", Problem.late),
+  )
+
+  var log = log_of("{first}{line}\n")
+  expect log.latest == log_of(first).latest
+  expect log.last_skipped == Skipped { line_number: 2, problem } and log.skipped_count == 1
+  log.add(second)
+  expect log.latest == log_of(second).latest
+}
+
+test "no junk moves the aircraft" (junk: List<u8>) {
+  var log = log_of(first)
+  log.add(junk)
+  log.add("\n")
+  expect log.latest == log_of(first).latest
+}
+
+test "a run of late lines doesn't take the aircraft back" {
+  log = log_of("{second}2027-01-09T11:58:00Z,1,2,3\n2027-01-09T11:59:00Z,1,2,3\n{first}")
+  expect log.latest == log_of(second).latest and log.skipped_count == 3
+}
+
+test "a date far in the future doesn't freeze the aircraft" {
+  log = log_of("{first}2099-01-01T00:00:00Z,0,0,0\n2027-01-09T12:00:30Z,10,180,11000\n{second}")
+  expect log.latest == log_of(second).latest
+  expect log.trail == log_of("{first}{second}").trail
+}
+
+test "a long log is thinned out" {
+  var log = PositionLog.new()
+  for tick in 0..7200 {
+    log.add("{at("2027-01-09T12:00:00Z") + 500ms * tick},0,{F64(tick) / 1000.0},11000\n")
+  }
+
+  expect log.skipped_count == 0 and log.recent.size == 61 and log.trail.size == 80
+}
