@@ -46,6 +46,13 @@ pub fn Arc.after(self, km: F64) -> (Point, Point) {
   (@start * cos + @heading * sin, @heading * cos - @start * sin)
 }
 
+// Returns how far along the arc it comes nearest to `place`.
+pub fn Arc.nearest_km(self, place: Point) -> F64 {
+  (middle, heading) = @after(@length_km / 2.0)
+  past_middle = place.dot(heading).atan2(place.dot(middle)) * earth_radius_km
+  (@length_km / 2.0 + past_middle).clamp(0.0, @length_km)
+}
+
 // Returns the cosine of `horizon_degrees`. At sea level and below it, the horizon is underfoot.
 pub fn horizon_cosine(altitude: F64) -> F64 {
   earth_radius_km / (earth_radius_km + max(altitude, 0.0) / 1000.0)

@@ -29,3 +29,10 @@ pub const new_york = (40.64, -73.78)
 pub const london = (51.47, -0.45)
 pub const tokyo = (35.55, 139.78)
 pub const seattle = (47.45, -122.31)
+
+// Returns the line that an aircraft on this flight would log at `time`.
+pub fn log_line(flight: Flight, time: Moment) -> Text {
+  pose = flight.pose_at(time)
+  (north, east) = (globe.latitude(pose.position), globe.longitude(pose.position))
+  "{time},{north.to_fixed(6)},{east.to_fixed(6)},{pose.altitude.to_fixed(0)}\n"
+}

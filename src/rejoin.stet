@@ -1,0 +1,112 @@
+// Works out the rest of a flight from where the log says that the aircraft is.
+import ./flight { Cruise, Flight, Speed }
+import ./globe { Arc, Point, distance_km }
+import ./position_log { Fix, PositionLog }
+import ./route { Route, same_place_km }
+
+// Below this many km/h, an aircraft is taken to be on the ground.
+const flying_speed = 150.0
+
+// An aircraft that's on the ground this near its destination has arrived.
+const airfield_km = 8.0
+
+// The aircraft holds its logged course for this long before it turns back to the route. So what
+// the windows show now goes by where it's really pointing.
+const hours_on_course = 1.0 / 60.0
+
+// Level flight may include a step of 2,000 feet.
+const level_meters = 700.0
+
+// Returns the flight from the latest fix on, or none if the log has no fix yet.
+pub fn rest_of_flight(route: Route, planned: Cruise, log: PositionLog) -> Flight? {
+  claim (result is none) == (log.latest is none)
+  claim if result is some(rest) and log.latest is some(fix) { rest.start == fix.time }
+
+  fix = try log.latest
+  cruise = observed_cruise(log.recent) else planned
+  path =
+    path_ahead(route, fix.position, course(log.recent, fix), km_flown(route, log.trail), cruise)
+  Flight.new(path, fix.time, fix.altitude, cruise)
+}
+
+fn path_ahead(
+  route: Route,
+  position: Point,
+  heading: Point?,
+  flown_km: F64,
+  cruise: Cruise,
+) -> List<Point> {
+  waypoints = route.waypoints.map(place => place.point)
+  next = next_waypoint(waypoints, position, flown_km)
+  is_last_leg = next == waypoints.size - 1
+  km_to_next = distance_km(position, waypoints[next])
+  direct: List<Point> = [position] + waypoints[next..]
+
+  forward = heading
+    else return if is_last_leg and km_to_next < airfield_km { [position, position] } else { direct }
+  held = Arc { start: position, heading: forward, length_km: cruise.speed * hours_on_course }
+  if km_to_next < 2.0 * held.length_km and is_last_leg { return direct }
+
+  turning_point = held.after(held.length_km).0
+  [position, turning_point]
+    + waypoints[next_waypoint(waypoints, turning_point, flown_km + held.length_km)..]
+}
+
+// How much a kilometer of disagreement with the distance flown counts against a leg, compared with
+// a kilometer to the side of it. It's only meant to tell the way out from the way back.
+const progress_weight = 0.05
+
+// Returns the index of the waypoint that an aircraft at `position` is making for.
+fn next_waypoint(waypoints: [Point], position: Point, flown_km: F64) -> Size {
+  require waypoints.size >= 2
+
+  var next = 1, best_score = F64.infinity(), km_aside = 0.0, leg_starts_at = 0.0
+  for end in 1..waypoints.size {
+    leg = Arc.between(waypoints[end - 1], waypoints[end])
+    along = leg.nearest_km(position)
+    aside = distance_km(position, leg.after(along).0)
+    score = aside + progress_weight * (leg_starts_at + along - flown_km).abs()
+    if score < best_score { (next, best_score, km_aside) = (end, score, aside) }
+    leg_starts_at += leg.length_km
+  }
+
+  // An aircraft that's off the route doesn't swerve by more than about 45° to touch a waypoint.
+  while next < waypoints.size - 1
+      and distance_km(position, waypoints[next]) <= 1.4 * km_aside + same_place_km {
+    next += 1
+  }
+
+  next
+}
+
+// The distance flown, counting a straight line from the origin to where the log begins.
+fn km_flown(route: Route, trail: [Fix]) -> F64 {
+  first = trail.first() else return 0.0
+  distance_km(route.origin().point, first.position) + km_through(trail)
+}
+
+fn km_through(fixes: [Fix]) -> F64 {
+  var km = 0.0
+  for i in 1..fixes.size { km += distance_km(fixes[i - 1].position, fixes[i].position) }
+  km
+}
+
+fn hours_between(from: Fix, to: Fix) -> F64 { (to.time - from.time).float_seconds() / 3600.0 }
+
+// Returns the way that the aircraft is going, or none if it isn't known to be flying.
+fn course(recent: [Fix], latest: Fix) -> Point? {
+  before = try recent.last_where(fix => latest.time - fix.time >= position_log.recent_spacing)
+  arc = Arc.between(before.position, latest.position)
+  if arc.length_km < flying_speed * hours_between(before, latest) { return none }
+  arc.after(arc.length_km).1
+}
+
+// After a stretch of level flight, the log knows the wind and the height better than the plan did.
+fn observed_cruise(recent: [Fix]) -> Cruise? {
+  (first, last) = (try recent.first(), try recent.last())
+  if last.time - first.time < position_log.recent_span { return none }
+  if recent.any(fix => (fix.altitude - last.altitude).abs() > level_meters) { return none }
+  speed = km_through(recent) / hours_between(first, last)
+  if speed < flying_speed { return none }
+  Cruise { speed: try Speed.of(speed), altitude: last.altitude }
+}

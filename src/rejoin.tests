@@ -1,0 +1,105 @@
+import ./flight { airliner }
+import ./globe { point }
+import ./samples { at, log_line, route_over, seattle, tokyo }
+import ./window
+
+const noon = at("2027-01-09T12:00:00Z")
+
+// Each fix is the minutes since noon, the latitude, the longitude and the altitude.
+fn rest_after(places: [(F64, F64)], fixes: [(Int, F64, F64, F64)]) -> Flight {
+  var log = PositionLog.new()
+  for (minutes, north, east, altitude) in fixes {
+    log.add("{noon + 1m * minutes},{north},{east},{altitude}\n")
+  }
+
+  rest_of_flight(route_over(places), airliner, log) else panic("there's a fix")
+}
+
+test "an empty log says nothing of the flight" {
+  expect rest_of_flight(route_over([tokyo, seattle]), airliner, PositionLog.new()) is none
+}
+
+test "an aircraft that keeps to the plan keeps its landing time, all the way" {
+  places: List<(F64, F64)> = each(
+    [tokyo, (50.0, 160.0), (53.0, -170.0), seattle],
+    [seattle, (52.0, 180.0), tokyo],
+    [(70.0, 10.0), (70.0, -170.0)],                                // over the pole
+    [(0.0, 170.0), (0.0, -170.0), (0.0, 170.0)],                   // out and back
+    [(0.0, 0.0), (5.0, 5.0), (0.0, 5.0), (5.0, 0.0), (0.0, 0.0)],  // a figure of eight
+  )
+
+  route = route_over(places)
+  planned = Flight.planned(route, noon, airliner)
+  var log = PositionLog.new(), now = noon
+  while now < planned.arrival {
+    log.add(log_line(planned, now))
+    rest = rest_of_flight(route, airliner, log) else panic("there's a fix")
+
+    // Holding the course for a minute overshoots a sharp turn, and has to come back. The log cuts
+    // that corner too, which makes the aircraft seem a little slow.
+    slack = if route.origin().point == route.destination().point {
+      2m + planned.time_left(now) / 25
+    } else {
+      30s
+    }
+
+    expect (rest.arrival - planned.arrival).abs() <= slack
+    now += 20s
+  }
+}
+
+test "a tailwind brings the landing forward, once the aircraft is level" {
+  route = route_over([tokyo, seattle])
+  real = Flight.planned(route, noon, Cruise { speed: 1050.0, altitude: 9500.0 })
+  var log = PositionLog.new()
+  for minute in 0..=40 {
+    log.add(log_line(real, noon + 1m * minute))
+    rest = rest_of_flight(route, airliner, log) else panic("there's a fix")
+    if minute <= 12 { expect rest.cruise == airliner }
+    if minute >= 23 {
+      expect (rest.arrival - real.arrival).abs() < 5s and rest.cruise.altitude == 9500.0
+    }
+  }
+}
+
+test "a log that begins late in the flight doesn't go back for the waypoints that it missed" {
+  rest = rest_after([(0.0, 0.0), (0.0, 20.0), (3.0, 20.0), (3.0, 0.0)], [(0, 3.0, 5.0, 11_000.0)])
+  expect rest.length_km.is_near(555.0, 1.0)
+}
+
+test "an aircraft that's off the route doesn't swerve to touch a waypoint" {
+  rest = rest_after([(0.0, 0.0), (0.0, 10.0), (0.0, 20.0)], [(0, 1.0, 9.8, 11_000.0)])
+  expect rest.length_km.is_near(distance_km(point(1.0, 9.8), point(0.0, 20.0)), 0.001)
+}
+
+test "the sides go by the way that the aircraft is really pointing" {
+  // The route runs east, but the aircraft has turned west.
+  rest = rest_after([(0.0, 0.0), (0.0, 20.0)], [(0, 0.0, 10.1, 11_000.0), (1, 0.0, 10.0, 11_000.0)])
+  expect window.side_showing(rest.pose_at(rest.start + 30s), point(1.0, 10.0)) == :right
+  expect window.side_showing(rest.pose_at(rest.start + 5m), point(1.0, 10.0)) == :left
+}
+
+test "waiting at the gate isn't a cruise, and at the far gate the flight is over" {
+  places = [(0.0, 0.0), (0.0, 20.0), (0.0, 0.0)]
+  waiting = rest_after(places, [(0, 0.01, 0.0, 20.0), (30, 0.01, -0.01, 20.0)])
+  expect waiting.cruise == airliner and waiting.length_km.is_near(4449.0, 2.0)
+  parked = rest_after(places[..2], [(0, 0.01, 19.98, 20.0), (1, 0.01, 19.98, 20.0)])
+  expect parked.arrival == parked.start
+}
+
+type Degrees = Int where -90 <= it <= 90
+
+test "whatever the log says, the flight starts at its latest position" (
+  fixes: List<(u8, Degrees, Degrees, u8)>,
+) {
+  var log = PositionLog.new()
+  for (minutes, north, east, height) in fixes {
+    log.add("{noon + 1m * minutes},{north},{east * 2},{Int(height) * 100 - 500}\n")
+  }
+
+  rest = rest_of_flight(route_over([(0.0, 0.0), (0.0, 90.0), (10.0, 180.0)]), airliner, log)
+  expect (rest is none) == fixes.is_empty()
+  if rest is some(flight) and log.latest is some(fix) {
+    expect distance_km(flight.pose_at(fix.time).position, fix.position) < 1.0
+  }
+}
