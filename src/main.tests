@@ -10,7 +10,7 @@ fn disk_with_route() -> FakeDisk {
 }
 
 with Env = FakeEnv { vars: Map(), arguments: ["route.csv"] },
-  Fs, Disk = disk_with_route(),
+  Fs, Disk, FileInfo, FileControl = disk_with_route(),
   Log = FakeLog.new(),
   Signals = FakeSignals.new(),
   Stdin = FakeStdin { input: [], stays_open: true },

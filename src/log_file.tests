@@ -1,0 +1,53 @@
+import system { FakeDisk }
+
+with Fs, Disk, FileInfo, FileControl = FakeDisk.new()
+
+fn line(minute: Int) -> Text { "2027-01-09T12:{minute.zero_pad(2)}:00Z,0,{minute},11000\n" }
+
+// Writes the file, and returns the minute of the latest fix once it has been read.
+fn minute_after(edit follower: LogFile, contents: Str) -> Int? {
+  Fs.write_file("log.csv", contents)
+  follower.catch_up("log.csv")
+  (try follower.log.latest).time.seconds() / 60 % 60
+}
+
+test "each line is read once, even if it's written in two parts" {
+  run_as_written()
+  var follower = LogFile.new()
+  expect minute_after(edit follower, "") is none
+  expect minute_after(edit follower, line(1)) == 1
+  expect minute_after(edit follower, line(1) + line(2)[..28]) == 1
+  expect minute_after(edit follower, line(1) + line(2) + line(3)) == 3
+  expect minute_after(edit follower, line(1) + line(2) + line(3)) == 3
+  expect follower.log.skipped_count == 0 and follower.log.trail.size == 3
+}
+
+test "a file that's replaced is read from the top, whether it's shorter, as long or longer" {
+  run_as_written()
+  var follower = LogFile.new()
+  expect minute_after(edit follower, line(40) + line(41)) == 41
+  count = each(1, 2, 9)
+  expect minute_after(edit follower, List.filled_by(count, i => line(10 + i)).join("")) == 9 + count
+  expect follower.log.skipped_count == 0 and follower.log.trail.size == count
+}
+
+test "a file that goes missing keeps what it said" {
+  run_as_written()
+  var follower = LogFile.new()
+  _ = minute_after(edit follower, line(1))
+  io.remove("log.csv")
+  expect follower.catch_up("log.csv") fails io.Error { reason: :missing, .. }
+  expect follower.log.latest is not none
+}
+
+test "a read that fails loses nothing, and repeats nothing" {
+  var follower = LogFile.new()
+  Fs.write_file("log.csv", List.filled_by(9, i => line(i)).join(""))
+  simulate(
+    () => for _ in 0..2 {
+      follower.catch_up("log.csv") catch _ {}
+    }
+  )
+  follower.catch_up("log.csv")
+  expect follower.log.skipped_count == 0 and follower.log.trail.size == 9
+}
