@@ -2,34 +2,70 @@
 // the screen. `wall` is always the time on the computer's clock.
 import ./flight { Cruise, Flight }
 import ./forecast { Forecast }
+import ./globe { Point }
 import ./places { Place }
+import ./position_log { PositionLog }
 import ./preview { Pace, Preview }
 import ./projection { Zoom }
+import ./rejoin
 import ./route { Route }
+import ./tracking { Tracking }
 import ./trips { Trip }
 
 // A jump to an event stops this long before it, so that it can be watched.
 const lead_time = 5s
 
 // `trip` is the invented trip that the route belongs to, if it does.
-pub data Plan { route: Route, trip: Trip? = none, landmarks: List<Place>, cruise: Cruise }
+pub data Plan {
+  route: Route,
+  trip: Trip? = none,
+  landmarks: List<Place>,
+  cruise: Cruise,
+  departure: Moment,
+}
 
 // The state is copied for every event, so its large parts are Frozen.
 pub type App {
   pub readonly plan: Frozen<Plan>,
   pub readonly forecast: Frozen<Forecast>,
+  pub readonly tracking: Tracking? = none,  // none if there's no log to follow
   pub readonly preview: Preview? = none,
   pub zoom: Zoom = :route,
 }
 
-pub fn App.new(take plan: Plan, departure: Moment) -> App {
-  forecast = Forecast.new(Flight.planned(plan.route, departure, plan.cruise), plan.landmarks)
+fn Plan.flight(self) -> Flight { Flight.planned(@route, @departure, @cruise) }
+
+pub fn App.new(take plan: Plan) -> App {
+  forecast = Forecast.new(plan.flight(), plan.landmarks)
   App { plan: Frozen.of(plan), forecast: Frozen.of(forecast) }
 }
 
+// Takes in what the log says so far, and why the rest of it can't be read, if it can't. Until the
+// log has a fix, the plan is flown by the clock.
+pub fn App.follow(edit self, log: PositionLog, read_error: Text?, wall: Moment) {
+  previous = @tracking?.log.latest
+  var clock_offset = @tracking?.clock_offset else 0s
+  if log.latest != previous {
+    rest = rejoin.rest_of_flight(@plan.route, @plan.cruise, log)
+    clock_offset = rest.map(flight => tracking.clock_offset(flight, previous is none, wall)) else 0s
+    @forecast = Frozen.of(Forecast.new(rest else @plan.flight(), @plan.landmarks))
+  }
+
+  @tracking = Tracking { log, clock_offset, read_error }
+}
+
+// Returns the way from the origin to where the forecast starts.
+pub fn App.trail(self) -> List<Point> {
+  logged = @tracking else return []
+  [@plan.route.origin().point] + logged.log.trail.map(fix => fix.position)
+}
+
+// Returns the time on board.
+pub fn App.now(self, wall: Moment) -> Moment { wall + (@tracking?.clock_offset else 0s) }
+
 // Returns the moment that the screen describes.
 pub fn App.shown_time(self, wall: Moment) -> Moment {
-  if @preview is some(preview) { preview.time_at(@forecast.flight, wall) } else { wall }
+  if @preview is some(preview) { preview.time_at(@forecast.flight, wall) } else { @now(wall) }
 }
 
 pub fn App.pace(self) -> Pace { @preview?.pace else :real }
@@ -61,10 +97,19 @@ fn App.look_at_next(edit self, times: [Moment], wall: Moment) {
 
 pub fn App.return_to_now(edit self) { @preview = none }
 
+pub fn App.can_change_trip(self) -> Bool { @plan.trip is not none and @tracking is none }
+
 // Takes off on the next of the invented trips.
 pub fn App.next_trip(edit self, wall: Moment) {
   current = @plan.trip else return
   trip = Trip.all[(Int(current) + 1) % Trip.all.size]
-  plan = Plan { route: trip.route(), trip, landmarks: @plan.landmarks, cruise: @plan.cruise }
-  self = App { ..App.new(plan, wall), zoom: @zoom }
+  plan = Plan {
+    route: trip.route(),
+    trip,
+    landmarks: @plan.landmarks,
+    cruise: @plan.cruise,
+    departure: wall,
+  }
+
+  self = App { ..App.new(plan), zoom: @zoom }
 }

@@ -83,21 +83,8 @@ fn Flight.altitude_after(self, km: F64) -> F64 {
   min(min(climbing, ceiling), (@length_km - km) * slope)
 }
 
-// Points that are this close can be joined by straight lines on a map.
-const path_step_km = 40.0
-
-// Returns points along the flight between two distances from its start, including both ends.
-pub fn Flight.path(self, from_km: F64, to_km: F64) -> List<Point> {
-  var points = List<Point>()
-  for leg in @legs {
-    first = max(from_km - leg.starts_at_km, 0.0)
-    last = min(to_km - leg.starts_at_km, leg.arc.length_km)
-    var km = first
-    while km < last {
-      points.push(leg.arc.after(km).0)
-      km += path_step_km
-    }
-  }
-
-  points + [@pose_after(to_km).position]
+// Returns the corners of the flight between two distances from its start, including both ends.
+pub fn Flight.corners(self, from_km: F64, to_km: F64) -> List<Point> {
+  turns = @legs.filter(leg => from_km < leg.starts_at_km < to_km).map(leg => leg.arc.start)
+  [@pose_after(from_km).position] + turns + [@pose_after(to_km).position]
 }

@@ -60,11 +60,12 @@ test "a path takes as long wherever the date line falls" (
 
 test "the path to draw has short steps, and goes through each waypoint" {
   flight = flight_over([tokyo, (50.0, 180.0), seattle], noon)
-  path = flight.path(0.0, flight.length_km)
+  path = globe.curve_through(flight.corners(0.0, flight.length_km))
   for i in 1..path.size { expect distance_km(path[i - 1], path[i]) < 40.001 }
   for (north, east) in [tokyo, (50.0, 180.0), seattle] {
     expect path.any(each => distance_km(each, point(north, east)) < 0.001)
   }
 
-  expect flight.path(100.0, 100.0).size == 1 and flight.path(100.0, 200.0).size == 4
+  expect globe.curve_through(flight.corners(100.0, 100.0)).size == 1
+  expect globe.curve_through(flight.corners(100.0, 200.0)).size == 4
 }

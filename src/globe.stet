@@ -53,6 +53,24 @@ pub fn Arc.nearest_km(self, place: Point) -> F64 {
   (@length_km / 2.0 + past_middle).clamp(0.0, @length_km)
 }
 
+// Points that are this close can be joined by straight lines on a map.
+const curve_step_km = 40.0
+
+// Returns points along the great circles from each corner to the next, with the corners themselves.
+pub fn curve_through(corners: [Point]) -> List<Point> {
+  var points = List<Point>()
+  for i in 1..corners.size {
+    arc = Arc.between(corners[i - 1], corners[i])
+    var km = 0.0
+    while km < arc.length_km {
+      points.push(arc.after(km).0)
+      km += curve_step_km
+    }
+  }
+
+  points + corners.last_items(1)
+}
+
 // Returns the cosine of `horizon_degrees`. At sea level and below it, the horizon is underfoot.
 pub fn horizon_cosine(altitude: F64) -> F64 {
   earth_radius_km / (earth_radius_km + max(altitude, 0.0) / 1000.0)

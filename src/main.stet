@@ -10,6 +10,7 @@ import extra/term_ui as ui
 import ./app { App, Plan }
 import ./flight { Altitude, Cruise, Speed, airliner }
 import ./light { Look }
+import ./log_file { LogFile }
 import ./places { Place }
 import ./route { Route }
 import ./trips { Trip }
@@ -20,10 +21,13 @@ data Options {
   route: cli.File?,  // a CSV file of the places to fly over, with name,latitude,longitude
   trip: Trip?,  // an invented trip to fly, in place of a route
   landmarks: cli.File?,  // a CSV file of the places to look out for, with the same columns
+  log: cli.File?,  // a file of time,latitude,longitude,altitude lines to follow as it grows
   depart: Moment?,  // when it leaves, such as 2027-01-09T22:30:00+09:00, if that isn't now
   speed: Speed = airliner.speed,  // the ground speed in km/h
   altitude: Altitude = airliner.altitude,  // the cruising height in meters
-} where route is none or trip is none, "give a ROUTE or a --trip, but not both"
+}
+  where route is none or trip is none, "give a ROUTE or a --trip, but not both",
+    log is none or route is not none or trip is not none, "--log needs a ROUTE or a --trip"
 
 Options is cli.Cli {
   route as "ROUTE",
@@ -35,6 +39,10 @@ Options is cli.Cli {
 
 // How long the program has to finish after a signal such as SIGTERM.
 const time_to_stop = 5s
+
+const log_interval = 1s
+
+type State { app: App, log_file: LogFile = LogFile.new() }
 
 type BadFile { message: LogLine }
 
@@ -57,19 +65,31 @@ fn load(options: Options) -> App {
   landmarks = if options.landmarks is some(file) { load_landmarks(file) } else { trips.landmarks() }
   departure = options.depart else Clock.now()
   if options.route is some(file) {
-    return App.new(Plan { route: load_route(file), landmarks, cruise }, departure)
+    return App.new(Plan { route: load_route(file), landmarks, cruise, departure })
   }
 
   trip = options.trip else trips.choose(departure, cruise)
-  App.new(Plan { route: trip.route(), trip, landmarks, cruise }, departure)
+  App.new(Plan { route: trip.route(), trip, landmarks, cruise, departure })
+}
+
+// The flight goes on whatever happens to the log, so a failure is shown, and the read is tried
+// again.
+fn read_log(edit state: State, path: Path) {
+  var read_error: Text? = none
+  state.log_file.catch_up(path) catch e { read_error = "{e}" }
+  state.app.follow(state.log_file.log, read_error, Clock.now())
 }
 
 // Takes over the terminal, runs the view until it ends, and then puts the terminal back.
-fn run_on_screen(edit app: App) -> ui.Ending {
+fn run_on_screen(take app: App, log: Path?) -> ui.Ending {
+  var state = State { app }
+  if log is some(path) { read_log(edit state, path) }
+
   look: Look = if terminal.palette(:output) is :ansi256 | :true_color { :colored } else { :shaded }
   (ending, received) = terminal.full_screen(time_to_stop, screen => with ScreenIo = screen.io() {
-    ui.run(edit app, (edit draft, edit provider) => with ui.View = edit provider {
-      view.show(edit draft, Clock.now(), look)
+    ui.run(edit state, (edit draft, edit provider) => with ui.View = edit provider {
+      if log is some(path) and ui.every("log", log_interval) { read_log(edit draft, path) }
+      view.show(edit draft.app, Clock.now(), look)
     })
   })
 
@@ -80,14 +100,14 @@ fn run_on_screen(edit app: App) -> ui.Ending {
 
 fn main() -> u8 {
   options = cli.read<Options>("sunrise") catch e { return cli.report(e) }
-  var app = load(options) catch e {
+  app = load(options) catch e {
     return match e {
       BadFile(problem) => io.report(1, "sunrise: {problem.message}")
       io.Error(problem) => io.report(1, "sunrise: {problem}")
     }
   }
 
-  ending = run_on_screen(edit app) catch e {
+  ending = run_on_screen(app, options.log?.path()) catch e {
     return io.report(1, "sunrise: can't use the terminal: {e}")
   }
 

@@ -1,6 +1,7 @@
 // These tests run the real main on a fake terminal. Time is simulated, so waiting takes no time.
 import sockets { FakeSignals }
 import system { FakeDisk, FakeEnv, FakeLog, FakeStdin, FakeStdout }
+import tasks
 import unix { FakeTerminal }
 
 fn disk_with_route() -> FakeDisk {
@@ -86,4 +87,31 @@ test "a route and a trip together are refused" {
   run_as_written()
   Env.arguments = ["route.csv", "--trip", "new-york-london"]
   expect main() == 2 and Log.lines[0].contains("not both")
+}
+
+test "a log is followed from before it exists, through a bad line and a silence" {
+  run_as_written()
+  Env.arguments = ["route.csv", "--log", "log.csv"]
+  Stdin.after(5m, "q")
+  fix = "{Clock.now() + 10s},51,-179.5,10500\n"
+  (exit_code, _) = tasks.all(
+    () => main(),
+    () => {
+      _ = tasks.sleep(10s)
+      expect Stdout.out.contains("Can't read the log") and Stdout.out.contains("No position yet")
+      Fs.write_file("log.csv", fix)
+      _ = tasks.sleep(10s)
+      expect Stdout.out.contains("51.0°N 179.5°W") and Stdout.out.contains("Following the log")
+      Fs.write_file("log.csv", "{fix}oops\n")
+    },
+  )
+
+  expect exit_code == 0 and Stdout.out.contains("Skipped log line 2: expected time,")
+  expect Stdout.out.contains("Estimated, no position for 3 min")
+}
+
+test "a log needs a route" {
+  run_as_written()
+  Env.arguments = ["--log", "log.csv"]
+  expect main() == 2 and Log.lines[0].contains("--log needs")
 }

@@ -23,15 +23,22 @@ const horizon_tint = rgb(90.0, 230.0, 255.0)
 
 const arrows = ["→", "↗", "↑", "↖", "←", "↙", "↓", "↘"]
 
-pub data Scene { route: read Route, forecast: read Forecast, now: Moment, zoom: Zoom }
+// `trail` is the way from the origin to where the forecast's flight starts.
+pub data Scene {
+  route: read Route,
+  trail: List<Point> = [],
+  forecast: read Forecast,
+  now: Moment,
+  zoom: Zoom,
+}
 
 pub fn draw(edit frame: Frame, scene: Scene, look: Look) {
   if frame.columns == 0 or frame.rows == 0 { return }
   flight = scene.forecast.flight
   pose = flight.pose_at(scene.now)
   km = flight.km_flown(scene.now)
-  behind = flight.path(0.0, km)
-  path = projection.unroll(behind + flight.path(km, flight.length_km))
+  behind = globe.curve_through(scene.trail + flight.corners(0.0, km))
+  path = projection.unroll(behind + globe.curve_through(flight.corners(km, flight.length_km)))
   aircraft = behind.size - 1
 
   // A cell is about twice as tall as it's wide.

@@ -7,6 +7,7 @@ import ./flight { Flight }
 import ./light { Look }
 import ./map
 import ./panel
+import ./status
 import ./window { Side }
 import ./words
 
@@ -24,11 +25,18 @@ pub fn show(edit app: App, wall: Moment, look: Look) {
 
   now = app.shown_time(wall)
   header(app, now)
-  scene = map.Scene { route: app.plan.route, forecast: app.forecast, now, zoom: app.zoom }
+  scene = map.Scene {
+    route: app.plan.route,
+    trail: app.trail(),
+    forecast: app.forecast,
+    now,
+    zoom: app.zoom,
+  }
+
   ui.canvas((edit frame) => map.draw(edit frame, scene, look))
   ui.label(advice.at(app.forecast, now).sentence(now), bold, align: :center)
   ui.row(() => for side in Side.all { panel.show(app.forecast, side, now, panel_rows) })
-  status_line(app, now)
+  status.show(app, wall)
   ui.key_help()
 }
 
@@ -44,7 +52,7 @@ fn handle_keys(edit app: App, wall: Moment) {
   if ui.is_pressed(:char('-'), help: "slow") { app.set_pace(app.pace().slower, wall) }
   if ui.is_pressed(:escape) { app.return_to_now() }
   if ui.is_pressed(:char('z'), help: "zoom") { app.zoom = app.zoom.next }
-  if app.plan.trip is not none and ui.is_pressed(:char('t'), help: "trip") { app.next_trip(wall) }
+  if app.can_change_trip() and ui.is_pressed(:char('t'), help: "trip") { app.next_trip(wall) }
   if ui.is_pressed(:char('q'), help: "quit") { ui.quit() }
 }
 
@@ -61,25 +69,4 @@ fn progress(flight: Flight, now: Moment) -> Text {
   if now >= flight.arrival { return "Landed" }
   if now < flight.start { return "Departs in {words.countdown(flight.start - now)}" }
   "Lands in {words.countdown(flight.time_left(now))}"
-}
-
-fn status_line(app: App, now: Moment) {
-  ui.row(gap: 2, () => {
-    ui.label(whereabouts(app.forecast.flight, now), width: :fill)
-    if app.preview is some(preview) {
-      pace = if preview.pace is :paused { "paused" } else { "at {preview.pace.times}×" }
-      ui.label(" Preview {pace}, Esc for now ", Style { color: :yellow, reverse: true })
-    } else {
-      ui.label(
-        if app.plan.trip is none { "Flying by the clock" } else { "An invented trip" },
-        Style { dim: true },
-      )
-    }
-  })
-}
-
-fn whereabouts(flight: Flight, now: Moment) -> Text {
-  pose = flight.pose_at(now)
-  km_left = flight.length_km - flight.km_flown(now)
-  "{words.position(pose.position)}  {words.whole(pose.altitude)} m  {words.whole(km_left)} km to go"
 }

@@ -7,7 +7,7 @@ import ./samples { at, london, new_york, place, route_over, seattle, tokyo }
 import ./trips { Trip }
 
 fn flying(route: Route, landmarks: [Place], departure: Moment) -> App {
-  App.new(Plan { route, landmarks, cruise: airliner }, departure)
+  App.new(Plan { route, landmarks, cruise: airliner, departure })
 }
 
 // Types the keys, and returns the text on the screen.
@@ -120,7 +120,8 @@ test "t flies the next invented trip, but never replaces a route of one's own" {
   expect screen(edit own, now, "t").contains("A → B")
 
   trip = Trip.auckland_santiago
-  var invented = App.new(Plan { route: trip.route(), trip, landmarks: [], cruise: airliner }, now)
+  var invented =
+    App.new(Plan { route: trip.route(), trip, landmarks: [], cruise: airliner, departure: now })
   expect screen(edit invented, now, "t").contains("Tokyo → Seattle")
 }
 
