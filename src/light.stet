@@ -11,6 +11,8 @@ pub Rgb is vector
 
 pub fn rgb(red: F64, green: F64, blue: F64) -> Rgb { Rgb { red, green, blue } }
 
+pub const white = rgb(255.0, 255.0, 255.0)
+
 // A share that's outside 0 to 1 gives the color at that end.
 pub fn Rgb.toward(self, other: Rgb, share: F64) -> Rgb {
   self + (other - self) * share.clamp(0.0, 1.0)

@@ -5,14 +5,13 @@ import ./flight { Pose }
 import ./forecast { Forecast }
 import ./globe { Point }
 import ./land { Parallel }
-import ./light { Look, rgb }
+import ./light { Look, rgb, white }
 import ./picture { Picture, Pixel }
 import ./projection { Spot, Viewport, Zoom }
 import ./route { Route }
 import ./sun
 import ./window { Side }
 
-const white = rgb(255.0, 255.0, 255.0)
 const flown_ink = rgb(255.0, 96.0, 96.0)
 const grid_ink = rgb(140.0, 160.0, 196.0)
 const sun_ink = rgb(255.0, 232.0, 80.0)

@@ -1,4 +1,5 @@
-const white = light.rgb(255.0, 255.0, 255.0)
+import ./light { white }
+
 const black = light.rgb(0.0, 0.0, 0.0)
 
 fn blank(columns: Size, rows: Size) -> Picture {

@@ -8,6 +8,7 @@ import ./light { Look }
 import ./map
 import ./panel
 import ./status
+import ./timeline
 import ./window { Side }
 import ./words
 
@@ -34,6 +35,7 @@ pub fn show(edit app: App, wall: Moment, look: Look) {
   }
 
   ui.canvas((edit frame) => map.draw(edit frame, scene, look))
+  timeline.show(app.forecast, now, look)
   ui.label(advice.at(app.forecast, now).sentence(now), bold, align: :center)
   ui.row(() => for side in Side.all { panel.show(app.forecast, side, now, panel_rows) })
   status.show(app, wall)

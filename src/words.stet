@@ -19,9 +19,11 @@ pub fn minutes(left: Duration) -> Text {
 }
 
 // Every time is shown in UTC, which doesn't jump at a time zone or at the date line.
-pub fn date_and_time(moment: Moment) -> Text {
-  clock = time.time_of_day(moment)
-  "{time.date(moment)} {clock.hour.zero_pad(2)}:{clock.minute.zero_pad(2)} UTC"
+pub fn date_and_time(moment: Moment) -> Text { "{time.date(moment)} {clock(moment)} UTC" }
+
+pub fn clock(moment: Moment) -> Text {
+  parts = time.time_of_day(moment)
+  "{parts.hour.zero_pad(2)}:{parts.minute.zero_pad(2)}"
 }
 
 pub fn whole(amount: F64) -> Text {
