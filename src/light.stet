@@ -12,6 +12,7 @@ pub Rgb is vector
 pub fn rgb(red: F64, green: F64, blue: F64) -> Rgb { Rgb { red, green, blue } }
 
 pub const white = rgb(255.0, 255.0, 255.0)
+pub const landmark_ink = rgb(170.0, 255.0, 190.0)
 
 // A share that's outside 0 to 1 gives the color at that end.
 pub fn Rgb.toward(self, other: Rgb, share: F64) -> Rgb {
@@ -44,7 +45,7 @@ pub const land = Palette {
   day: rgb(92.0, 142.0, 78.0),
 }
 
-const twilight_degrees = 10.0
+pub const twilight_degrees = 10.0
 const dawn_degrees = 7.0
 
 // The color fades on each side of the line between day and night, but jumps at the line itself.

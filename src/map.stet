@@ -5,7 +5,7 @@ import ./flight { Pose }
 import ./forecast { Forecast }
 import ./globe { Point }
 import ./land { Parallel }
-import ./light { Look, rgb, white }
+import ./light { Look, landmark_ink, rgb, white }
 import ./picture { Picture, Pixel }
 import ./projection { Spot, Viewport, Zoom }
 import ./route { Route }
@@ -13,9 +13,8 @@ import ./sun
 import ./window { Side }
 
 const flown_ink = rgb(255.0, 96.0, 96.0)
-const grid_ink = rgb(140.0, 160.0, 196.0)
 const sun_ink = rgb(255.0, 232.0, 80.0)
-const landmark_ink = rgb(170.0, 255.0, 190.0)
+const grid_ink = rgb(140.0, 160.0, 196.0)
 
 // The ground inside the aircraft's horizon is tinted with this.
 const horizon_tint = rgb(90.0, 230.0, 255.0)

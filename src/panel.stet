@@ -2,6 +2,8 @@
 import extra/term_ui as ui
 import extra/tui { Style }
 import ./forecast { Forecast }
+import ./light { Look }
+import ./outlook
 import ./sightings { Sighting }
 import ./sun
 import ./sun_events { Crossing }
@@ -16,10 +18,26 @@ const muted = Style { dim: true }
 // `detail` is at the right edge, and is never cut short to make room for `title`.
 data Line { title: Text, detail: Text = "", style: Style = Style {} }
 
-// `rows` is the number of lines inside the border.
-pub fn show(forecast: Forecast, side: Side, now: Moment, rows: Size) {
-  ui.panel(side.title, width: :fill, height: :fixed(rows + 2), padding: (1, 0), () => {
-    for line in lines(forecast, side, now, rows) {
+// How the rows inside the border are shared.
+pub data Layout { picture_rows: Size, text_rows: Size }
+
+// A short screen has no room for the view from the window.
+pub table layout(screen_rows: Size) -> Layout {
+  0..=19  => Layout { picture_rows: 0, text_rows: 3 }
+  20..=29 => Layout { picture_rows: 0, text_rows: 6 }
+  30..=39 => Layout { picture_rows: 5, text_rows: 6 }
+  40..=49 => Layout { picture_rows: 7, text_rows: 7 }
+  else    => Layout { picture_rows: 9, text_rows: 9 }
+}
+
+pub fn show(forecast: Forecast, side: Side, now: Moment, rows: Layout, look: Look) {
+  height = rows.picture_rows + rows.text_rows + 2
+  ui.panel(side.title, width: :fill, height: :fixed(height), padding: (1, 0), () => {
+    ui.canvas(
+      height: :fixed(rows.picture_rows),
+      (edit frame) => outlook.draw(edit frame, forecast, side, now, look),
+    )
+    for line in lines(forecast, side, now, rows.text_rows) {
       ui.row(gap: 1, () => {
         ui.label(line.title, line.style, width: :fill)
         if not line.detail.is_empty() { ui.label(line.detail, line.style) }

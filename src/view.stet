@@ -13,7 +13,6 @@ import ./window { Side }
 import ./words
 
 const look_step = 10m
-const panel_rows = 6
 
 const bold = Style { bold: true }
 
@@ -24,6 +23,10 @@ pub fn show(edit app: App, wall: Moment, look: Look) {
   _ = ui.every("redraw", if app.pace().times > 1 { 100ms } else { 250ms })
   handle_keys(edit app, wall)
 
+  ui.with_size((_, rows) => display(app, wall, panel.layout(rows), look))
+}
+
+fn display(app: App, wall: Moment, panel_rows: panel.Layout, look: Look) {
   now = app.shown_time(wall)
   header(app, now)
   scene = map.Scene {
@@ -37,7 +40,7 @@ pub fn show(edit app: App, wall: Moment, look: Look) {
   ui.canvas((edit frame) => map.draw(edit frame, scene, look))
   timeline.show(app.forecast, now, look)
   ui.label(advice.at(app.forecast, now).sentence(now), bold, align: :center)
-  ui.row(() => for side in Side.all { panel.show(app.forecast, side, now, panel_rows) })
+  ui.row(() => for side in Side.all { panel.show(app.forecast, side, now, panel_rows, look) })
   status.show(app, wall)
   ui.key_help()
 }
