@@ -148,7 +148,13 @@ pub fn Picture.draw(self, edit frame: Frame, look: Look) {
     for grapheme in unicode.graphemes(label.text) {
       if column >= @columns { break }
       style = @cells[label.row * @columns + column].style(label.ink, look)
-      frame.put(column, label.row, grapheme, Style { ..style, reverse: label.is_reversed })
+      reversed = Style {
+        ..style,
+        background: if look is :colored { :black } else { :usual },
+        reverse: true,
+      }
+
+      frame.put(column, label.row, grapheme, if label.is_reversed { reversed } else { style })
       column += tui.display_width(grapheme)
     }
   }

@@ -1,6 +1,6 @@
 // What the screen shows, and what each key does.
 import extra/term_ui as ui
-import extra/tui { Style }
+import extra/tui { Run, Style }
 import ./advice
 import ./app { App }
 import ./flight { Flight }
@@ -13,6 +13,16 @@ import ./window { Side }
 import ./words
 
 const look_step = 10m
+
+const key_list = [
+  ("q", "quit"),
+  ("← →", "time"),
+  ("+ -", "speed"),
+  ("s", "next sun"),
+  ("l", "next landmark"),
+  ("z", "zoom"),
+  ("t", "trip"),
+]
 
 const bold = Style { bold: true }
 
@@ -38,27 +48,39 @@ fn display(app: App, wall: Moment, panel_rows: panel.Layout, look: Look) {
   }
 
   ui.canvas((edit frame) => map.draw(edit frame, scene, look))
-  timeline.show(app.forecast, now, look)
   ui.label(advice.at(app.forecast, now).sentence(now), bold, align: :center)
+  timeline.show(app.forecast, now, look)
   ui.row(() => for side in Side.all { panel.show(app.forecast, side, now, panel_rows, look) })
   status.show(app, wall)
-  ui.key_help()
+  key_help(app)
 }
 
 fn handle_keys(edit app: App, wall: Moment) {
-  if ui.is_pressed(:left, help: "back") { app.look_by(-look_step, wall) }
-  if ui.is_pressed(:right, help: "ahead") { app.look_by(look_step, wall) }
-  if ui.is_pressed(:char('s'), help: "sun") { app.look_at_next_sun(wall) }
-  if ui.is_pressed(:char('l'), help: "sight") { app.look_at_next_landmark(wall) }
-  if ui.is_pressed(:char('+'), help: "fast") or ui.is_pressed(:char('=')) {
+  if ui.is_pressed(:left) { app.look_by(-look_step, wall) }
+  if ui.is_pressed(:right) { app.look_by(look_step, wall) }
+  if ui.is_pressed(:char('s')) { app.look_at_next_sun(wall) }
+  if ui.is_pressed(:char('l')) { app.look_at_next_landmark(wall) }
+  if ui.is_pressed(:char('+')) or ui.is_pressed(:char('=')) {
     app.set_pace(app.pace().faster, wall)
   }
 
-  if ui.is_pressed(:char('-'), help: "slow") { app.set_pace(app.pace().slower, wall) }
+  if ui.is_pressed(:char('-')) { app.set_pace(app.pace().slower, wall) }
   if ui.is_pressed(:escape) { app.return_to_now() }
-  if ui.is_pressed(:char('z'), help: "zoom") { app.zoom = app.zoom.next }
-  if app.can_change_trip() and ui.is_pressed(:char('t'), help: "trip") { app.next_trip(wall) }
-  if ui.is_pressed(:char('q'), help: "quit") { ui.quit() }
+  if ui.is_pressed(:char('z')) { app.zoom = app.zoom.next }
+  if app.can_change_trip() and ui.is_pressed(:char('t')) { app.next_trip(wall) }
+  if ui.is_pressed(:char('q')) { ui.quit() }
+}
+
+// The library's own help would list the arrows as "left" and "right", which here mean the windows.
+fn key_help(app: App) {
+  var runs = List<Run>()
+  for (keys, action) in key_list {
+    if keys == "t" and not app.can_change_trip() { continue }
+    runs.push(Run { text: keys, style: bold })
+    runs.push(Run { text: " {action}  ", style: Style { dim: true } })
+  }
+
+  ui.styled_text(runs, wraps: false)
 }
 
 fn header(app: App, now: Moment) {
