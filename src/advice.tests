@@ -14,6 +14,8 @@ test "the advice changes as the sunrise comes and goes" {
   expect said(forecast, sunrise - 45m) == "Stay awake! Sunrise is in 45 min, on the right."
   expect said(forecast, sunrise - 1s) == "Stay awake! Sunrise is in 1 min, on the right."
   expect said(forecast, sunrise)
+    == "The sun is rising now, on the right! It's the last sunrise of this flight."
+  expect said(forecast, sunrise + 20m)
     == "No sunrise during the rest of this flight. The sun is already up."
   expect at(forecast, forecast.flight.arrival) is :landed
 }
@@ -22,4 +24,10 @@ test "a flight that's dark all the way says so, even in the daylight before it l
   forecast = to_london("2027-01-09T18:30:00-05:00")
   expect said(forecast, forecast.flight.start + each(-6h, 0s, 6h))
     == "No sunrise during the rest of this flight. Sleep well."
+}
+
+test "a sun that's low and setting isn't called a sunrise" {
+  forecast = to_london("2027-01-09T14:00:00-05:00")
+  expect forecast.sun_events.map(event => event.crossing) == [:sunset]
+  expect at(forecast, forecast.sun_events[0].time - 1m) == :no_sunrise(:day)
 }

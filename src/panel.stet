@@ -32,18 +32,30 @@ pub table layout(screen_rows: Size) -> Layout {
 
 pub fn show(forecast: Forecast, side: Side, now: Moment, rows: Layout, look: Look) {
   height = rows.picture_rows + rows.text_rows + 2
-  ui.panel(side.title, width: :fill, height: :fixed(height), padding: (1, 0), () => {
-    ui.canvas(
-      height: :fixed(rows.picture_rows),
-      (edit frame) => outlook.draw(edit frame, forecast, side, now, look),
-    )
-    for line in lines(forecast, side, now, rows.text_rows) {
-      ui.row(gap: 1, () => {
-        ui.label(line.title, line.style, width: :fill)
-        if not line.detail.is_empty() { ui.label(line.detail, line.style) }
-      })
-    }
-  })
+  ui.panel(
+    heading(forecast, side, now),
+    width: :fill,
+    height: :fixed(height),
+    padding: (1, 0),
+    () => {
+      ui.canvas(
+        height: :fixed(rows.picture_rows),
+        (edit frame) => outlook.draw(edit frame, forecast, side, now, look),
+      )
+      for line in lines(forecast, side, now, rows.text_rows) {
+        ui.row(gap: 1, () => {
+          ui.label(line.title, line.style, width: :fill)
+          if not line.detail.is_empty() { ui.label(line.detail, line.style) }
+        })
+      }
+    },
+  )
+}
+
+fn heading(forecast: Forecast, side: Side, now: Moment) -> Text {
+  is_sunny = light.sun_height_from(forecast.flight, now) > 0.0
+    and window.side_facing(forecast.flight.pose_at(now), sun.position(now)) == side
+  if is_sunny { "{side.title}: sun on this side" } else { side.title }
 }
 
 fn lines(forecast: Forecast, side: Side, now: Moment, rows: Size) -> List<Line> {
@@ -57,7 +69,11 @@ fn sun_line(forecast: Forecast, crossing: Crossing, side: Side, now: Moment) -> 
 
   detail = "in {words.countdown(event.time - now)}"
   if event.side != side {
-    return Line { title: "{crossing.title} {words.direction(event)}", detail, style: muted }
+    return Line {
+      title: "{crossing.title} {words.direction(event.side, event.bearing)}",
+      detail,
+      style: muted,
+    }
   }
 
   title = "{crossing.title} {words.part_of_window(event.bearing)}"

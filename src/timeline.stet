@@ -6,7 +6,6 @@ import ./flight { Flight }
 import ./forecast { Forecast }
 import ./light { Look, white }
 import ./picture { Picture, Pixel }
-import ./sun
 import ./words
 
 pub fn show(forecast: Forecast, now: Moment, look: Look) {
@@ -22,8 +21,7 @@ fn draw(edit frame: Frame, forecast: Forecast, now: Moment, look: Look) {
   var picture = Picture.new(frame.columns, frame.rows, (across, _) => {
     time =
       flight.start + (flight.arrival - flight.start) * (across * 1000.0).to_int_clamped() / 1000
-    pose = flight.pose_at(time)
-    height = light.sun_height(sun.position(time), pose.position, pose.altitude)
+    height = light.sun_height_from(flight, time)
     Pixel { color: light.sea.at(height), shade: if height > 0.0 { '░' } else { '─' } }
   })
 

@@ -111,7 +111,9 @@ test "s and l jump to just before the next sunrise and the next landmark" {
   expect screen(edit app, now, "l").contains("Cape Cod                in 0:00:05")
   expect screen(edit app, now, "l").contains("Mount Washington        in 0:00:05")
   expect screen(edit app, now, "++s").contains("Sunrise toward the nose   in 0:00:05")
-  expect screen(edit app, now + 5s, "s").contains("The sun is already up")
+  risen = screen(edit app, now + 5s, "s")
+  expect risen.contains("The sun is rising now") and risen.contains("No sunrise before landing")
+  expect risen.contains("Right window: sun on this side") and not risen.contains("Left window: sun")
 }
 
 test "t flies the next invented trip, but never replaces a route of one's own" {

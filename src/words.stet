@@ -1,7 +1,7 @@
 // How times, distances and positions are written on the screen.
 import time
 import ./globe { Point }
-import ./sun_events { SunEvent }
+import ./window { Side }
 
 // Rounds up, so that a countdown reaches 0:00:00 when its event happens and not before.
 pub fn countdown(left: Duration) -> Text {
@@ -38,10 +38,10 @@ fn degrees(angle: F64, positive: Char, negative: Char) -> Text {
   "{angle.abs().to_fixed(1)}°{if angle < 0.0 { negative } else { positive }}"
 }
 
-pub fn direction(event: SunEvent) -> Text {
-  match event.side {
-    some(side) => "on the {side.name}"
-    none => if event.bearing.abs() < 90.0 { "dead ahead" } else { "behind us" }
+pub fn direction(side: Side?, bearing: F64) -> Text {
+  match side {
+    some(facing) => "on the {facing.name}"
+    none => if bearing.abs() < 90.0 { "dead ahead" } else { "behind us" }
   }
 }
 
