@@ -1,0 +1,104 @@
+#!/usr/bin/env python3
+"""Runs the built program on a pseudo-terminal, with a real log that grows and with large files."""
+import datetime, fcntl, os, pty, random, re, select, struct, subprocess, termios, time
+
+
+class Display:
+    def __init__(self, *arguments):
+        self.terminal, child = pty.openpty()
+        fcntl.ioctl(child, termios.TIOCSWINSZ, struct.pack("HHHH", 40, 120, 0, 0))
+        self.process = subprocess.Popen(
+            [os.environ["PROGRAM"], *arguments], stdin=child, stdout=child, stderr=child,
+            env={**os.environ, "TERM": "xterm-256color"})
+        os.close(child)
+        self.output = b""
+
+    def read(self):
+        if select.select([self.terminal], [], [], 0.1)[0]:
+            try:
+                self.output += os.read(self.terminal, 1 << 16)
+            except OSError:  # The program has ended.
+                pass
+
+    def wait_for(self, text):
+        start = time.monotonic()
+        while text.encode() not in re.sub(rb"\x1b\[[0-9;]*m", b"", self.output):
+            assert self.process.poll() is None, f"it ended before {text!r}: {self.output[-500:]}"
+            assert time.monotonic() - start < 60, f"it didn't show {text!r}"
+            self.read()
+        print(f"{time.monotonic() - start:5.1f} s  {text}")
+        self.output = b""
+
+        # Ctrl-L redraws everything, so the next wait can find what's already on the screen.
+        os.write(self.terminal, b"\x0c")
+
+    def __enter__(self):
+        return self
+
+    def __exit__(self, failure, *_):
+        try:
+            os.write(self.terminal, b"q")
+            start = time.monotonic()
+            while not failure and self.process.poll() is None and time.monotonic() - start < 60:
+                self.read()
+            assert failure or self.process.poll() == 0, "it didn't end cleanly"
+            assert b"panic" not in self.output, self.output[-500:]
+        finally:
+            self.process.kill()
+            self.process.wait()
+
+
+def write(name, text, mode="w"):
+    with open(name, mode) as file:
+        file.write(text)
+
+
+def places(rows):
+    return "name,latitude,longitude\n" + "".join(f"{n},{a},{b}\n" for n, a, b in rows)
+
+
+def a_log_that_grows_and_is_replaced():
+    write("route.csv", places([("West", 50, 170), ("East", 50, -170)]))
+    write("sights.csv", places([("North Rock", 52, -179)]))
+    with Display("route.csv", "--landmarks", "sights.csv", "--log", "log.csv") as display:
+        display.wait_for("Can't read the log")
+        write("log.csv", "2020-01-09T12:00:00Z,50.4,179.9,11000\n2020-01-09T12:01:00Z,50.4,-17")
+        display.wait_for("50.4°N 179.9°E")
+        write("log.csv", "9.9,11000\n", "a")
+        display.wait_for("50.4°N 179.9°W")
+        display.wait_for("North Rock")
+        display.wait_for("No sunrise during the rest of this flight")
+        write("new.csv", "2020-01-09T09:00:00Z,50.2,173,9000\n")
+        os.rename("new.csv", "log.csv")
+        display.wait_for("50.2°N 173.0°E")
+
+
+def a_long_log_and_many_landmarks():
+    write("route.csv", places((f"Point {i}", 0, (100 + i / 10 + 180) % 360 - 180) for i in range(1601)))
+    write("sights.csv", places(
+        (f"Peak {i}", random.uniform(-90, 90), random.uniform(-180, 180)) for i in range(50_000)))
+
+    # Ten fixes a second, for 14 hours.
+    start = datetime.datetime(2020, 1, 9, tzinfo=datetime.timezone.utc)
+    write("log.csv", "".join(
+        f"{(start + datetime.timedelta(seconds=i / 10)).isoformat()},0.5,"
+        f"{(100 + i * 110 / 500_000 + 180) % 360 - 180},11000\n" for i in range(500_001)))
+    with Display("route.csv", "--landmarks", "sights.csv", "--log", "log.csv") as display:
+        display.wait_for("0.5°N 150.0°W")
+        write("log.csv", "2020-01-09T14:30:00Z,0.7,-145,11000\n", "a")
+        display.wait_for("0.7°N 145.0°W")
+
+
+def a_route_that_takes_a_year():
+    write("route.csv", places(
+        (f"Stop {i}", random.uniform(-90, 90), random.uniform(-180, 180)) for i in range(800)))
+    with Display("route.csv") as display:
+        display.wait_for("Stop 0 → Stop 799")
+        os.write(display.terminal, b"zs")
+        display.wait_for("Preview at 1×")
+
+
+random.seed(1)
+a_log_that_grows_and_is_replaced()
+a_long_log_and_many_landmarks()
+a_route_that_takes_a_year()
