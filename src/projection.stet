@@ -5,13 +5,17 @@ import ./globe { Point }
 // over the date line goes from 179 to 181.
 pub data Spot { east: F64, north: F64 }
 
+// Adds whole turns to a longitude, to bring it as close as it can come to `near`.
+fn nearest_longitude(longitude: F64, near: F64) -> F64 {
+  // It's never the long way around, even after a million turns.
+  claim if longitude.abs() <= 360.0 and near.abs() <= 1e9 { (result - near).abs() <= 180.001 }
+
+  longitude + 360.0 * ((near - longitude) / 360.0).round()
+}
+
 // Returns the copy of `point` that's nearest to the longitude `near`.
-pub fn spot_near(point: Point, near: F64) -> Spot {
-  longitude = globe.longitude(point)
-  Spot {
-    east: longitude + 360.0 * ((near - longitude) / 360.0).round(),
-    north: globe.latitude(point),
-  }
+fn spot_near(point: Point, near: F64) -> Spot {
+  Spot { east: nearest_longitude(globe.longitude(point), near), north: globe.latitude(point) }
 }
 
 // Places each point of a path beside the one before it.
