@@ -114,7 +114,10 @@ fn mark_grid(edit picture: Picture, viewport: Viewport) {
     if picture.is_blank(position) { _ = picture.mark(position, "┊", grid_ink) }
   }
 
-  step = if viewport.height > 60.0 { 30 } else if viewport.height > 15.0 { 10 } else { 5 }
+  // The marks are kept at least six columns and two rows apart, where a step of 30° allows it.
+  closest =
+    max(6.0 * viewport.width / F64(picture.columns), 2.0 * viewport.height / F64(picture.rows))
+  step = if closest > 10.0 { 30 } else if closest > 5.0 { 10 } else { 5 }
   for north in step - 90..90 by step {
     for east in -180..180 by step {
       position = viewport.locate(viewport.nearest(globe.point(F64(north), F64(east))))
