@@ -17,3 +17,23 @@
 5. A half-written, damaged or late line in the position log never moves the aircraft. The one
    exception is two lines in a row that go on from over an hour before the latest. Those mean that
    the latest had the wrong date, and the display follows them.
+
+## Other rules
+- Every time is shown in UTC.
+- The aircraft keeps one ground speed, climbs 45 m a kilometer, and descends at 3° to sea level.
+- The sun is up while its top edge is above the horizon at the aircraft's height. So a climb just
+  after sunset can bring a sunrise, and a descent just after sunrise can bring a sunset.
+- The advice is to stay awake when the sunrise is 45 minutes away or less.
+- A place that repeats the one before it in a route is dropped. Two in a row that are exactly
+  opposite are refused, since there's no shortest way between them.
+- A mistake in the route or the landmarks stops the program with exit code 1. A mistake in the log
+  is shown and skipped, and a log that can't be read is tried again.
+- Until the log has a position, the route is flown by the clock. If the log goes quiet, the aircraft
+  flies on by estimate, and the screen says so after 2 minutes.
+- From a logged position, the aircraft holds its course for a minute, and then makes for the next
+  waypoint. After 10 minutes of level flight, the logged speed and height replace the planned ones.
+- An aircraft that isn't seen to be flying, within 8 km of its destination, has landed.
+- The clock is the computer's, unless the log is a recording. Then it runs on from the latest line.
+  A log is a recording if that line is in the future, arrives over 15 minutes late, or is the first
+  that's seen and belongs to a flight that landed over an hour ago.
+- A log that's cut short or replaced is read again from the top.
