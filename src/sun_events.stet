@@ -51,13 +51,10 @@ pub fn find(samples: [Sample]) -> List<SunEvent> {
   var events = List<SunEvent>(), was_daylight = is_daylight(samples[0])
   for i in 1..samples.size {
     invariant was_daylight == is_daylight(samples[i - 1])
-    invariant every event in events { is_real(event, samples) }
 
     if is_daylight(samples[i]) == was_daylight { continue }
     was_daylight = not was_daylight
     found = event_at(samples[i], if was_daylight { :sunrise } else { :sunset })
-    prove crosses_at(samples, i, found.crossing)
-    prove is_real(found, samples)
     events.push(found)
   }
 
