@@ -70,3 +70,15 @@ test "the next sunrise is the first that hasn't happened" {
   expect next(events, :sunrise, sunrise - 1ms)?.time == sunrise
   expect next(events, :sunrise, sunrise) is none and next(events, :sunset, sunrise - 1s) is none
 }
+
+// The sun goes 15° west an hour and the aircraft 7.9° east, so a day on board is 15 h 43 min.
+test "a flight of two days misses no sunrise or sunset" {
+  equator = [(0.0, 0.0), (0.0, 120.0), (0.0, -120.0), (0.0, 20.0)]
+  events = events_of(flight_over(equator, "2024-03-20T00:00:00Z"))
+  expect events.map(event => event.crossing)
+    == [:sunrise, :sunset, :sunrise, :sunset, :sunrise, :sunset]
+  day_seconds = 3600.0 * 360.0 / (15.0 + 880.0 / 111.195)
+  for i in 2..events.size {
+    expect (events[i].time - events[i - 2].time).float_seconds().is_near(day_seconds, 15.0)
+  }
+}

@@ -13,15 +13,17 @@ pub spec fn is_in_order(samples: [Sample]) -> Bool {
   }
 }
 
-// Whether the samples are of this flight, from its start to its landing, with no gaps.
+// Whether the samples are of this flight, from its start to its landing. No gap is longer than a
+// second, or than a 100,000th of the flight if that's more.
 pub spec fn follows(samples: [Sample], flight: Flight) -> Bool {
   samples.size >= 1
     and samples[0].time == flight.start
     and samples[samples.size - 1].time == flight.arrival
     and is_in_order(samples)
     and (every sample in samples { identical(sample.pose, flight.pose_at(sample.time)) })
-    and (flight.arrival - flight.start > 27h
-      or every i in 1..samples.size { samples[i].time - samples[i - 1].time <= 1s })
+    and every i in 1..samples.size {
+      samples[i].time - samples[i - 1].time <= max(1s, (flight.arrival - flight.start) / 100_000)
+    }
 }
 
 pub fn of(flight: Flight) -> List<Sample> {
