@@ -1,5 +1,6 @@
 // The sunrises and sunsets of a flight.
 import ./flight { Pose }
+import ./globe
 import ./sun
 import ./track { Sample }
 import ./window { Side }
@@ -12,24 +13,39 @@ pub table Crossing | title: Str {
 // `side` is none if it happens ahead of the nose or behind the tail.
 pub data SunEvent { crossing: Crossing, time: Moment, side: Side?, bearing: F64 }
 
-pub fn is_daylight(sample: Sample) -> Bool {
+// Whether the top of the sun is above the horizon, which is lower from the aircraft's height.
+pub spec fn sees_sun(sample: Sample) -> Bool {
+  sun.elevation(sun.position(sample.time), sample.pose.position)
+    > -0.833 - globe.horizon_degrees(sample.pose.altitude)
+}
+
+fn is_daylight(sample: Sample) -> Bool {
+  claim result == sees_sun(sample)
+
   sun.is_up(sun.position(sample.time), sample.pose.position, sample.pose.altitude)
 }
 
 // Whether the sun makes this crossing between sample `i` and the one before it.
 pub spec fn crosses_at(samples: [Sample], i: Int, crossing: Crossing) -> Bool {
   1 <= i < samples.size and match crossing {
-    :sunrise => not is_daylight(samples[i - 1]) and is_daylight(samples[i])
-    :sunset => is_daylight(samples[i - 1]) and not is_daylight(samples[i])
+    :sunrise => not sees_sun(samples[i - 1]) and sees_sun(samples[i])
+    :sunset => sees_sun(samples[i - 1]) and not sees_sun(samples[i])
   }
 }
 
-// Whether the event happens, and names the side that faces the sun at that moment.
+// Whether the event says where the sun is from an aircraft in this pose.
+pub spec fn points_to_sun(event: SunEvent, pose: Pose) -> Bool {
+  toward = sun.position(event.time)
+  identical(event.bearing, window.bearing(pose, toward))
+    and every side: Side { (event.side == side) == window.faces(pose, toward, side) }
+}
+
+// Whether the event happens, and says where to look at that moment.
 pub spec fn is_real(event: SunEvent, samples: [Sample]) -> Bool {
   any i in 1..samples.size {
     crosses_at(samples, i, event.crossing)
       and event.time == samples[i].time
-      and event.side == window.side_facing(samples[i].pose, sun.position(event.time))
+      and points_to_sun(event, samples[i].pose)
   }
 }
 
@@ -50,7 +66,7 @@ pub fn find(samples: [Sample]) -> List<SunEvent> {
 
   var events = List<SunEvent>(), was_daylight = is_daylight(samples[0])
   for i in 1..samples.size {
-    invariant was_daylight == is_daylight(samples[i - 1])
+    invariant was_daylight == sees_sun(samples[i - 1])
 
     if is_daylight(samples[i]) == was_daylight { continue }
     was_daylight = not was_daylight

@@ -52,6 +52,32 @@ test "each panel has its own side's sunrise and landmarks" {
   expect right.contains("▲ Mount Rainier") and not left.contains("Rainier")
 }
 
+// At an equinox the sun rises due east, and sets due west.
+test "the screen says where to look for the sunrise, whichever way the aircraft is going" {
+  (destination, on_the_left, on_the_right, advised) = each(
+    ((0.0, 30.0), "dead ahead", "dead ahead", "dead ahead"),
+    ((0.0, -30.0), "behind us", "behind us", "behind us"),
+    ((30.0, 0.0), "on the right", "off the wing", "on the right"),
+    ((-30.0, 0.0), "off the wing", "on the left", "on the left"),
+    ((15.0, 25.0), "on the right", "toward the nose", "on the right"),
+    ((-15.0, -25.0), "toward the tail", "on the left", "on the left"),
+  )
+
+  departure = at("2027-03-20T05:00:00Z")
+  var app = flying(route_over([(0.0, 0.0), destination]), [], departure)
+  shown = screen(edit app, departure)
+  (left, right) = halves(shown)
+  expect left.contains("│ Sunrise {on_the_left} ") and right.contains("│ Sunrise {on_the_right} ")
+  expect shown.contains(" min, {advised}.")
+}
+
+test "a sunset is behind an aircraft that flies east, and ahead of one that flies west" {
+  (east, words) = each((30.0, "behind us"), (-30.0, "dead ahead"))
+  departure = at("2027-03-20T17:30:00Z")
+  var app = flying(route_over([(0.0, 0.0), (0.0, east)]), [], departure)
+  expect screen(edit app, departure).count("│ Sunset {words} ") == 2
+}
+
 test "a landmark counts down, is in view, and goes" {
   departure = at("2027-01-09T12:00:00Z")
   route = route_over([(0.0, 0.0), (0.0, 20.0)])

@@ -51,6 +51,15 @@ pub fn part_of_window(bearing: F64) -> Str {
   if bearing.abs() > 120.0 { "toward the tail" } else { "off the wing" }
 }
 
+test direction {
+  :left, -45.0  => "on the left"
+  :right, 135.0 => "on the right"
+  none, 9.0     => "dead ahead"
+  none, -9.0    => "dead ahead"
+  none, 171.0   => "behind us"
+  none, -171.0  => "behind us"
+}
+
 expect part_of_window(-12.0) == "toward the nose" and part_of_window(150.0) == "toward the tail"
 expect part_of_window(90.0) == "off the wing" and part_of_window(-90.0) == "off the wing"
 expect minutes(59m + 1s) == "1 h 00 min" and minutes(1s) == "1 min"
