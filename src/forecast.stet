@@ -10,21 +10,24 @@ pub type Forecast {
   pub readonly flight: Flight,
   pub readonly sun_events: List<SunEvent>,
   pub readonly sightings: List<Sighting>,
+  pub readonly landmarks: ProofOnly<List<Place>>,
   samples: ProofOnly<List<Sample>>,
 }
   claim track.follows(@samples, @flight)
   claim every event in @sun_events { sun_events.is_real(event, @samples) }
   claim sun_events.misses_none(@sun_events, @samples)
   claim every sighting in @sightings { sightings.is_kept(sighting, @samples) }
+  claim every landmark in @landmarks { sightings.never_misses(@sightings, @samples, landmark) }
 
 pub fn Forecast.new(take flight: Flight, landmarks: [Place]) -> Forecast {
-  claim identical(result.flight, flight)
+  claim identical(result.flight, flight) and identical(result.landmarks, landmarks)
 
   samples = track.of(flight)
   Forecast {
     flight,
     sun_events: sun_events.find(samples),
     sightings: sightings.find(samples, landmarks),
+    landmarks: proof_only(landmarks),
     samples: proof_only(samples),
   }
 }
@@ -49,7 +52,16 @@ pub fn Forecast.next(self, crossing: Crossing, now: Moment) -> SunEvent? {
 // Returns the landmarks that are in view on one side, and then those that are still to come there.
 pub fn Forecast.promised(self, side: Side, now: Moment) -> List<Sighting> {
   claim every sighting in result {
-    sighting.side == side and sightings.is_kept(sighting, @samples)
+    sighting.side == side and now <= sighting.last and sightings.is_kept(sighting, @samples)
+  }
+
+  // Whatever this side will see from now on is among them.
+  claim every landmark in @landmarks {
+    every sample in @samples {
+      if now <= sample.time and window.is_in_sight(sample.pose, landmark.point, side) {
+        sightings.promises(result, landmark, side, sample.time)
+      }
+    }
   }
 
   sightings.ahead(@sightings, side, now)

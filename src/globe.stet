@@ -12,6 +12,11 @@ pub type Longitude = F64 where -180.0 <= it <= 180.0, "must be from -180 to 180"
 // A unit vector from the Earth's center, or a unit direction along its surface.
 pub type Point = Vec3<F64>
 
+// Proofs can't follow a sine, so they rely on this in place of a point's length.
+pub fn fits_cube(place: Point, limit: F64) -> Bool {
+  place.x.abs() <= limit and place.y.abs() <= limit and place.z.abs() <= limit
+}
+
 // The angles are in degrees. A longitude may go past 180, and then continues around the globe.
 pub fn point(latitude: F64, longitude: F64) -> Point {
   (north, east) = (latitude.to_radians(), longitude.to_radians())

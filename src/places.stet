@@ -3,6 +3,7 @@ import csv
 import ./globe { Latitude, Longitude, Point }
 
 pub data Place { name: Text, point: Point }
+  where globe.fits_cube(point, 2.0), point.dot(point) <= 1.0 + 1e-12
 
 type Name = Text where not it.is_blank(), "can't be blank"
 

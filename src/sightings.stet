@@ -1,5 +1,8 @@
 // When each landmark can be seen, and from which side.
-import ./globe
+part proofs/sightings
+
+import ./flight { Pose }
+import ./globe { Point }
 import ./places { Place }
 import ./track { Sample }
 import ./window { Side }
@@ -18,40 +21,108 @@ pub spec fn is_kept(sighting: Sighting, samples: [Sample]) -> Bool {
     }
 }
 
-// How far the aircraft can see at its highest, and the farthest it moves between two samples.
-type Reach { horizon_km: F64, step_km: F64 }
+// Whether one of the sightings promises this landmark on this side at this time.
+pub spec fn promises(sightings: [Sighting], landmark: Place, side: Side, time: Moment) -> Bool {
+  any sighting in sightings {
+    identical(sighting.landmark, landmark)
+      and sighting.side == side
+      and sighting.first <= time <= sighting.last
+  }
+}
+
+// Whether the landmark is promised to each side whenever that side can see it.
+pub spec fn never_misses(sightings: [Sighting], samples: [Sample], landmark: Place) -> Bool {
+  every sample in samples {
+    every side: Side {
+      if window.is_in_sight(sample.pose, landmark.point, side) {
+        promises(sightings, landmark, side, sample.time)
+      }
+    }
+  }
+}
+
+// This is far more than any rounding.
+const margin = 1e-9
+
+// How far the aircraft can see at its highest, and the farthest it moves between two samples. Both
+// are measured by `gap`.
+type Reach { horizon: F64, step: F64 }
+
+// The most that two points differ along one axis, in Earth radii. It's never more than their
+// distance, and it has no sine that a proof would have to follow.
+fn gap(a: Point, b: Point) -> F64 {
+  max(max((a.x - b.x).abs(), (a.y - b.y).abs()), (a.z - b.z).abs())
+}
+
+// The straight line to the horizon, by the law of cosines.
+fn horizon_gap(pose: Pose) -> F64 {
+  (
+    1.0 + pose.position.dot(pose.position) - 2.0 * globe.horizon_cosine(pose.altitude) + margin
+  ).sqrt()
+}
+
+fn step_gap(from: Sample, to: Sample) -> F64 { gap(from.pose.position, to.pose.position) + margin }
+
+spec fn Reach.covers(self, samples: [Sample]) -> Bool {
+  0.0 <= @horizon <= 4.0
+    and margin <= @step <= 5.0
+    and (every sample in samples { not (horizon_gap(sample.pose) > @horizon) })
+    and every i in 1..samples.size { step_gap(samples[i - 1], samples[i]) <= @step }
+}
 
 // Returns the sightings in the order that they begin.
 pub fn find(samples: [Sample], landmarks: [Place]) -> List<Sighting> {
   proved require track.is_in_order(samples)
   claim every sighting in result { is_kept(sighting, samples) }
+  claim every landmark in landmarks { never_misses(result, samples, landmark) }
 
   reach = reach_of(samples)
   var sightings = List<Sighting>()
-  for landmark in landmarks { sightings.append(find_one(samples, landmark, reach)) }
+  for done, landmark in landmarks {
+    invariant every earlier in landmarks[..done] { never_misses(sightings, samples, earlier) }
+
+    sightings.append(find_one(samples, landmark, reach))
+  }
+
   sightings.sort_by(sighting => sighting.first)
   sightings
 }
 
 fn reach_of(samples: [Sample]) -> Reach {
-  var highest = 0.0, longest_step = 0.0
-  for sample in samples { highest = max(highest, sample.pose.altitude) }
-  for i in 1..samples.size {
-    step = globe.distance_km(samples[i - 1].pose.position, samples[i].pose.position)
-    longest_step = max(longest_step, step)
+  claim result.covers(samples)
+
+  var horizon = 0.0, step = margin
+  for done, sample in samples {
+    invariant 0.0 <= horizon <= 4.0
+    invariant every earlier in samples[..done] { not (horizon_gap(earlier.pose) > horizon) }
+
+    farthest = horizon_gap(sample.pose)
+    proof horizon_is_bounded(sample)
+    if farthest > horizon { horizon = farthest }
   }
 
-  Reach { horizon_km: globe.horizon_km(highest), step_km: longest_step }
+  for i in 1..samples.size {
+    invariant margin <= step <= 5.0
+    invariant every j in 1..min(i, samples.size) { step_gap(samples[j - 1], samples[j]) <= step }
+
+    proof step_is_bounded(samples[i - 1], samples[i])
+    step = max(step, step_gap(samples[i - 1], samples[i]))
+  }
+
+  Reach { horizon, step }
 }
 
 fn find_one(samples: [Sample], landmark: Place, reach: Reach) -> List<Sighting> {
-  proved require track.is_in_order(samples)
+  proved require track.is_in_order(samples) and reach.covers(samples)
   claim every sighting in result { is_kept(sighting, samples) }
+  claim never_misses(result, samples, landmark)
 
   var sightings = List<Sighting>(), at = 0
   while at < samples.size {
+    invariant 0 <= at <= samples.size and never_misses(sightings, samples[..at], landmark)
+
     side = window.side_showing(samples[at].pose, landmark.point) else {
-      at += steps_to_skip(samples[at], landmark, reach, samples.size - at)
+      at += steps_to_skip(samples, at, landmark, reach)
       continue
     }
 
@@ -80,18 +151,43 @@ fn last_showing(samples: [Sample], first: Size, landmark: Place, side: Side) -> 
 
 // Most landmarks are far away, and can't show before the aircraft could have flown straight to
 // them.
-fn steps_to_skip(sample: Sample, landmark: Place, reach: Reach, steps_left: Int) -> Int {
-  require steps_left >= 1
-  claim 1 <= result <= steps_left
+fn steps_to_skip(samples: [Sample], at: Size, landmark: Place, reach: Reach) -> Int {
+  require at < samples.size
+  proved require reach.covers(samples)
+  claim 1 <= result <= samples.size - at
+  claim every i in at + 1..at + result {
+    every side: Side {
+      not window.is_in_sight(samples[i].pose, landmark.point, side)
+    }
+  }
 
-  km_beyond = globe.distance_km(sample.pose.position, landmark.point) - reach.horizon_km
-  (km_beyond / reach.step_km).to_int_clamped(1, steps_left)
+  // Most steps are taken near the landmark, where this saves waiting for the division.
+  beyond = gap(samples[at].pose.position, landmark.point) - reach.horizon
+  if beyond <= reach.step { return 1 }
+
+  steps = (beyond / reach.step).to_int_clamped(1, samples.size - at)
+  prove F64(steps) * reach.step <= beyond + 1e-12
+  prove every i in at + 1..at + steps {
+    every side: Side {
+      not window.is_in_sight(samples[i].pose, landmark.point, side)
+    }
+  } by {
+    stays_hidden(samples, at, i - at, steps, landmark, reach)
+  }
+
+  steps
 }
 
 // Returns what's in view on one side, or is still to come there.
 pub fn ahead(sightings: [Sighting], side: Side, now: Moment) -> List<Sighting> {
   claim every shown in result {
     shown.side == side and now <= shown.last and any found in sightings { identical(found, shown) }
+  }
+
+  claim every found in sightings {
+    if found.side == side and now <= found.last {
+      any shown in result { identical(shown, found) }
+    }
   }
 
   claim result.size == sightings.count(found => found.side == side and now <= found.last)

@@ -1,7 +1,10 @@
 // A flight as a list of moments, which the forecasts search.
 import ./flight { Flight, Pose }
+import ./globe
 
+// Rounding may leave a position a little outside the globe.
 pub data Sample { time: Moment, pose: Pose }
+  where globe.fits_cube(pose.position, 2.0), pose.altitude.is_finite()
 
 // This is enough for a sample every second of any airline's flight. One that's longer than 27 hours
 // is sampled less often, so that no route can use up the memory.
