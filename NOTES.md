@@ -7,6 +7,8 @@
   the nose or the tail belongs to neither side.
 - **Does "no sunrise during the flight" count one that's over?** The display speaks of the rest of
   the flight, since that's what a passenger can still wait for.
+- **What if a damaged line still reads as a position?** The log has no checksum, so a wrong digit,
+  or a date in the future, can't be told from the truth. Such a line moves the aircraft.
 
 ## Rules that must always hold
 1. I'm promised a landmark only while it's within the horizon, and on my side of the aircraft.
@@ -28,6 +30,8 @@
   opposite are refused, since there's no shortest way between them.
 - A mistake in the route or the landmarks stops the program with exit code 1. A mistake in the log
   is shown and skipped, and a log that can't be read is tried again.
+- Blank lines and headers in the log don't count as lines in rule 5. A damaged line does, so the
+  lines on each side of it aren't in a row.
 - Until the log has a position, the route is flown by the clock. If the log goes quiet, the aircraft
   flies on by estimate, and the screen says so after 2 minutes.
 - From a logged position, the aircraft holds its course for a minute, and then makes for the next

@@ -37,8 +37,44 @@ pub type PositionLog {
   pub readonly skipped_count: Int = 0,
   pub readonly last_skipped: Skipped? = none,
   line_count: Int = 0,
-  unfinished: List<u8> = [],  // what has arrived of the next line
-  doubted: Fix? = none,       // the last fix that was read, if it was very late
+  unfinished: List<u8> = [],                      // what has arrived of the next line
+  doubted: Fix? = none,                           // the fix on the last line, if it was very late
+  lines: ProofOnly<List<Line>> = proof_only([]),  // all so far, but for blank lines and headers
+}
+  claim identical(@latest, position_after(@lines))
+  claim identical(@doubted, very_late_fix(@lines))
+  claim not @unfinished.has('\n')
+
+// Where these lines leave the aircraft.
+spec fn position_after(lines: [Line]) -> Fix? {
+  last = lines.last() else return none
+  before = lines[..lines.size - 1]
+  if last is :fix(fix) and moves_aircraft(fix, before) { fix } else { position_after(before) }
+}
+
+// A position moves the aircraft if it's the newest, or if it goes on from the line just before it
+// and is still over an hour late.
+spec fn moves_aircraft(fix: Fix, before: [Line]) -> Bool {
+  latest = position_after(before) else return true
+  fix.time > latest.time
+    or (before.last() is some(:fix(previous))
+      and previous.time < fix.time
+      and latest.time - fix.time > 1h)
+}
+
+spec fn very_late_fix(lines: [Line]) -> Fix? {
+  if lines.last() is some(:fix(fix))
+      and position_after(lines) is some(latest)
+      and latest.time - fix.time > 1h {
+    fix
+  } else {
+    none
+  }
+}
+
+// Whether all that places and steers the aircraft is the same in both logs.
+spec fn PositionLog.flies_like(self, other: PositionLog) -> Bool {
+  identical((@latest, @recent, @trail), (other.latest, other.recent, other.trail))
 }
 
 pub fn PositionLog.new() -> PositionLog { PositionLog {} }
@@ -46,10 +82,21 @@ pub fn PositionLog.new() -> PositionLog { PositionLog {} }
 // Adds the next piece of the log, which may begin and end in the middle of a line.
 pub fn PositionLog.add(edit self, piece: [u8]) {
   // A line that's half written doesn't move the aircraft.
-  claim if not piece.has('\n') { identical(@latest, old @latest) }
+  claim if not piece.has('\n') { @flies_like(old self) }
+
+  // Each whole line is read once, and the rest is kept for the next piece.
+  claim identical(@lines, old @lines + lines_in(old @unfinished + piece))
+  claim @unfinished == after_last_line(old @unfinished + piece)
 
   var rest = piece
+  spec text = @unfinished + piece
   while rest.find('\n') is some(end) {
+    invariant identical(@lines + lines_in(@unfinished + rest), old @lines + lines_in(text))
+    invariant after_last_line(@unfinished + rest) == after_last_line(text)
+
+    prove (@unfinished + rest).find('\n') == @unfinished.size + end
+    prove (@unfinished + rest)[..@unfinished.size + end] == @unfinished + rest[..end]
+    prove (@unfinished + rest)[@unfinished.size + end + 1..] == rest[end + 1..]
     line = replace(edit @unfinished, []) + rest[..end]
     @add_line(line)
     rest = rest[end + 1..]
@@ -59,14 +106,19 @@ pub fn PositionLog.add(edit self, piece: [u8]) {
 }
 
 fn PositionLog.add_line(edit self, line: [u8]) {
-  // Nor does one that's damaged.
-  claim if parse_line(line) is :damaged(_) { identical(@latest, old @latest) }
+  // Nor does one that's damaged, or blank.
+  claim if parse_line(line) is not some(:fix(_)) { @flies_like(old self) }
+  claim identical(@lines, old @lines + said_by(line)) and @unfinished == old @unfinished
 
   @line_count += 1
-  match parse_line(line) {
+  parsed = parse_line(line) else return
+  match parsed {
     :fix(fix) => @add_fix(fix)
-    :damaged(problem) => @skip(problem)
-    :nothing => {}
+    :damaged(problem) => {
+      @doubted = none
+      @lines = proof_only(@lines + [:damaged(problem)])
+      @skip(problem)
+    }
   }
 }
 
@@ -79,6 +131,11 @@ fn PositionLog.add_fix(edit self, fix: Fix) {
     @latest is some(after) and identical(after, fix)
   }
 
+  // A line that's skipped doesn't change the course or the trail either.
+  claim if not moves_aircraft(fix, old @lines) { @flies_like(old self) }
+  claim identical(@lines, old @lines + [:fix(fix)]) and @unfinished == old @unfinished
+
+  @lines = proof_only(@lines + [:fix(fix)])
   doubted = @doubted.take()
   if @latest is some(latest) and fix.time <= latest.time {
     if latest.time - fix.time <= wrong_clock { return @skip(:late) }
@@ -110,12 +167,29 @@ fn PositionLog.skip(edit self, problem: Problem) {
   @last_skipped = Skipped { line_number: @line_count, problem }
 }
 
-type Line = fix(Fix) | damaged(Problem) | nothing
+type Line = fix(Fix) | damaged(Problem)
 
-fn parse_line(line: [u8]) -> Line {
+// No list in the running program is as long as this limit.
+spec fn said_by(line: [u8]) -> [Line] {
+  if line.size <= 1 << 48 and parse_line(line) is some(parsed) { [parsed] } else { [] }
+}
+
+// What the whole lines of a text say.
+spec fn lines_in(text: [u8]) -> [Line] {
+  end = text.find('\n') else return []
+  said_by(text[..end]) + lines_in(text[end + 1..])
+}
+
+spec fn after_last_line(text: [u8]) -> [u8] {
+  end = text.find('\n') else return text
+  after_last_line(text[end + 1..])
+}
+
+// Returns none for a blank line or a header.
+fn parse_line(line: [u8]) -> Line? {
   fields =
     (line.strip_prefix(byte_order_mark) else line).split(',').list().map(field => copy field.trim())
-  if line.trim().is_empty() or fields.join(",").equals_no_case_ascii(header) { return :nothing }
+  if line.trim().is_empty() or fields.join(",").equals_no_case_ascii(header) { return none }
   [when, north, east, height] = fields else return :damaged(:not_four_fields)
   moment = time.parse(when) else return :damaged(:bad_time)
   latitude = Latitude.of(north.to_float() else F64.nan()) else return :damaged(:bad_latitude)

@@ -35,7 +35,11 @@ test "it doesn't matter how the log is cut into pieces" (sizes: List<u8>) {
   }
 
   log.add(rest)
-  expect log == log_of(text)
+  whole = log_of(text)
+  expect (log.latest, log.recent, log.trail) == (whole.latest, whole.recent, whole.trail)
+  expect (log.skipped_count, log.last_skipped) == (whole.skipped_count, whole.last_skipped)
+  expect (log.line_count, log.doubted) == (whole.line_count, whole.doubted)
+  expect log.unfinished == whole.unfinished
 }
 
 test "a bad line is skipped and reported, and the next is read" {
@@ -60,6 +64,11 @@ test "a bad line is skipped and reported, and the next is read" {
   expect log.latest == log_of(second).latest
 }
 
+test "a line that's cut off anywhere, and runs into the next, doesn't move the aircraft" {
+  log = log_of("{first}{second[..each(1..second.size)]}2027-01-09T12:02:00Z,10,-179.7,11000\n")
+  expect log.latest == log_of(first).latest and log.skipped_count == 1
+}
+
 test "no junk moves the aircraft" (junk: List<u8>) {
   var log = log_of(first)
   log.add(junk)
@@ -76,6 +85,32 @@ test "a date far in the future doesn't freeze the aircraft" {
   log = log_of("{first}2099-01-01T00:00:00Z,0,0,0\n2027-01-09T12:00:30Z,10,180,11000\n{second}")
   expect log.latest == log_of(second).latest
   expect log.trail == log_of("{first}{second}").trail
+}
+
+const very_late = "2027-01-09T09:00:00Z,1,2,3\n"
+const goes_on = "2027-01-09T09:01:00Z,1,2,3\n"
+
+test "two very late lines that aren't in a row don't move the aircraft" {
+  between = each(second, first, "2027-01-09T11:30:00Z,1,2,3\n", "junk\n")
+  log = log_of("{first}{very_late}{between}{goes_on}")
+  expect log.latest == log_of("{first}{between}").latest
+}
+
+test "nor do two in a row, unless the second is later than the first" {
+  log = log_of("{first}{each(goes_on + very_late, very_late + very_late)}")
+  expect log.latest == log_of(first).latest and log.skipped_count == 2
+}
+
+test "a blank line or a header doesn't part two lines in a row" {
+  log = log_of("{first}{very_late}{each("", "\r\n", "{header}\n")}{goes_on}")
+  expect log.latest == log_of(goes_on).latest
+}
+
+test "a line that's exactly an hour late doesn't overrule the latest" {
+  (time, is_followed) = each(("10:59:59", true), ("11:00:00", false))
+  line = "2027-01-09T{time}Z,1,2,3\n"
+  expect log_of("{first}{very_late}{line}").latest
+    == log_of(if is_followed { line } else { first }).latest
 }
 
 test "a long log is thinned out" {
