@@ -1,5 +1,5 @@
 import ./flight { airliner }
-import ./samples { at, log_line, route_over, seattle, tokyo }
+import ./samples { at, log_line, place, route_over, seattle, tokyo }
 
 const departure = at("2027-01-09T08:00:00Z")
 
@@ -54,4 +54,25 @@ test "a log that's emptied gives the flight back to the plan" {
   report(edit app, edit log, departure + 1h, departure + 999h)
   app.follow(PositionLog.new(), none, departure)
   expect app.forecast.flight.start == departure and app.now(departure) == departure
+}
+
+// Returns the display for a flight along the equator, once it has read these lines.
+fn following(lines: Str, wall: Moment) -> App {
+  route = route_over([(0.0, 0.0), (0.0, 40.0)])
+  var app =
+    App.new(Plan { route, landmarks: [place("Peak", 2.0, 20.0)], cruise: airliner, departure })
+  var log = PositionLog.new()
+  log.add(lines)
+  app.follow(log, none, wall)
+  app
+}
+
+// The peak is 222 km away, and the horizon is 113 km away from 1,000 m and 374 km from 11,000 m.
+// The sun is 3° below level, and shows from 1.8° below it at one height and 4.2° at the other.
+test "an aircraft that's logged low has the horizon and the sunrise of that height" {
+  (altitude, is_high) = each((1000, false), (11_000, true))
+  now = at("2027-03-20T04:35:30Z")
+  forecast = following("{now},0,20,{altitude}\n", now).forecast
+  expect forecast.promised(:left, now).any(sighting => sighting.first == now) == is_high
+  expect (forecast.next(:sunrise, now) is none) == is_high
 }

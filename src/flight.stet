@@ -31,12 +31,21 @@ pub type Flight {
   start_altitude: Altitude,
   legs: List<Leg>,
 } where start <= arrival, legs.size >= 1
+  claim if @arrival - @start > 1s { 0.01 <= @length_km <= 1e20 }
+
+// Whether the flight's first leg begins at this time, place and height.
+pub spec fn Flight.leaves(self, time: Moment, position: Point, altitude: F64) -> Bool {
+  @start == time and identical(@legs[0].arc.start, position) and @start_altitude == altitude
+}
 
 pub fn Flight.new(path: [Point], start: Moment, altitude: Altitude, cruise: Cruise) -> Flight {
   require path.size >= 2
+  claim result.leaves(start, path[0], altitude)
 
   var legs = List<Leg>(), length_km = 0.0
   for i in 1..path.size {
+    invariant legs.size == i - 1 and (legs.is_empty() or identical(legs[0].arc.start, path[0]))
+
     arc = Arc.between(path[i - 1], path[i])
     legs.push(Leg { arc, starts_at_km: length_km })
     length_km += arc.length_km
@@ -45,7 +54,14 @@ pub fn Flight.new(path: [Point], start: Moment, altitude: Altitude, cruise: Crui
   seconds = (length_km / cruise.speed * 3600.0).round().to_int(0, Int.max_value())
     else panic("a path has a finite length")
   arrival = start + Duration.from_seconds(seconds)
+  prove if arrival - start > 1s { seconds >= 2 }
+  proof takes_some_distance(length_km, cruise.speed, seconds)
   Flight { start, arrival, length_km, cruise, start_altitude: altitude, legs }
+}
+
+proof fn takes_some_distance(km: F64, speed: Speed, seconds: Int) {
+  require (km / speed * 3600.0).round().to_int(0, Int.max_value()) == seconds
+  claim if seconds >= 2 { 0.01 <= km <= 1e20 }
 }
 
 // The whole of a route, from the ground at its origin.
@@ -65,7 +81,15 @@ pub fn Flight.km_flown(self, time: Moment) -> F64 {
   @length_km * (time - @start).float_seconds() / (@arrival - @start).float_seconds()
 }
 
-pub fn Flight.pose_at(self, time: Moment) -> Pose { @pose_after(@km_flown(time)) }
+pub fn Flight.pose_at(self, time: Moment) -> Pose {
+  // The climb and the descent don't change the height at the start, unless the aircraft has as good
+  // as landed.
+  claim if time == @start and @arrival - @start > 1s {
+    (result.altitude - @start_altitude).abs() <= 0.001
+  }
+
+  @pose_after(@km_flown(time))
+}
 
 fn Flight.pose_after(self, km: F64) -> Pose {
   // The first leg starts at 0, so it's always among those that have begun.
@@ -75,6 +99,8 @@ fn Flight.pose_after(self, km: F64) -> Pose {
 }
 
 fn Flight.altitude_after(self, km: F64) -> F64 {
+  claim if km == 0.0 and 0.01 <= @length_km <= 1e20 { (result - @start_altitude).abs() <= 0.001 }
+
   climbing = @start_altitude + km * climb_meters_per_km
   ceiling = max(@cruise.altitude, @start_altitude)
 

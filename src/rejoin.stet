@@ -20,7 +20,9 @@ const level_meters = 700.0
 // Returns the flight from the latest fix on, or none if the log has no fix yet.
 pub fn rest_of_flight(route: Route, planned: Cruise, log: PositionLog) -> Flight? {
   claim (result is none) == (log.latest is none)
-  claim if result is some(rest) and log.latest is some(fix) { rest.start == fix.time }
+  claim if result is some(rest) and log.latest is some(fix) {
+    rest.leaves(fix.time, fix.position, fix.altitude)
+  }
 
   fix = try log.latest
   cruise = observed_cruise(log.recent) else planned
@@ -36,6 +38,12 @@ fn path_ahead(
   flown_km: F64,
   cruise: Cruise,
 ) -> List<Point> {
+  claim result.size >= 2 and identical(result[0], position)
+
+  // It ends at the destination, unless the aircraft has landed there.
+  claim identical(result[result.size - 1], route.destination().point)
+    or (heading is none and distance_km(position, route.destination().point) < 8.0)
+
   waypoints = route.waypoints.map(place => place.point)
   next = next_waypoint(waypoints, position, flown_km)
   is_last_leg = next == waypoints.size - 1
@@ -59,6 +67,7 @@ const progress_weight = 0.05
 // Returns the index of the waypoint that an aircraft at `position` is making for.
 fn next_waypoint(waypoints: [Point], position: Point, flown_km: F64) -> Size {
   require waypoints.size >= 2
+  claim 1 <= result < waypoints.size
 
   var next = 1, best_score = F64.infinity(), km_aside = 0.0, leg_starts_at = 0.0
   for end in 1..waypoints.size {

@@ -89,7 +89,7 @@ test "waiting at the gate isn't a cruise, and at the far gate the flight is over
 
 type Degrees = Int where -90 <= it <= 90
 
-test "whatever the log says, the flight starts at its latest position" (
+test "whatever the log says, the flight starts at its latest position and height" (
   fixes: List<(u8, Degrees, Degrees, u8)>,
 ) {
   var log = PositionLog.new()
@@ -101,5 +101,8 @@ test "whatever the log says, the flight starts at its latest position" (
   expect (rest is none) == fixes.is_empty()
   if rest is some(flight) and log.latest is some(fix) {
     expect distance_km(flight.pose_at(fix.time).position, fix.position) < 1.0
+    if flight.arrival > fix.time {
+      expect flight.pose_at(fix.time).altitude.is_near(fix.altitude, 0.001)
+    }
   }
 }
