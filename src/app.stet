@@ -32,8 +32,22 @@ pub type App {
   pub readonly preview: Preview? = none,
   pub zoom: Zoom = :route,
 }
+  // The forecast is never out of date.
+  claim flight.is_same(@forecast.flight, @plan.flight_by(@tracking))
+  claim identical(@forecast.landmarks, @plan.landmarks)
+  claim if @tracking?.log.latest is some(fix) {
+    @forecast.flight.leaves(fix.time, fix.position, fix.altitude)
+  }
 
 fn Plan.flight(self) -> Flight { Flight.planned(@route, @departure, @cruise) }
+
+spec fn Plan.flight_by(self, logged: Tracking?) -> Flight {
+  if logged is some(found) and rejoin.rest_of_flight(@route, @cruise, found.log) is some(rest) {
+    rest
+  } else {
+    @flight()
+  }
+}
 
 pub fn App.new(take plan: Plan) -> App {
   forecast = Forecast.new(plan.flight(), plan.landmarks)
@@ -43,12 +57,19 @@ pub fn App.new(take plan: Plan) -> App {
 // Takes in what the log says so far, and why the rest of it can't be read, if it can't. Until the
 // log has a fix, the plan is flown by the clock.
 pub fn App.follow(edit self, log: PositionLog, read_error: Text?, wall: Moment) {
+  claim @tracking is some(logged) and identical(logged.log, log)
+
   previous = @tracking?.log.latest
+  rest = rejoin.rest_of_flight(@plan.route, @plan.cruise, log)
   var clock_offset = @tracking?.clock_offset else 0s
   if log.latest != previous {
-    rest = rejoin.rest_of_flight(@plan.route, @plan.cruise, log)
-    clock_offset = rest.map(flight => tracking.clock_offset(flight, previous is none, wall)) else 0s
-    @forecast = Frozen.of(Forecast.new(rest else @plan.flight(), @plan.landmarks))
+    clock_offset = rest.map(ahead => tracking.clock_offset(ahead, previous is none, wall)) else 0s
+  }
+
+  // A log that's replaced may end with the same fix, and still give another course.
+  expected = rest else @plan.flight()
+  if expected != @forecast.flight {
+    @forecast = Frozen.of(Forecast.new(expected, @plan.landmarks))
   }
 
   @tracking = Tracking { log, clock_offset, read_error }

@@ -76,3 +76,14 @@ test "an aircraft that's logged low has the horizon and the sunrise of that heig
   expect forecast.promised(:left, now).any(sighting => sighting.first == now) == is_high
   expect (forecast.next(:sunrise, now) is none) == is_high
 }
+
+test "a log that's replaced gives a new course, even if it ends with the same line" {
+  now = at("2027-03-20T12:01:00Z")
+  var app = following("{now - 1m},0,19.87,11000\n{now},0,20,11000\n", now)
+  expect app.forecast.promised(:left, now)[0].first == now
+
+  var westbound = PositionLog.new()
+  westbound.add("{now - 1m},0,20.13,11000\n{now},0,20,11000\n")
+  app.follow(westbound, none, now)
+  expect app.forecast.promised(:right, now).first()?.first == now
+}

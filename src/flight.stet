@@ -33,9 +33,12 @@ pub type Flight {
 } where start <= arrival, legs.size >= 1
   claim if @arrival - @start > 1s { 0.01 <= @length_km <= 1e20 }
 
+// `==` alone wouldn't say that a NaN is itself, and `identical` alone would tell 0 from -0.
+pub spec fn is_same<T: Exact + Equal>(a: T, b: T) -> Bool { a == b or identical(a, b) }
+
 // Whether the flight's first leg begins at this time, place and height.
 pub spec fn Flight.leaves(self, time: Moment, position: Point, altitude: F64) -> Bool {
-  @start == time and identical(@legs[0].arc.start, position) and @start_altitude == altitude
+  @start == time and is_same(@legs[0].arc.start, position) and @start_altitude == altitude
 }
 
 pub fn Flight.new(path: [Point], start: Moment, altitude: Altitude, cruise: Cruise) -> Flight {
