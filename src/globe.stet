@@ -24,7 +24,7 @@ pub fn point(latitude: F64, longitude: F64) -> Point {
 }
 
 pub fn latitude(place: Point) -> F64 { place.z.atan2(place.x.hypot(place.y)).to_degrees() }
-pub fn longitude(place: Point) -> F64 { place.y.atan2(place.x).to_degrees() }
+pub fn longitude(place: Point) -> Longitude { place.y.atan2(place.x).to_degrees() }
 
 // The distance along the surface. Unlike an arc cosine, this stays accurate for near neighbors.
 pub fn distance_km(from: Point, to: Point) -> F64 {

@@ -32,23 +32,15 @@ pub data Scene {
 
 pub fn draw(edit frame: Frame, scene: Scene, look: Look) {
   if frame.columns == 0 or frame.rows == 0 { return }
-  flight = scene.forecast.flight
-  pose = flight.pose_at(scene.now)
-  km = flight.km_flown(scene.now)
-  behind = globe.curve_through(scene.trail + flight.corners(0.0, km))
-  path = projection.unroll(behind + globe.curve_through(flight.corners(km, flight.length_km)))
-  aircraft = behind.size - 1
+  pose = scene.forecast.flight.pose_at(scene.now)
+  (path, aircraft) = scene.path()
 
   // A cell is about twice as tall as it's wide.
   aspect = F64(frame.columns) / F64(frame.rows * 2)
   viewport = Viewport.new(scene.zoom, path, path[aircraft], aspect)
   sun_position = sun.position(scene.now)
   var picture = ground(frame.columns, frame.rows, viewport, sun_position, pose)
-
-  for i in 1..path.size {
-    ink = if i <= aircraft { flown_ink } else { white }
-    picture.line(viewport.locate(path[i - 1]), viewport.locate(path[i]), ink)
-  }
+  draw_path(edit picture, viewport, path, aircraft)
 
   // Whatever is written first keeps its place.
   _ = picture.mark(viewport.locate(path[aircraft]), arrow(pose), white, is_reversed: true)
@@ -62,6 +54,31 @@ pub fn draw(edit frame: Frame, scene: Scene, look: Look) {
   if scene.zoom is not :world { mark_landmarks(edit picture, viewport, scene) }
   mark_grid(edit picture, viewport)
   picture.draw(edit frame, look)
+}
+
+// Returns the whole way from the origin to the destination, and the aircraft's index in it.
+fn Scene.path(self) -> (List<Spot>, Int) {
+  flight = @forecast.flight
+  km = flight.km_flown(@now)
+  behind = globe.curve_through(@trail + flight.corners(0.0, km))
+  ahead = globe.curve_through(flight.corners(km, flight.length_km))
+  (projection.unroll(behind + ahead), behind.size - 1)
+}
+
+fn draw_path(edit picture: Picture, viewport: Viewport, path: [Spot], aircraft: Int) {
+  proved require projection.is_unbroken(path)
+
+  // Each spot is joined to the next.
+  claim Picture.line.calls.size == max(path.size - 1, 0)
+  claim before Picture.line(_, from, to, _) {
+    identical(from, viewport.locate(path[Picture.line.calls.size]))
+      and identical(to, viewport.locate(path[Picture.line.calls.size + 1]))
+  }
+
+  for i in 1..path.size {
+    ink = if i <= aircraft { flown_ink } else { white }
+    picture.line(viewport.locate(path[i - 1]), viewport.locate(path[i]), ink)
+  }
 }
 
 fn ground(

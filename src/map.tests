@@ -50,6 +50,30 @@ test "the route is one unbroken line, over the date line, over the pole and arou
   expect cells.size >= 3 and is_one_piece(cells)
 }
 
+test "the way that a log has flown is drawn, from the origin and over the date line" {
+  flown =
+    [(0.0, 160.0), (15.0, 170.0), (15.0, -175.0)].map(((north, east)) => globe.point(north, east))
+  forecast = Forecast.new(flight_over([(0.0, -170.0), (0.0, -160.0)], red_eye), [])
+  route = route_over([(0.0, 160.0), (0.0, -160.0)])
+  scene = Scene { route, trail: flown, forecast, now: forecast.flight.start, zoom: :route }
+
+  (path, aircraft) = scene.path()
+  corners = [(160.0, 0.0), (170.0, 15.0), (185.0, 15.0), (190.0, 0.0), (200.0, 0.0)]
+  places = corners.filter_map(((east, north)) => {
+    path.find_where(spot => (spot.east - east).hypot(spot.north - north) < 1e-6)
+  })
+
+  expect places.size == 5 and places.is_sorted()
+  expect (places[0], places[3], places[4]) == (0, aircraft, path.size - 1)
+
+  // The map is 52° wide, so the origin is 6° from one edge and the destination 6° from the other.
+  var frame = Frame.new((80, 20))
+  draw(edit frame, scene, :shaded)
+  cells = route_cells(frame.text().lines().map(line => line.char_list()))
+  expect is_one_piece(cells)
+  expect cells.map(cell => cell.0).min() == 9 and cells.map(cell => cell.0).max() == 70
+}
+
 test "the path curves toward the pole" {
   forecast = Forecast.new(flight_over([tokyo, seattle], red_eye), [])
   cells = route_cells(drawn([tokyo, seattle], forecast, forecast.flight.start, :route))

@@ -5,24 +5,67 @@ import ./globe { Point }
 // over the date line goes from 179 to 181.
 pub data Spot { east: F64, north: F64 }
 
+// Proofs stop at a path of this many points, which would fill 8 GB.
+const max_spots = 500_000_000
+
+// Whether the two are whole turns apart.
+spec fn is_same_meridian(east: F64, longitude: F64) -> Bool {
+  any turns: F64 { identical(east, longitude + 360.0 * turns.round()) }
+}
+
+// Whether the spot is where this point belongs, on one of the copies of the map.
+spec fn Spot.shows(self, point: Point) -> Bool {
+  identical(@north, globe.latitude(point)) and is_same_meridian(@east, globe.longitude(point))
+}
+
+// Whether no step goes the long way around, as one from 179 to -179 would.
+pub spec fn is_unbroken(spots: [Spot]) -> Bool {
+  spots.size > max_spots
+    or every i in 1..spots.size { (spots[i].east - spots[i - 1].east).abs() <= 180.001 }
+}
+
 // Adds whole turns to a longitude, to bring it as close as it can come to `near`.
 fn nearest_longitude(longitude: F64, near: F64) -> F64 {
   // It's never the long way around, even after a million turns.
-  claim if longitude.abs() <= 360.0 and near.abs() <= 1e9 { (result - near).abs() <= 180.001 }
+  claim if longitude.abs() <= 360.0 and near.abs() <= 1e11 { (result - near).abs() <= 180.001 }
+  claim is_same_meridian(result, longitude)
 
   longitude + 360.0 * ((near - longitude) / 360.0).round()
 }
 
 // Returns the copy of `point` that's nearest to the longitude `near`.
 fn spot_near(point: Point, near: F64) -> Spot {
+  claim result.shows(point)
+  claim if near.abs() <= 1e11 { (result.east - near).abs() <= 180.001 }
+
   Spot { east: nearest_longitude(globe.longitude(point), near), north: globe.latitude(point) }
 }
 
 // Places each point of a path beside the one before it.
 pub fn unroll(path: [Point]) -> List<Spot> {
-  var spots = List<Spot>()
-  for point in path { spots.push(spot_near(point, spots.last()?.east else 0.0)) }
+  claim result.size == path.size and every i, spot in result { spot.shows(path[i]) }
+  claim is_unbroken(result)
+
+  var spots = List<Spot>(), near = 0.0
+  for done, point in path {
+    invariant spots.size == done and every i, earlier in spots { earlier.shows(path[i]) }
+    invariant is_unbroken(spots) and (done == 0 or identical(near, spots[done - 1].east))
+    invariant if done <= max_spots { near.abs() <= 181.0 * F64(done) }
+
+    spot = spot_near(point, near)
+    proof drifts_slowly(near, spot.east, done)
+    spots.push(spot)
+    near = spot.east
+  }
+
   spots
+}
+
+proof fn drifts_slowly(near: F64, east: F64, steps: Int) {
+  claim if 0 <= steps <= max_spots and near.abs() <= 181.0 * F64(steps) {
+    near.abs() <= 1e11
+      and ((east - near).abs() > 180.001 or east.is_nan() or east.abs() <= 181.0 * F64(steps + 1))
+  }
 }
 
 pub table Zoom | next: Zoom {

@@ -2,8 +2,9 @@
 import ./app { Plan }
 import ./flight { airliner }
 import ./places { Place }
+import ./position_log { PositionLog }
 import ./route { Route }
-import ./samples { at, london, new_york, place, route_over, seattle, tokyo }
+import ./samples { at, log_line, london, new_york, place, route_over, seattle, tokyo }
 import ./trips { Trip }
 
 fn flying(route: Route, landmarks: [Place], departure: Moment) -> App {
@@ -94,6 +95,33 @@ test "landmarks that don't fit are counted" {
   var app = flying(route_over([(0.0, 0.0), (0.0, 20.0)]), landmarks, departure)
   shown = screen(edit app, departure)
   expect shown.contains("Peak 2") and not shown.contains("Peak 3") and shown.contains("and 6 more")
+}
+
+// Returns the columns in which each row of the screen has a piece of the route.
+fn route_columns(text: Str) -> List<List<Int>> {
+  text.lines().map(line => {
+    var columns = List<Int>()
+    for column, char in line.char_list() {
+      if char is '⠁'..='⣿' | '●' { columns.push(column) }
+    }
+
+    columns
+  })
+}
+
+test "a log that keeps to the route over the date line leaves the same line on the map" {
+  departure = at("2027-01-09T12:00:00Z")
+  var app = flying(route_over([tokyo, (55.0, 170.0), seattle]), [], departure)
+  var log = PositionLog.new()
+  now = departure + 6h
+  by_the_clock = route_columns(screen(edit app, now))
+  for minute in 0..=360 {
+    log.add(log_line(app.forecast.flight, departure + 1m * minute))
+  }
+
+  app.follow(log, none, now)
+  expect by_the_clock.sum(columns => columns.size) > 40
+  expect route_columns(screen(edit app, now)) == by_the_clock
 }
 
 const right_key = "\x1b[C"
