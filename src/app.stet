@@ -50,6 +50,9 @@ spec fn Plan.flight_by(self, logged: Tracking?) -> Flight {
 }
 
 pub fn App.new(take plan: Plan) -> App {
+  // A longitude jumps at the date line, so no time is worked out from one.
+  claim globe.longitude never called
+
   forecast = Forecast.new(plan.flight(), plan.landmarks)
   App { plan: Frozen.of(plan), forecast: Frozen.of(forecast) }
 }
@@ -58,6 +61,7 @@ pub fn App.new(take plan: Plan) -> App {
 // log has a fix, the plan is flown by the clock.
 pub fn App.follow(edit self, log: PositionLog, read_error: Text?, wall: Moment) {
   claim @tracking is some(logged) and identical(logged.log, log)
+  claim globe.longitude never called
 
   previous = @tracking?.log.latest
   rest = rejoin.rest_of_flight(@plan.route, @plan.cruise, log)

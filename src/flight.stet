@@ -41,13 +41,24 @@ pub spec fn Flight.leaves(self, time: Moment, position: Point, altitude: F64) ->
   @start == time and is_same(@legs[0].arc.start, position) and @start_altitude == altitude
 }
 
+spec fn km_along(path: [Point]) -> F64 {
+  if path.size < 2 { return 0.0 }
+  last = path.size - 1
+  km_along(path[..last]) + globe.distance_km(path[last - 1], path[last])
+}
+
 pub fn Flight.new(path: [Point], start: Moment, altitude: Altitude, cruise: Cruise) -> Flight {
   require path.size >= 2
   claim result.leaves(start, path[0], altitude)
 
+  // The landing depends on the lengths of the legs, and not on where they are.
+  claim (km_along(path) / cruise.speed * 3600.0).round().to_int(0, Int.max_value()) is some(seconds)
+    and result.arrival == start + Duration.from_seconds(seconds)
+
   var legs = List<Leg>(), length_km = 0.0
   for i in 1..path.size {
     invariant legs.size == i - 1 and (legs.is_empty() or identical(legs[0].arc.start, path[0]))
+    invariant identical(length_km, km_along(path[..i]))
 
     arc = Arc.between(path[i - 1], path[i])
     legs.push(Leg { arc, starts_at_km: length_km })
@@ -72,7 +83,12 @@ pub fn Flight.planned(route: Route, departure: Moment, cruise: Cruise) -> Flight
   Flight.new(route.waypoints.map(place => place.point), departure, 0.0, cruise)
 }
 
-pub fn Flight.time_left(self, now: Moment) -> Duration { max(@arrival - now, 0s) }
+pub fn Flight.time_left(self, now: Moment) -> Duration {
+  // It runs down with the clock, wherever the aircraft is.
+  claim now + result == max(now, @arrival)
+
+  max(@arrival - now, 0s)
+}
 
 // Returns the moment of the flight that's nearest to `time`.
 pub fn Flight.nearest_time(self, time: Moment) -> Moment { min(max(time, @start), @arrival) }

@@ -58,6 +58,16 @@ test "a path takes as long wherever the date line falls" (
   expect (arrivals[0] - arrivals[1]).abs() <= 1s
 }
 
+test "a path takes exactly as long with Greenwich in place of the date line" (
+  first: [(Latitude, Longitude); 2],
+  rest: List<(Latitude, Longitude)>,
+) {
+  here = (first[..] + rest).map(((north, east)) => point(north, east))
+  there = here.map(place => Point { x: -place.x, y: -place.y, z: place.z })
+  expect Flight.new(here, at(noon), 0.0, airliner).arrival
+    == Flight.new(there, at(noon), 0.0, airliner).arrival
+}
+
 test "the path to draw has short steps, and goes through each waypoint" {
   flight = flight_over([tokyo, (50.0, 180.0), seattle], noon)
   path = globe.curve_through(flight.corners(0.0, flight.length_km))

@@ -29,6 +29,16 @@ test "the header counts down to the departure, and then to the landing" {
   expect screen(edit app, departure).contains("35.5°N 139.8°E  0 m  7,712 km to go")
 }
 
+// Two degrees of the equator are 222.4 km, which take 15 min 10 s.
+test "the time remaining falls by a second each second, over the date line either way" {
+  departure = at("2027-01-09T12:00:00Z")
+  east = each(179.0, -179.0)
+  var app = flying(route_over([(0.0, east), (0.0, -east)]), [], departure)
+  for seconds in 450..460 {
+    expect screen(edit app, departure + 1s * seconds).contains("Lands in 0:07:{490 - seconds}")
+  }
+}
+
 // Returns the text in the left and the right half of the screen.
 fn halves(text: Str) -> (Text, Text) {
   var left = "", right = ""
