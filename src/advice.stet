@@ -19,26 +19,36 @@ pub type Advice = landed | wait_up(SunEvent) | sleep_until(SunEvent) | no_sunris
 pub fn at(forecast: Forecast, now: Moment) -> Advice {
   claim (result is :no_sunrise(_))
     == (now < forecast.flight.arrival and forecast.next(:sunrise, now) is none)
+  claim if result is :wait_up(sunrise) | :sleep_until(sunrise) {
+    identical(forecast.next(:sunrise, now), sunrise)
+  }
 
   if now >= forecast.flight.arrival { return :landed }
   match forecast.next(:sunrise, now) {
     some(sunrise) if sunrise.time - now <= worth_waiting => :wait_up(sunrise)
     some(sunrise) => :sleep_until(sunrise)
-    none => :no_sunrise(sky_at(forecast.flight, forecast.flight.nearest_time(now)))
+    none => :no_sunrise(sky_at(forecast.flight, now))
   }
 }
 
 // This goes by the sun itself, because a log's forecast doesn't reach back to a sunrise that's
-// past.
-fn sky_at(flight: Flight, time: Moment) -> Sky {
+// past. Until the aircraft leaves, it's the sky of the departure.
+fn sky_at(flight: Flight, now: Moment) -> Sky {
+  // The sun is only said to be rising now if it's up now.
+  claim if result is :dawn(_, _) { not (light.sun_height_from(flight, now) <= 0.0) }
+
+  time = max(now, flight.start)
   height = light.sun_height_from(flight, time)
   if height <= 0.0 { return :dark }
+  if now < flight.start { return :day }
   if height > rising_degrees or light.sun_height_from(flight, time + 1s) <= height { return :day }
   (pose, toward) = (flight.pose_at(time), sun.position(time))
   :dawn(window.side_facing(pose, toward), window.bearing(pose, toward))
 }
 
 pub fn Advice.sentence(self, now: Moment) -> Text {
+  claim result.starts_with("No sunrise") == (self is :no_sunrise(:day | :dark))
+
   match self {
     :landed => "The flight is over, and so is the forecast."
     :wait_up(sunrise) => "Stay awake! Sunrise is {when_and_where(sunrise, now)}."

@@ -31,3 +31,10 @@ test "a sun that's low and setting isn't called a sunrise" {
   expect forecast.sun_events.map(event => event.crossing) == [:sunset]
   expect at(forecast, forecast.sun_events[0].time - 1m) == :no_sunrise(:day)
 }
+
+// The sun rises at 12:18 UTC in New York.
+test "a sunrise just before the departure isn't announced during the night before it" {
+  forecast = to_london("2027-01-09T12:22:00Z")
+  expect at(forecast, forecast.flight.start) is :no_sunrise(:dawn(_, _))
+  expect said(forecast, forecast.flight.start - 6h).starts_with("No sunrise during")
+}
