@@ -25,6 +25,7 @@
 - The aircraft keeps one ground speed, climbs 45 m a kilometer, and descends at 3° to sea level.
 - The sun is up while its top edge is above the horizon at the aircraft's height. So a climb just
   after sunset can bring a sunrise, and a descent just after sunrise can bring a sunset.
+- A wait is rounded up, and the time that a landmark will stay in view is rounded down.
 - The advice is to stay awake when the sunrise is 45 minutes away or less.
 - A place that repeats the one before it in a route is dropped. Two in a row that are exactly
   opposite are refused, since there's no shortest way between them.

@@ -102,6 +102,6 @@ fn landmark_line(sighting: Sighting, now: Moment) -> Line {
     return Line { title, detail: "in {words.countdown(sighting.first - now)}" }
   }
 
-  detail = "now, for {words.minutes(sighting.last - now)}"
+  detail = "now, for {words.at_least(sighting.last - now)}"
   Line { title, detail, style: Style { color: :green, bold: true } }
 }

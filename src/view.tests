@@ -96,6 +96,8 @@ test "a landmark counts down, is in view, and goes" {
   (first, last) = (app.forecast.sightings[0].first, app.forecast.sightings[0].last)
   expect screen(edit app, first - 61s).contains("▲ Peak                    in 0:01:01")
   expect screen(edit app, last - 5m).contains("▲ Peak                now, for 5 min")
+  expect screen(edit app, last - 5m + 1s).contains("▲ Peak                now, for 4 min")
+  expect screen(edit app, last - 5500ms).contains("▲ Peak                  now, for 5 s")
   expect halves(screen(edit app, last + 1s)).0.contains("No landmarks to come")
 }
 

@@ -18,6 +18,13 @@ pub fn minutes(left: Duration) -> Text {
   if count < 60 { "{count} min" } else { "{count / 60} h {(count % 60).zero_pad(2)} min" }
 }
 
+// Rounds down, so that a view is never promised for longer than it lasts.
+pub fn at_least(left: Duration) -> Text {
+  require left >= 0s
+
+  if left < 1m { "{left.seconds()} s" } else { minutes(left.round_down(1m)) }
+}
+
 // Every time is shown in UTC, which doesn't jump at a time zone or at the date line.
 pub fn date_and_time(moment: Moment) -> Text { "{time.date(moment)} {clock(moment)} UTC" }
 
@@ -63,6 +70,7 @@ test direction {
 expect part_of_window(-12.0) == "toward the nose" and part_of_window(150.0) == "toward the tail"
 expect part_of_window(90.0) == "off the wing" and part_of_window(-90.0) == "off the wing"
 expect minutes(59m + 1s) == "1 h 00 min" and minutes(1s) == "1 min"
+expect at_least(59_999ms) == "59 s" and at_least(1m) == "1 min" and at_least(119s) == "1 min"
 expect countdown(0s) == "0:00:00" and countdown(1ms) == "0:00:01"
 expect countdown(26h + 3m + 9s) == "26:03:09"
 expect date_and_time(Moment.epoch() + 65m) == "1970-01-01 01:05 UTC"
