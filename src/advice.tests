@@ -11,6 +11,7 @@ test "the advice changes as the sunrise comes and goes" {
   sunrise = forecast.sun_events[0].time
   expect said(forecast, sunrise - 3h - 5m)
     == "There's time to sleep. Sunrise is in 3 h 05 min, on the right."
+  expect at(forecast, sunrise - 45m - 1s) is :sleep_until(_)
   expect said(forecast, sunrise - 45m) == "Stay awake! Sunrise is in 45 min, on the right."
   expect said(forecast, sunrise - 1s) == "Stay awake! Sunrise is in 1 min, on the right."
   expect said(forecast, sunrise)

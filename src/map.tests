@@ -1,4 +1,5 @@
-import ./samples { flight_over, london, new_york, route_over, seattle, tokyo }
+import ./flight { Cruise, Flight }
+import ./samples { at, flight_over, london, new_york, place, route_over, seattle, tokyo }
 
 const red_eye = "2027-01-09T22:00:00-05:00"
 
@@ -90,6 +91,40 @@ test "the line between day and night passes the aircraft when the countdown ends
   // The aircraft is in the middle, and this cell is just to the north of it.
   expect drawn([new_york, london], forecast, sunrise - 4m, :nearby)[8][40] == ' '
   expect drawn([new_york, london], forecast, sunrise + 4m, :nearby)[8][40] == '░'
+}
+
+test "it does so for a low aircraft too, whose sunrise is later" {
+  places = [(0.0, -30.0), (10.0, -30.0)]
+  cruise = Cruise { speed: 300.0, altitude: 500.0 }
+  forecast =
+    Forecast.new(Flight.planned(route_over(places), at("2027-03-20T07:00:00Z"), cruise), [])
+  sunrise = forecast.sun_events[0].time
+  expect drawn(places, forecast, sunrise - 4m, :nearby)[10][38] == ' '
+  expect drawn(places, forecast, sunrise + 4m, :nearby)[10][38] == '░'
+}
+
+// A column is 0.2°, and the horizon is 1.0° away from 1,000 m and 3.4° from 11,000 m.
+test "the sea at night is tinted as far as the horizon" {
+  (altitude, tinted) = each((1000.0, 10), (11_000.0, 34))
+  route = route_over([(-10.0, -140.0), (10.0, -140.0)])
+  flight = Flight.planned(route, at("2027-03-20T09:00:00Z"), Cruise { speed: 880.0, altitude })
+  forecast = Forecast.new(flight, [])
+  var frame = Frame.new((80, 20))
+  draw(edit frame, Scene { route, forecast, now: flight.start + 1h, zoom: :nearby }, :colored)
+
+  runs = frame.runs()[10]
+  plain = runs[0].style.background
+  expect runs.filter(run => run.style.background != plain).sum(run => run.text.char_count())
+    == tinted
+}
+
+test "a landmark beyond the date line is marked beside the route" {
+  east = each(170.0, -170.0)
+  places = [(0.0, east), (0.0, -east)]
+  forecast = Forecast.new(flight_over(places, red_eye), [place("Reef", 2.0, -east * 175.0 / 170.0)])
+  columns =
+    drawn(places, forecast, forecast.flight.start, :route).filter_map(line => line.find('▲'))
+  expect columns == [if east > 0.0 { 55 } else { 24 }]
 }
 
 test "the aircraft points the way that it's going" {

@@ -1,4 +1,5 @@
-import ./samples { flight_over, place }
+import ./flight { Cruise, Flight }
+import ./samples { at, flight_over, place, route_over }
 
 // Going north over the open Atlantic at an equinox, so that the sun rises off the right wing.
 fn northbound() -> Forecast {
@@ -22,6 +23,15 @@ test "the sun comes up on the horizon of one window, when its countdown ends" {
   expect not seen(forecast, :right, sunrise - 1s).contains("☀")
   expect column_of('☀', seen(forecast, :right, sunrise).lines()[2]) == 10
   expect not seen(forecast, :left, sunrise).contains("☀")
+}
+
+test "it does so from a low aircraft too, whose sunrise is later" {
+  route = route_over([(0.0, -30.0), (10.0, -30.0)])
+  cruise = Cruise { speed: 300.0, altitude: 500.0 }
+  forecast = Forecast.new(Flight.planned(route, at("2027-03-20T07:00:00Z"), cruise), [])
+  sunrise = forecast.sun_events[0].time
+  expect not seen(forecast, :right, sunrise - 1s).contains("☀")
+  expect seen(forecast, :right, sunrise).contains("☀")
 }
 
 test "from a left window, a landmark drifts from the right of the picture to the left" {

@@ -136,12 +136,55 @@ test "a log that keeps to the route over the date line leaves the same line on t
   expect route_columns(screen(edit app, now)) == by_the_clock
 }
 
+test "a log that begins past the date line is joined to the origin" {
+  departure = at("2027-01-09T12:00:00Z")
+  var app = flying(route_over([tokyo, seattle]), [], departure), log = PositionLog.new()
+  now = departure + 6h
+  by_the_clock = route_columns(screen(edit app, now))
+  log.add(log_line(app.forecast.flight, now))
+  app.follow(log, none, now)
+  expect route_columns(screen(edit app, now)) == by_the_clock
+}
+
 const right_key = "\x1b[C"
 const left_key = "\x1b[D"
 const escape = "\x1b"
 
 fn red_eye() -> App {
   flying(route_over([new_york, london]), trips.landmarks(), at("2027-01-10T03:00:00Z"))
+}
+
+test "the advice and both panels pass the sunrise in the same second" {
+  var app = red_eye()
+  sunrise = app.forecast.sun_events[0].time
+  (dark, risen) = (screen(edit app, sunrise - 1s), screen(edit app, sunrise))
+  expect dark.contains("Stay awake!") and dark.count("in 0:00:01") == 2
+  expect not dark.contains("No sunrise") and not dark.contains("sun on this side")
+  expect risen.contains("The sun is rising now") and risen.count("No sunrise before landing") == 2
+}
+
+// Leaves out the keys, and the right of the line above them, which says how the display knows.
+fn without_source(text: Str) -> List<Text> {
+  lines = text.lines()
+  lines[..22].map(line => "{line}") + [halves(lines[22]).0]
+}
+
+test "a preview shows just what the display will show at that time" {
+  var waiting = red_eye(), previewing = red_eye()
+  now = at("2027-01-10T04:00:00Z")
+  expect without_source(screen(edit previewing, now, right_key.repeat(24)))
+    == without_source(screen(edit waiting, now + 4h))
+}
+
+test "a recorded log shows just what it showed on the day" {
+  var live = red_eye(), recorded = red_eye(), log = PositionLog.new()
+  (then, today) = (at("2027-01-10T07:00:00Z"), at("2027-06-01T12:00:00Z"))
+  log.add(log_line(live.forecast.flight, then))
+  live.follow(log, none, then)
+  recorded.follow(log, none, today)
+  shown = screen(edit recorded, today + 1m)
+  expect shown.contains("Following a recorded log")
+  expect without_source(shown) == without_source(screen(edit live, then + 1m))
 }
 
 test "the arrows look ahead and back, and Esc returns to the real time" {
@@ -190,6 +233,10 @@ test "t flies the next invented trip, but never replaces a route of one's own" {
   trip = Trip.auckland_santiago
   var invented =
     App.new(Plan { route: trip.route(), trip, landmarks: [], cruise: airliner, departure: now })
+  expect screen(edit invented, now, "t").contains("Tokyo → Seattle")
+
+  // Nor does it leave a flight whose log is being followed.
+  invented.follow(PositionLog.new(), none, now)
   expect screen(edit invented, now, "t").contains("Tokyo → Seattle")
 }
 
