@@ -49,6 +49,31 @@ test "so does one from earlier today, once it's seen to be played back" {
   expect app.now(departure + 5h) == departure + 2h
 }
 
+test "a line is live if it's up to 15 minutes late" {
+  var app = pacific(), log = PositionLog.new()
+  report(edit app, edit log, departure + 1h, departure + 1h)
+  (delay, offset) = each((15m, 0s), (15m + 1s, -15m - 1s))
+  report(edit app, edit log, departure + 2h, departure + 2h + delay)
+  expect app.now(departure) == departure + offset
+}
+
+test "a log is live if it's opened up to an hour after the landing" {
+  var app = pacific(), log = PositionLog.new()
+  (overrun, is_live) = each((59m, true), (61m, false))
+  wall = app.forecast.flight.arrival + overrun
+  report(edit app, edit log, departure + 1h, wall)
+  expect app.now(wall) == if is_live { wall } else { departure + 1h }
+}
+
+test "the next trip keeps the landmarks and the cruise" {
+  (trip, cruise) = (Trip.auckland_santiago, Cruise { speed: 700.0, altitude: 6000.0 })
+  landmarks = trips.landmarks()
+  var app = App.new(Plan { route: trip.route(), trip, landmarks, cruise, departure })
+  app.next_trip(departure + 1h)
+  expect app.forecast.flight.start == departure + 1h and app.forecast.flight.cruise == cruise
+  expect app.plan.landmarks == landmarks
+}
+
 test "a log that's emptied gives the flight back to the plan" {
   var app = pacific(), log = PositionLog.new()
   report(edit app, edit log, departure + 1h, departure + 999h)

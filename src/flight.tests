@@ -18,6 +18,13 @@ test "it waits at the origin, cruises, and ends on the ground at the destination
   expect flight.pose_at(flight.start + 3h).altitude == 11_000.0
 }
 
+test "it climbs 45 m a kilometer, and descends at 3°" {
+  flight = flight_over([new_york, london], noon)
+  expect flight.pose_after(100.0).altitude.is_near(4500.0, 1.0)
+  expect flight.pose_after(flight.length_km - 100.0).altitude
+    .is_near(100_000.0 * 3.0.to_radians().tan(), 50.0)
+}
+
 test "a short hop never reaches cruising height" {
   flight = flight_over([(0.0, 0.0), (0.0, 1.0)], noon)
   expect 2000.0 < flight.pose_at(flight.start + 4m).altitude < 3000.0

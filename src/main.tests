@@ -58,6 +58,13 @@ test "the flight goes on by the clock" {
   expect main() == 0 and Stdout.out.contains("Lands in 7:42:")
 }
 
+test "it flies at the height that's given, from the time that's given" {
+  run_as_written()
+  Env.arguments = ["route.csv", "--altitude", "3000", "--depart", "{Clock.now() - 1h}"]
+  Stdin.after(1s, "q")
+  expect main() == 0 and Stdout.out.contains("  3,000 m  ")
+}
+
 test "a number that's out of range, or a time with no offset, is refused" {
   (option, value) =
     each(("--speed", "0"), ("--altitude", "99000"), ("--depart", "2027-01-09T10:00"))

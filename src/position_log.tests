@@ -85,6 +85,7 @@ test "a date far in the future doesn't freeze the aircraft" {
   log = log_of("{first}2099-01-01T00:00:00Z,0,0,0\n2027-01-09T12:00:30Z,10,180,11000\n{second}")
   expect log.latest == log_of(second).latest
   expect log.trail == log_of("{first}{second}").trail
+  expect log.recent == log_of("{first}{second}").recent
 }
 
 const very_late = "2027-01-09T09:00:00Z,1,2,3\n"

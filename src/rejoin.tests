@@ -79,6 +79,20 @@ test "the sides go by the way that the aircraft is really pointing" {
   expect window.side_showing(rest.pose_at(rest.start + 5m), point(1.0, 10.0)) == :left
 }
 
+// The great circle between these two leaves at 49° and arrives at 131°.
+test "after a long silence, the course is the one that the aircraft arrives on" {
+  rest = rest_after(
+    [(60.0, 135.0), (30.0, -100.0)],
+    [(0, 60.0, 135.0, 11_000.0), (300, 60.0, -135.0, 11_000.0)],
+  )
+  expect window.bearing(rest.pose_at(rest.start), point(90.0, 0.0)).is_near(-130.9, 0.1)
+}
+
+test "after a step up in level flight, the new height is kept" {
+  fixes = List.filled_by(12, i => (i, 0.0, F64(i) * 0.13, if i < 6 { 9000.0 } else { 9600.0 }))
+  expect rest_after([(0.0, 0.0), (0.0, 20.0)], fixes).cruise.altitude == 9600.0
+}
+
 test "waiting at the gate isn't a cruise, and at the far gate the flight is over" {
   places = [(0.0, 0.0), (0.0, 20.0), (0.0, 0.0)]
   waiting = rest_after(places, [(0, 0.01, 0.0, 20.0), (30, 0.01, -0.01, 20.0)])
