@@ -1,8 +1,10 @@
 // A Session runs the view with no terminal.
 import ./app { Plan }
-import ./flight { airliner }
+import ./flight { Altitude, Cruise, airliner }
+import ./globe { Latitude, Longitude }
 import ./places { Place }
 import ./position_log { PositionLog }
+import ./projection { Zoom }
 import ./route { Route }
 import ./samples { at, log_line, london, new_york, place, route_over, seattle, tokyo }
 import ./trips { Trip }
@@ -259,4 +261,27 @@ test "any keys can be pressed at any time, on a screen of any size" (
     events = session.active_events()
     if not events.is_empty() { session.send_event(events[choice % events.size]) }
   }
+}
+
+// The proofs rely on positions and heights that are checked as the program runs.
+test "any position in a log can be shown, even at a pole or opposite the destination" (
+  fixes: [(u8, Latitude, Longitude, Altitude); 2],
+  zoom: Zoom,
+) {
+  departure = at("2027-01-10T18:00:00Z")
+  var app = App.new(Plan {
+    route: route_over([(0.0, 179.0), (0.0, -180.0)]),
+    landmarks: [place("Pole", 90.0, 0.0), place("Reef", 1.0, 180.0)],
+    cruise: Cruise { speed: 5000.0, altitude: 30_000.0 },
+    departure,
+  })
+
+  var log = PositionLog.new()
+  for (seconds, north, east, altitude) in fixes {
+    log.add("{departure + 1s * seconds},{north},{east},{altitude}\n")
+  }
+
+  app.zoom = zoom
+  app.follow(log, none, departure)
+  expect log.latest is some(fix) and screen(edit app, departure).contains(words.clock(fix.time))
 }
