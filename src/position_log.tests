@@ -69,7 +69,26 @@ test "a line that's cut off anywhere, and runs into the next, doesn't move the a
   expect log.latest == log_of(first).latest and log.skipped_count == 1
 }
 
+fn is_within(field: [u8], low: F64, high: F64) -> Bool {
+  field.trim().to_float() is some(number) and low <= number <= high
+}
+
+// Whether a line has the form that README.md gives, judged without `parse_line`.
+fn is_sound(line: [u8]) -> Bool {
+  [when, north, east, height] = line.split(',').list() else return false
+  time.parse((when.strip_prefix(byte_order_mark) else when).trim()) is not none
+    and is_within(north, -90.0, 90.0)
+    and is_within(east, -180.0, 180.0)
+    and is_within(height, -500.0, 30_000.0)
+}
+
+test "a line of zeros is a position, and isn't junk" {
+  line = "2027-01-09T12:00:01Z,0,0,0"
+  expect is_sound(line) and log_of("{first}{line}\n").latest?.position == globe.point(0.0, 0.0)
+}
+
 test "no junk moves the aircraft" (junk: List<u8>) {
+  if junk.split('\n').any(is_sound) { return }
   var log = log_of(first)
   log.add(junk)
   log.add("\n")
