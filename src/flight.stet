@@ -68,7 +68,6 @@ pub fn Flight.new(path: [Point], start: Moment, altitude: Altitude, cruise: Crui
   seconds = (length_km / cruise.speed * 3600.0).round().to_int(0, Int.max_value())
     else panic("a path has a finite length")
   arrival = start + Duration.from_seconds(seconds)
-  prove if arrival - start > 1s { seconds >= 2 }
   proof takes_some_distance(length_km, cruise.speed, seconds)
   Flight { start, arrival, length_km, cruise, start_altitude: altitude, legs }
 }

@@ -95,8 +95,6 @@ pub fn PositionLog.add(edit self, piece: [u8]) {
     invariant after_last_line(@unfinished + rest) == after_last_line(text)
 
     prove (@unfinished + rest).find('\n') == @unfinished.size + end
-    prove (@unfinished + rest)[..@unfinished.size + end] == @unfinished + rest[..end]
-    prove (@unfinished + rest)[@unfinished.size + end + 1..] == rest[end + 1..]
     line = replace(edit @unfinished, []) + rest[..end]
     @add_line(line)
     rest = rest[end + 1..]

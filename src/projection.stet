@@ -48,7 +48,6 @@ pub fn unroll(path: [Point]) -> List<Spot> {
 
   var spots = List<Spot>(), near = 0.0
   for done, point in path {
-    invariant spots.size == done and every i, earlier in spots { earlier.shows(path[i]) }
     invariant is_unbroken(spots) and (done == 0 or identical(near, spots[done - 1].east))
     invariant if done <= max_spots { near.abs() <= 181.0 * F64(done) }
 

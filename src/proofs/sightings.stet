@@ -70,7 +70,6 @@ proof fn closes_by_a_step(from: Sample, to: Sample, landmark: Place, step: F64) 
 
   (a, b, ground) = (from.pose.position, to.pose.position, landmark.point)
   gap_is_bounded(a, b)
-  gap_is_bounded(a, ground)
   gap_is_bounded(b, ground)
   closes_on_an_axis(a.x, b.x, ground.x, gap(a, b), gap(b, ground), step)
   closes_on_an_axis(a.y, b.y, ground.y, gap(a, b), gap(b, ground), step)
@@ -93,7 +92,6 @@ proof fn is_near_if_seen(sample: Sample, landmark: Place) {
   (aircraft, ground) = (sample.pose.position, landmark.point)
   cosine = globe.horizon_cosine(sample.pose.altitude)
   if ground.dot(aircraft) >= cosine {
-    horizon_is_bounded(sample)
     (x, y, z) = (aircraft.x - ground.x, aircraft.y - ground.y, aircraft.z - ground.z)
     squared = 1.0 + aircraft.dot(aircraft) - 2.0 * cosine + margin
     law_of_cosines(aircraft, ground, cosine)
