@@ -27,6 +27,8 @@
   after sunset can bring a sunrise, and a descent just after sunrise can bring a sunset.
 - A wait is rounded up, and the time that a landmark will stay in view is rounded down.
 - The advice is to stay awake when the sunrise is 45 minutes away or less.
+- Before the departure, the advice describes the sky that the flight will leave in, and never says
+  that the sun is rising now.
 - A place that repeats the one before it in a route is dropped. Two in a row that are exactly
   opposite are refused, since there's no shortest way between them.
 - A mistake in the route or the landmarks stops the program with exit code 1. A mistake in the log
