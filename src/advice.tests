@@ -39,3 +39,11 @@ test "a sunrise just before the departure isn't announced during the night befor
   expect at(forecast, forecast.flight.start) is :no_sunrise(:dawn(_, _))
   expect said(forecast, forecast.flight.start - 6h).starts_with("No sunrise during")
 }
+
+// The sun sets at 21:46 UTC in New York. The climb lowers the horizon faster than the sun sinks.
+test "a flight that leaves just before sunset says that it has no sunrise" {
+  forecast = to_london("2027-01-09T21:43:00Z")
+  expect forecast.sun_events.map(event => event.crossing) == [:sunset]
+  expect said(forecast, forecast.flight.start + 30s)
+    == "No sunrise during the rest of this flight. The sun is already up."
+}
