@@ -23,6 +23,11 @@ pub fn at(forecast: Forecast, now: Moment) -> Advice {
     identical(forecast.next(:sunrise, now), sunrise)
   }
 
+  // The sun is only said to be rising now if it has just come up over the horizon.
+  claim if result is :no_sunrise(:dawn(_, _)) {
+    forecast.next(:sunrise, now - 5m) is some(sunrise) and sunrise.time <= now
+  }
+
   if now >= forecast.flight.arrival { return :landed }
   match forecast.next(:sunrise, now) {
     some(sunrise) if sunrise.time - now <= worth_waiting => :wait_up(sunrise)
