@@ -27,6 +27,7 @@
   after sunset can bring a sunrise, and a descent just after sunrise can bring a sunset.
 - A wait is rounded up, and the time that a landmark will stay in view is rounded down.
 - The advice is to stay awake when the sunrise is 45 minutes away or less.
+- The sun is "rising now" for up to 5 minutes after the flight's last sunrise, and at no other time.
 - Before the departure, the advice describes the sky that the flight will leave in, and never says
   that the sun is rising now.
 - A place that repeats the one before it in a route is dropped. Two in a row that are exactly

@@ -1,7 +1,7 @@
 // The answer to the passenger's question: sleep, or wait for the dawn?
-import ./flight { Flight }
 import ./forecast { Forecast }
 import ./light
+import ./position_log { Fix }
 import ./sun
 import ./sun_events { SunEvent }
 import ./window { Side }
@@ -10,13 +10,14 @@ import ./words
 // A sunrise that's closer than this isn't worth falling asleep before.
 const worth_waiting = 45m
 
-// The sun is still rising until it's this far above the horizon.
-const rising_degrees = 1.5
+// The sun is still rising for this long after it has come up.
+const rising_time = 5m
 
 pub type Sky = dark | dawn(side: Side?, bearing: F64) | day
 pub type Advice = landed | wait_up(SunEvent) | sleep_until(SunEvent) | no_sunrise(Sky)
 
-pub fn at(forecast: Forecast, now: Moment) -> Advice {
+// A log's forecast doesn't reach back to a sunrise that's past, so `logged` has its recent fixes.
+pub fn at(forecast: Forecast, now: Moment, logged: [Fix] = []) -> Advice {
   claim (result is :no_sunrise(_))
     == (now < forecast.flight.arrival and forecast.next(:sunrise, now) is none)
   claim if result is :wait_up(sunrise) | :sleep_until(sunrise) {
@@ -25,30 +26,36 @@ pub fn at(forecast: Forecast, now: Moment) -> Advice {
 
   // The sun is only said to be rising now if it has just come up over the horizon.
   claim if result is :no_sunrise(:dawn(_, _)) {
-    forecast.next(:sunrise, now - 5m) is some(sunrise) and sunrise.time <= now
+    (forecast.next(:sunrise, now - 5m) is some(sunrise) and sunrise.time <= now)
+      or any fix in logged { now - 5m < fix.time and is_dark_at(fix) }
   }
 
   if now >= forecast.flight.arrival { return :landed }
   match forecast.next(:sunrise, now) {
     some(sunrise) if sunrise.time - now <= worth_waiting => :wait_up(sunrise)
     some(sunrise) => :sleep_until(sunrise)
-    none => :no_sunrise(sky_at(forecast.flight, now))
+    none => :no_sunrise(sky_at(forecast, now, logged))
   }
 }
 
-// This goes by the sun itself, because a log's forecast doesn't reach back to a sunrise that's
-// past. Until the aircraft leaves, it's the sky of the departure.
-fn sky_at(flight: Flight, now: Moment) -> Sky {
+// Describes the sky once no sunrise is left. Until the aircraft leaves, it's that of the departure.
+fn sky_at(forecast: Forecast, now: Moment, logged: [Fix]) -> Sky {
   // The sun is only said to be rising now if it's up now.
-  claim if result is :dawn(_, _) { not (light.sun_height_from(flight, now) <= 0.0) }
+  claim if result is :dawn(_, _) { not (light.sun_height_from(forecast.flight, now) <= 0.0) }
 
-  time = max(now, flight.start)
-  height = light.sun_height_from(flight, time)
-  if height <= 0.0 { return :dark }
-  if now < flight.start { return :day }
-  if height > rising_degrees or light.sun_height_from(flight, time + 1s) <= height { return :day }
-  (pose, toward) = (flight.pose_at(time), sun.position(time))
+  flight = forecast.flight
+  if light.sun_height_from(flight, max(now, flight.start)) <= 0.0 { return :dark }
+
+  since = now - rising_time
+  has_just_risen = forecast.next(:sunrise, since) is not none
+    or logged.any(fix => since < fix.time and is_dark_at(fix))
+  if now < flight.start or not has_just_risen { return :day }
+  (pose, toward) = (flight.pose_at(now), sun.position(now))
   :dawn(window.side_facing(pose, toward), window.bearing(pose, toward))
+}
+
+fn is_dark_at(fix: Fix) -> Bool {
+  not sun.is_up(sun.position(fix.time), fix.position, fix.altitude)
 }
 
 pub fn Advice.sentence(self, now: Moment) -> Text {

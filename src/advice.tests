@@ -34,9 +34,9 @@ test "a sun that's low and setting isn't called a sunrise" {
 }
 
 // The sun rises at 12:18 UTC in New York.
-test "a sunrise just before the departure isn't announced during the night before it" {
+test "a sunrise just before the departure isn't announced, then or in the night before it" {
   forecast = to_london("2027-01-09T12:22:00Z")
-  expect at(forecast, forecast.flight.start) is :no_sunrise(:dawn(_, _))
+  expect at(forecast, forecast.flight.start) == :no_sunrise(:day)
   expect said(forecast, forecast.flight.start - 6h).starts_with("No sunrise during")
 }
 

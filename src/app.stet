@@ -1,5 +1,6 @@
 // The state of the display, and what the passenger can do to it. This module knows nothing about
 // the screen. `wall` is always the time on the computer's clock.
+import ./advice { Advice }
 import ./flight { Cruise, Flight }
 import ./forecast { Forecast }
 import ./globe { Point }
@@ -83,6 +84,10 @@ pub fn App.follow(edit self, log: PositionLog, read_error: Text?, wall: Moment) 
 pub fn App.trail(self) -> List<Point> {
   logged = @tracking else return []
   [@plan.route.origin().point] + logged.log.trail.map(fix => fix.position)
+}
+
+pub fn App.advice_at(self, now: Moment) -> Advice {
+  advice.at(@forecast, now, @tracking?.log.recent else [])
 }
 
 // Returns the time on board.

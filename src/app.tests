@@ -28,6 +28,16 @@ test "the landing and the sunrise hold steady as the log crosses the date line" 
   expect sides.size == 2
 }
 
+test "with a log, the sun is rising for a few minutes after the sunrise, and at no other time" {
+  var app = pacific(), log = PositionLog.new()
+  sunrise = app.forecast.sun_events[0].time
+  for minute in -2..=7 {
+    now = sunrise + 30s + 1m * minute
+    report(edit app, edit log, now, now)
+    expect (app.advice_at(now) is :no_sunrise(:dawn(_, _))) == (0 <= minute < 4)
+  }
+}
+
 test "a live log that has gone quiet leaves the clock alone" {
   var app = pacific(), log = PositionLog.new()
   report(edit app, edit log, departure + 1h, departure + 3h)

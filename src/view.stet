@@ -1,7 +1,6 @@
 // What the screen shows, and what each key does.
 import extra/term_ui as ui
 import extra/tui { Run, Style }
-import ./advice
 import ./app { App }
 import ./flight { Flight }
 import ./light { Look }
@@ -48,7 +47,7 @@ fn display(app: App, wall: Moment, panel_rows: panel.Layout, look: Look) {
   }
 
   ui.canvas((edit frame) => map.draw(edit frame, scene, look))
-  ui.label(advice.at(app.forecast, now).sentence(now), bold, align: :center)
+  ui.label(app.advice_at(now).sentence(now), bold, align: :center)
   timeline.show(app.forecast, now, look)
   ui.row(() => for side in Side.all { panel.show(app.forecast, side, now, panel_rows, look) })
   status.show(app, wall)
