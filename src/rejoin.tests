@@ -79,6 +79,21 @@ test "the sides go by the way that the aircraft is really pointing" {
   expect window.side_showing(rest.pose_at(rest.start + 5m), point(1.0, 10.0)) == :left
 }
 
+test "so they do on the downwind leg, beside the destination" {
+  rest = rest_after([(0.0, 0.0), (0.0, 20.0)], [(0, 0.05, 19.98, 1500.0), (1, 0.05, 19.92, 1500.0)])
+  expect window.side_showing(rest.pose_at(rest.start), point(0.3, 19.9)) == :right
+}
+
+test "a slow aircraft is flying too, and has a course" {
+  var log = PositionLog.new()
+  log.add("{noon},0,19.968,1000\n{noon + 1m},0,19.95,1000\n")
+  cruise = Cruise { speed: 120.0, altitude: 1000.0 }
+  rest =
+    rest_of_flight(route_over([(0.0, 0.0), (0.0, 20.0)]), cruise, log) else panic("there's a fix")
+  expect rest.arrival > rest.start
+  expect window.side_showing(rest.pose_at(rest.start), point(0.3, 19.9)) == :right
+}
+
 // The great circle between these two leaves at 49° and arrives at 131°.
 test "after a long silence, the course is the one that the aircraft arrives on" {
   rest = rest_after(
