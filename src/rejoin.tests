@@ -94,6 +94,38 @@ test "a slow aircraft is flying too, and has a course" {
   expect window.side_showing(rest.pose_at(rest.start), point(0.3, 19.9)) == :right
 }
 
+type Bearing = Int where -180 <= it <= 180
+
+// Returns the way from a point, at this many degrees east of north.
+fn leaving(from: Point, bearing: Bearing) -> Arc {
+  north = Arc.between(from, point(90.0, 0.0)).heading
+  angle = F64(bearing).to_radians()
+  Arc {
+    start: from,
+    heading: north * angle.cos() + north.cross(from) * angle.sin(),
+    length_km: 0.0,
+  }
+}
+
+fn line_at(time: Moment, position: Point, altitude: F64) -> Text {
+  "{time},{globe.latitude(position)},{globe.longitude(position)},{altitude}\n"
+}
+
+test "wherever an aircraft is, and at any cruising speed, it starts out on its logged course" (
+  speed: Speed,
+  km_aside: u8,
+  toward: Bearing,
+  track: Bearing,
+) {
+  route = route_over([(0.0, 170.0), (3.0, 179.0), (0.0, -179.0)])
+  (position, _) = leaving(route.waypoints[each(0..3)].point, toward).after(0.1 + F64(km_aside))
+  way = leaving(position, track)
+  var log = PositionLog.new()
+  log.add(line_at(noon - 1m, way.after(-speed / 60.0).0, 1000.0) + line_at(noon, position, 1000.0))
+  rest = rest_of_flight(route, Cruise { speed, altitude: 1000.0 }, log) else panic("there's a fix")
+  expect rest.pose_at(noon).heading.dot(way.heading) > 0.9999
+}
+
 // The great circle between these two leaves at 49° and arrives at 131°.
 test "after a long silence, the course is the one that the aircraft arrives on" {
   rest = rest_after(
