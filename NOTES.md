@@ -38,8 +38,11 @@
   lines on each side of it aren't in a row.
 - Until the log has a position, the route is flown by the clock. If the log goes quiet, the aircraft
   flies on by estimate, and the screen says so after 2 minutes.
-- From a logged position, the aircraft holds its course for a minute, and then makes for the next
-  waypoint. After 10 minutes of level flight, the logged speed and height replace the planned ones.
+- From a logged position, the aircraft holds its course for a minute, or for half of the way that's
+  left if that's less, and then makes for the next waypoint.
+- Once the last 10 minutes have been level, the logged speed and height replace the planned ones.
+- An aircraft is seen to be flying once two lines show it at 150 km/h, or at half of its planned
+  speed if that's less.
 - An aircraft that isn't seen to be flying, within 8 km of its destination, has landed.
 - The clock is the computer's, unless the log is a recording. Then it runs on from the latest line.
   A log is a recording if that line is in the future, arrives over 15 minutes late, or is the first

@@ -4,8 +4,9 @@ import ./globe { Arc, Point, distance_km }
 import ./position_log { Fix, PositionLog }
 import ./route { Route, same_place_km }
 
-// Below this many km/h, an aircraft is taken to be on the ground.
-const flying_speed = 150.0
+// Below this many km/h, an aircraft is taken to be on the ground. A slow one cruises at less than
+// an airliner takes off at.
+fn flying_speed(planned: Cruise) -> F64 { min(150.0, planned.speed / 2.0) }
 
 // An aircraft that's on the ground this near its destination has arrived.
 const airfield_km = 8.0
@@ -25,9 +26,9 @@ pub fn rest_of_flight(route: Route, planned: Cruise, log: PositionLog) -> Flight
   }
 
   fix = try log.latest
-  cruise = observed_cruise(log.recent) else planned
-  path =
-    path_ahead(route, fix.position, course(log.recent, fix), km_flown(route, log.trail), cruise)
+  cruise = observed_cruise(log.recent, planned) else planned
+  heading = course(log.recent, fix, planned)
+  path = path_ahead(route, fix.position, heading, km_flown(route, log.trail), cruise)
   Flight.new(path, fix.time, fix.altitude, cruise)
 }
 
@@ -52,12 +53,13 @@ fn path_ahead(
 
   forward = heading
     else return if is_last_leg and km_to_next < airfield_km { [position, position] } else { direct }
-  held = Arc { start: position, heading: forward, length_km: cruise.speed * hours_on_course }
-  if km_to_next < 2.0 * held.length_km and is_last_leg { return direct }
 
-  turning_point = held.after(held.length_km).0
+  // With little of the flight left, a whole minute would overshoot the destination.
+  km_held = min(cruise.speed * hours_on_course, km_through(direct) / 2.0)
+  held = Arc { start: position, heading: forward, length_km: km_held }
+  turning_point = held.after(km_held).0
   [position, turning_point]
-    + waypoints[next_waypoint(waypoints, turning_point, flown_km + held.length_km)..]
+    + waypoints[next_waypoint(waypoints, turning_point, flown_km + km_held)..]
 }
 
 // How much a kilometer of disagreement with the distance flown counts against a leg, compared with
@@ -90,32 +92,31 @@ fn next_waypoint(waypoints: [Point], position: Point, flown_km: F64) -> Size {
 
 // The distance flown, counting a straight line from the origin to where the log begins.
 fn km_flown(route: Route, trail: [Fix]) -> F64 {
-  first = trail.first() else return 0.0
-  distance_km(route.origin().point, first.position) + km_through(trail)
+  km_through([route.origin().point] + trail.map(fix => fix.position))
 }
 
-fn km_through(fixes: [Fix]) -> F64 {
+fn km_through(points: [Point]) -> F64 {
   var km = 0.0
-  for i in 1..fixes.size { km += distance_km(fixes[i - 1].position, fixes[i].position) }
+  for i in 1..points.size { km += distance_km(points[i - 1], points[i]) }
   km
 }
 
 fn hours_between(from: Fix, to: Fix) -> F64 { (to.time - from.time).float_seconds() / 3600.0 }
 
 // Returns the way that the aircraft is going, or none if it isn't known to be flying.
-fn course(recent: [Fix], latest: Fix) -> Point? {
+fn course(recent: [Fix], latest: Fix, planned: Cruise) -> Point? {
   before = try recent.last_where(fix => latest.time - fix.time >= position_log.recent_spacing)
   arc = Arc.between(before.position, latest.position)
-  if arc.length_km < flying_speed * hours_between(before, latest) { return none }
+  if arc.length_km < flying_speed(planned) * hours_between(before, latest) { return none }
   arc.after(arc.length_km).1
 }
 
 // After a stretch of level flight, the log knows the wind and the height better than the plan did.
-fn observed_cruise(recent: [Fix]) -> Cruise? {
+fn observed_cruise(recent: [Fix], planned: Cruise) -> Cruise? {
   (first, last) = (try recent.first(), try recent.last())
   if last.time - first.time < position_log.recent_span { return none }
   if recent.any(fix => (fix.altitude - last.altitude).abs() > level_meters) { return none }
-  speed = km_through(recent) / hours_between(first, last)
-  if speed < flying_speed { return none }
+  speed = km_through(recent.map(fix => fix.position)) / hours_between(first, last)
+  if speed < flying_speed(planned) { return none }
   Cruise { speed: try Speed.of(speed), altitude: last.altitude }
 }

@@ -123,6 +123,9 @@ test "wherever an aircraft is, and at any cruising speed, it starts out on its l
   var log = PositionLog.new()
   log.add(line_at(noon - 1m, way.after(-speed / 60.0).0, 1000.0) + line_at(noon, position, 1000.0))
   rest = rest_of_flight(route, Cruise { speed, altitude: 1000.0 }, log) else panic("there's a fix")
+
+  // A flight is timed to the second, so one that's shorter than that may be over.
+  if distance_km(position, route.destination().point) < speed / 3600.0 { return }
   expect rest.pose_at(noon).heading.dot(way.heading) > 0.9999
 }
 
