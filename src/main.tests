@@ -117,6 +117,19 @@ test "a log is followed from before it exists, through a bad line and a silence"
   expect Stdout.out.contains("Estimated, no position for 3 min")
 }
 
+test "an aircraft that's logged at the gate waits for its departure, and has that flight's sunrise" {
+  run_as_written()
+  Fs.write_file("log.csv", "2090-01-09T23:00:00Z,40.64,-73.78,4\n")
+  Env.arguments = [
+    "--trip", "new-york-london", "--depart", "2090-01-10T02:00:00Z", "--log", "log.csv",
+  ]
+  Stdin.after(1s, "q")
+  expect main() == 0
+  (waits, has_sunrise) =
+    (Stdout.out.contains("Departs in 3:00:00"), Stdout.out.contains("Sunrise is in"))
+  expect (waits, has_sunrise) == (true, true)
+}
+
 test "a log needs a route" {
   run_as_written()
   Env.arguments = ["--log", "log.csv"]
