@@ -38,6 +38,30 @@ test "with a log, the sun is rising for a few minutes after the sunrise, and at 
   }
 }
 
+test "a log from the gate changes neither the departure nor the landing" (
+  minutes_early: List<u8>,
+  is_round_trip: Bool,
+  is_recorded: Bool,
+) {
+  route = route_over(
+    if is_round_trip {
+      [(0.0, 179.0), (0.0, -179.0), (0.0, 179.0)]
+    } else {
+      [(0.0, 179.0), (0.0, -179.0)]
+    }
+  )
+  var app = App.new(Plan { route, landmarks: [], cruise: airliner, departure })
+  var log = PositionLog.new()
+  planned = app.plan.flight()
+  for minutes in minutes_early.sorted().reversed() {
+    now = departure - 1m * minutes
+    wall = if is_recorded { now + 24h * 400 } else { now }
+    report(edit app, edit log, now, wall)
+    expect (app.forecast.flight.start, app.forecast.flight.arrival) == (departure, planned.arrival)
+    expect app.now(wall) == now
+  }
+}
+
 test "a live log that has gone quiet leaves the clock alone" {
   var app = pacific(), log = PositionLog.new()
   report(edit app, edit log, departure + 1h, departure + 3h)
