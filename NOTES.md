@@ -43,6 +43,8 @@
 - Once the last 10 minutes have been level, the logged speed and height replace the planned ones.
 - An aircraft is seen to be flying once two lines show it at 150 km/h, or at half of its planned
   speed if that's less.
+- One that isn't, within 8 km of its origin, waits there until `--depart`. After that time, or
+  without it, it's taken to be leaving now.
 - An aircraft that isn't seen to be flying, within 8 km of its destination, has landed.
 - The clock is the computer's, unless the log is a recording. Then it runs on from the latest line.
   A log is a recording if that line is in the future, arrives over 15 minutes late, or is the first

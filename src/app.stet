@@ -16,13 +16,15 @@ import ./trips { Trip }
 // A jump to an event stops this long before it, so that it can be watched.
 const lead_time = 5s
 
-// `trip` is the invented trip that the route belongs to, if it does.
+// `trip` is the invented trip that the route belongs to, if it does. A departure that isn't
+// scheduled is just when the display was started, which says nothing about a flight in a log.
 pub data Plan {
   route: Route,
   trip: Trip? = none,
   landmarks: List<Place>,
   cruise: Cruise,
   departure: Moment,
+  is_scheduled: Bool = true,
 }
 
 // The state is copied for every event, so its large parts are Frozen.
@@ -37,17 +39,21 @@ pub type App {
   claim flight.is_same(@forecast.flight, @plan.flight_by(@tracking))
   claim identical(@forecast.landmarks, @plan.landmarks)
   claim if @tracking?.log.latest is some(fix) {
-    @forecast.flight.leaves(fix.time, fix.position, fix.altitude)
+    rejoin.goes_on_from(@forecast.flight, fix, @plan.route, @plan.scheduled())
   }
 
 fn Plan.flight(self) -> Flight { Flight.planned(@route, @departure, @cruise) }
 
+fn Plan.scheduled(self) -> Moment? {
+  if @is_scheduled { @departure } else { none }
+}
+
+fn Plan.rest_of_flight(self, log: PositionLog) -> Flight? {
+  rejoin.rest_of_flight(@route, @cruise, log, @scheduled())
+}
+
 spec fn Plan.flight_by(self, logged: Tracking?) -> Flight {
-  if logged is some(found) and rejoin.rest_of_flight(@route, @cruise, found.log) is some(rest) {
-    rest
-  } else {
-    @flight()
-  }
+  if logged is some(found) and @rest_of_flight(found.log) is some(rest) { rest } else { @flight() }
 }
 
 pub fn App.new(take plan: Plan) -> App {
@@ -64,17 +70,17 @@ pub fn App.follow(edit self, log: PositionLog, read_error: Text?, wall: Moment) 
   claim @tracking is some(logged) and identical(logged.log, log)
   claim globe.longitude never called
 
-  previous = @tracking?.log.latest
-  rest = rejoin.rest_of_flight(@plan.route, @plan.cruise, log)
-  var clock_offset = @tracking?.clock_offset else 0s
-  if log.latest != previous {
-    clock_offset = rest.map(ahead => tracking.clock_offset(ahead, previous is none, wall)) else 0s
-  }
-
   // A log that's replaced may end with the same fix, and still give another course.
-  expected = rest else @plan.flight()
+  expected = @plan.rest_of_flight(log) else @plan.flight()
   if expected != @forecast.flight {
     @forecast = Frozen.of(Forecast.new(expected, @plan.landmarks))
+  }
+
+  previous = @tracking?.log.latest
+  clock_offset = match log.latest {
+    none => 0s
+    some(fix) if previous == fix => @tracking?.clock_offset else 0s
+    some(fix) => tracking.clock_offset(fix.time, expected.arrival, previous is none, wall)
   }
 
   @tracking = Tracking { log, clock_offset, read_error }

@@ -63,13 +63,13 @@ fn load_landmarks(file: cli.File) -> List<Place> {
 fn load(options: Options) -> App {
   cruise = Cruise { speed: options.speed, altitude: options.altitude }
   landmarks = if options.landmarks is some(file) { load_landmarks(file) } else { trips.landmarks() }
-  departure = options.depart else Clock.now()
+  (departure, is_scheduled) = (options.depart else Clock.now(), options.depart is not none)
   if options.route is some(file) {
-    return App.new(Plan { route: load_route(file), landmarks, cruise, departure })
+    return App.new(Plan { route: load_route(file), landmarks, cruise, departure, is_scheduled })
   }
 
   trip = options.trip else trips.choose(departure, cruise)
-  App.new(Plan { route: trip.route(), trip, landmarks, cruise, departure })
+  App.new(Plan { route: trip.route(), trip, landmarks, cruise, departure, is_scheduled })
 }
 
 // The flight goes on whatever happens to the log, so a failure is shown, and the read is tried

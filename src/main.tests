@@ -124,10 +124,17 @@ test "an aircraft that's logged at the gate waits for its departure, and has tha
     "--trip", "new-york-london", "--depart", "2090-01-10T02:00:00Z", "--log", "log.csv",
   ]
   Stdin.after(1s, "q")
-  expect main() == 0
-  (waits, has_sunrise) =
-    (Stdout.out.contains("Departs in 3:00:00"), Stdout.out.contains("Sunrise is in"))
-  expect (waits, has_sunrise) == (true, true)
+  expect main() == 0 and Stdout.out.contains("Departs in 3:00:00")
+  expect Stdout.out.contains("Sunrise is in")
+}
+
+test "without --depart, a recording that's at the gate doesn't wait for today" {
+  run_as_written()
+  Fs.write_file("log.csv", "{Clock.now() - 48h},35.6,139.8,4\n")
+  Env.arguments =
+    each(["route.csv", "--log", "log.csv"], ["--trip", "tokyo-seattle", "--log", "log.csv"])
+  Stdin.after(1s, "q")
+  expect main() == 0 and Stdout.out.contains("Lands in") and not Stdout.out.contains("Departs")
 }
 
 test "a log needs a route" {

@@ -8,7 +8,7 @@ import ./route { Route, same_place_km }
 // an airliner takes off at.
 fn flying_speed(planned: Cruise) -> F64 { min(150.0, planned.speed / 2.0) }
 
-// An aircraft that's on the ground this near its destination has arrived.
+// An aircraft that's on the ground this near its origin or its destination is at that airfield.
 const airfield_km = 8.0
 
 // The aircraft holds its logged course for this long before it turns back to the route. So what
@@ -18,18 +18,40 @@ const hours_on_course = 1.0 / 60.0
 // Level flight may include a step of 2,000 feet.
 const level_meters = 700.0
 
-// Returns the flight from the latest fix on, or none if the log has no fix yet.
-pub fn rest_of_flight(route: Route, planned: Cruise, log: PositionLog) -> Flight? {
+// Whether the flight leaves from this fix: at once, or from the origin at the scheduled time.
+pub spec fn goes_on_from(flight: Flight, fix: Fix, route: Route, scheduled: Moment?) -> Bool {
+  flight.leaves(flight.start, fix.position, fix.altitude)
+    and (flight.start == fix.time
+      or (flight.start > fix.time
+        and scheduled == flight.start
+        and distance_km(fix.position, route.origin().point) < 8.0))
+}
+
+// Returns the flight from the latest fix on, or none if the log has no fix yet. An aircraft at the
+// gate doesn't leave before it's `scheduled` to.
+pub fn rest_of_flight(
+  route: Route,
+  planned: Cruise,
+  log: PositionLog,
+  scheduled: Moment? = none,
+) -> Flight? {
   claim (result is none) == (log.latest is none)
   claim if result is some(rest) and log.latest is some(fix) {
-    rest.leaves(fix.time, fix.position, fix.altitude)
+    goes_on_from(rest, fix, route, scheduled)
   }
 
   fix = try log.latest
   cruise = observed_cruise(log.recent, planned) else planned
   heading = course(log.recent, fix, planned)
   path = path_ahead(route, fix.position, heading, km_flown(route, log.trail), cruise)
-  Flight.new(path, fix.time, fix.altitude, cruise)
+  is_at_gate = heading is none and distance_km(fix.position, route.origin().point) < airfield_km
+  start = if is_at_gate and scheduled is some(departure) {
+    max(departure, fix.time)
+  } else {
+    fix.time
+  }
+
+  Flight.new(path, start, fix.altitude, cruise)
 }
 
 fn path_ahead(

@@ -151,6 +151,20 @@ test "waiting at the gate isn't a cruise, and at the far gate the flight is over
   expect parked.arrival == parked.start
 }
 
+test "only an aircraft that's on the ground at its origin waits, and only until it's due to leave" {
+  (from, to, due, waits) = each(
+    (0.01, 0.01, 1h, true),
+    (0.01, 0.01, -1h, false),
+    (0.0, 0.06, 1h, false),  // It has taken off early.
+    (5.0, 5.0, 1h, false),
+  )
+
+  var log = PositionLog.new()
+  log.add("{noon - 1m},0,{from},20\n{noon},0,{to},20\n")
+  rest = rest_of_flight(route_over([(0.0, 0.0), (0.0, 20.0)]), airliner, log, noon + due)
+  expect rest?.start == if waits { noon + due } else { noon }
+}
+
 type Degrees = Int where -90 <= it <= 90
 
 test "whatever the log says, the flight starts at its latest position and height" (

@@ -1,5 +1,4 @@
 // How the display stands with a position log, and what time the log makes it.
-import ./flight { Flight }
 import ./position_log { PositionLog }
 
 // A fix that arrives this long after its own time is being played back from a recording.
@@ -14,18 +13,19 @@ pub data Tracking {
   read_error: Text? = none,
 }
 
-// Returns what to add to the computer's clock, once a new fix has given `rest` of the flight.
-// That's nothing for a live log, even one that has gone quiet. A recording runs on from its latest
-// fix.
-pub fn clock_offset(rest: Flight, is_first_fix: Bool, wall: Moment) -> Duration {
-  // The display is never behind the log.
-  claim wall + result >= rest.start
+// Returns what to add to the computer's clock, once there's a new fix and the landing that it
+// gives. That's nothing for a live log, even one that has gone quiet. A recording runs on from its
+// latest fix.
+pub fn clock_offset(
+  fix_time: Moment,
+  landing: Moment,
+  is_first_fix: Bool,
+  wall: Moment,
+) -> Duration {
+  // The display is never behind the log, and goes by one of the two clocks.
+  claim wall + result >= fix_time
+  claim result == 0s or wall + result == fix_time
 
-  live_until = if is_first_fix {
-    rest.arrival + longest_overrun
-  } else {
-    rest.start + longest_delay
-  }
-
-  if rest.start <= wall <= live_until { 0s } else { rest.start - wall }
+  live_until = if is_first_fix { landing + longest_overrun } else { fix_time + longest_delay }
+  if fix_time <= wall <= live_until { 0s } else { fix_time - wall }
 }
