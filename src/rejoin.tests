@@ -151,6 +151,18 @@ test "waiting at the gate isn't a cruise, and at the far gate the flight is over
   expect parked.arrival == parked.start
 }
 
+test "an aircraft that's parked beside the approach to its destination has landed" {
+  places = [(0.0, 0.0), (0.0, 19.9), (0.0, 19.975), (0.0, 20.0)]
+  parked = rest_after(places, [(0, 0.003, 19.968, 20.0), (10, 0.003, 19.968, 20.0)])
+  expect parked.arrival == parked.start
+}
+
+test "so has one that's home from a round trip, of which the log saw only the end" {
+  places = [(0.0, 0.0), (0.0, 30.0), (0.0, 0.0)]
+  parked = rest_after(places, [(0, 0.0, 0.4, 2000.0), (10, 0.0, 0.0, 20.0), (20, 0.0, 0.0, 20.0)])
+  expect parked.arrival == parked.start
+}
+
 test "only an aircraft that's on the ground at its origin waits, and only until it's due to leave" {
   (from, to, due, waits) = each(
     (0.01, 0.01, 1h, true),
