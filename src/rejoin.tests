@@ -1,6 +1,7 @@
 import ./flight { airliner }
 import ./globe { point }
-import ./samples { at, log_line, route_over, seattle, tokyo }
+import ./places { Place }
+import ./samples { at, log_line, place, route_over, seattle, tokyo }
 import ./window
 
 const noon = at("2027-01-09T12:00:00Z")
@@ -161,6 +162,28 @@ test "so has one that's home from a round trip, of which the log saw only the en
   places = [(0.0, 0.0), (0.0, 30.0), (0.0, 0.0)]
   parked = rest_after(places, [(0, 0.0, 0.4, 2000.0), (10, 0.0, 0.0, 20.0), (20, 0.0, 0.0, 20.0)])
   expect parked.arrival == parked.start
+}
+
+type AirfieldKm = Int where 0 <= it <= 7
+
+test "whatever the route, an aircraft that has been away and is parked at its end has landed" (
+  approach: List<(Bearing, u8)>,
+  gate: (Bearing, AirfieldKm),
+  is_round_trip: Bool,
+) {
+  (home, away) = (place("Home", 0.0, 180.0), place("Away", 10.0, 170.0))
+  waypoints = approach.map(((bearing, km)) => Place {
+    name: "Waypoint",
+    point: leaving(home.point, bearing).after(F64(km) / 10.0).0,
+  })
+
+  route =
+    Route.new((if is_round_trip { [home, away][..] } else { [away][..] }) + waypoints + [home])
+  parked = leaving(home.point, gate.0).after(F64(gate.1)).0
+  var log = PositionLog.new()
+  log.add(line_at(noon - 10m, point(0.3, 180.0), 2000.0))
+  log.add(line_at(noon - 1m, parked, 20.0) + line_at(noon, parked, 20.0))
+  expect rest_of_flight(route, airliner, log)?.arrival == noon
 }
 
 test "only an aircraft that's on the ground at its origin waits, and only until it's due to leave" {
