@@ -45,7 +45,7 @@
   speed if that's less.
 - One that isn't, within 8 km of its origin, waits there until `--depart`. After that time, or
   without it, it's taken to be leaving now.
-- An aircraft that isn't seen to be flying, within 8 km of its destination, has landed.
+- One that isn't, within 8 km of its destination, has landed, unless it's a round trip yet to leave.
 - The clock is the computer's, unless the log is a recording. Then it runs on from the latest line.
   A log is a recording if that line is in the future, arrives over 15 minutes late, or is the first
   that's seen and belongs to a flight that landed over an hour ago.

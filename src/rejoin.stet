@@ -69,12 +69,13 @@ fn path_ahead(
 
   waypoints = route.waypoints.map(place => place.point)
   next = next_waypoint(waypoints, position, flown_km)
-  is_last_leg = next == waypoints.size - 1
-  km_to_next = distance_km(position, waypoints[next])
   direct: List<Point> = [position] + waypoints[next..]
-
-  forward = heading
-    else return if is_last_leg and km_to_next < airfield_km { [position, position] } else { direct }
+  forward = heading else {
+    // A round trip is at its destination before it leaves, too.
+    has_left = next == waypoints.size - 1 or flown_km > 2.0 * airfield_km
+    has_landed = has_left and distance_km(position, route.destination().point) < airfield_km
+    return if has_landed { [position, position] } else { direct }
+  }
 
   // With little of the flight left, a whole minute would overshoot the destination.
   km_held = min(cruise.speed * hours_on_course, km_through(direct) / 2.0)
