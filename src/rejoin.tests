@@ -68,6 +68,20 @@ test "a log that begins late in the flight doesn't go back for the waypoints tha
   expect rest.length_km.is_near(555.0, 1.0)
 }
 
+test "one that begins on the way home from a round trip doesn't fly out again" {
+  fixes = List.filled_by(60, i => (i, 0.0, 10.0 - F64(i) * 0.132, 11_000.0))
+  expect rest_after([(0.0, 0.0), (0.0, 30.0), (0.0, 0.0)], fixes).length_km.is_near(246.0, 1.0)
+}
+
+test "a long silence isn't taken for level flight in a straight line" {
+  fixes = each(
+    [(0, 0.0, 20.0, 11_000.0), (240, 0.0, 8.0, 11_000.0)],  // It turned around at 30°.
+    [(0, 0.0, 30.0, 20.0), (900, 0.0, 0.0, 20.0)],          // These are two days' gates.
+  )
+
+  expect rest_after([(0.0, 0.0), (0.0, 30.0), (0.0, 1.0)], fixes).cruise == airliner
+}
+
 test "an aircraft that's off the route doesn't swerve to touch a waypoint" {
   rest = rest_after([(0.0, 0.0), (0.0, 10.0), (0.0, 20.0)], [(0, 1.0, 9.8, 11_000.0)])
   expect rest.length_km.is_near(distance_km(point(1.0, 9.8), point(0.0, 20.0)), 0.001)
