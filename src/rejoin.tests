@@ -82,6 +82,36 @@ test "a long silence isn't taken for level flight in a straight line" {
   expect rest_after([(0.0, 0.0), (0.0, 30.0), (0.0, 1.0)], fixes).cruise == airliner
 }
 
+table Shape    | places: List<(F64, F64)> {
+  dogleg       | [(0.0, 170.0), (9.0, 180.0), (0.0, -170.0)]
+  out_and_back | [(0.0, 175.0), (0.0, -173.0), (0.0, 175.0)]
+  sliver       | [(0.0, 0.0), (0.1, 12.0), (-0.1, 12.0), (0.0, 0.0)]
+  lollipop     | [(0.0, 0.0), (0.0, 8.0), (2.0, 10.0), (-2.0, 10.0), (0.0, 8.0), (0.0, 0.0)]
+}
+
+test "whichever part of a flight the log misses, it soon knows how much is left" (
+  shape: Shape,
+  silent_from: u8,
+  silent_for: u8,
+) {
+  route = route_over(shape.places)
+  planned = Flight.planned(route, noon, airliner)
+  resumes = Int(silent_from) + silent_for
+  var log = PositionLog.new()
+  for minute in 0..(planned.arrival - noon) / 1m {
+    now = noon + 1m * minute
+    if silent_from <= minute < resumes { continue }
+    log.add(log_line(planned, now))
+
+    // It has to fly a little way to show where it's going, and may have to turn first.
+    if resumes <= minute < resumes + 10 { continue }
+    rest = rest_of_flight(route, airliner, log) else panic("there's a fix")
+
+    // Holding the course for a minute overshoots a sharp turn.
+    expect rest.length_km.is_near(planned.length_km - planned.km_flown(now), 30.0)
+  }
+}
+
 test "an aircraft that's off the route doesn't swerve to touch a waypoint" {
   rest = rest_after([(0.0, 0.0), (0.0, 10.0), (0.0, 20.0)], [(0, 1.0, 9.8, 11_000.0)])
   expect rest.length_km.is_near(distance_km(point(1.0, 9.8), point(0.0, 20.0)), 0.001)
