@@ -40,7 +40,10 @@
   flies on by estimate, and the screen says so after 2 minutes.
 - From a logged position, the aircraft holds its course for a minute, or for half of the way that's
   left if that's less, and then makes for the next waypoint.
-- Once the last 10 minutes have been level, the logged speed and height replace the planned ones.
+- While the last 10 minutes have been level, the logged speed and height replace the planned ones.
+  A silence of over 30 minutes doesn't count as level flight.
+- Where a route doubles back, a log that begins or resumes on the way home may be taken for the way
+  out, until the aircraft has flown 50 km.
 - An aircraft is seen to be flying once two lines show it at 150 km/h, or at half of its planned
   speed if that's less.
 - One that isn't, within 8 km of its origin, waits there until `--depart`. After that time, or

@@ -79,7 +79,7 @@ proof fn takes_some_distance(km: F64, speed: Speed, seconds: Int) {
 
 // The whole of a route, from the ground at its origin.
 pub fn Flight.planned(route: Route, departure: Moment, cruise: Cruise) -> Flight {
-  Flight.new(route.waypoints.map(place => place.point), departure, 0.0, cruise)
+  Flight.new(route.points(), departure, 0.0, cruise)
 }
 
 pub fn Flight.time_left(self, now: Moment) -> Duration {

@@ -18,6 +18,9 @@ const hours_on_course = 1.0 / 60.0
 // Level flight may include a step of 2,000 feet.
 const level_meters = 700.0
 
+// Two fixes that are further apart than this don't say how the aircraft flew between them.
+const longest_silence = 30m
+
 // Whether the flight leaves from this fix: at once, or from the origin at the scheduled time.
 pub spec fn goes_on_from(flight: Flight, fix: Fix, route: Route, scheduled: Moment?) -> Bool {
   flight.leaves(flight.start, fix.position, fix.altitude)
@@ -67,7 +70,7 @@ fn path_ahead(
   claim identical(result[result.size - 1], route.destination().point)
     or (heading is none and distance_km(position, route.destination().point) < 8.0)
 
-  waypoints = route.waypoints.map(place => place.point)
+  waypoints = route.points()
   next = next_waypoint(waypoints, position, flown_km)
   direct: List<Point> = [position] + waypoints[next..]
   forward = heading else {
@@ -89,33 +92,73 @@ fn path_ahead(
 // a kilometer to the side of it. It's only meant to tell the way out from the way back.
 const progress_weight = 0.05
 
+// Where an aircraft is on a route: the waypoint that ends its leg, how far it is from the origin
+// along the route, and how far it is to the side.
+data Progress { next: Size, km_along: F64, km_aside: F64 }
+
+// If the aircraft is known to have gone `onward` from here, it's on a leg that leads that way.
+fn progress(waypoints: [Point], position: Point, flown_km: F64, onward: Point? = none) -> Progress {
+  require waypoints.size >= 2
+  claim 1 <= result.next < waypoints.size
+
+  var best = Progress { next: 1, km_along: flown_km, km_aside: 0.0 }
+  var best_score = F64.infinity(), leg_starts_at = 0.0
+  for next in 1..waypoints.size {
+    leg = Arc.between(waypoints[next - 1], waypoints[next])
+    along = leg.nearest_km(position)
+    (km_along, km_aside) = (leg_starts_at + along, distance_km(position, leg.after(along).0))
+    score = km_aside + progress_weight * (km_along - flown_km).abs()
+    leads_away = onward is some(later) and leg.nearest_km(later) <= along
+    if score < best_score and not leads_away {
+      (best, best_score) = (Progress { next, km_along, km_aside }, score)
+    }
+
+    leg_starts_at += leg.length_km
+  }
+
+  best
+}
+
 // Returns the index of the waypoint that an aircraft at `position` is making for.
 fn next_waypoint(waypoints: [Point], position: Point, flown_km: F64) -> Size {
   require waypoints.size >= 2
   claim 1 <= result < waypoints.size
 
-  var next = 1, best_score = F64.infinity(), km_aside = 0.0, leg_starts_at = 0.0
-  for end in 1..waypoints.size {
-    leg = Arc.between(waypoints[end - 1], waypoints[end])
-    along = leg.nearest_km(position)
-    aside = distance_km(position, leg.after(along).0)
-    score = aside + progress_weight * (leg_starts_at + along - flown_km).abs()
-    if score < best_score { (next, best_score, km_aside) = (end, score, aside) }
-    leg_starts_at += leg.length_km
-  }
+  found = progress(waypoints, position, flown_km)
+  var next = found.next
 
   // An aircraft that's off the route doesn't swerve by more than about 45° to touch a waypoint.
   while next < waypoints.size - 1
-      and distance_km(position, waypoints[next]) <= 1.4 * km_aside + same_place_km {
+      and distance_km(position, waypoints[next]) <= 1.4 * found.km_aside + same_place_km {
     next += 1
   }
 
   next
 }
 
-// The distance flown, counting a straight line from the origin to where the log begins.
+// This is longer than a holding pattern, or a departure the wrong way. So a move this long shows
+// which way the aircraft is going along the route.
+const stretch_km = 50.0
+
+// The distance flown. Nobody saw how far the aircraft went before the log began, or in a gap. So
+// this counts from where the latest gap left it on the route, once it's seen to go on from there.
 fn km_flown(route: Route, trail: [Fix]) -> F64 {
-  km_through([route.origin().point] + trail.map(fix => fix.position))
+  origin = route.origin().point
+  seen = trail.map(fix => fix.position)
+  for i in reverse 0..trail.size {
+    if i > 0 and not is_gap(trail[i - 1], trail[i]) { continue }
+    if distance_km(origin, seen[i]) < stretch_km { continue }
+    onward = seen[i..].first_where(later => distance_km(seen[i], later) >= stretch_km) else continue
+    resumed = progress(route.points(), seen[i], km_through([origin] + seen[..=i]), onward)
+    return resumed.km_along + km_through(seen[i..])
+  }
+
+  km_through([origin] + seen)
+}
+
+// An aircraft may come back from a long silence just where it was before it.
+fn is_gap(from: Fix, to: Fix) -> Bool {
+  to.time - from.time > 5m or distance_km(from.position, to.position) >= stretch_km
 }
 
 fn km_through(points: [Point]) -> F64 {
@@ -138,6 +181,9 @@ fn course(recent: [Fix], latest: Fix, planned: Cruise) -> Point? {
 fn observed_cruise(recent: [Fix], planned: Cruise) -> Cruise? {
   (first, last) = (try recent.first(), try recent.last())
   if last.time - first.time < position_log.recent_span { return none }
+
+  // All but the first are from the last few minutes, so only it can be before a long silence.
+  if recent[1].time - first.time > longest_silence { return none }
   if recent.any(fix => (fix.altitude - last.altitude).abs() > level_meters) { return none }
   speed = km_through(recent.map(fix => fix.position)) / hours_between(first, last)
   if speed < flying_speed(planned) { return none }

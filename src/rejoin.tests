@@ -73,6 +73,18 @@ test "one that begins on the way home from a round trip doesn't fly out again" {
   expect rest_after([(0.0, 0.0), (0.0, 30.0), (0.0, 0.0)], fixes).length_km.is_near(246.0, 1.0)
 }
 
+test "nor does one that comes back on the way home, where it went quiet on the way out" {
+  fixes = [(0, 0.0, 3.0, 11_000.0)][..]
+    + List.filled_by(6, i => (400 + i, 0.0, 3.0 - F64(i) * 0.132, 11_000.0))
+  expect rest_after([(0.0, 0.0), (0.0, 30.0), (0.0, 0.0)], fixes).length_km.is_near(260.0, 1.0)
+}
+
+test "a round trip that takes off the wrong way, or holds on the way out, still goes all the way" {
+  easts: List<F64> = each([0.0, 0.1, -0.1, -0.3, -0.4, -0.2], [9.0, 9.1, 9.2, 9.3, 9.2, 9.1, 9.0])
+  fixes = List.filled_by(easts.size, i => (i, 0.0, easts[i], 3000.0))
+  expect rest_after([(0.0, 0.0), (0.0, 30.0), (0.0, 0.0)], fixes).length_km > 5000.0
+}
+
 test "a long silence isn't taken for level flight in a straight line" {
   fixes = each(
     [(0, 0.0, 20.0, 11_000.0), (240, 0.0, 8.0, 11_000.0)],  // It turned around at 30°.

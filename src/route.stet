@@ -1,6 +1,6 @@
 // The places that a flight passes over, from the origin to the destination.
 import math { pi }
-import ./globe
+import ./globe { Point }
 import ./places { Place }
 
 // Points that are closer than this are the same place.
@@ -41,5 +41,6 @@ pub fn Route.new(places: [Place]) -> Route {
 
 pub fn parse(text: Str) -> Route { Route.new(places.parse(text)) }
 
+pub fn Route.points(self) -> List<Point> { @waypoints.map(place => place.point) }
 pub fn Route.origin(self) -> read Place { @waypoints[0] }
 pub fn Route.destination(self) -> read Place { @waypoints[@waypoints.size - 1] }
