@@ -136,6 +136,20 @@ test "an aircraft that's logged low has the horizon and the sunrise of that heig
   expect (forecast.next(:sunrise, now) is none) == is_high
 }
 
+// The horizon is 195 km away from 3,000 m, and the peak is 230 km to the side.
+test "an aircraft that's coming down early isn't promised what it could only see from higher up" {
+  route = route_over([(0.0, 0.0), (0.0, 20.0)])
+  var app =
+    App.new(Plan { route, landmarks: [place("Peak", 2.07, 19.2)], cruise: airliner, departure })
+  var log = PositionLog.new()
+  for minute in 0..=10 {
+    log.add("{departure + 1m * minute},0,{17.6 + 0.11 * F64(minute)},{9000 - 600 * minute}\n")
+  }
+
+  app.follow(log, none, departure + 10m)
+  expect app.forecast.promised(:left, departure + 10m).size == 0
+}
+
 test "a log that's replaced gives a new course, even if it ends with the same line" {
   now = at("2027-03-20T12:01:00Z")
   var app = following("{now - 1m},0,19.87,11000\n{now},0,20,11000\n", now)
