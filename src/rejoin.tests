@@ -200,6 +200,24 @@ test "after a step up in level flight, the new height is kept" {
   expect rest_after([(0.0, 0.0), (0.0, 20.0)], fixes).cruise.altitude == 9600.0
 }
 
+test "once a level aircraft starts down, it's never forecast to be higher than it is" (
+  hundreds_of_meters: u8,
+  meters_a_step: u8,
+  steps: u8,
+) {
+  route = route_over([(0.0, 0.0), (0.0, 20.0)])
+  var log = PositionLog.new(), altitude = 100.0 * F64(hundreds_of_meters)
+  for step in -130..=Int(steps) {
+    if step > 0 { altitude = max(altitude - F64(meters_a_step), 0.0) }
+    log.add(line_at(noon + 5s * step, point(0.0, 15.0 + 0.01 * F64(step)), altitude))
+  }
+
+  rest = rest_of_flight(route, airliner, log) else panic("there's a fix")
+  for minute in 0..=(rest.arrival - rest.start) / 1m {
+    expect rest.pose_at(rest.start + 1m * minute).altitude <= altitude + 0.001
+  }
+}
+
 test "waiting at the gate isn't a cruise, and at the far gate the flight is over" {
   places = [(0.0, 0.0), (0.0, 20.0), (0.0, 0.0)]
   waiting = rest_after(places, [(0, 0.01, 0.0, 20.0), (30, 0.01, -0.01, 20.0)])
