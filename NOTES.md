@@ -42,6 +42,7 @@
   left if that's less, and then makes for the next waypoint.
 - While the last 10 minutes have been level, the logged speed and height replace the planned ones.
   A silence of over 30 minutes doesn't count as level flight.
+- An aircraft that has come down over 700 m in the last 10 minutes isn't forecast to climb again.
 - Where a route doubles back, a log that begins or resumes on the way home may be taken for the way
   out, until the aircraft has flown 50 km.
 - An aircraft is seen to be flying once two lines show it at 150 km/h, or at half of its planned

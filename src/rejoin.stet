@@ -44,7 +44,7 @@ pub fn rest_of_flight(
   }
 
   fix = try log.latest
-  cruise = observed_cruise(log.recent, planned) else planned
+  cruise = cruise_ahead(log.recent, fix, planned)
   heading = course(log.recent, fix, planned)
   path = path_ahead(route, fix.position, heading, km_flown(route, log.trail), cruise)
   is_at_gate = heading is none and distance_km(fix.position, route.origin().point) < airfield_km
@@ -177,15 +177,28 @@ fn course(recent: [Fix], latest: Fix, planned: Cruise) -> Point? {
   arc.after(arc.length_km).1
 }
 
-// After a stretch of level flight, the log knows the wind and the height better than the plan did.
-fn observed_cruise(recent: [Fix], planned: Cruise) -> Cruise? {
-  (first, last) = (try recent.first(), try recent.last())
+fn cruise_ahead(recent: [Fix], latest: Fix, planned: Cruise) -> Cruise {
+  // An aircraft that's coming down doesn't go back up to the planned height.
+  if recent.any(fix => fix.altitude - latest.altitude > level_meters) {
+    return Cruise { ..planned, altitude: latest.altitude }
+  }
+
+  // After a stretch of level flight, the log knows the wind and the height better than the plan.
+  is_climbing = recent.any(fix => latest.altitude - fix.altitude > level_meters)
+  if not is_climbing and average_speed(recent) is some(speed) and speed >= flying_speed(planned) {
+    return Cruise { speed, altitude: latest.altitude }
+  }
+
+  planned
+}
+
+// Returns none unless the fixes have followed the aircraft for long enough.
+fn average_speed(recent: [Fix]) -> Speed? {
+  [first, second, ..] = recent else return none
+  last = recent[recent.size - 1]
   if last.time - first.time < position_log.recent_span { return none }
 
   // All but the first are from the last few minutes, so only it can be before a long silence.
-  if recent[1].time - first.time > longest_silence { return none }
-  if recent.any(fix => (fix.altitude - last.altitude).abs() > level_meters) { return none }
-  speed = km_through(recent.map(fix => fix.position)) / hours_between(first, last)
-  if speed < flying_speed(planned) { return none }
-  Cruise { speed: try Speed.of(speed), altitude: last.altitude }
+  if second.time - first.time > longest_silence { return none }
+  Speed.of(km_through(recent.map(fix => fix.position)) / hours_between(first, last))
 }
