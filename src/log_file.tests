@@ -31,6 +31,14 @@ test "a file that's replaced is read from the top, whether it's shorter, as long
   expect follower.log.skipped_count == 0 and follower.log.trail.size == count
 }
 
+test "so is one that's mended near the top, and ends just as it did" {
+  run_as_written()
+  var follower = LogFile.new()
+  rest = List.filled_by(6, i => line(11 + i)).join("")
+  expect minute_after(edit follower, line(50) + rest) == 50
+  expect minute_after(edit follower, line(10) + rest) == 16
+}
+
 test "a file that goes missing keeps what it said" {
   run_as_written()
   var follower = LogFile.new()
