@@ -39,6 +39,30 @@ test "so is one that's mended near the top, and ends just as it did" {
   expect minute_after(edit follower, line(10) + rest) == 16
 }
 
+type Change = append(minute: u8) | rewrite(at: u8, byte: u8) | cut(size: u8)
+
+test "however the file is changed, the log is what a fresh reading of it gives" (
+  changes: List<Change>,
+) {
+  run_as_written()
+  var follower = LogFile.new(), contents = List.filled_by(8, i => line(i)).join("").into_bytes()
+  for change in changes {
+    match change {
+      :append(minute) => contents.extend(line(minute % 60))
+      :rewrite(at, byte) => if at < contents.size { contents[at] = byte }
+      :cut(size) => contents.truncate(size)
+    }
+
+    io.save("log.csv", contents)
+    follower.catch_up("log.csv")
+    var fresh = PositionLog.new()
+    fresh.add(contents)
+    log = follower.log
+    expect (log.latest, log.recent, log.trail) == (fresh.latest, fresh.recent, fresh.trail)
+    expect (log.skipped_count, log.last_skipped) == (fresh.skipped_count, fresh.last_skipped)
+  }
+}
+
 test "a file that goes missing keeps what it said" {
   run_as_written()
   var follower = LogFile.new()
