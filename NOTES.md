@@ -53,4 +53,4 @@
 - The clock is the computer's, unless the log is a recording. Then it runs on from the latest line.
   A log is a recording if that line is in the future, arrives over 15 minutes late, or is the first
   that's seen and belongs to a flight that landed over an hour ago.
-- A log that's cut short or replaced is read again from the top.
+- A log that's cut short, edited or replaced is read again from the top.

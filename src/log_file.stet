@@ -1,29 +1,37 @@
 // Follows a position log on the disk as it grows.
+import crc { crc32 }
 import io
 import ./position_log { PositionLog }
-
-// This covers a line or two.
-const tail_size = 128
 
 pub type LogFile {
   pub readonly log: PositionLog = PositionLog.new(),
   bytes_read: Size = 0,
-  tail: List<u8> = [],  // the last of those bytes
+  checksum: u32 = 0,  // of those bytes
 }
 
 pub fn LogFile.new() -> LogFile { LogFile {} }
 
-// Reads whatever has been added. If the file no longer ends as it did where the last read stopped,
-// it has been cut short or replaced, and is read again from the top.
+// Reads whatever has been added. If the file no longer begins with what has been read, it has been
+// cut short or replaced, and is read again from the top.
 pub fn LogFile.catch_up(edit self, path: Path) {
   // A pipe can't be read twice, and opening one would wait for a writer.
   if io.stat(path) is some(found) and found.kind is not :file { fail io.error(path, :not_file) }
 
   file = io.open(path)
-  if file.read_exact(@bytes_read - @tail.size, @tail.size) != @tail { self = LogFile.new() }
+  if not @is_start_of(file) { self = LogFile.new() }
   file.read_with(@bytes_read, chunk => {
     @log.add(chunk)
     @bytes_read += chunk.size
-    @tail = (@tail + chunk.last_items(tail_size)).last_items(tail_size)
+    @checksum = crc32(@checksum, chunk)
   })
+}
+
+fn LogFile.is_start_of(self, file: io.File) -> Bool {
+  var size = 0, checksum: u32 = 0
+  file.read_with(max_bytes: @bytes_read, chunk => {
+    size += chunk.size
+    checksum = crc32(checksum, chunk)
+  })
+
+  (size, checksum) == (@bytes_read, @checksum)
 }
