@@ -34,3 +34,8 @@ test "the horizon is lower and farther from higher up" {
   expect horizon_km(2.0).is_near(5.05, 0.01)
   expect horizon_km(each(0.0, -400.0)) == 0.0
 }
+
+test "points that all but coincide still have a heading of length 1" {
+  arc = Arc.between(point(each(5.8463078180384354e-158, 1e-160), 0.0), point(0.0, 0.0))
+  expect arc.heading.length().is_near(1.0, 1e-9)
+}
