@@ -37,10 +37,10 @@ pub data Arc { start: Point, heading: Point, length_km: F64 }
 // Returns the shortest way between two points. If they coincide or are opposite, every heading is
 // as good as any other.
 pub fn Arc.between(start: Point, end: Point) -> Arc {
-  heading = start.cross(end).cross(start).normalize()
-    else start.unit_perpendicular()
-    else panic("a point has length 1")
-
+  // A vector that's shorter than rounding can't be scaled to length 1 accurately.
+  toward = start.cross(end).cross(start)
+  unit = if toward.length() > F64.epsilon() { toward.normalize() } else { none }
+  heading = unit else start.unit_perpendicular() else panic("a point has length 1")
   Arc { start, heading, length_km: distance_km(start, end) }
 }
 
