@@ -4,11 +4,26 @@
 - **Does a tall peak count from beyond the horizon?** The spec says "within the horizon", so it
   doesn't. A landmark is a point at sea level, and a mountain may show earlier than it's promised.
 - **What is "that side"?** A side window can't see along the fuselage, so anything within 10° of
-  the nose or the tail belongs to neither side.
+  the nose or the tail belongs to neither side. So a landmark that we fly straight over is never
+  promised. It could be promised to both.
 - **Does "no sunrise during the flight" count one that's over?** The display speaks of the rest of
   the flight, since that's what a passenger can still wait for.
-- **What if a damaged line still reads as a position?** The log has no checksum, so a wrong digit,
-  or a date in the future, can't be told from the truth. Such a line moves the aircraft.
+- **What if a damaged line still reads as a position?** The log has no checksum, so such a line
+  moves the aircraft. A time that's under an hour ahead then freezes it until the log catches up,
+  with a warning. A wrong digit in a position or a height gives no warning, and spoils the speed or
+  the height for 10 minutes: one turned an hour to go into 27 minutes. A line that no aircraft could
+  have reached could be held back until the next one agrees, but a real jump would then show late.
+- **May old lines take the aircraft back?** Two that are sent again over an hour later do (rule 5),
+  and the way flown since is forgotten. A live line that's over 15 minutes late sets the clock back
+  to its time. An option that says whether the log is live would settle both.
+- **What about a diversion?** The flight always goes on along the route. An aircraft that's parked
+  at another airfield is taken to be leaving now, and one that turns back early to be about to turn
+  again. The display could say that it has no forecast instead.
+- **Should low, level flight replace the plan?** After 10 minutes at 1,800 m on the way out, the
+  whole flight is forecast at that height and speed, until the climb goes on. The plan could be kept
+  until the aircraft is near its planned height, but some flights never get there.
+- **Before the departure, is "The sun is already up" right?** It's said of the sky that the flight
+  will leave in, even if it's night now. "The sun will be up" may be better.
 
 ## Rules that must always hold
 1. I'm promised a landmark only while it's within the horizon, and on my side of the aircraft.
