@@ -1,8 +1,10 @@
 // These tests run the real main on a fake terminal. Time is simulated, so waiting takes no time.
+import clock { FakeClock }
 import sockets { FakeSignals }
 import system { FakeDisk, FakeEnv, FakeLog, FakeStdin, FakeStdout }
 import tasks
 import unix { FakeTerminal }
+import ./samples { at }
 
 fn disk_with_route() -> FakeDisk {
   var disk = FakeDisk.new()
@@ -141,4 +143,39 @@ test "a log needs a route" {
   run_as_written()
   Env.arguments = ["--log", "log.csv"]
   expect main() == 2 and Log.lines[0].contains("--log needs")
+}
+
+// Flies the equator from 10°E to 50°E, and returns what's drawn before a countdown has ticked.
+fn west_to_east(log: Str, options: [Text] = []) -> Text {
+  run_as_written()
+  Fs.write_file("route.csv", "name,latitude,longitude\nWest,0,10\nEast,0,50\n")
+  Fs.write_file("log.csv", log)
+  Env.arguments = ["route.csv"]
+  if not log.is_empty() { Env.arguments.extend(["--log", "log.csv"]) }
+  Env.arguments.extend(options)
+  Stdin.after(500ms, "q")
+  expect main() == 0
+  Stdout.out.utf8_lossy()
+}
+
+// If it waited for today, the flight wouldn't be over, and the log would be taken to be live.
+test "without --depart, an aircraft at the gate is leaving at its line's time"
+    with Clock = FakeClock { ms: at("2027-01-09T12:00:00Z").ms() } {
+  shown = west_to_east("2026-12-01T12:00:00Z,0,10,0\n")
+  expect shown.contains("2026-12-01 12:00 UTC") and shown.contains("Lands in 5:03:16")
+  expect shown.contains("Following a recorded log")
+}
+
+// The peak is 367 km from the route. The horizon is 362 km away, and 374 km from the plan's height.
+test "an aircraft that has come down over 700 m isn't promised what it would have to climb for" {
+  (altitude, is_promised) = each((10_299, false), (10_300, true))
+  Fs.write_file("sights.csv", "name,latitude,longitude\nPeak,3.3,45\n")
+  log = "2031-03-01T12:00:00Z,0,40,11000\n2031-03-01T12:02:00Z,0,40.25,{altitude}\n"
+  expect west_to_east(log, ["--landmarks", "sights.csv"]).contains("Peak") == is_promised
+}
+
+test "a silence of over 30 minutes isn't level flight" {
+  (time, left) = each(("12:31:00", "3:32:17"), ("12:30:01", "3:32:17"), ("12:30:00", "7:00:00"))
+  log = "2031-03-01T12:00:00Z,0,20,11000\n2031-03-01T{time}Z,0,22,11000\n"
+  expect west_to_east(log).contains("Lands in {left}")
 }
