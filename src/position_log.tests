@@ -80,11 +80,30 @@ fn is_sound(line: [u8]) -> Bool {
     and is_within(north, -90.0, 90.0)
     and is_within(east, -180.0, 180.0)
     and is_within(height, -500.0, 30_000.0)
+    and not [north, east, height].all(field => is_within(field, 0.0, 0.0))
 }
 
-test "a line of zeros is a position, and isn't junk" {
-  line = "2027-01-09T12:00:01Z,0,0,0"
-  expect is_sound(line) and log_of("{first}{line}\n").latest?.position == globe.point(0.0, 0.0)
+const zeros = ["0", "0.0", "-0", "+0.000", " 00 ", "0e5"]
+
+test "zeros are never a position, however they're written and whatever came before" (
+  lines: List<(i32, [u8; 3])>,
+  is_first: Bool,
+) {
+  before = if is_first { "" } else { first }
+  var log = log_of(before)
+  for (seconds, spellings) in lines {
+    fields = spellings.map(choice => zeros[choice % zeros.size]).join(",")
+    log.add("{at("2027-01-09T12:00:00Z") + 1s * seconds},{fields}\n")
+    expect log.latest == log_of(before).latest
+    expect log.last_skipped?.problem.message == "the receiver has no position"
+  }
+
+  expect log.skipped_count == lines.size
+}
+
+test "a line with only two zeros is a position" {
+  log = log_of("2027-01-09T12:00:00Z,{each("0.0001,0,0", "0,-0.0001,0", "0,0,1")}\n")
+  expect log.latest is not none and log.skipped_count == 0
 }
 
 test "no junk moves the aircraft" (junk: List<u8>) {
