@@ -49,6 +49,8 @@
   opposite are refused, since there's no shortest way between them.
 - A mistake in the route or the landmarks stops the program with exit code 1. A mistake in the log
   is shown and skipped, and a log that can't be read is tried again.
+- A line whose latitude, longitude and height are all zero is damaged, whatever its time says. It's
+  what a receiver writes when it has no position.
 - Blank lines and headers in the log don't count as lines in rule 5. A damaged line does, so the
   lines on each side of it aren't in a row.
 - Until the log has a position, the route is flown by the clock. If the log goes quiet, the aircraft

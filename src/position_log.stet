@@ -12,6 +12,7 @@ pub table Problem | message: Str {
   bad_latitude    | "the latitude isn't from -90 to 90"
   bad_longitude   | "the longitude isn't from -180 to 180"
   bad_altitude    | "the altitude isn't from -500 to 30000"
+  no_position     | "the receiver has no position"
   late            | "it's no later than an earlier line"
 }
 
@@ -189,6 +190,7 @@ fn parse_line(line: [u8]) -> Line? {
     (line.strip_prefix(byte_order_mark) else line).split(',').list().map(field => copy field.trim())
   if line.trim().is_empty() or fields.join(",").equals_no_case_ascii(header) { return none }
   [when, north, east, height] = fields else return :damaged(:not_four_fields)
+  if [north, east, height].all(field => field.to_float() == 0.0) { return :damaged(:no_position) }
   moment = time.parse(when) else return :damaged(:bad_time)
   latitude = Latitude.of(north.to_float() else F64.nan()) else return :damaged(:bad_latitude)
   longitude = Longitude.of(east.to_float() else F64.nan()) else return :damaged(:bad_longitude)

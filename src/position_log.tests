@@ -52,6 +52,7 @@ test "a bad line is skipped and reported, and the next is read" {
     ("2027-01-09T12:00:30Z,10,181,11000", Problem.bad_longitude),
     ("2027-01-09T12:00:30Z,10,179,", Problem.bad_altitude),
     ("2027-01-09T12:00:30Z,10,179,36000", Problem.bad_altitude),
+    (",0,0,0", Problem.no_position),
     ("2027-01-09T12:00:00Z,11,179,11000", Problem.late),
     ("2027-01-09T11:59:00Z,11,179,11000", Problem.late),
     ("1999-01-09T12:00:00Z,11,179,11000", Problem.late),
@@ -120,7 +121,7 @@ test "a run of late lines doesn't take the aircraft back" {
 }
 
 test "a date far in the future doesn't freeze the aircraft" {
-  log = log_of("{first}2099-01-01T00:00:00Z,0,0,0\n2027-01-09T12:00:30Z,10,180,11000\n{second}")
+  log = log_of("{first}2099-01-01T00:00:00Z,1,2,3\n2027-01-09T12:00:30Z,10,180,11000\n{second}")
   expect log.latest == log_of(second).latest
   expect log.trail == log_of("{first}{second}").trail
   expect log.recent == log_of("{first}{second}").recent

@@ -26,7 +26,7 @@ test "an aircraft that keeps to the plan keeps its landing time, all the way" {
     [seattle, (52.0, 180.0), tokyo],
     [(70.0, 10.0), (70.0, -170.0)],                                // over the pole
     [(0.0, 170.0), (0.0, -170.0), (0.0, 170.0)],                   // out and back
-    [(0.0, 0.0), (5.0, 5.0), (0.0, 5.0), (5.0, 0.0), (0.0, 0.0)],  // a figure of eight
+    [(0.0, 1.0), (5.0, 6.0), (0.0, 6.0), (5.0, 1.0), (0.0, 1.0)],  // a figure of eight
   )
 
   route = route_over(places)
@@ -97,8 +97,8 @@ test "a long silence isn't taken for level flight in a straight line" {
 table Shape    | places: List<(F64, F64)> {
   dogleg       | [(0.0, 170.0), (9.0, 180.0), (0.0, -170.0)]
   out_and_back | [(0.0, 175.0), (0.0, -173.0), (0.0, 175.0)]
-  sliver       | [(0.0, 0.0), (0.1, 12.0), (-0.1, 12.0), (0.0, 0.0)]
-  lollipop     | [(0.0, 0.0), (0.0, 8.0), (2.0, 10.0), (-2.0, 10.0), (0.0, 8.0), (0.0, 0.0)]
+  sliver       | [(0.0, 1.0), (0.1, 13.0), (-0.1, 13.0), (0.0, 1.0)]
+  lollipop     | [(0.0, 1.0), (0.0, 9.0), (2.0, 11.0), (-2.0, 11.0), (0.0, 9.0), (0.0, 1.0)]
 }
 
 test "whichever part of a flight the log misses, it soon knows how much is left" (
@@ -285,7 +285,8 @@ test "whatever the log says, the flight starts at its latest position and height
   }
 
   rest = rest_of_flight(route_over([(0.0, 0.0), (0.0, 90.0), (10.0, 180.0)]), airliner, log)
-  expect (rest is none) == fixes.is_empty()
+  expect (rest is none)
+    == fixes.all(((_, north, east, height)) => (north, east, height) == (0, 0, 5))
   if rest is some(flight) and log.latest is some(fix) {
     expect distance_km(flight.pose_at(fix.time).position, fix.position) < 1.0
     if flight.arrival > fix.time {

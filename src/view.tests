@@ -283,5 +283,10 @@ test "any position in a log can be shown, even at a pole or opposite the destina
 
   app.zoom = zoom
   app.follow(log, none, departure)
-  expect log.latest is some(fix) and screen(edit app, departure).contains(words.clock(fix.time))
+  shown = screen(edit app, departure)
+  if fixes.all(((_, north, east, altitude)) => north == 0.0 and east == 0.0 and altitude == 0.0) {
+    expect shown.contains("No position yet")
+  } else {
+    expect log.latest is some(fix) and shown.contains(words.clock(fix.time))
+  }
 }
