@@ -195,3 +195,48 @@ test "a receiver that has no position moves neither the aircraft nor the clock" 
   expect shown.contains("2031-03-01 00:12 UTC") and shown.contains("0.0°N 21.6°E")
   expect shown.contains("Skipped log line 15 and 1 more: the receiver has no position")
 }
+
+test "one wrong digit in the log doesn't cancel the sunrise" {
+  is_wrong = each(false, true)
+  shown =
+    west_to_east(if is_wrong { cruising().replace("09:00Z,0,", "09:00Z,1,") } else { cruising() })
+  expect shown.contains("Lands in 3:38:46")
+  expect shown.contains("There's time to sleep. Sunrise is in 2 h 50 min, dead ahead.")
+  expect shown.contains("Skipped log line 10: no aircraft could have got there") == is_wrong
+}
+
+// In a minute, an aircraft can go 26 km, or 31 km if it's planned at 1,200 km/h, and 3,300 m down.
+test "a line moves the aircraft only if it's within reach" {
+  (east, altitude, speed, is_taken) = each(
+    (21.79, 11_000, 880, true),
+    (21.80, 11_000, 880, false),
+    (21.80, 11_000, 1200, true),
+    (21.69, 7700, 880, true),
+    (21.69, 7699, 880, false),
+  )
+
+  shown =
+    west_to_east("{cruising()}2031-03-01T00:13:00Z,0,{east},{altitude}\n", ["--speed", "{speed}"])
+  expect shown.contains(if is_taken { "00:13 UTC" } else { "00:12 UTC" })
+  expect shown.contains("Skipped log line 14: no aircraft could have got there") == not is_taken
+}
+
+test "it takes two lines in a row to put the aircraft somewhere else, at the planned speed" {
+  again = "2031-03-01T00:14:00Z,0,30.13,11000\n"
+  (rest, east, left) =
+    each(("", 21.6, "3:38:46"), (again, 30.1, "2:30:39"), ("x\n{again}", 21.6, "3:38:46"))
+  shown = west_to_east("{cruising()}2031-03-01T00:13:00Z,0,30,11000\n{rest}")
+  expect shown.contains("0.0°N {east}°E") and shown.contains("Lands in {left}")
+}
+
+test "a line that's just over the date line is within reach" {
+  run_as_written()
+  Fs.write_file("route.csv", "name,latitude,longitude\nWest,0,170\nEast,0,-170\n")
+  Fs.write_file(
+    "log.csv",
+    "2031-03-01T00:00:00Z,0,179.95,11000\n2031-03-01T00:01:00Z,0,-179.92,11000\n",
+  )
+  Env.arguments = ["route.csv", "--log", "log.csv"]
+  Stdin.after(500ms, "q")
+  expect main() == 0 and Stdout.out.contains("0.0°N 179.9°W") and not Stdout.out.contains("Skipped")
+}
