@@ -161,3 +161,89 @@ test "a long log is thinned out" {
 
   expect log.skipped_count == 0 and log.recent.size == 61 and log.trail.size == 80
 }
+
+const noon = at("2027-01-09T12:00:00Z")
+
+fn line_at(time: Moment, position: Point, altitude: F64) -> Text {
+  "{time},{globe.latitude(position)},{globe.longitude(position)},{altitude}\n"
+}
+
+// An aircraft that flies east at up to 800 km/h, and logs a line this many seconds after the last.
+data Cruiser { north: Latitude, east: Longitude, seconds: Interval }
+type Interval = Int where 1 <= it <= 120
+
+// In two minutes, an aircraft can't go 60 km, or 7,000 m up or down.
+type Jump = aside(km: JumpKm) | up(meters: JumpMeters) | down(meters: JumpMeters)
+type JumpKm = Int where 60 <= it <= 19_000
+type JumpMeters = Int where 7000 <= it <= 14_000
+
+fn Cruiser.line(self, index: Int, jump: Jump? = none) -> Text {
+  seconds = @seconds * index
+  (km, meters) = match jump {
+    none => (0, 0)
+    some(:aside(km)) => (km, 0)
+    some(:up(meters)) => (0, meters)
+    some(:down(meters)) => (0, -meters)
+  }
+
+  north = @north + (F64(km) / globe.earth_radius_km).to_degrees()
+  position = globe.point(north, @east + 0.002 * F64(seconds))
+  line_at(noon + 1s * seconds, position, 14_001.0 + F64(meters))
+}
+
+fn Cruiser.lines(self, count: Size) -> Text { List.filled_by(count, i => @line(i)).join("") }
+
+test "in a good log, one stray line changes nothing but the warning" (
+  cruiser: Cruiser,
+  stray: Jump,
+  place: u8,
+  is_extra: Bool,
+) {
+  count = Int(place) + 1
+  var good = log_of(cruiser.lines(count))
+  var marred = log_of(cruiser.lines(count) + cruiser.line(count, stray))
+  for index in (if is_extra { count } else { count + 1 })..count + 20 {
+    expect (marred.latest, marred.recent, marred.trail) == (good.latest, good.recent, good.trail)
+    good.add(cruiser.line(index))
+    marred.add(cruiser.line(index))
+  }
+
+  expect good.skipped_count == 0 and marred.skipped_count == 1
+  expect marred.last_skipped?.line_number == count + 1
+  expect marred.last_skipped?.problem.message == "no aircraft could have got there"
+}
+
+test "two lines in a row from somewhere else put the aircraft there, as if the log began there" (
+  cruiser: Cruiser,
+  jump: Jump,
+  place: u8,
+) {
+  count = Int(place) + 1
+  var log = log_of(cruiser.lines(count) + cruiser.line(count, jump)), fresh = PositionLog.new()
+  for index in count + 1..count + 20 {
+    log.add(cruiser.line(index, jump))
+    fresh.add(cruiser.line(index, jump))
+    expect (log.latest, log.recent) == (fresh.latest, fresh.recent)
+  }
+
+  expect log.skipped_count == 1
+}
+
+type Tenths = Int where 1 <= it <= 5000  // of a second
+
+test "an aircraft's reach is the same anywhere and in any direction, even over the date line" (
+  from: (Latitude, Longitude),
+  toward: (Latitude, Longitude),
+  tenths: Tenths,
+) {
+  start = globe.point(from.0, each(from.1, 179.999, -180.0))
+  seconds = F64(tenths) / 10.0
+  (km_over, meters_over) = each((-0.001, -0.01), (0.001, -0.01), (-0.001, 0.01))
+  km = 1.0 + 1500.0 * seconds / 3600.0 + km_over
+  (end, _) = globe.Arc.between(start, globe.point(toward.0, toward.1)).after(km)
+  (low, high) = (100.0, 100.0 + 300.0 + 50.0 * seconds + meters_over)
+  (before, after) = each((low, high), (high, low))
+  later = noon + 100ms * tenths
+  log = log_of(line_at(noon, start, before) + line_at(later, end, after))
+  expect log.latest?.time == if km_over < 0.0 and meters_over < 0.0 { later } else { noon }
+}
