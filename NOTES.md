@@ -31,9 +31,16 @@
    that will see it.
 3. If there's no sunrise to wait for, I'm told so. I'm never told so when there is one.
 4. Crossing the date line never breaks the drawn route, and never changes the time remaining.
-5. A half-written, damaged or late line in the position log never moves the aircraft. The one
-   exception is two lines in a row that go on from over an hour before the latest. Those mean that
-   the latest had the wrong date, and the display follows them.
+5. A line in the position log never moves the aircraft if it's half-written, damaged, late, or out
+   of reach of the latest position. There are two exceptions, each for the second of two in a row:
+   - They go on from over an hour before the latest. So the latest had the wrong date, and the
+     display follows them.
+   - The first was skipped as out of reach, and the second is later and within reach of it. The
+     speed, height and course then start afresh, as if the log began at the second.
+6. In a good log, one stray line that no aircraft could have flown to changes nothing but the
+   warning.
+7. When the aircraft really is somewhere else, two lines in a row from there put it there.
+8. The date line makes no difference to whether a line is believed.
 
 ## Other rules
 - Every time is shown in UTC.
@@ -49,6 +56,10 @@
   opposite are refused, since there's no shortest way between them.
 - A mistake in the route or the landmarks stops the program with exit code 1. A mistake in the log
   is shown and skipped, and a log that can't be read is tried again.
+- A line is within reach of an earlier one if it's at most 1 km from it, plus what 1,500 km/h covers
+  in the time between, and at most 300 m above or below it, plus 50 m a second. One and a half times
+  the planned speed is used if that's more.
+- After a jump, the way flown is kept, but for the position that the two lines overruled.
 - A line whose latitude, longitude and height are all zero is damaged, whatever its time says. It's
   what a receiver writes when it has no position.
 - Blank lines and headers in the log don't count as lines in rule 5. A damaged line does, so the

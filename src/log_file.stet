@@ -1,15 +1,18 @@
 // Follows a position log on the disk as it grows.
 import crc { crc32 }
 import io
+import ./flight { Speed }
 import ./position_log { PositionLog }
 
 pub type LogFile {
-  pub readonly log: PositionLog = PositionLog.new(),
+  pub readonly log: PositionLog,
   bytes_read: Size = 0,
   checksum: u32 = 0,  // of those bytes
 }
 
-pub fn LogFile.new() -> LogFile { LogFile {} }
+pub fn LogFile.new(planned_speed: Speed) -> LogFile {
+  LogFile { log: PositionLog.new(planned_speed) }
+}
 
 // Reads whatever has been added. If the file no longer begins with what has been read, it has been
 // cut short or replaced, and is read again from the top.
@@ -18,7 +21,7 @@ pub fn LogFile.catch_up(edit self, path: Path) {
   if io.stat(path) is some(found) and found.kind is not :file { fail io.error(path, :not_file) }
 
   file = io.open(path)
-  if not @is_start_of(file) { self = LogFile.new() }
+  if not @is_start_of(file) { self = LogFile.new(@log.planned_speed) }
   file.read_with(@bytes_read, chunk => {
     @log.add(chunk)
     @bytes_read += chunk.size

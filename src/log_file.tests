@@ -1,8 +1,11 @@
 import system { FakeDisk }
+import ./flight { airliner }
 
 with Fs, Disk, FileInfo, FileControl = FakeDisk.new()
 
-fn line(minute: Int) -> Text { "2027-01-09T12:{minute.zero_pad(2)}:00Z,0,{minute},11000\n" }
+fn line(minute: Int) -> Text {
+  "2027-01-09T12:{minute.zero_pad(2)}:00Z,0,{F64(minute) / 10.0},11000\n"
+}
 
 // Writes the file, and returns the minute of the latest fix once it has been read.
 fn minute_after(edit follower: LogFile, contents: Str) -> Int? {
@@ -13,7 +16,7 @@ fn minute_after(edit follower: LogFile, contents: Str) -> Int? {
 
 test "each line is read once, even if it's written in two parts" {
   run_as_written()
-  var follower = LogFile.new()
+  var follower = LogFile.new(airliner.speed)
   expect minute_after(edit follower, "") is none
   expect minute_after(edit follower, line(1)) == 1
   expect minute_after(edit follower, line(1) + line(2)[..28]) == 1
@@ -24,7 +27,7 @@ test "each line is read once, even if it's written in two parts" {
 
 test "a file that's replaced is read from the top, whether it's shorter, as long or longer" {
   run_as_written()
-  var follower = LogFile.new()
+  var follower = LogFile.new(airliner.speed)
   expect minute_after(edit follower, line(40) + line(41)) == 41
   count = each(1, 2, 9)
   expect minute_after(edit follower, List.filled_by(count, i => line(10 + i)).join("")) == 9 + count
@@ -33,10 +36,18 @@ test "a file that's replaced is read from the top, whether it's shorter, as long
 
 test "so is one that's mended near the top, and ends just as it did" {
   run_as_written()
-  var follower = LogFile.new()
+  var follower = LogFile.new(airliner.speed)
   rest = List.filled_by(6, i => line(11 + i)).join("")
   expect minute_after(edit follower, line(50) + rest) == 50
   expect minute_after(edit follower, line(10) + rest) == 16
+}
+
+// It goes 44 km in a minute.
+test "a fast aircraft has the same reach once its file is replaced" {
+  run_as_written()
+  var follower = LogFile.new(2000.0)
+  _ = minute_after(edit follower, line(9))
+  expect minute_after(edit follower, line(0) + "2027-01-09T12:01:00Z,0,0.4,11000\n") == 1
 }
 
 type Change = append(minute: u8) | rewrite(at: u8, byte: u8) | cut(size: u8)
@@ -45,7 +56,8 @@ test "however the file is changed, the log is what a fresh reading of it gives" 
   changes: List<Change>,
 ) {
   run_as_written()
-  var follower = LogFile.new(), contents = List.filled_by(8, i => line(i)).join("").into_bytes()
+  var follower = LogFile.new(airliner.speed)
+  var contents = List.filled_by(8, i => line(i)).join("").into_bytes()
   for change in changes {
     match change {
       :append(minute) => contents.extend(line(minute % 60))
@@ -65,7 +77,7 @@ test "however the file is changed, the log is what a fresh reading of it gives" 
 
 test "a file that goes missing keeps what it said" {
   run_as_written()
-  var follower = LogFile.new()
+  var follower = LogFile.new(airliner.speed)
   _ = minute_after(edit follower, line(1))
   io.remove("log.csv")
   expect follower.catch_up("log.csv") fails io.Error { reason: :missing, .. }
@@ -73,7 +85,7 @@ test "a file that goes missing keeps what it said" {
 }
 
 test "a read that fails loses nothing, and repeats nothing" {
-  var follower = LogFile.new()
+  var follower = LogFile.new(airliner.speed)
   Fs.write_file("log.csv", List.filled_by(9, i => line(i)).join(""))
   simulate(
     () => for _ in 0..2 {

@@ -42,7 +42,7 @@ const time_to_stop = 5s
 
 const log_interval = 1s
 
-type State { app: App, log_file: LogFile = LogFile.new() }
+type State { app: App, log_file: LogFile }
 
 type BadFile { message: LogLine }
 
@@ -82,7 +82,7 @@ fn read_log(edit state: State, path: Path) {
 
 // Takes over the terminal, runs the view until it ends, and then puts the terminal back.
 fn run_on_screen(take app: App, log: Path?) -> ui.Ending {
-  var state = State { app }
+  var state = State { log_file: LogFile.new(app.plan.cruise.speed), app }
   if log is some(path) { read_log(edit state, path) }
 
   look: Look = if terminal.palette(:output) is :ansi256 | :true_color { :colored } else { :shaded }

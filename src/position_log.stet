@@ -1,6 +1,6 @@
 // What a position log has said so far. Its lines are `time,latitude,longitude,altitude`.
 import time
-import ./flight { Altitude }
+import ./flight { Altitude, Speed, airliner }
 import ./globe { Latitude, Longitude, Point }
 
 // One line of the log.
@@ -14,6 +14,7 @@ pub table Problem | message: Str {
   bad_altitude    | "the altitude isn't from -500 to 30000"
   no_position     | "the receiver has no position"
   late            | "it's no later than an earlier line"
+  out_of_reach    | "no aircraft could have got there"
 }
 
 pub data Skipped { line_number: Int, problem: Problem }
@@ -25,6 +26,13 @@ const byte_order_mark: [u8] = [0xef, 0xbb, 0xbf]
 // that go on from more than this long before the latest one overrule it.
 const wrong_clock = 1h
 
+// No aircraft goes faster than this, unless it's planned to. The slack is for a receiver's noise.
+const top_speed = 1500.0
+const top_share_of_planned_speed = 1.5
+const top_meters_a_second = 50.0
+const slack_km = 1.0
+const slack_meters = 300.0
+
 // `recent` reaches back this far, and has a fix at most this often.
 pub const recent_span = 10m
 pub const recent_spacing = 10s
@@ -32,6 +40,7 @@ pub const recent_spacing = 10s
 const trail_spacing_km = 10.0
 
 pub type PositionLog {
+  pub readonly planned_speed: Speed,
   pub readonly latest: Fix? = none,
   pub readonly recent: List<Fix> = [],
   pub readonly trail: List<Fix> = [],  // the whole way flown, thinned out
@@ -39,34 +48,40 @@ pub type PositionLog {
   pub readonly last_skipped: Skipped? = none,
   line_count: Int = 0,
   unfinished: List<u8> = [],                      // what has arrived of the next line
-  doubted: Fix? = none,                           // the fix on the last line, if it was very late
+  doubted: Fix? = none,                           // the last line, if very late or out of reach
   lines: ProofOnly<List<Line>> = proof_only([]),  // all so far, but for blank lines and headers
 }
-  claim identical(@latest, position_after(@lines))
-  claim identical(@doubted, very_late_fix(@lines))
+  claim identical(@latest, position_after(@lines, @planned_speed))
+  claim identical(@doubted, doubted_fix(@lines, @planned_speed))
   claim not @unfinished.has('\n')
 
 // Where these lines leave the aircraft.
-spec fn position_after(lines: [Line]) -> Fix? {
+spec fn position_after(lines: [Line], speed: Speed) -> Fix? {
   last = lines.last() else return none
   before = lines[..lines.size - 1]
-  if last is :fix(fix) and moves_aircraft(fix, before) { fix } else { position_after(before) }
+  if last is :fix(fix) and moves_aircraft(fix, before, speed) {
+    fix
+  } else {
+    position_after(before, speed)
+  }
 }
 
-// A position moves the aircraft if it's the newest, or if it goes on from the line just before it
-// and is still over an hour late.
-spec fn moves_aircraft(fix: Fix, before: [Line]) -> Bool {
-  latest = position_after(before) else return true
-  fix.time > latest.time
+// A position moves the aircraft if it's newer than the latest and within its reach. Any other has
+// to go on from the line just before it: either both are over an hour late, or both are newer than
+// the latest, and the second is within reach of the first.
+spec fn moves_aircraft(fix: Fix, before: [Line], speed: Speed) -> Bool {
+  latest = position_after(before, speed) else return true
+  (fix.time > latest.time and is_within_reach(fix, latest, speed))
     or (before.last() is some(:fix(previous))
       and previous.time < fix.time
-      and latest.time - fix.time > 1h)
+      and (latest.time - fix.time > 1h
+        or (previous.time > latest.time and is_within_reach(fix, previous, speed))))
 }
 
-spec fn very_late_fix(lines: [Line]) -> Fix? {
+spec fn doubted_fix(lines: [Line], speed: Speed) -> Fix? {
   if lines.last() is some(:fix(fix))
-      and position_after(lines) is some(latest)
-      and latest.time - fix.time > 1h {
+      and position_after(lines, speed) is some(latest)
+      and (latest.time - fix.time > 1h or fix.time > latest.time) {
     fix
   } else {
     none
@@ -78,7 +93,9 @@ spec fn PositionLog.flies_like(self, other: PositionLog) -> Bool {
   identical((@latest, @recent, @trail), (other.latest, other.recent, other.trail))
 }
 
-pub fn PositionLog.new() -> PositionLog { PositionLog {} }
+pub fn PositionLog.new(planned_speed: Speed = airliner.speed) -> PositionLog {
+  PositionLog { planned_speed }
+}
 
 // Adds the next piece of the log, which may begin and end in the middle of a line.
 pub fn PositionLog.add(edit self, piece: [u8]) {
@@ -122,16 +139,19 @@ fn PositionLog.add_line(edit self, line: [u8]) {
 }
 
 fn PositionLog.add_fix(edit self, fix: Fix) {
-  // A newer position is always taken.
   claim if old @latest is some(before) and fix.time <= before.time {
-    // An older one isn't, unless it's the second in a row from over an hour before.
+    // An older position isn't taken, unless it's the second in a row from over an hour before.
     if before.time - fix.time <= 1h or old @doubted is none { identical(@latest, old @latest) }
+  } else if old @latest is some(before) and not is_within_reach(fix, before, @planned_speed) {
+    // Nothing is ever measured across a jump.
+    @flies_like(old self) or (@recent.size == 1 and identical(@recent[0], fix))
   } else {
+    // Any other is always taken.
     @latest is some(after) and identical(after, fix)
   }
 
   // A line that's skipped doesn't change the course or the trail either.
-  claim if not moves_aircraft(fix, old @lines) { @flies_like(old self) }
+  claim if not moves_aircraft(fix, old @lines, @planned_speed) { @flies_like(old self) }
   claim identical(@lines, old @lines + [:fix(fix)]) and @unfinished == old @unfinished
 
   @lines = proof_only(@lines + [:fix(fix)])
@@ -146,6 +166,18 @@ fn PositionLog.add_fix(edit self, fix: Fix) {
 
     @recent.retain(kept => kept.time < fix.time)
     @trail.retain(kept => kept.time < fix.time)
+  } else if @latest is some(latest) and not is_within_reach(fix, latest, @planned_speed) {
+    is_confirmed = doubted is some(earlier)
+      and latest.time < earlier.time < fix.time
+      and is_within_reach(fix, earlier, @planned_speed)
+    if not is_confirmed {
+      @doubted = fix
+      return @skip(:out_of_reach)
+    }
+
+    // The latest may have been the stray, since nothing checks the first line of a log.
+    @trail.retain(kept => kept.time < latest.time)
+    @recent.clear()
   }
 
   @latest = fix
@@ -153,6 +185,14 @@ fn PositionLog.add_fix(edit self, fix: Fix) {
   is_near = @trail.last() is some(last)
     and globe.distance_km(last.position, fix.position) < trail_spacing_km
   if not is_near { @trail.push(fix) }
+}
+
+// Whether an aircraft could have flown to `fix` from an earlier one.
+fn is_within_reach(fix: Fix, from: Fix, planned_speed: Speed) -> Bool {
+  seconds = (fix.time - from.time).float_seconds()
+  speed = max(top_speed, top_share_of_planned_speed * planned_speed)
+  globe.distance_km(from.position, fix.position) <= slack_km + speed * seconds / 3600.0
+    and (fix.altitude - from.altitude).abs() <= slack_meters + top_meters_a_second * seconds
 }
 
 fn remember(edit recent: List<Fix>, fix: Fix) {

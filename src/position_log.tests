@@ -219,14 +219,49 @@ test "two lines in a row from somewhere else put the aircraft there, as if the l
   place: u8,
 ) {
   count = Int(place) + 1
-  var log = log_of(cruiser.lines(count) + cruiser.line(count, jump)), fresh = PositionLog.new()
+  var log = log_of(cruiser.lines(count) + cruiser.line(count, jump))
+
+  // By the second line there may have been time to fly there, and then it's no jump.
+  is_flown = log.latest is some(from)
+    and log_of(cruiser.line(count + 1, jump)).latest is some(to)
+    and is_within_reach(to, from, airliner.speed)
+  var expected = log_of(if is_flown { cruiser.lines(count) } else { "" })
   for index in count + 1..count + 20 {
     log.add(cruiser.line(index, jump))
-    fresh.add(cruiser.line(index, jump))
-    expect (log.latest, log.recent) == (fresh.latest, fresh.recent)
+    expected.add(cruiser.line(index, jump))
+    expect (log.latest, log.recent) == (expected.latest, expected.recent)
   }
 
   expect log.skipped_count == 1
+}
+
+const far = "2027-01-09T12:00:20Z,20,179.9,11000\n"
+const far_again = "2027-01-09T12:00:40Z,20,179.95,11000\n"
+
+test "two lines from somewhere else don't move the aircraft if another line parts them" {
+  between = each(
+    first,
+    very_late,
+    "junk\n",
+    "2027-01-09T12:00:30Z,0,0,0\n",
+    "2027-01-09T12:00:30Z,30,179.9,11000\n",
+    "2027-01-09T12:00:30Z,10,179.95,11000\n",
+  )
+  expect log_of("{first}{far}{between}{far_again}").latest == log_of("{first}{between}").latest
+  expect log_of("{first}{far}\n{header}\n{far_again}").latest == log_of(far_again).latest
+}
+
+test "nor if the second isn't later than the first, or the first was skipped for being late" {
+  lines = each(far + far, far_again + far, "2027-01-09T09:00:00Z,20,179.9,11000\n" + far)
+  log = log_of("{first}{lines}")
+  expect log.latest == log_of(first).latest and log.skipped_count == 2
+  expect log.last_skipped == Skipped { line_number: 3, problem: :out_of_reach }
+}
+
+test "a jump keeps the way flown, but not the position that it overrules" {
+  expect log_of("{first}{far}{far_again}").trail == log_of(far_again).trail
+  earlier = "2027-01-09T11:00:00Z,10,175,11000\n"
+  expect log_of("{earlier}{first}{far}{far_again}").trail == log_of("{earlier}{far_again}").trail
 }
 
 type Tenths = Int where 1 <= it <= 5000  // of a second
@@ -235,15 +270,17 @@ test "an aircraft's reach is the same anywhere and in any direction, even over t
   from: (Latitude, Longitude),
   toward: (Latitude, Longitude),
   tenths: Tenths,
+  planned: Speed,
 ) {
   start = globe.point(from.0, each(from.1, 179.999, -180.0))
   seconds = F64(tenths) / 10.0
   (km_over, meters_over) = each((-0.001, -0.01), (0.001, -0.01), (-0.001, 0.01))
-  km = 1.0 + 1500.0 * seconds / 3600.0 + km_over
+  km = 1.0 + (if planned > 1000.0 { planned * 1.5 } else { 1500.0 }) * seconds / 3600.0 + km_over
   (end, _) = globe.Arc.between(start, globe.point(toward.0, toward.1)).after(km)
   (low, high) = (100.0, 100.0 + 300.0 + 50.0 * seconds + meters_over)
   (before, after) = each((low, high), (high, low))
   later = noon + 100ms * tenths
-  log = log_of(line_at(noon, start, before) + line_at(later, end, after))
+  var log = PositionLog.new(planned)
+  log.add(line_at(noon, start, before) + line_at(later, end, after))
   expect log.latest?.time == if km_over < 0.0 and meters_over < 0.0 { later } else { noon }
 }

@@ -177,7 +177,7 @@ test "wherever an aircraft is, and at any cruising speed, it starts out on its l
   route = route_over([(0.0, 170.0), (3.0, 179.0), (0.0, -179.0)])
   (position, _) = leaving(route.waypoints[each(0..3)].point, toward).after(0.1 + F64(km_aside))
   way = leaving(position, track)
-  var log = PositionLog.new()
+  var log = PositionLog.new(speed)
   log.add(line_at(noon - 1m, way.after(-speed / 60.0).0, 1000.0) + line_at(noon, position, 1000.0))
   rest = rest_of_flight(route, Cruise { speed, altitude: 1000.0 }, log) else panic("there's a fix")
 
@@ -278,10 +278,14 @@ type Degrees = Int where -90 <= it <= 90
 
 test "whatever the log says, the flight starts at its latest position and height" (
   fixes: List<(u8, Degrees, Degrees, u8)>,
+  is_repeated: Bool,
 ) {
   var log = PositionLog.new()
   for (minutes, north, east, height) in fixes {
-    log.add("{noon + 1m * minutes},{north},{east * 2},{Int(height) * 100 - 500}\n")
+    // It takes a second line to jump there.
+    for delay in [0s, 1s].first_items(if is_repeated { 2 } else { 1 }) {
+      log.add("{noon + 1m * minutes + delay},{north},{east * 2},{Int(height) * 100 - 500}\n")
+    }
   }
 
   rest = rest_of_flight(route_over([(0.0, 0.0), (0.0, 90.0), (10.0, 180.0)]), airliner, log)

@@ -276,9 +276,12 @@ test "any position in a log can be shown, even at a pole or opposite the destina
     departure,
   })
 
-  var log = PositionLog.new()
+  var log = PositionLog.new(app.plan.cruise.speed)
   for (seconds, north, east, altitude) in fixes {
-    log.add("{departure + 1s * seconds},{north},{east},{altitude}\n")
+    // It takes a second line to jump there.
+    for delay in [0s, 500ms] {
+      log.add("{departure + 1s * seconds + delay},{north},{east},{altitude}\n")
+    }
   }
 
   app.zoom = zoom
