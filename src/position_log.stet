@@ -88,6 +88,22 @@ spec fn doubted_fix(lines: [Line], speed: Speed) -> Fix? {
   }
 }
 
+// One stray line doesn't move the aircraft, and doesn't keep the next good one from moving it.
+pub proof fn a_stray_is_passed_over(lines: [Line], good: Fix, stray: Fix, next: Fix, speed: Speed) {
+  require moves_aircraft(good, lines, speed)
+  require good.time < stray.time and not is_within_reach(stray, good, speed)
+  require good.time < next.time and is_within_reach(next, good, speed)
+  claim identical(position_after(lines + [:fix(good), :fix(stray)], speed), good)
+  claim identical(position_after(lines + [:fix(good), :fix(stray), :fix(next)], speed), next)
+}
+
+// No log can leave the aircraft stuck: two new lines that agree put it there, wherever it was.
+pub proof fn two_lines_are_believed(lines: [Line], first: Fix, second: Fix, speed: Speed) {
+  require if position_after(lines, speed) is some(latest) { latest.time < first.time }
+  require first.time < second.time and is_within_reach(second, first, speed)
+  claim identical(position_after(lines + [:fix(first), :fix(second)], speed), second)
+}
+
 // Whether all that places and steers the aircraft is the same in both logs.
 spec fn PositionLog.flies_like(self, other: PositionLog) -> Bool {
   identical((@latest, @recent, @trail), (other.latest, other.recent, other.trail))
@@ -105,6 +121,10 @@ pub fn PositionLog.add(edit self, piece: [u8]) {
   // Each whole line is read once, and the rest is kept for the next piece.
   claim identical(@lines, old @lines + lines_in(old @unfinished + piece))
   claim @unfinished == after_last_line(old @unfinished + piece)
+  claim identical(@planned_speed, old @planned_speed)
+
+  // A longitude jumps at the date line, so no line is judged by one.
+  claim globe.longitude never called
 
   var rest = piece
   spec text = @unfinished + piece
