@@ -240,3 +240,10 @@ test "a line that's just over the date line is within reach" {
   Stdin.after(500ms, "q")
   expect main() == 0 and Stdout.out.contains("0.0°N 179.9°W") and not Stdout.out.contains("Skipped")
 }
+
+test "a low level-off after takeoff doesn't double the flight" {
+  (first_east, planned_height, left) =
+    each((10.2, 11_000, "4:55:22"), (10.2, 3600, "9:16:34"), (40.2, 11_000, "2:08:00"))
+  log = level_lines(1800, first_east, 0.07).join("")
+  expect west_to_east(log, ["--altitude", "{planned_height}"]).contains("Lands in {left}")
+}
