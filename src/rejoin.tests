@@ -200,6 +200,36 @@ test "after a step up in level flight, the new height is kept" {
   expect rest_after([(0.0, 0.0), (0.0, 20.0)], fixes).cruise.altitude == 9600.0
 }
 
+type Percent = Int where 1 <= it <= 99
+type PlannedHeight = Int where 1000 <= it <= 20_000
+
+// The aircraft has flown the route at 500 km/h, and has got this far along it.
+test "level flight replaces the plan, unless it's low and has over half of the way to go" (
+  shape: Shape,
+  percent_flown: Percent,
+  planned_height: PlannedHeight,
+  meters_from_half: i16,
+) {
+  (route, planned) =
+    (route_over(shape.places), Cruise { ..airliner, altitude: F64(planned_height) })
+  real = Flight.planned(route, noon, Cruise { ..planned, speed: 500.0 })
+  altitude = planned.altitude / 2.0 + F64(meters_from_half % 1000)
+  minutes = (real.arrival - noon) / 1m * percent_flown / 100
+  var log = PositionLog.new()
+  for time in List.filled_by(max(minutes, 10) + 1, minute => noon + 1m * minute) {
+    log.add(line_at(time, real.pose_at(time).position, altitude))
+  }
+
+  // Halfway, some of these routes turn around, and it takes a few lines to see that.
+  if 50 <= percent_flown <= 51 { return }
+  rest = rest_of_flight(route, planned, log) else panic("there's a fix")
+  if meters_from_half % 1000 < 0 and percent_flown < 50 {
+    expect rest.cruise == planned
+  } else {
+    expect rest.cruise.altitude == altitude and rest.cruise.speed.is_near(500.0, 50.0)
+  }
+}
+
 test "once a level aircraft starts down, it's never forecast to be higher than it is" (
   hundreds_of_meters: u8,
   meters_a_step: u8,
