@@ -19,9 +19,6 @@
 - **What about a diversion?** The flight always goes on along the route. An aircraft that's parked
   at another airfield is taken to be leaving now, and one that turns back early to be about to turn
   again. The display could say that it has no forecast instead.
-- **Should low, level flight replace the plan?** After 10 minutes at 1,800 m on the way out, the
-  whole flight is forecast at that height and speed, until the climb goes on. The plan could be kept
-  until the aircraft is near its planned height, but some flights never get there.
 - **Before the departure, is "The sun is already up" right?** It's said of the sky that the flight
   will leave in, even if it's night now. "The sun will be up" may be better.
 
@@ -69,7 +66,8 @@
 - From a logged position, the aircraft holds its course for a minute, or for half of the way that's
   left if that's less, and then makes for the next waypoint.
 - While the last 10 minutes have been level, the logged speed and height replace the planned ones.
-  A silence of over 30 minutes doesn't count as level flight.
+  A silence of over 30 minutes doesn't count as level flight. Nor does flight below half of the
+  planned height, while over half of the route's length is still to go.
 - An aircraft that has come down over 700 m in the last 10 minutes isn't forecast to climb again.
 - Where a route doubles back, a log that begins or resumes on the way home may be taken for the way
   out, until the aircraft has flown 50 km.

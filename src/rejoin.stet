@@ -44,9 +44,10 @@ pub fn rest_of_flight(
   }
 
   fix = try log.latest
-  cruise = cruise_ahead(log.recent, fix, planned)
+  flown_km = km_flown(route, log.trail)
+  cruise = cruise_ahead(log.recent, fix, planned, has_most_to_go(route, fix.position, flown_km))
   heading = course(log.recent, fix, planned)
-  path = path_ahead(route, fix.position, heading, km_flown(route, log.trail), cruise)
+  path = path_ahead(route, fix.position, heading, flown_km, cruise)
   is_at_gate = heading is none and distance_km(fix.position, route.origin().point) < airfield_km
   start = if is_at_gate and scheduled is some(departure) {
     max(departure, fix.time)
@@ -136,6 +137,14 @@ fn next_waypoint(waypoints: [Point], position: Point, flown_km: F64) -> Size {
   next
 }
 
+fn has_most_to_go(route: Route, position: Point, flown_km: F64) -> Bool {
+  waypoints = route.points()
+  km_left = km_through([position] + waypoints[next_waypoint(waypoints, position, flown_km)..])
+
+  // At the halfway point itself, rounding mustn't decide.
+  km_left > km_through(waypoints) / 2.0 + same_place_km
+}
+
 // This is longer than a holding pattern, or a departure the wrong way. So a move this long shows
 // which way the aircraft is going along the route.
 const stretch_km = 50.0
@@ -177,11 +186,14 @@ fn course(recent: [Fix], latest: Fix, planned: Cruise) -> Point? {
   arc.after(arc.length_km).1
 }
 
-fn cruise_ahead(recent: [Fix], latest: Fix, planned: Cruise) -> Cruise {
+fn cruise_ahead(recent: [Fix], latest: Fix, planned: Cruise, is_early: Bool) -> Cruise {
   // An aircraft that's coming down doesn't go back up to the planned height.
   if recent.any(fix => fix.altitude - latest.altitude > level_meters) {
     return Cruise { ..planned, altitude: latest.altitude }
   }
+
+  // One that's low with most of the way to go is only waiting to climb.
+  if is_early and latest.altitude < planned.altitude / 2.0 { return planned }
 
   // After a stretch of level flight, the log knows the wind and the height better than the plan.
   is_climbing = recent.any(fix => latest.altitude - fix.altitude > level_meters)

@@ -200,6 +200,18 @@ test "after a step up in level flight, the new height is kept" {
   expect rest_after([(0.0, 0.0), (0.0, 20.0)], fixes).cruise.altitude == 9600.0
 }
 
+test "a low aircraft that's exactly halfway hasn't over half to go, wherever that is" {
+  west = F64(each(-180..=160))
+  fixes = List.filled_by(13, i => (i, 0.0, west + 10.0 - F64(12 - i) * 0.07, 1800.0))
+  expect rest_after([(0.0, west), (0.0, west + 20.0)], fixes).cruise.altitude == 1800.0
+}
+
+test "an aircraft that has just come down low on the way out isn't forecast to climb" {
+  fixes =
+    List.filled_by(13, i => (i, 0.0, 1.0 + F64(i) * 0.07, if i < 6 { 2600.0 } else { 1800.0 }))
+  expect rest_after([(0.0, 0.0), (0.0, 20.0)], fixes).cruise.altitude == 1800.0
+}
+
 type Percent = Int where 1 <= it <= 99
 type PlannedHeight = Int where 1000 <= it <= 20_000
 
