@@ -247,3 +247,13 @@ test "a low level-off after takeoff doesn't double the flight" {
   log = level_lines(1800, first_east, 0.07).join("")
   expect west_to_east(log, ["--altitude", "{planned_height}"]).contains("Lands in {left}")
 }
+
+test "before the departure, the advice is about the sky when we leave" {
+  (time, sky) = each(
+    ("09:00", "The sun will be up when we leave."),
+    ("19:00", "It will be dark when we leave."),
+  )
+  log = each("", "2031-03-01T01:00:00Z,0,10,0\n")
+  shown = west_to_east(log, ["--depart", "2031-03-01T{time}:00Z"])
+  expect shown.contains("No sunrise during this flight. {sky}")
+}
