@@ -40,8 +40,9 @@ pub fn at(forecast: Forecast, now: Moment, logged: [Fix] = []) -> Advice {
 
 // Describes the sky once no sunrise is left. Until the aircraft leaves, it's that of the departure.
 fn sky_at(forecast: Forecast, now: Moment, logged: [Fix]) -> Sky {
-  // The sun is only said to be rising now if it's up now.
-  claim if result is :dawn(_, _) { not (light.sun_height_from(forecast.flight, now) <= 0.0) }
+  // What's said of the sky now is true now.
+  claim if result is :dawn(_, _) | :day { not (light.sun_height_from(forecast.flight, now) <= 0.0) }
+  claim if result is :dark { light.sun_height_from(forecast.flight, now) <= 0.0 }
 
   flight = forecast.flight
   if light.sun_height_from(flight, max(now, flight.start)) <= 0.0 { return :dark }
