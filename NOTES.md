@@ -19,8 +19,6 @@
 - **What about a diversion?** The flight always goes on along the route. An aircraft that's parked
   at another airfield is taken to be leaving now, and one that turns back early to be about to turn
   again. The display could say that it has no forecast instead.
-- **Before the departure, is "The sun is already up" right?** It's said of the sky that the flight
-  will leave in, even if it's night now. "The sun will be up" may be better.
 
 ## Rules that must always hold
 1. I'm promised a landmark only while it's within the horizon, and on my side of the aircraft.
@@ -47,8 +45,9 @@
 - A wait is rounded up, and the time that a landmark will stay in view is rounded down.
 - The advice is to stay awake when the sunrise is 45 minutes away or less.
 - The sun is "rising now" for up to 5 minutes after the flight's last sunrise, and at no other time.
-- Before the departure, the advice describes the sky that the flight will leave in, and never says
-  that the sun is rising now.
+- Before the departure, a flight with no sunrise says "No sunrise during this flight.", and whether
+  the sun will be up or it will be dark when we leave. In the air, it speaks of the rest of the
+  flight, and of the sky now.
 - A place that repeats the one before it in a route is dropped. Two in a row that are exactly
   opposite are refused, since there's no shortest way between them.
 - A mistake in the route or the landmarks stops the program with exit code 1. A mistake in the log

@@ -13,7 +13,7 @@ const worth_waiting = 45m
 // The sun is still rising for this long after it has come up.
 const rising_time = 5m
 
-pub type Sky = dark | dawn(side: Side?, bearing: F64) | day
+pub type Sky = dark | dawn(side: Side?, bearing: F64) | day | leaves_in_dark | leaves_in_day
 pub type Advice = landed | wait_up(SunEvent) | sleep_until(SunEvent) | no_sunrise(Sky)
 
 // A log's forecast doesn't reach back to a sunrise that's past, so `logged` has its recent fixes.
@@ -44,13 +44,21 @@ fn sky_at(forecast: Forecast, now: Moment, logged: [Fix]) -> Sky {
   claim if result is :dawn(_, _) | :day { not (light.sun_height_from(forecast.flight, now) <= 0.0) }
   claim if result is :dark { light.sun_height_from(forecast.flight, now) <= 0.0 }
 
+  // The departure is spoken of just while it's still to come.
+  claim (result is :leaves_in_dark | :leaves_in_day) == (now < forecast.flight.start)
+
   flight = forecast.flight
-  if light.sun_height_from(flight, max(now, flight.start)) <= 0.0 { return :dark }
+  is_dark = light.sun_height_from(flight, max(now, flight.start)) <= 0.0
+  if now < flight.start {
+    return if is_dark { :leaves_in_dark } else { :leaves_in_day }
+  }
+
+  if is_dark { return :dark }
 
   since = now - rising_time
   has_just_risen = forecast.next(:sunrise, since) is not none
     or logged.any(fix => since < fix.time and is_dark_at(fix))
-  if now < flight.start or not has_just_risen { return :day }
+  if not has_just_risen { return :day }
   (pose, toward) = (flight.pose_at(now), sun.position(now))
   :dawn(window.side_facing(pose, toward), window.bearing(pose, toward))
 }
@@ -60,7 +68,7 @@ fn is_dark_at(fix: Fix) -> Bool {
 }
 
 pub fn Advice.sentence(self, now: Moment) -> Text {
-  claim result.starts_with("No sunrise") == (self is :no_sunrise(:day | :dark))
+  claim result.starts_with("No sunrise") == (self is :no_sunrise(sky) and sky is not :dawn(_, _))
 
   match self {
     :landed => "The flight is over, and so is the forecast."
@@ -69,6 +77,9 @@ pub fn Advice.sentence(self, now: Moment) -> Text {
     :no_sunrise(:dawn(side, bearing)) => "The sun is rising now, {words.direction(side, bearing)}! It's the last sunrise of this flight."
     :no_sunrise(:day) => "No sunrise during the rest of this flight. The sun is already up."
     :no_sunrise(:dark) => "No sunrise during the rest of this flight. Sleep well."
+    :no_sunrise(:leaves_in_day) =>
+      "No sunrise during this flight. The sun will be up when we leave."
+    :no_sunrise(:leaves_in_dark) => "No sunrise during this flight. It will be dark when we leave."
   }
 }
 

@@ -23,7 +23,9 @@ test "the advice changes as the sunrise comes and goes" {
 
 test "a flight that's dark all the way says so, even in the daylight before it leaves" {
   forecast = to_london("2027-01-09T18:30:00-05:00")
-  expect said(forecast, forecast.flight.start + each(-6h, 0s, 6h))
+  expect said(forecast, forecast.flight.start - each(6h, 1ms))
+    == "No sunrise during this flight. It will be dark when we leave."
+  expect said(forecast, forecast.flight.start + each(0s, 6h))
     == "No sunrise during the rest of this flight. Sleep well."
 }
 
@@ -37,7 +39,8 @@ test "a sun that's low and setting isn't called a sunrise" {
 test "a sunrise just before the departure isn't announced, then or in the night before it" {
   forecast = to_london("2027-01-09T12:22:00Z")
   expect at(forecast, forecast.flight.start) == :no_sunrise(:day)
-  expect said(forecast, forecast.flight.start - 6h).starts_with("No sunrise during")
+  expect said(forecast, forecast.flight.start - each(6h, 1ms))
+    == "No sunrise during this flight. The sun will be up when we leave."
 }
 
 // The sun sets at 21:46 UTC in New York. The climb lowers the horizon faster than the sun sinks.
