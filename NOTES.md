@@ -1,24 +1,9 @@
 # Notes
 
 ## Open questions
-- **Does a tall peak count from beyond the horizon?** The spec says "within the horizon", so it
-  doesn't. A landmark is a point at sea level, and a mountain may show earlier than it's promised.
-- **What is "that side"?** A side window can't see along the fuselage, so anything within 10° of
-  the nose or the tail belongs to neither side. So a landmark that we fly straight over is never
-  promised. It could be promised to both.
-- **Does "no sunrise during the flight" count one that's over?** The display speaks of the rest of
-  the flight, since that's what a passenger can still wait for.
-- **What if a damaged line still reads as a position?** The log has no checksum, so such a line
-  moves the aircraft. A time that's under an hour ahead then freezes it until the log catches up,
-  with a warning. A wrong digit in a position or a height gives no warning, and spoils the speed or
-  the height for 10 minutes: one turned an hour to go into 27 minutes. A line that no aircraft could
-  have reached could be held back until the next one agrees, but a real jump would then show late.
-- **May old lines take the aircraft back?** Two that are sent again over an hour later do (rule 5),
-  and the way flown since is forgotten. A live line that's over 15 minutes late sets the clock back
-  to its time. An option that says whether the log is live would settle both.
-- **What about a diversion?** The flight always goes on along the route. An aircraft that's parked
-  at another airfield is taken to be leaving now, and one that turns back early to be about to turn
-  again. The display could say that it has no forecast instead.
+- **What if the stray is the log's first line?** There's nothing to compare it with, so rule 6 can't
+  hold. It's believed, the warning names the good line after it, and the third line puts things
+  right. The first line could wait for a second, but a log of one line would then show nothing.
 
 ## Rules that must always hold
 1. I'm promised a landmark only while it's within the horizon, and on my side of the aircraft.
@@ -39,6 +24,8 @@
 
 ## Other rules
 - Every time is shown in UTC.
+- A landmark is a point at sea level, so a peak beyond the horizon isn't promised. Nor is anything
+  within 10° of the nose or the tail, even if we fly over it.
 - The aircraft keeps one ground speed, climbs 45 m a kilometer, and descends at 3° to sea level.
 - The sun is up while its top edge is above the horizon at the aircraft's height. So a climb just
   after sunset can bring a sunrise, and a descent just after sunrise can bring a sunset.
@@ -68,8 +55,6 @@
   A silence of over 30 minutes doesn't count as level flight. Nor does flight below half of the
   planned height, while over half of the route's length is still to go.
 - An aircraft that has come down over 700 m in the last 10 minutes isn't forecast to climb again.
-- Where a route doubles back, a log that begins or resumes on the way home may be taken for the way
-  out, until the aircraft has flown 50 km.
 - An aircraft is seen to be flying once two lines show it at 150 km/h, or at half of its planned
   speed if that's less.
 - One that isn't, within 8 km of its origin, waits there until `--depart`. After that time, or
