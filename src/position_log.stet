@@ -97,7 +97,7 @@ pub proof fn a_stray_is_passed_over(lines: [Line], good: Fix, stray: Fix, next: 
   claim identical(position_after(lines + [:fix(good), :fix(stray), :fix(next)], speed), next)
 }
 
-// No log can leave the aircraft stuck: two new lines that agree put it there, wherever it was.
+// No wrong position leaves the aircraft stuck: two newer lines that agree put it there.
 pub proof fn two_lines_are_believed(lines: [Line], first: Fix, second: Fix, speed: Speed) {
   require if position_after(lines, speed) is some(latest) { latest.time < first.time }
   require first.time < second.time and is_within_reach(second, first, speed)
@@ -196,7 +196,7 @@ fn PositionLog.add_fix(edit self, fix: Fix) {
     }
 
     // The latest may have been the stray, since nothing checks the first line of a log.
-    @trail.retain(kept => kept.time < latest.time)
+    if @trail.last() == latest { _ = @trail.pop() }
     @recent.clear()
   }
 

@@ -89,6 +89,17 @@ def a_long_log_and_many_landmarks():
         display.wait_for("0.7°N 145.0°W")
 
 
+def a_long_log_that_keeps_jumping():
+    write("route.csv", places([("West", 0, 100), ("East", 0, -100)]))
+    start = datetime.datetime(2020, 1, 9, tzinfo=datetime.timezone.utc)
+    write("log.csv", "".join(
+        f"{(start + datetime.timedelta(seconds=i / 10)).isoformat()},{0.5 + i // 3 % 2},"
+        f"{(100 + i * 110 / 500_000 + 180) % 360 - 180},11000\n" for i in range(500_001)))
+    with Display("route.csv", "--log", "log.csv") as display:
+        display.wait_for("0.5°N 150.0°W")
+        display.wait_for("line 499999 and 166665 more: no aircraft could have got there")
+
+
 def a_route_that_takes_a_year():
     write("route.csv", places(
         (f"Stop {i}", random.uniform(-90, 90), random.uniform(-180, 180)) for i in range(800)))
@@ -101,4 +112,5 @@ def a_route_that_takes_a_year():
 random.seed(1)
 a_log_that_grows_and_is_replaced()
 a_long_log_and_many_landmarks()
+a_long_log_that_keeps_jumping()
 a_route_that_takes_a_year()
