@@ -287,9 +287,9 @@ test "any position in a log can be shown, even at a pole or opposite the destina
   app.zoom = zoom
   app.follow(log, none, departure)
   shown = screen(edit app, departure)
-  if fixes.all(((_, north, east, altitude)) => north == 0.0 and east == 0.0 and altitude == 0.0) {
-    expect shown.contains("No position yet")
-  } else {
-    expect log.latest is some(fix) and shown.contains(words.clock(fix.time))
-  }
+  expect shown.contains(
+    if log.latest is some(fix) { words.clock(fix.time) } else { "No position yet" }
+  )
+  expect (log.latest is none)
+    == fixes.all(((_, north, east, altitude)) => (north, east, altitude) == (0.0, 0.0, 0.0))
 }
