@@ -1,9 +1,9 @@
 # Notes
 
 ## Open questions
-- **What if the stray is the log's first line?** There's nothing to compare it with, so rule 6 can't
-  hold. It's believed, the warning names the good line after it, and the third line puts things
-  right. The first line could wait for a second, but a log of one line would then show nothing.
+- **Should a jump over a whole day ring the alarm?** If the clock or the log jumps past my sunrise
+  and on into the next night, it's too late for rule 9, and the ticket only rings in daylight. So
+  the alarm moves on to the next sunrise, or to the landing.
 
 ## Rules that must always hold
 1. I'm promised a landmark only while it's within the horizon, and on my side of the aircraft.
@@ -18,9 +18,14 @@
    - The first was skipped as out of reach, and the second is later and within reach of it. The
      speed, height and course then start afresh, as if the log began at the second.
 6. In a good log, one stray line that no aircraft could have flown to changes nothing but the
-   warning.
+   warning, unless it's the log's first line. That one is believed.
 7. When the aircraft really is somewhere else, two lines in a row from there put it there.
 8. The date line makes no difference to whether a line is believed.
+9. I never sleep through what the alarm is set for. It rings before that sunrise or landing, or as
+   soon as a jump shows that the sun is up or we've landed.
+10. Nothing that I preview makes the alarm ring, moves it, or keeps it from ringing.
+11. The bell never sounds unless I set the alarm. Once I've stopped it, it's quiet until I set it
+    again.
 
 ## Other rules
 - Every time is shown in UTC.
@@ -30,7 +35,10 @@
 - The sun is up while its top edge is above the horizon at the aircraft's height. So a climb just
   after sunset can bring a sunrise, and a descent just after sunrise can bring a sunset.
 - A wait is rounded up, and the time that a landmark will stay in view is rounded down.
-- The advice is to stay awake when the sunrise is 45 minutes away or less.
+- The advice is to stay awake when the sunrise is 45 minutes away or less, unless it's across the
+  aisle. It's about the next sunrise, even if the alarm is for a later one.
+- With a seat, the advice says "on your side" or "across the aisle". The panels' own lines still say
+  left and right.
 - The sun is "rising now" for up to 5 minutes after the flight's last sunrise, and at no other time.
 - Before the departure, a flight with no sunrise says "No sunrise during this flight.", and whether
   the sun will be up or it will be dark when we leave. In the air, it speaks of the rest of the
@@ -64,3 +72,17 @@
   A log is a recording if that line is in the future, arrives over 15 minutes late, or is the first
   that's seen and belongs to a flight that landed over an hour ago.
 - A log that's cut short, edited or replaced is read again from the top.
+- My sunrise is the first to come that isn't across the aisle. First light is the last time before
+  it, in the same night, that the sun climbs to 6° below where it rises at our height.
+- The alarm is for first light, but at most 45 minutes before my sunrise, and just that long before
+  if the night never gets that dark. It's for 30 minutes before the landing if that's earlier.
+- Neither time is before the departure, or before the latest logged position. A tie is for the
+  sunrise, so the alarm is for the sunrise if both had come by then.
+- The alarm goes by the time on board and the latest forecast, and rings at once if its time has
+  come. After the landing, `w` and `--wake` do nothing.
+- An alarm for a sunrise also rings when a jump takes us past that sunrise into daylight. That's
+  when the sun is up, and we've reached either the time when its night was to begin or the place
+  where it was to rise. But if the sun will set again in the first half of what was left of that
+  night, it's still the evening before, and the alarm waits.
+- A ringing alarm ends any preview, sounds the bell every 2 seconds, and keeps what it's for. `q`
+  quits, and any other key only turns it off, even Ctrl-C. The mouse and a paste don't stop it.
