@@ -2,6 +2,7 @@
 import ./forecast { Forecast }
 import ./light
 import ./position_log { Fix }
+import ./seat { Seat, is_across_aisle }
 import ./sun
 import ./sun_events { SunEvent }
 import ./window { Side }
@@ -67,14 +68,17 @@ fn is_dark_at(fix: Fix) -> Bool {
   not sun.is_up(sun.position(fix.time), fix.position, fix.altitude)
 }
 
-pub fn Advice.sentence(self, now: Moment) -> Text {
+pub fn Advice.sentence(self, now: Moment, seat: Seat) -> Text {
   claim result.starts_with("No sunrise") == (self is :no_sunrise(sky) and sky is not :dawn(_, _))
 
   match self {
     :landed => "The flight is over, and so is the forecast."
-    :wait_up(sunrise) => "Stay awake! Sunrise is {when_and_where(sunrise, now)}."
-    :sleep_until(sunrise) => "There's time to sleep. Sunrise is {when_and_where(sunrise, now)}."
-    :no_sunrise(:dawn(side, bearing)) => "The sun is rising now, {words.direction(side, bearing)}! It's the last sunrise of this flight."
+    :wait_up(sunrise) if is_across_aisle(seat, sunrise.side) =>
+      "Sunrise is {when_and_where(sunrise, now, seat)}."
+    :wait_up(sunrise) => "Stay awake! Sunrise is {when_and_where(sunrise, now, seat)}."
+    :sleep_until(sunrise) =>
+      "There's time to sleep. Sunrise is {when_and_where(sunrise, now, seat)}."
+    :no_sunrise(:dawn(side, bearing)) => "The sun is rising now, {direction(side, bearing, seat)}! It's the last sunrise of this flight."
     :no_sunrise(:day) => "No sunrise during the rest of this flight. The sun is already up."
     :no_sunrise(:dark) => "No sunrise during the rest of this flight. Sleep well."
     :no_sunrise(:leaves_in_day) =>
@@ -83,6 +87,11 @@ pub fn Advice.sentence(self, now: Moment) -> Text {
   }
 }
 
-fn when_and_where(event: SunEvent, now: Moment) -> Text {
-  "in {words.minutes(event.time - now)}, {words.direction(event.side, event.bearing)}"
+fn when_and_where(event: SunEvent, now: Moment, seat: Seat) -> Text {
+  "in {words.minutes(event.time - now)}, {direction(event.side, event.bearing, seat)}"
+}
+
+fn direction(side: Side?, bearing: F64, seat: Seat) -> Text {
+  if seat is none or side is none { return words.direction(side, bearing) }
+  if is_across_aisle(seat, side) { "across the aisle" } else { "on your side" }
 }

@@ -4,7 +4,9 @@ fn to_london(departure: Str) -> Forecast {
   Forecast.new(flight_over([new_york, london], departure), [])
 }
 
-fn said(forecast: Forecast, now: Moment) -> Text { at(forecast, now).sentence(now) }
+fn said(forecast: Forecast, now: Moment, seat: Seat = none) -> Text {
+  at(forecast, now).sentence(now, seat)
+}
 
 test "the advice changes as the sunrise comes and goes" {
   forecast = to_london("2027-01-09T22:00:00-05:00")
@@ -49,4 +51,23 @@ test "a flight that leaves just before sunset says that it has no sunrise" {
   expect forecast.sun_events.map(event => event.crossing) == [:sunset]
   expect said(forecast, forecast.flight.start + 30s)
     == "No sunrise during the rest of this flight. The sun is already up."
+}
+
+test "with a seat, the advice says whose side it is, and only keeps that side awake" {
+  forecast = to_london("2027-01-09T22:00:00-05:00")
+  sunrise = forecast.sun_events[0].time
+  (seat, urging, place) =
+    each((Side.right, "Stay awake! ", "on your side"), (Side.left, "", "across the aisle"))
+  expect said(forecast, sunrise - 2h, seat)
+    == "There's time to sleep. Sunrise is in 2 h 00 min, {place}."
+  expect said(forecast, sunrise - 45m, seat) == "{urging}Sunrise is in 45 min, {place}."
+  expect said(forecast, sunrise, seat)
+    == "The sun is rising now, {place}! It's the last sunrise of this flight."
+}
+
+test "a sunrise that's dead ahead or behind us is worth staying awake for in either seat" {
+  (east, place) = each((30.0, "dead ahead"), (-30.0, "behind us"))
+  forecast = Forecast.new(flight_over([(0.0, 0.0), (0.0, east)], "2027-03-20T05:00:00Z"), [])
+  expect said(forecast, forecast.sun_events[0].time - 5m, each(Side.all))
+    == "Stay awake! Sunrise is in 5 min, {place}."
 }

@@ -10,6 +10,7 @@ import ./preview { Pace, Preview }
 import ./projection { Zoom }
 import ./rejoin
 import ./route { Route }
+import ./seat { Seat }
 import ./tracking { Tracking }
 import ./trips { Trip }
 
@@ -33,6 +34,7 @@ pub type App {
   pub readonly forecast: Frozen<Forecast>,
   pub readonly tracking: Tracking? = none,  // none if there's no log to follow
   pub readonly preview: Preview? = none,
+  pub readonly seat: Seat = none,
   pub zoom: Zoom = :route,
 }
   // The forecast is never out of date.
@@ -56,12 +58,12 @@ spec fn Plan.flight_by(self, logged: Tracking?) -> Flight {
   if logged is some(found) and @rest_of_flight(found.log) is some(rest) { rest } else { @flight() }
 }
 
-pub fn App.new(take plan: Plan) -> App {
+pub fn App.new(take plan: Plan, seat: Seat = none) -> App {
   // A longitude jumps at the date line, so no time is worked out from one.
   claim globe.longitude never called
 
   forecast = Forecast.new(plan.flight(), plan.landmarks)
-  App { plan: Frozen.of(plan), forecast: Frozen.of(forecast) }
+  App { plan: Frozen.of(plan), forecast: Frozen.of(forecast), seat }
 }
 
 // Takes in what the log says so far, and why the rest of it can't be read, if it can't. Until the
@@ -133,6 +135,8 @@ fn App.look_at_next(edit self, times: [Moment], wall: Moment) {
 
 pub fn App.return_to_now(edit self) { @preview = none }
 
+pub fn App.change_seat(edit self) { @seat = seat.next(@seat) }
+
 pub fn App.can_change_trip(self) -> Bool { @plan.trip is not none and @tracking is none }
 
 // Takes off on the next of the invented trips.
@@ -147,5 +151,5 @@ pub fn App.next_trip(edit self, wall: Moment) {
     departure: wall,
   }
 
-  self = App { ..App.new(plan), zoom: @zoom }
+  self = App { ..App.new(plan, @seat), zoom: @zoom }
 }

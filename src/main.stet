@@ -13,6 +13,7 @@ import ./light { Look }
 import ./log_file { LogFile }
 import ./places { Place }
 import ./route { Route }
+import ./seat { Seat }
 import ./trips { Trip }
 import ./view
 
@@ -25,6 +26,7 @@ data Options {
   depart: Moment?,  // when it leaves, such as 2027-01-09T22:30:00+09:00, if that isn't now
   speed: Speed = airliner.speed,  // the ground speed in km/h
   altitude: Altitude = airliner.altitude,  // the cruising height in meters
+  seat: Seat,  // the side that you sit on
 }
   where route is none or trip is none, "give a ROUTE or a --trip, but not both",
     log is none or route is not none or trip is not none, "--log needs a ROUTE or a --trip"
@@ -34,7 +36,8 @@ Options is cli.Cli {
   trip as "--trip",
   depart as "--depart TIME",
   speed as "--speed KMH",
-  altitude as "--altitude METERS"
+  altitude as "--altitude METERS",
+  seat as "--seat"
 }
 
 // How long the program has to finish after a signal such as SIGTERM.
@@ -65,11 +68,17 @@ fn load(options: Options) -> App {
   landmarks = if options.landmarks is some(file) { load_landmarks(file) } else { trips.landmarks() }
   (departure, is_scheduled) = (options.depart else Clock.now(), options.depart is not none)
   if options.route is some(file) {
-    return App.new(Plan { route: load_route(file), landmarks, cruise, departure, is_scheduled })
+    return App.new(
+      Plan { route: load_route(file), landmarks, cruise, departure, is_scheduled },
+      options.seat,
+    )
   }
 
   trip = options.trip else trips.choose(departure, cruise)
-  App.new(Plan { route: trip.route(), trip, landmarks, cruise, departure, is_scheduled })
+  App.new(
+    Plan { route: trip.route(), trip, landmarks, cruise, departure, is_scheduled },
+    options.seat,
+  )
 }
 
 // The flight goes on whatever happens to the log, so a failure is shown, and the read is tried

@@ -257,3 +257,13 @@ test "before the departure, the advice is about the sky when we leave" {
   shown = west_to_east(log, ["--depart", "2031-03-01T{time}:00Z"])
   expect shown.contains("No sunrise during this flight. {sky}")
 }
+
+test "--seat says where I sit" {
+  side = each("left", "right")
+  expect west_to_east("", ["--seat", side]).contains("Your {side} window")
+}
+
+test "a seat in the middle is refused" {
+  Env.arguments = ["route.csv", "--seat", "middle"]
+  expect main() == 2 and Log.lines[0].contains("--seat")
+}

@@ -4,6 +4,7 @@ import extra/tui { Style }
 import ./forecast { Forecast }
 import ./light { Look }
 import ./outlook
+import ./seat { Seat }
 import ./sightings { Sighting }
 import ./sun
 import ./sun_events { Crossing }
@@ -30,10 +31,10 @@ pub table layout(screen_rows: Size) -> Layout {
   else    => Layout { picture_rows: 9, text_rows: 9 }
 }
 
-pub fn show(forecast: Forecast, side: Side, now: Moment, rows: Layout, look: Look) {
+pub fn show(forecast: Forecast, side: Side, seat: Seat, now: Moment, rows: Layout, look: Look) {
   height = rows.picture_rows + rows.text_rows + 2
   ui.panel(
-    heading(forecast, side, now),
+    heading(forecast, side, seat, now),
     width: :fill,
     height: :fixed(height),
     padding: (1, 0),
@@ -52,10 +53,11 @@ pub fn show(forecast: Forecast, side: Side, now: Moment, rows: Layout, look: Loo
   )
 }
 
-fn heading(forecast: Forecast, side: Side, now: Moment) -> Text {
+fn heading(forecast: Forecast, side: Side, seat: Seat, now: Moment) -> Text {
+  title: Text = if seat == side { "Your {side.name} window" } else { side.title }
   is_sunny = light.sun_height_from(forecast.flight, now) > 0.0
     and window.side_facing(forecast.flight.pose_at(now), sun.position(now)) == side
-  if is_sunny { "{side.title}: sun on this side" } else { side.title }
+  if is_sunny { "{title}: sun on this side" } else { title }
 }
 
 fn lines(forecast: Forecast, side: Side, now: Moment, rows: Size) -> List<Line> {

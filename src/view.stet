@@ -17,10 +17,11 @@ const key_list = [
   ("q", "quit"),
   ("← →", "time"),
   ("+ -", "speed"),
-  ("s", "next sun"),
-  ("l", "next landmark"),
+  ("s", "sun"),
+  ("l", "landmark"),
   ("z", "zoom"),
   ("t", "trip"),
+  ("m", "seat"),
 ]
 
 const bold = Style { bold: true }
@@ -47,9 +48,13 @@ fn display(app: App, wall: Moment, panel_rows: panel.Layout, look: Look) {
   }
 
   ui.canvas((edit frame) => map.draw(edit frame, scene, look))
-  ui.label(app.advice_at(now).sentence(now), bold, align: :center)
+  ui.label(app.advice_at(now).sentence(now, app.seat), bold, align: :center)
   timeline.show(app.forecast, now, look)
-  ui.row(() => for side in Side.all { panel.show(app.forecast, side, now, panel_rows, look) })
+  ui.row(
+    () => for side in Side.all {
+      panel.show(app.forecast, side, app.seat, now, panel_rows, look)
+    }
+  )
   status.show(app, wall)
   key_help(app)
 }
@@ -67,6 +72,7 @@ fn handle_keys(edit app: App, wall: Moment) {
   if ui.is_pressed(:escape) { app.return_to_now() }
   if ui.is_pressed(:char('z')) { app.zoom = app.zoom.next }
   if app.can_change_trip() and ui.is_pressed(:char('t')) { app.next_trip(wall) }
+  if ui.is_pressed(:char('m')) { app.change_seat() }
   if ui.is_pressed(:char('q')) { ui.quit() }
 }
 

@@ -257,7 +257,11 @@ test "any keys can be pressed at any time, on a screen of any size" (
     wall = app.forecast.flight.start + 1s * seconds
     frame =
       session.render((edit provider) => with ui.View = edit provider { show(edit app, wall, look) })
-    if frame.columns >= 80 and frame.rows >= 24 { expect frame.text().contains("Right window") }
+    if frame.columns >= 80 and frame.rows >= 24 {
+      expect frame.text()
+        .contains(if app.seat == :right { "Your right window" } else { "Right window" })
+    }
+
     events = session.active_events()
     if not events.is_empty() { session.send_event(events[choice % events.size]) }
   }
@@ -292,4 +296,20 @@ test "any position in a log can be shown, even at a pole or opposite the destina
   )
   expect (log.latest is none)
     == fixes.all(((_, north, east, altitude)) => (north, east, altitude) == (0.0, 0.0, 0.0))
+}
+
+test "m steps from no seat to the left, the right and none again" {
+  var app = red_eye()
+  now = app.forecast.sun_events[0].time
+  unseated = screen(edit app, now)
+  left = screen(edit app, now, "m")
+  expect left.contains("╭ Your left window ─")
+    and left.contains("╭ Right window: sun on this side ")
+  expect left.contains(
+    "The sun is rising now, across the aisle! It's the last sunrise of this flight."
+  )
+  right = screen(edit app, now, "m")
+  expect right.contains("╭ Left window ─")
+    and right.contains("╭ Your right window: sun on this side ")
+  expect screen(edit app, now, "m") == unseated
 }
