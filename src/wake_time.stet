@@ -1,0 +1,52 @@
+// When to wake the passenger, and what for, by one forecast.
+import ./flight { Flight }
+import ./forecast { Forecast }
+import ./light
+import ./seat { Seat, is_across_aisle }
+import ./sun_events { SunEvent }
+
+// The colors begin when the sun is 6° below where it rises.
+const first_light_degrees = -6.0
+
+const most_before_sunrise = 45m
+const before_landing = 30m
+
+// The darkness that ends in the passenger's sunrise. It `begins` at a sunset, or with the forecast.
+pub data Night { begins: Moment, sunrise: Moment }
+
+pub type Purpose = sunrise(Night) | landing
+
+pub data WakeTime { time: Moment, purpose: Purpose }
+
+// The time may have come already.
+pub fn of(forecast: Forecast, seat: Seat, now: Moment) -> WakeTime {
+  flight = forecast.flight
+  landing = WakeTime { time: max(flight.arrival - before_landing, flight.start), purpose: :landing }
+  sunrise = my_sunrise(forecast.sun_events, seat, now) else return landing
+  night = night_before(sunrise, forecast)
+  time = max(first_light(flight, night) else (sunrise - most_before_sunrise), flight.start)
+  if time <= landing.time { WakeTime { time, purpose: :sunrise(night) } } else { landing }
+}
+
+fn my_sunrise(events: [SunEvent], seat: Seat, now: Moment) -> Moment? {
+  visible = events.filter(event => not is_across_aisle(seat, event.side))
+  sun_events.next(visible, :sunrise, now)?.time
+}
+
+fn night_before(sunrise: Moment, forecast: Forecast) -> Night {
+  sunset =
+    forecast.sun_events.last_where(event => event.crossing is :sunset and event.time < sunrise)
+  Night { begins: sunset?.time else forecast.flight.start, sunrise }
+}
+
+// Returns the night's last second of full darkness, unless that's too long before the sunrise.
+fn first_light(flight: Flight, night: Night) -> Moment? {
+  earliest = max(night.begins, night.sunrise - most_before_sunrise)
+  var time = night.sunrise - 1s
+  while time >= earliest {
+    if light.sun_height_from(flight, time) <= first_light_degrees { return time }
+    time -= 1s
+  }
+
+  none
+}
