@@ -1,6 +1,7 @@
 // The state of the display, and what the passenger can do to it. This module knows nothing about
 // the screen. `wall` is always the time on the computer's clock.
 import ./advice { Advice }
+import ./alarm { Alarm }
 import ./flight { Cruise, Flight }
 import ./forecast { Forecast }
 import ./globe { Point }
@@ -35,6 +36,7 @@ pub type App {
   pub readonly tracking: Tracking? = none,  // none if there's no log to follow
   pub readonly preview: Preview? = none,
   pub readonly seat: Seat = none,
+  pub readonly alarm: Alarm = :off,
   pub zoom: Zoom = :route,
 }
   // The forecast is never out of date.
@@ -86,6 +88,7 @@ pub fn App.follow(edit self, log: PositionLog, read_error: Text?, wall: Moment) 
   }
 
   @tracking = Tracking { log, clock_offset, read_error }
+  @update_alarm(wall)
 }
 
 // Returns the way from the origin to where the forecast starts.
@@ -135,7 +138,26 @@ fn App.look_at_next(edit self, times: [Moment], wall: Moment) {
 
 pub fn App.return_to_now(edit self) { @preview = none }
 
-pub fn App.change_seat(edit self) { @seat = seat.next(@seat) }
+pub fn App.change_seat(edit self, wall: Moment) {
+  @seat = seat.next(@seat)
+  @update_alarm(wall)
+}
+
+pub fn App.set_alarm(edit self, wall: Moment) {
+  @put_alarm(alarm.start(@forecast, @seat, @now(wall)))
+}
+
+pub fn App.turn_alarm_off(edit self) { @alarm = :off }
+
+// Moves the alarm with the forecast, and rings it if its time has come.
+pub fn App.update_alarm(edit self, wall: Moment) {
+  @put_alarm(@alarm.updated(@forecast, @seat, @now(wall)))
+}
+
+fn App.put_alarm(edit self, next: Alarm) {
+  @alarm = next
+  if next is :ringing(_) { @preview = none }
+}
 
 pub fn App.can_change_trip(self) -> Bool { @plan.trip is not none and @tracking is none }
 
@@ -151,5 +173,8 @@ pub fn App.next_trip(edit self, wall: Moment) {
     departure: wall,
   }
 
+  // Another flight isn't a jump in this one, so the alarm starts afresh.
+  has_alarm = @alarm is not :off
   self = App { ..App.new(plan, @seat), zoom: @zoom }
+  if has_alarm { @set_alarm(wall) }
 }

@@ -27,6 +27,7 @@ data Options {
   speed: Speed = airliner.speed,  // the ground speed in km/h
   altitude: Altitude = airliner.altitude,  // the cruising height in meters
   seat: Seat,  // the side that you sit on
+  wake: Bool,  // set the alarm, for first light on your side or for the landing
 }
   where route is none or trip is none, "give a ROUTE or a --trip, but not both",
     log is none or route is not none or trip is not none, "--log needs a ROUTE or a --trip"
@@ -90,9 +91,12 @@ fn read_log(edit state: State, path: Path) {
 }
 
 // Takes over the terminal, runs the view until it ends, and then puts the terminal back.
-fn run_on_screen(take app: App, log: Path?) -> ui.Ending {
+fn run_on_screen(take app: App, log: Path?, sets_alarm: Bool) -> ui.Ending {
   var state = State { log_file: LogFile.new(app.plan.cruise.speed), app }
   if log is some(path) { read_log(edit state, path) }
+
+  // This comes after the log, since by the plan alone the flight may be over, or the dawn be here.
+  if sets_alarm { state.app.set_alarm(Clock.now()) }
 
   look: Look = if terminal.palette(:output) is :ansi256 | :true_color { :colored } else { :shaded }
   (ending, received) = terminal.full_screen(time_to_stop, screen => with ScreenIo = screen.io() {
@@ -107,7 +111,7 @@ fn run_on_screen(take app: App, log: Path?) -> ui.Ending {
   ending
 }
 
-fn main() -> u8 {
+pub fn main() -> u8 {
   options = cli.read<Options>("sunrise") catch e { return cli.report(e) }
   app = load(options) catch e {
     return match e {
@@ -116,7 +120,7 @@ fn main() -> u8 {
     }
   }
 
-  ending = run_on_screen(app, options.log?.path()) catch e {
+  ending = run_on_screen(app, options.log?.path(), options.wake) catch e {
     return io.report(1, "sunrise: can't use the terminal: {e}")
   }
 

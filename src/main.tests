@@ -4,7 +4,7 @@ import sockets { FakeSignals }
 import system { FakeDisk, FakeEnv, FakeLog, FakeStdin, FakeStdout }
 import tasks
 import unix { FakeTerminal }
-import ./samples { at }
+import ./samples { at, cruising, level_lines }
 
 fn disk_with_route() -> FakeDisk {
   var disk = FakeDisk.new()
@@ -179,16 +179,6 @@ test "a silence of over 30 minutes isn't level flight" {
   log = "2031-03-01T12:00:00Z,0,20,11000\n2031-03-01T{time}Z,0,22,11000\n"
   expect west_to_east(log).contains("Lands in {left}")
 }
-
-// Returns 13 lines on the equator, one a minute from midnight.
-fn level_lines(altitude: Int, first_east: F64, step: F64) -> List<Text> {
-  List.filled_by(13, i => {
-    "2031-03-01T00:{i.zero_pad(2)}:00Z,0,{(first_east + step * F64(i)).to_fixed(2)},{altitude}\n"
-  })
-}
-
-// Its last line is at 00:12 and 21.56°E.
-fn cruising() -> Text { level_lines(11_000, 20.0, 0.13).join("") }
 
 test "a receiver that has no position moves neither the aircraft nor the clock" {
   shown = west_to_east("{cruising()}2031-03-01T05:00:00Z,0,0,0\n2031-03-01T05:01:00Z,0.0,0.0,0\n")

@@ -36,3 +36,13 @@ pub fn log_line(flight: Flight, time: Moment) -> Text {
   (north, east) = (globe.latitude(pose.position), globe.longitude(pose.position))
   "{time},{north.to_fixed(6)},{east.to_fixed(6)},{pose.altitude.to_fixed(0)}\n"
 }
+
+// Returns 13 lines on the equator, one a minute from midnight.
+pub fn level_lines(altitude: Int, first_east: F64, step: F64) -> List<Text> {
+  List.filled_by(13, i => {
+    "2031-03-01T00:{i.zero_pad(2)}:00Z,0,{(first_east + step * F64(i)).to_fixed(2)},{altitude}\n"
+  })
+}
+
+// Its last line is at 00:12 and 21.56°E.
+pub fn cruising() -> Text { level_lines(11_000, 20.0, 0.13).join("") }

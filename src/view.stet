@@ -22,15 +22,19 @@ const key_list = [
   ("z", "zoom"),
   ("t", "trip"),
   ("m", "seat"),
+  ("w", "alarm"),
 ]
 
 const bold = Style { bold: true }
 
+// Reversing stands out on a terminal with no color too.
+const alerting = Style { color: :yellow, bold: true, reverse: true }
+
 // This runs again after every key or timer, so the state changes only inside a handler. `wall` is
 // the time on the computer's clock.
 pub fn show(edit app: App, wall: Moment, look: Look) {
-  // The timer's only job is to make the view run again.
-  _ = ui.every("redraw", if app.pace().times > 1 { 100ms } else { 250ms })
+  // The timer also makes the view run again.
+  if ui.every("tick", if app.pace().times > 1 { 100ms } else { 250ms }) { app.update_alarm(wall) }
   handle_keys(edit app, wall)
 
   ui.with_size((_, rows) => display(app, wall, panel.layout(rows), look))
@@ -49,6 +53,7 @@ fn display(app: App, wall: Moment, panel_rows: panel.Layout, look: Look) {
 
   ui.canvas((edit frame) => map.draw(edit frame, scene, look))
   ui.label(app.advice_at(now).sentence(now, app.seat), bold, align: :center)
+  alarm_row(app, wall)
   timeline.show(app.forecast, now, look)
   ui.row(
     () => for side in Side.all {
@@ -72,8 +77,17 @@ fn handle_keys(edit app: App, wall: Moment) {
   if ui.is_pressed(:escape) { app.return_to_now() }
   if ui.is_pressed(:char('z')) { app.zoom = app.zoom.next }
   if app.can_change_trip() and ui.is_pressed(:char('t')) { app.next_trip(wall) }
-  if ui.is_pressed(:char('m')) { app.change_seat() }
+  if ui.is_pressed(:char('m')) { app.change_seat(wall) }
+  if ui.is_pressed(:char('w')) {
+    if app.alarm is :off { app.set_alarm(wall) } else { app.turn_alarm_off() }
+  }
+
   if ui.is_pressed(:char('q')) { ui.quit() }
+}
+
+fn alarm_row(app: App, wall: Moment) {
+  sentence = app.alarm.sentence(app.now(wall)) else return
+  ui.label(sentence, if app.alarm is :ringing(_) { alerting } else { Style {} }, align: :center)
 }
 
 // The library's own help would list the arrows as "left" and "right", which here mean the windows.
@@ -81,8 +95,9 @@ fn key_help(app: App) {
   var runs = List<Run>()
   for (keys, action) in key_list {
     if keys == "t" and not app.can_change_trip() { continue }
+    if not runs.is_empty() { runs.push(Run { text: "  " }) }
     runs.push(Run { text: keys, style: bold })
-    runs.push(Run { text: " {action}  ", style: Style { dim: true } })
+    runs.push(Run { text: " {action}", style: Style { dim: true } })
   }
 
   ui.styled_text(runs, wraps: false)

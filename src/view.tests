@@ -313,3 +313,11 @@ test "m steps from no seat to the left, the right and none again" {
     and right.contains("╭ Your right window: sun on this side ")
   expect screen(edit app, now, "m") == unseated
 }
+
+test "the key help has every key, in 80 columns" {
+  (trip, now) = (Trip.auckland_santiago, at("2027-01-10T03:00:00Z"))
+  var app =
+    App.new(Plan { route: trip.route(), trip, landmarks: [], cruise: airliner, departure: now })
+  expect screen(edit app, now).lines()[23].trim()
+    == "q quit  ← → time  + - speed  s sun  l landmark  z zoom  t trip  m seat  w alarm"
+}

@@ -16,6 +16,13 @@ pub data Night { begins: Moment, sunrise: Moment }
 
 pub type Purpose = sunrise(Night) | landing
 
+pub fn Purpose.noun(self) -> Str {
+  match self {
+    :sunrise(_) => "sunrise"
+    :landing => "landing"
+  }
+}
+
 pub data WakeTime { time: Moment, purpose: Purpose }
 
 // The time may have come already.

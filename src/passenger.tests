@@ -1,0 +1,131 @@
+// These tests use the display while it runs, as a passenger would, on a simulated machine.
+import extra/tui
+import server/scenarios { HostProcess, start_command, wait, write_file }
+import ./main
+import ./samples { cruising }
+
+fn on_a_machine(scene: fn()) {
+  run_as_written()
+  scenarios.run(main.main, autostart: false, scene: scene)
+}
+
+type Display { process: HostProcess }
+
+fn open_display(arguments: Str) -> Display {
+  process = start_command(arguments, has_terminal: true)
+  wait(100ms)
+  Display { process }
+}
+
+// Flies along the equator, with a log that begins with these lines.
+fn follow_log(log: Str, options: Str, from: Int = 10, to: Int = 50) -> Display {
+  write_file("route.csv", "name,latitude,longitude\nOrigin,0,{from}\nDestination,0,{to}\n")
+  write_file("log.csv", log)
+  open_display("route.csv --log log.csv {options}")
+}
+
+fn Display.press(self, keys: Str) {
+  @process.type_text(keys)
+  wait(100ms)
+}
+
+fn Display.screen(self) -> tui.Frame {
+  var pane = tui.Pane.new(80, 24, 0)
+  _ = pane.push(@process.terminal_output().bytes)
+  pane.frame(0)
+}
+
+fn Display.shows(self, text: Str) -> Bool { @screen().text().contains(text) }
+
+// It's empty if there's no such row.
+fn Display.alarm_row(self) -> Text {
+  text = @screen().text()
+  rows = text.lines().filter(line => line.contains("Alarm") or line.contains("Wake"))
+  rows.map(row => row.trim()).join("\n")
+}
+
+const before_dawn = "Alarm in 2 h 34 min, for the sunrise"
+
+test "--wake sets the alarm for first light, and w turns it off and on" with scenarios {
+  seat = each("", " --seat left", " --seat right")
+  on_a_machine(() => {
+    display = follow_log(cruising(), "--wake{seat}")
+    expect display.alarm_row() == before_dawn
+    display.press("w")
+    expect display.alarm_row() == ""
+    display.press("w")
+    expect display.alarm_row() == before_dawn
+  })
+}
+
+test "the alarm is for the landing if that comes first" with scenarios {
+  on_a_machine(() => {
+    display = follow_log(cruising(), "--wake", to: 45)
+    expect display.shows("Sunrise is in")
+    expect display.alarm_row() == "Alarm in 2 h 31 min, for the landing"
+  })
+}
+
+test "a change of seat changes what the alarm is for" with scenarios {
+  on_a_machine(() => {
+    june = "{cruising()}2031-03-01T02:15:00Z,0,37.55,11000\n".replace("03-01", "06-10")
+    display = follow_log(june, "--seat left --wake")
+    expect display.shows("Your left window")
+    expect display.shows("Stay awake! Sunrise is in 37 min, on your side.")
+    expect display.alarm_row() == "Alarm in 20 min, for the sunrise"
+
+    display.press("m")
+    expect display.shows("Your right window")
+    expect display.shows("  Sunrise is in 37 min, across the aisle.")
+    expect display.alarm_row() == "Alarm in 1 h 05 min, for the landing"
+
+    display.press("m")
+    expect display.shows("Stay awake! Sunrise is in 37 min, on the left.")
+    expect display.alarm_row() == "Alarm in 20 min, for the sunrise"
+  })
+}
+
+test "the alarm is at most 45 minutes before the sunrise" with scenarios {
+  on_a_machine(() => {
+    display = follow_log("2031-03-01T02:00:00Z,0,45,11000\n", "--wake", from: 50, to: 10)
+    expect display.alarm_row() == "Alarm in 1 h 13 min, for the sunrise"
+  })
+}
+
+test "the alarm is never before the departure" with scenarios {
+  on_a_machine(() => {
+    display = follow_log("2031-03-01T04:00:00Z,0,10,0\n", "--wake --depart 2031-03-01T05:10:00Z")
+    expect display.alarm_row() == "Alarm in 1 h 10 min, for the sunrise"
+  })
+}
+
+test "the alarm can't be set after the landing, even in a preview" with scenarios {
+  on_a_machine(() => {
+    display = open_display("--trip new-york-london --wake --depart {Clock.now() - 24h}")
+    expect display.shows("Landed") and display.alarm_row() == ""
+    display.press("\x1b[Dw")
+    expect display.shows("Lands in") and display.alarm_row() == ""
+  })
+}
+
+test "--wake goes by the log, even if the plan has landed or is about to" with scenarios {
+  flown = each(5h, 6h)
+  on_a_machine(() => {
+    display = follow_log(cruising(), "--wake --depart {Clock.now() - flown}")
+    expect display.alarm_row() == before_dawn
+  })
+}
+
+test "t keeps my seat, and gives the alarm that the new trip would start with" with scenarios {
+  on_a_machine(() => {
+    options = "--seat right --wake"
+    display = open_display("--trip new-york-london {options} --depart 2031-03-01T03:00:00Z")
+    display.press("t")
+    fresh = open_display("--trip london-singapore {options}")
+    expect display.shows("London → Singapore") and display.shows("Your right window")
+    expect display.alarm_row().starts_with("Alarm in") and display.alarm_row() == fresh.alarm_row()
+
+    display.press("wt")
+    expect display.shows("Los Angeles → Sydney") and display.alarm_row() == ""
+  })
+}
