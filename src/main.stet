@@ -45,6 +45,7 @@ Options is cli.Cli {
 const time_to_stop = 5s
 
 const log_interval = 1s
+const bell_interval = 2s
 
 type State { app: App, log_file: LogFile }
 
@@ -90,6 +91,12 @@ fn read_log(edit state: State, path: Path) {
   state.app.follow(state.log_file.log, read_error, Clock.now())
 }
 
+// Call this in each pass while the alarm rings. Its timers start again after a frame without them.
+fn sound_bell() {
+  (is_first, is_next) = (ui.after("first bell", 0s), ui.every("bell", bell_interval))
+  if is_first or is_next { _ = ScreenIo.draw("\x07") }
+}
+
 // Takes over the terminal, runs the view until it ends, and then puts the terminal back.
 fn run_on_screen(take app: App, log: Path?, sets_alarm: Bool) -> ui.Ending {
   var state = State { log_file: LogFile.new(app.plan.cruise.speed), app }
@@ -103,6 +110,7 @@ fn run_on_screen(take app: App, log: Path?, sets_alarm: Bool) -> ui.Ending {
     ui.run(edit state, (edit draft, edit provider) => with ui.View = edit provider {
       if log is some(path) and ui.every("log", log_interval) { read_log(edit draft, path) }
       view.show(edit draft.app, Clock.now(), look)
+      if draft.app.alarm is :ringing(_) { sound_bell() }
     })
   })
 

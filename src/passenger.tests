@@ -1,6 +1,6 @@
 // These tests use the display while it runs, as a passenger would, on a simulated machine.
 import extra/tui
-import server/scenarios { HostProcess, start_command, wait, write_file }
+import server/scenarios { HostProcess, move_clock, read_file, start_command, wait, write_file }
 import ./main
 import ./samples { cruising }
 
@@ -24,6 +24,13 @@ fn follow_log(log: Str, options: Str, from: Int = 10, to: Int = 50) -> Display {
   open_display("route.csv --log log.csv {options}")
 }
 
+// Adds a line to the log, and waits until it has been read.
+fn report(time: Str, east: F64) {
+  log = read_file("log.csv") else panic("there's no log")
+  write_file("log.csv", "{log}2031-03-01T{time}:00Z,0,{east},11000\n")
+  wait(1s)
+}
+
 fn Display.press(self, keys: Str) {
   @process.type_text(keys)
   wait(100ms)
@@ -44,7 +51,11 @@ fn Display.alarm_row(self) -> Text {
   rows.map(row => row.trim()).join("\n")
 }
 
+fn Display.bells(self) -> Int { @process.terminal_output().count("\x07") }
+
 const before_dawn = "Alarm in 2 h 34 min, for the sunrise"
+const wake_for_sunrise = "Wake up for the sunrise! Press any key."
+const wake_for_landing = "Wake up for the landing! Press any key."
 
 test "--wake sets the alarm for first light, and w turns it off and on" with scenarios {
   seat = each("", " --seat left", " --seat right")
@@ -127,5 +138,103 @@ test "t keeps my seat, and gives the alarm that the new trip would start with" w
 
     display.press("wt")
     expect display.shows("Los Angeles → Sydney") and display.alarm_row() == ""
+  })
+}
+
+test "it rings at its time though the log is quiet, and then every 2 seconds" with scenarios {
+  on_a_machine(() => {
+    display = follow_log(cruising(), "--wake")
+    report("02:44", 41.32)
+    expect display.alarm_row() == "Alarm in 2 min, for the sunrise"
+    wait(76s)
+    expect display.alarm_row() == "Alarm in 1 min, for the sunrise" and display.bells() == 0
+    wait(2s)
+    expect display.alarm_row() == wake_for_sunrise and display.bells() == 1
+    wait(20s)
+    expect display.bells() == 11
+  })
+}
+
+test "a key stops the bell and does nothing else, until I set it again" with scenarios {
+  on_a_machine(() => {
+    display = follow_log(cruising(), "--wake")
+    without_alarm = open_display("route.csv --log log.csv")
+    report("02:44", 41.32)
+    report("02:46", 41.58)
+    expect display.alarm_row() == wake_for_sunrise and display.bells() == 1
+    expect display.shows("Stay awake! Sunrise is in 16 min, dead ahead.")
+
+    display.press("z")
+    expect display.screen().text().lines()[..13] == without_alarm.screen().text().lines()[..13]
+    report("02:47", 41.71)
+    wait(10s)
+    expect display.alarm_row() == "" and display.bells() == 1
+
+    display.press("w")
+    expect display.alarm_row() == wake_for_sunrise and display.bells() == 2
+    expect without_alarm.bells() == 0
+  })
+}
+
+test "any key stops it but q, which quits" with scenarios {
+  key = each(
+    "w",
+    "m",
+    "t",
+    "s",
+    "Q",
+    " ",
+    "\r",
+    "\t",
+    "\x1b",
+    "\x1b[C",
+    "\x1bq",
+    "\x03",
+    "\x0c",
+    "\x1a",
+  )
+  on_a_machine(() => {
+    write_file("route.csv", "name,latitude,longitude\nHere,0,0\nThere,0,1\n")
+    display = open_display("route.csv --wake")
+    expect display.alarm_row() == wake_for_landing and display.bells() == 1
+    display.press(key)
+    wait(3s)
+    expect display.alarm_row() == "" and display.bells() == 1
+    expect not display.shows("Preview") and not display.shows("Your")
+
+    display.press("w")
+    expect display.bells() == 2
+    display.press("q")
+    expect display.process.exit_code() == 0
+  })
+}
+
+test "nothing but a key stops it" with scenarios {
+  on_a_machine(() => {
+    display = follow_log(cruising(), "--wake")
+    report("02:46", 41.58)
+    display.press("\x1b[<0;5;5M\x1b[<0;5;5m\x1b[200~pasted\x1b[201~\x1b[I")
+    display.process.resize(80, 24)
+    report("03:10", 30.0)
+    report("05:30", 50.0)
+    move_clock(-24h)
+    rung = display.bells()
+    wait(4s)
+    expect display.alarm_row() == wake_for_sunrise and display.bells() == rung + 2
+  })
+}
+
+test "a preview neither rings the alarm nor keeps it from ringing" with scenarios {
+  on_a_machine(() => {
+    display = follow_log(cruising(), "--wake")
+    display.press("s+++++")
+    wait(3s)
+    expect display.shows("Landed") and display.alarm_row() == before_dawn and display.bells() == 0
+    display.press("ww")
+    expect display.shows("Landed") and display.alarm_row() == before_dawn
+
+    report("02:46", 41.58)
+    expect display.alarm_row() == wake_for_sunrise and display.bells() == 1
+    expect display.shows("02:46 UTC") and not display.shows("Preview")
   })
 }

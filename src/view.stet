@@ -65,6 +65,14 @@ fn display(app: App, wall: Moment, panel_rows: panel.Layout, look: Look) {
 }
 
 fn handle_keys(edit app: App, wall: Moment) {
+  // Someone who's half asleep may hit any key, so it does nothing but stop the alarm.
+  ui.intercept_keys(event => {
+    stops_alarm =
+      app.alarm is :ringing(_) and event is :key(_, _) and event != :key(:char('q'), :plain)
+    if stops_alarm { app.turn_alarm_off() }
+    stops_alarm
+  })
+
   if ui.is_pressed(:left) { app.look_by(-look_step, wall) }
   if ui.is_pressed(:right) { app.look_by(look_step, wall) }
   if ui.is_pressed(:char('s')) { app.look_at_next_sun(wall) }

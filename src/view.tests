@@ -321,3 +321,18 @@ test "the key help has every key, in 80 columns" {
   expect screen(edit app, now).lines()[23].trim()
     == "q quit  ← → time  + - speed  s sun  l landmark  z zoom  t trip  m seat  w alarm"
 }
+
+test "a ringing alarm is reversed, so that it stands out with no color" {
+  var app = red_eye(), session = ui.Session.new((80, 24))
+  now = app.forecast.sun_events[0].time - 1m
+  app.set_alarm(now)
+  frame =
+    session.render((edit provider) => with ui.View = edit provider { show(edit app, now, :shaded) })
+  expect ui.highlighted_text(frame).contains("Wake up for the sunrise! Press any key.")
+}
+
+test "the screen can be drawn after the alarm's time, before the tick that rings it" {
+  var app = red_eye()
+  app.set_alarm(app.forecast.flight.start)
+  expect screen(edit app, app.forecast.flight.arrival).contains("Alarm in 0 min")
+}
