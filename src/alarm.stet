@@ -1,7 +1,8 @@
 // The alarm. `now` is always the time on board, and never that of a preview.
 import ./forecast { Forecast }
+import ./light
 import ./seat { Seat }
-import ./wake_time { Purpose, WakeTime }
+import ./wake_time { Night, Purpose, WakeTime }
 import ./words
 
 pub type Alarm = off | set(WakeTime) | ringing(Purpose)
@@ -13,7 +14,27 @@ pub fn start(forecast: Forecast, seat: Seat, now: Moment) -> Alarm {
 
 // Returns the alarm once the time, the forecast or the seat has changed.
 pub fn Alarm.updated(self, forecast: Forecast, seat: Seat, now: Moment) -> Alarm {
-  if self is :set(_) { aim(forecast, seat, now) } else { self }
+  :set(wake) = self else return self
+
+  // The forecast says nothing of a sunrise that a jump has taken us past.
+  if wake.purpose is :sunrise(night) and is_over(night, forecast, now) {
+    return :ringing(wake.purpose)
+  }
+
+  aim(forecast, seat, now)
+}
+
+// Whether we're in the daylight after a night that was forecast earlier. The daylight before it
+// doesn't count, and a new position or a clock that's set back can return us to that.
+fn is_over(night: Night, forecast: Forecast, now: Moment) -> Bool {
+  flight = forecast.flight
+  is_daylight = now >= flight.start and light.sun_height_from(flight, now) > 0.0
+  has_got_there = now >= night.begins or flight.km_left(now) <= night.km_left_at_sunrise
+
+  dark_from = max(now, night.begins)
+  halfway = dark_from + (night.sunrise - dark_from) / 2
+  is_evening = forecast.next(:sunset, now) is some(sunset) and sunset.time < halfway
+  is_daylight and has_got_there and not is_evening
 }
 
 fn aim(forecast: Forecast, seat: Seat, now: Moment) -> Alarm {

@@ -99,6 +99,8 @@ pub fn Flight.km_flown(self, time: Moment) -> F64 {
   @length_km * (time - @start).float_seconds() / (@arrival - @start).float_seconds()
 }
 
+pub fn Flight.km_left(self, time: Moment) -> F64 { @length_km - @km_flown(time) }
+
 pub fn Flight.pose_at(self, time: Moment) -> Pose {
   // The climb and the descent don't change the height at the start, unless the aircraft has as good
   // as landed.

@@ -238,3 +238,61 @@ test "a preview neither rings the alarm nor keeps it from ringing" with scenario
     expect display.shows("02:46 UTC") and not display.shows("Preview")
   })
 }
+
+test "a stray line leaves the alarm alone, and a jump in the dark moves it" with scenarios {
+  on_a_machine(() => {
+    display = follow_log(cruising(), "--wake")
+    report("00:13", 30.0)
+    expect display.alarm_row() == before_dawn and display.shows("Skipped log line 14")
+    expect display.shows("Origin → Destination") and display.shows("m seat  w alarm")
+    expect display.shows("There's time to sleep") and display.shows("╯╰") and not display.shows("…")
+
+    report("00:14", 30.13)
+    expect display.shows("No sunrise")
+    expect display.alarm_row() == "Alarm in 2 h 01 min, for the landing" and display.bells() == 0
+  })
+}
+
+test "a jump to where the sun is up rings it, at the second line" with scenarios {
+  on_a_machine(() => {
+    display = follow_log(cruising(), "--wake", to: 110)
+    report("00:13", 90.0)
+    expect display.alarm_row() == before_dawn and display.bells() == 0
+    report("00:14", 90.13)
+    expect display.alarm_row() == wake_for_sunrise and display.bells() == 1
+  })
+}
+
+test "a line from after the alarm's time rings it only if the dawn or the landing has come"
+    with scenarios {
+  (time, east, row, bells) = each(
+    ("03:10", 44.7, wake_for_sunrise, 1),
+    ("03:10", 30.0, "Alarm in 14 min, for the sunrise", 0),
+    ("02:30", 50.0, wake_for_landing, 1),
+  )
+
+  on_a_machine(() => {
+    display = follow_log(cruising(), "--wake")
+    report(time, east)
+    expect display.alarm_row() == row and display.bells() == bells
+  })
+}
+
+test "a jump of the clock past the sunrise rings it, and so does one past the landing"
+    with scenarios {
+  (jump, seat, row) = each(
+    (3h, "right", wake_for_sunrise),
+    (8h, "right", wake_for_sunrise),
+    (8h, "left", wake_for_landing),
+  )
+
+  on_a_machine(() => {
+    log = "2031-01-10T05:40:00Z,52,-45,11000\n"
+    write_file("log.csv", log)
+    display = open_display("--trip new-york-london --log log.csv --wake --seat {seat}")
+    expect display.alarm_row().starts_with("Alarm in")
+    move_clock(jump)
+    wait(300ms)
+    expect display.alarm_row() == row and display.bells() == 1
+  })
+}

@@ -29,7 +29,7 @@ pub fn show(app: App, wall: Moment) {
 
 fn whereabouts(flight: Flight, now: Moment) -> Text {
   pose = flight.pose_at(now)
-  km_left = flight.length_km - flight.km_flown(now)
+  km_left = flight.km_left(now)
   "{words.position(pose.position)}  {words.whole(pose.altitude)} m  {words.whole(km_left)} km to go"
 }
 

@@ -12,7 +12,7 @@ const most_before_sunrise = 45m
 const before_landing = 30m
 
 // The darkness that ends in the passenger's sunrise. It `begins` at a sunset, or with the forecast.
-pub data Night { begins: Moment, sunrise: Moment }
+pub data Night { begins: Moment, sunrise: Moment, km_left_at_sunrise: F64 }
 
 pub type Purpose = sunrise(Night) | landing
 
@@ -43,7 +43,11 @@ fn my_sunrise(events: [SunEvent], seat: Seat, now: Moment) -> Moment? {
 fn night_before(sunrise: Moment, forecast: Forecast) -> Night {
   sunset =
     forecast.sun_events.last_where(event => event.crossing is :sunset and event.time < sunrise)
-  Night { begins: sunset?.time else forecast.flight.start, sunrise }
+  Night {
+    begins: sunset?.time else forecast.flight.start,
+    sunrise,
+    km_left_at_sunrise: forecast.flight.km_left(sunrise),
+  }
 }
 
 // Returns the night's last second of full darkness, unless that's too long before the sunrise.

@@ -1,0 +1,84 @@
+import ./flight { Cruise, Flight, airliner }
+import ./globe
+import ./samples { at, flight_over }
+
+// At this equinox the sun sets on an aircraft over 0°E at 18:24, and rises on it at 05:51.
+const noon = at("2027-03-20T12:00:00Z")
+
+// Returns the forecast from a position on the equator to `destination`, which is east of it.
+fn from_fix(time: Moment, east: F64, destination: F64, cruise: Cruise = airliner) -> Forecast {
+  path = [east, (east + destination) / 2.0, destination].map(each => globe.point(0.0, each))
+  Forecast.new(Flight.new(path, time, 11_000.0, cruise), [])
+}
+
+fn outline(alarm: Alarm) -> Text {
+  match alarm {
+    :off => "off"
+    :set(wake) => "set for the {wake.purpose.noun()}"
+    :ringing(purpose) => "ringing for the {purpose.noun()}"
+  }
+}
+
+fn after_fix(alarm: Alarm, time: Moment, east: F64, destination: F64) -> Text {
+  outline(alarm.updated(from_fix(time, east, destination), none, time))
+}
+
+test "the daylight before my night doesn't ring it, and the daylight after does" {
+  alarm = start(from_fix(noon, 0.0, 220.0), none, noon)
+  expect after_fix(alarm, noon + 1m, 0.13, 220.0) == "set for the sunrise"
+  expect after_fix(alarm, noon + 1m, 80.0, 220.0) == "set for the sunrise"
+  expect after_fix(alarm, noon + 13h, 103.0, 220.0) == "ringing for the sunrise"
+
+  // This one is past the place where the sun was to rise, but before the night was to begin.
+  expect after_fix(alarm, noon + 4h, 210.0, 220.0) == "ringing for the sunrise"
+}
+
+test "a sunrise that we'll now land before doesn't ring it in the daylight" {
+  alarm = start(from_fix(noon, 0.0, 105.0), none, noon)
+  expect outline(alarm) == "set for the sunrise"
+  fast = from_fix(noon + 1m, 0.13, 105.0, Cruise { ..airliner, speed: each(1300.0, 5000.0) })
+  expect outline(alarm.updated(fast, none, noon + 1m)) == "set for the landing"
+}
+
+test "going back to before the sunset isn't a sunrise" {
+  dusk = noon + 6h + 30m
+  alarm = start(from_fix(dusk, 0.0, 100.0), none, dusk)
+  (time, east) = each((dusk + 1m, -3.0), (dusk + 1m, -30.0), (dusk - 2h, 0.0))
+  expect light.sun_height_from(from_fix(time, east, 100.0).flight, time) > 0.0
+  expect after_fix(alarm, time, east, 100.0) == "set for the sunrise"
+}
+
+test "nor is the daylight at the gate" {
+  forecast = Forecast.new(flight_over([(0.0, 0.0), (0.0, 60.0)], "2027-03-21T01:00:00Z"), [])
+  alarm = start(forecast, none, noon - 12h)
+  expect outline(alarm) == "set for the sunrise" and alarm.updated(forecast, none, noon) == alarm
+}
+
+test "nor is a sunrise across the aisle, on the day before mine" {
+  flight = flight_over([(0.0, 0.0), (30.0, 60.0), (-40.0, -150.0)], "2027-03-20T00:00:00Z")
+  forecast = Forecast.new(flight, [])
+  alarm = start(forecast, :left, flight.start)
+  expect outline(alarm) == "set for the sunrise"
+  expect alarm.updated(forecast, :left, forecast.sun_events[0].time + 1m) == alarm
+}
+
+test "a jump over a whole day leaves it set for what's still to come" {
+  alarm = start(from_fix(noon, 0.0, 220.0), none, noon)
+  expect after_fix(alarm, noon + 22h, 174.0, 220.0) == "set for the sunrise"
+  expect after_fix(alarm, noon + 22h, 174.0, 200.0) == "set for the landing"
+}
+
+// The aircraft is fast, so that the forecasts are cheap.
+test "a jump ahead from the night rings it for the sunrise if the sun is up" (
+  minutes: u8,
+  degrees: u8,
+) {
+  (night, cruise) = (noon + 7h, Cruise { ..airliner, speed: 5000.0 })
+  alarm = start(from_fix(night, 0.0, 300.0, cruise), none, night)
+  time = night + 2m * minutes
+  later = from_fix(time, F64(degrees) * 0.7, 300.0, cruise)
+  expect outline(alarm) == "set for the sunrise"
+  if light.sun_height_from(later.flight, time) > 0.0 {
+    expect outline(alarm.updated(later, none, time)) == "ringing for the sunrise"
+  }
+}
