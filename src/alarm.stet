@@ -9,11 +9,26 @@ pub type Alarm = off | set(WakeTime) | ringing(Purpose)
 
 // Sets the alarm, unless the flight is over.
 pub fn start(forecast: Forecast, seat: Seat, now: Moment) -> Alarm {
+  claim (result is :off) == (now >= forecast.flight.arrival)
+
   if now >= forecast.flight.arrival { :off } else { aim(forecast, seat, now) }
 }
 
 // Returns the alarm once the time, the forecast or the seat has changed.
 pub fn Alarm.updated(self, forecast: Forecast, seat: Seat, now: Moment) -> Alarm {
+  // Only the passenger sets it, or stops it.
+  claim if self is :set(_) { result is not :off } else { identical(result, self) }
+
+  // However the forecast or the clock has jumped, it isn't quiet once we've landed, or once the sun
+  // is up after the time of its sunrise.
+  claim if result is :set(_) { now < forecast.flight.arrival }
+  claim if self is :set(before)
+      and before.purpose is :sunrise(night)
+      and now >= max(night.sunrise, forecast.flight.start)
+      and light.sun_height_from(forecast.flight, now) > 0.0 {
+    result is :ringing(:sunrise(_))
+  }
+
   :set(wake) = self else return self
 
   // The forecast says nothing of a sunrise that a jump has taken us past.
@@ -35,6 +50,18 @@ fn is_over(night: Night, forecast: Forecast, now: Moment) -> Bool {
   halfway = dark_from + (night.sunrise - dark_from) / 2
   is_evening = forecast.next(:sunset, now) is some(sunset) and sunset.time < halfway
   is_daylight and has_got_there and not is_evening
+}
+
+// While the forecast holds, it rings from the time that it shows until what it's for has come.
+pub proof fn rings_in_time(forecast: Forecast, seat: Seat, earlier: Moment, now: Moment) {
+  require earlier <= now
+  claim if wake_time.of(forecast, seat, earlier) returns wake {
+    if Alarm.set(wake).updated(forecast, seat, now) returns alarm {
+      if now >= wake.time and not (wake.purpose is :sunrise(night) and now >= night.sunrise) {
+        alarm is :ringing(_)
+      }
+    }
+  }
 }
 
 fn aim(forecast: Forecast, seat: Seat, now: Moment) -> Alarm {

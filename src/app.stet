@@ -73,6 +73,7 @@ pub fn App.new(take plan: Plan, seat: Seat = none) -> App {
 pub fn App.follow(edit self, log: PositionLog, read_error: Text?, wall: Moment) {
   claim @tracking is some(logged) and identical(logged.log, log)
   claim globe.longitude never called
+  claim @has_updated_alarm(old @alarm, wall)
 
   // A log that's replaced may end with the same fix, and still give another course.
   expected = @plan.rest_of_flight(log) else @plan.flight()
@@ -112,10 +113,14 @@ pub fn App.shown_time(self, wall: Moment) -> Moment {
 pub fn App.pace(self) -> Pace { @preview?.pace else :real }
 
 pub fn App.set_pace(edit self, pace: Pace, wall: Moment) {
+  claim identical(@alarm, old @alarm)
+
   @preview = Preview { time: @shown_time(wall), since: wall, pace }
 }
 
 pub fn App.look_by(edit self, step: Duration, wall: Moment) {
+  claim identical(@alarm, old @alarm)
+
   time = @forecast.flight.nearest_time(@shown_time(wall)) + step
   @preview = Preview { time, since: wall, pace: @pace() }
 }
@@ -129,6 +134,8 @@ pub fn App.look_at_next_landmark(edit self, wall: Moment) {
 }
 
 fn App.look_at_next(edit self, times: [Moment], wall: Moment) {
+  claim identical(@alarm, old @alarm)
+
   shown = @forecast.flight.nearest_time(@shown_time(wall))
   next = times.filter(time => time - lead_time > shown).min() else return
 
@@ -136,14 +143,22 @@ fn App.look_at_next(edit self, times: [Moment], wall: Moment) {
   @preview = Preview { time: next - lead_time, since: wall, pace: :real }
 }
 
-pub fn App.return_to_now(edit self) { @preview = none }
+pub fn App.return_to_now(edit self) {
+  claim identical(@alarm, old @alarm)
+
+  @preview = none
+}
 
 pub fn App.change_seat(edit self, wall: Moment) {
+  claim @has_updated_alarm(old @alarm, wall)
+
   @seat = seat.next(@seat)
   @update_alarm(wall)
 }
 
 pub fn App.set_alarm(edit self, wall: Moment) {
+  claim identical(@alarm, alarm.start(@forecast, @seat, @time_on_board(wall)))
+
   @put_alarm(alarm.start(@forecast, @seat, @now(wall)))
 }
 
@@ -151,7 +166,19 @@ pub fn App.turn_alarm_off(edit self) { @alarm = :off }
 
 // Moves the alarm with the forecast, and rings it if its time has come.
 pub fn App.update_alarm(edit self, wall: Moment) {
+  claim @has_updated_alarm(old @alarm, wall)
+  claim if @alarm is :ringing(_) { @preview is none }
+
   @put_alarm(@alarm.updated(@forecast, @seat, @now(wall)))
+}
+
+// The alarm goes by the time on board, which no preview has a part in.
+spec fn App.has_updated_alarm(self, before: Alarm, wall: Moment) -> Bool {
+  identical(@alarm, before.updated(@forecast, @seat, @time_on_board(wall)))
+}
+
+spec fn App.time_on_board(self, wall: Moment) -> Moment {
+  if @tracking is some(logged) { wall + logged.clock_offset } else { wall }
 }
 
 fn App.put_alarm(edit self, next: Alarm) {
@@ -163,6 +190,9 @@ pub fn App.can_change_trip(self) -> Bool { @plan.trip is not none and @tracking 
 
 // Takes off on the next of the invented trips.
 pub fn App.next_trip(edit self, wall: Moment) {
+  claim @seat == old @seat
+  claim if old @alarm is :off { @alarm is :off }
+
   current = @plan.trip else return
   trip = Trip.all[(Int(current) + 1) % Trip.all.size]
   plan = Plan {

@@ -12,7 +12,7 @@ const most_before_sunrise = 45m
 const before_landing = 30m
 
 // The darkness that ends in the passenger's sunrise. It `begins` at a sunset, or with the forecast.
-pub data Night { begins: Moment, sunrise: Moment, km_left_at_sunrise: F64 }
+pub data Night { begins: Moment, sunrise: Moment, km_left_at_sunrise: F64 } where begins <= sunrise
 
 pub type Purpose = sunrise(Night) | landing
 
@@ -25,8 +25,32 @@ pub fn Purpose.noun(self) -> Str {
 
 pub data WakeTime { time: Moment, purpose: Purpose }
 
+// Whether this is a sunrise that's still to come, and isn't across the aisle.
+pub spec fn is_mine(event: SunEvent, seat: Seat, now: Moment) -> Bool {
+  event.crossing is :sunrise
+    and event.time > now
+    and not (seat == :left and event.side == :right)
+    and not (seat == :right and event.side == :left)
+}
+
 // The time may have come already.
 pub fn of(forecast: Forecast, seat: Seat, now: Moment) -> WakeTime {
+  spec for_landing = max(forecast.flight.arrival - 30m, forecast.flight.start)
+
+  // It's in time for the landing, and for every sunrise of mine.
+  claim forecast.flight.start <= result.time <= for_landing
+  claim every event in forecast.sun_events {
+    if is_mine(event, seat, now) { result.time < event.time }
+  }
+
+  // It doesn't cost more sleep than it has to, or wake me for a sunrise that I can't see.
+  claim match result.purpose {
+    :landing => result.time == for_landing
+    :sunrise(night) => result.time >= night.sunrise - 45m and any event in forecast.sun_events {
+      is_mine(event, seat, now) and event.time == night.sunrise
+    }
+  }
+
   flight = forecast.flight
   landing = WakeTime { time: max(flight.arrival - before_landing, flight.start), purpose: :landing }
   sunrise = my_sunrise(forecast.sun_events, seat, now) else return landing
@@ -36,6 +60,14 @@ pub fn of(forecast: Forecast, seat: Seat, now: Moment) -> WakeTime {
 }
 
 fn my_sunrise(events: [SunEvent], seat: Seat, now: Moment) -> Moment? {
+  claim if result is some(time) {
+    any event in events { is_mine(event, seat, now) and event.time == time }
+  }
+
+  claim every event in events {
+    if is_mine(event, seat, now) { result is some(time) and time <= event.time }
+  }
+
   visible = events.filter(event => not is_across_aisle(seat, event.side))
   sun_events.next(visible, :sunrise, now)?.time
 }
