@@ -160,3 +160,29 @@ test "a log that's replaced gives a new course, even if it ends with the same li
   app.follow(westbound, none, now)
   expect app.forecast.promised(:right, now).first()?.first == now
 }
+
+// The aircraft is fast, so that the forecasts are cheap, and so that it may overtake the sun.
+test "on any trip, the alarm rings before my sunrise or the landing, and not long before" (
+  trip: Trip,
+  hours: u16,
+  seat: Seat,
+) {
+  cruise = Cruise { speed: 5000.0, altitude: 11_000.0 }
+  plan = Plan { route: trip.route(), landmarks: [], cruise, departure: departure + 1h * hours }
+  var app = App.new(plan, seat), log = PositionLog.new(cruise.speed), now = plan.departure
+  sunrise = app.forecast.sun_events.first_where(event => {
+    event.crossing is :sunrise and (seat is none or event.side is none or event.side == seat)
+  })?.time
+
+  landing = app.forecast.flight.arrival
+  app.set_alarm(now)
+  while app.alarm is :set(_) {
+    now += 1m
+    if (now - plan.departure) / 1m % 10 == 0 { report(edit app, edit log, now, now) }
+    app.update_alarm(now)
+  }
+
+  // The log is only every 10 minutes, so its forecast may be a little off the plan.
+  expect now < (sunrise else landing)
+  expect now >= min((sunrise else landing + 1h) - 45m, landing - 30m) - 5m
+}
