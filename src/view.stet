@@ -95,7 +95,7 @@ fn handle_keys(edit app: App, wall: Moment) {
 
 fn alarm_row(app: App, wall: Moment) {
   sentence = app.alarm.sentence(app.now(wall)) else return
-  ui.label(sentence, if app.alarm is :ringing(_) { alerting } else { Style {} }, align: :center)
+  ui.label(sentence, if app.alarm is :ringing(_) { alerting } else { bold }, align: :center)
 }
 
 // The library's own help would list the arrows as "left" and "right", which here mean the windows.
