@@ -83,8 +83,9 @@ def a_long_log_and_many_landmarks():
     write("log.csv", "".join(
         f"{(start + datetime.timedelta(seconds=i / 10)).isoformat()},0.5,"
         f"{(100 + i * 110 / 500_000 + 180) % 360 - 180},11000\n" for i in range(500_001)))
-    with Display("route.csv", "--landmarks", "sights.csv", "--log", "log.csv") as display:
+    with Display("route.csv", "--landmarks", "sights.csv", "--log", "log.csv", "--wake") as display:
         display.wait_for("0.5°N 150.0°W")
+        display.wait_for("Alarm in")
         write("log.csv", "2020-01-09T14:30:00Z,0.7,-145,11000\n", "a")
         display.wait_for("0.7°N 145.0°W")
 
@@ -107,6 +108,22 @@ def a_route_that_takes_a_year():
         display.wait_for("Stop 0 → Stop 799")
         os.write(display.terminal, b"zs")
         display.wait_for("Preview at 1×")
+    with Display("route.csv", "--depart", "2090-01-09T00:00:00Z", "--seat", "left", "--wake") as display:
+        display.wait_for("Alarm in")
+        os.write(display.terminal, b"m")
+        display.wait_for("Your right window")
+
+
+def an_alarm_that_keeps_ringing():
+    write("route.csv", places([("West", 0, 10), ("East", 0, 50)]))
+    write("log.csv", "2031-03-01T02:46:00Z,0,41.58,11000\n")
+    with Display("route.csv", "--log", "log.csv", "--wake") as display:
+        # This doesn't use wait_for, whose Ctrl-L would stop the bell as any key does.
+        start = time.monotonic()
+        while display.output.count(b"\a") < 2:
+            assert time.monotonic() - start < 60, "it didn't ring twice"
+            display.read()
+        assert b"Wake up for the sunrise!" in display.output
 
 
 random.seed(1)
@@ -114,3 +131,4 @@ a_log_that_grows_and_is_replaced()
 a_long_log_and_many_landmarks()
 a_long_log_that_keeps_jumping()
 a_route_that_takes_a_year()
+an_alarm_that_keeps_ringing()
