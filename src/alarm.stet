@@ -10,6 +10,7 @@ pub type Alarm = off | set(WakeTime) | ringing(Purpose)
 // Sets the alarm, unless the flight is over.
 pub fn start(forecast: Forecast, seat: Seat, now: Moment) -> Alarm {
   claim (result is :off) == (now >= forecast.flight.arrival)
+  claim if result is :set(wake) { identical(wake, wake_time.of(forecast, seat, now)) }
 
   if now >= forecast.flight.arrival { :off } else { aim(forecast, seat, now) }
 }
@@ -18,6 +19,9 @@ pub fn start(forecast: Forecast, seat: Seat, now: Moment) -> Alarm {
 pub fn Alarm.updated(self, forecast: Forecast, seat: Seat, now: Moment) -> Alarm {
   // Only the passenger sets it, or stops it.
   claim if self is :set(_) { result is not :off } else { identical(result, self) }
+
+  // Its time is never out of date.
+  claim if result is :set(wake) { identical(wake, wake_time.of(forecast, seat, now)) }
 
   // However the forecast or the clock has jumped, it isn't quiet once we've landed, or once the sun
   // is up after the time of its sunrise.

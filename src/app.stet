@@ -126,10 +126,14 @@ pub fn App.look_by(edit self, step: Duration, wall: Moment) {
 }
 
 pub fn App.look_at_next_sun(edit self, wall: Moment) {
+  claim identical(@alarm, old @alarm)
+
   @look_at_next(@forecast.sun_events.map(event => event.time), wall)
 }
 
 pub fn App.look_at_next_landmark(edit self, wall: Moment) {
+  claim identical(@alarm, old @alarm)
+
   @look_at_next(@forecast.sightings.map(sighting => sighting.first), wall)
 }
 
