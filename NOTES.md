@@ -1,9 +1,10 @@
 # Notes
 
 ## Open questions
-- **Should a jump over a whole day ring the alarm?** If the clock or the log jumps past my sunrise
-  and on into the next night, it's too late for rule 9, and the ticket only rings in daylight. So
-  the alarm moves on to the next sunrise, or to the landing.
+- **Should a snooze be able to run past the sunrise or the landing?** The ticket gives 10 minutes
+  every time, but rule 9 says that I never sleep through them, and the ticket doesn't lift it. So
+  rule 9 wins: such a snooze ends a minute before, and in that minute the space bar leaves the alarm
+  ringing. The minute is my choice.
 
 ## Rules that must always hold
 1. I'm promised a landmark only while it's within the horizon, and on my side of the aircraft.
@@ -25,7 +26,9 @@
    soon as a jump shows that the sun is up or we've landed.
 10. Nothing that I preview makes the alarm ring, moves it, or keeps it from ringing.
 11. The bell never sounds unless I set the alarm. Once I've stopped it, it's quiet until I set it
-    again.
+    again. A snooze isn't a stop.
+12. A snoozed alarm always rings again, unless I turn it off or take another trip.
+13. The space bar never sets an alarm that's off.
 
 ## Other rules
 - Every time is shown in UTC.
@@ -84,5 +87,12 @@
   when the sun is up, and we've reached either the time when its night was to begin or the place
   where it was to rise. But if the sun will set again in the first half of what was left of that
   night, it's still the evening before, and the alarm waits.
-- A ringing alarm ends any preview, sounds the bell every 2 seconds, and keeps what it's for. `q`
-  quits, and any other key only turns it off, even Ctrl-C. The mouse and a paste don't stop it.
+- A ringing alarm ends any preview, sounds the bell every 2 seconds, and keeps what it's for. The
+  advice then leaves out "Sleep well." The space bar snoozes it, `q` quits, and any other key only
+  turns it off, even Ctrl-C. The mouse and a paste don't stop it.
+- A snooze lasts 10 minutes by the time on board, and keeps what it's for, whatever the seat or the
+  forecast. If that time is set back, the snooze never has more than 10 minutes left.
+- A snooze that would end after the landing, or under 2 seconds before it, ends a minute before it.
+  One for the sunrise does the same for the next sunrise, on either side. Both follow the forecast.
+- A snooze rings at once when a jump lands us, or takes us past its sunrise into daylight. A landing
+  or a sunrise that had come before I pressed the space bar doesn't shorten it.
