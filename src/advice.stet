@@ -68,7 +68,7 @@ fn is_dark_at(fix: Fix) -> Bool {
   not sun.is_up(sun.position(fix.time), fix.position, fix.altitude)
 }
 
-pub fn Advice.sentence(self, now: Moment, seat: Seat) -> Text {
+pub fn Advice.sentence(self, now: Moment, seat: Seat, is_ringing: Bool = false) -> Text {
   claim result.starts_with("No sunrise") == (self is :no_sunrise(sky) and sky is not :dawn(_, _))
 
   match self {
@@ -80,6 +80,7 @@ pub fn Advice.sentence(self, now: Moment, seat: Seat) -> Text {
       "There's time to sleep. Sunrise is {when_and_where(sunrise, now, seat)}."
     :no_sunrise(:dawn(side, bearing)) => "The sun is rising now, {direction(side, bearing, seat)}! It's the last sunrise of this flight."
     :no_sunrise(:day) => "No sunrise during the rest of this flight. The sun is already up."
+    :no_sunrise(:dark) if is_ringing => "No sunrise during the rest of this flight."
     :no_sunrise(:dark) => "No sunrise during the rest of this flight. Sleep well."
     :no_sunrise(:leaves_in_day) =>
       "No sunrise during this flight. The sun will be up when we leave."

@@ -296,3 +296,20 @@ test "a jump of the clock past the sunrise rings it, and so does one past the la
     expect display.alarm_row() == row and display.bells() == 1
   })
 }
+
+const no_sunrise = "No sunrise during the rest of this flight."
+
+fn Display.has_row(self, text: Str) -> Bool {
+  @screen().text().lines().any(row => row.trim() == text)
+}
+
+test "the advice doesn't say to sleep well while the alarm rings" with scenarios {
+  on_a_machine(() => {
+    display = follow_log(cruising(), "--wake", to: 30)
+    expect display.has_row("{no_sunrise} Sleep well.")
+    report("00:47", 26.11)
+    expect display.alarm_row() == wake_for_landing and display.has_row(no_sunrise)
+    display.press("z")
+    expect display.has_row("{no_sunrise} Sleep well.")
+  })
+}

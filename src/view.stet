@@ -52,7 +52,8 @@ fn display(app: App, wall: Moment, panel_rows: panel.Layout, look: Look) {
   }
 
   ui.canvas((edit frame) => map.draw(edit frame, scene, look))
-  ui.label(app.advice_at(now).sentence(now, app.seat), bold, align: :center)
+  advice = app.advice_at(now).sentence(now, app.seat, is_ringing: app.alarm is :ringing(_))
+  ui.label(advice, bold, align: :center)
   alarm_row(app, wall)
   timeline.show(app.forecast, now, look)
   ui.row(
