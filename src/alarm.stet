@@ -5,7 +5,12 @@ import ./seat { Seat }
 import ./wake_time { Night, Purpose, WakeTime }
 import ./words
 
-pub type Alarm = off | set(WakeTime) | ringing(Purpose)
+const snooze_length = 10m
+
+pub type Alarm = off | set(WakeTime) | ringing(Purpose) | snoozed(Snooze)
+
+// It rings again at `time`, for what it rang for before.
+pub data Snooze { time: Moment, purpose: Purpose }
 
 // Sets the alarm, unless the flight is over.
 pub fn start(forecast: Forecast, seat: Seat, now: Moment) -> Alarm {
@@ -18,7 +23,7 @@ pub fn start(forecast: Forecast, seat: Seat, now: Moment) -> Alarm {
 // Returns the alarm once the time, the forecast or the seat has changed.
 pub fn Alarm.updated(self, forecast: Forecast, seat: Seat, now: Moment) -> Alarm {
   // Only the passenger sets it, or stops it.
-  claim if self is :set(_) { result is not :off } else { identical(result, self) }
+  claim if self is :set(_) | :snoozed(_) { result is not :off } else { identical(result, self) }
 
   // Its time is never out of date.
   claim if result is :set(wake) { identical(wake, wake_time.of(forecast, seat, now)) }
@@ -33,6 +38,7 @@ pub fn Alarm.updated(self, forecast: Forecast, seat: Seat, now: Moment) -> Alarm
     result is :ringing(:sunrise(_))
   }
 
+  if self is :snoozed(snooze) { return snooze.updated(now) }
   :set(wake) = self else return self
 
   // The forecast says nothing of a sunrise that a jump has taken us past.
@@ -73,12 +79,26 @@ fn aim(forecast: Forecast, seat: Seat, now: Moment) -> Alarm {
   if now >= wake.time { :ringing(wake.purpose) } else { :set(wake) }
 }
 
+// Returns the alarm once the passenger has asked for a little more sleep.
+pub fn Alarm.snooze(self, now: Moment) -> Alarm {
+  :ringing(purpose) = self else return self
+  :snoozed(Snooze { time: now + snooze_length, purpose })
+}
+
+fn Snooze.updated(self, now: Moment) -> Alarm {
+  if now >= @time { :ringing(@purpose) } else { :snoozed(self) }
+}
+
 pub fn Alarm.sentence(self, now: Moment) -> Text? {
   match self {
     :off => none
-    // The screen may be drawn between the alarm's time and the update that rings it.
-    :set(wake) =>
-      "Alarm in {words.minutes(max(wake.time - now, 0s))}, for the {wake.purpose.noun()}"
-    :ringing(purpose) => "Wake up for the {purpose.noun()}! Press any key."
+    :set(wake) => countdown(wake.time - now, wake.purpose)
+    :ringing(purpose) => "Wake up for the {purpose.noun()}! Space to snooze, any other key to stop."
+    :snoozed(snooze) => "Snoozing. {countdown(snooze.time - now, snooze.purpose)}"
   }
+}
+
+fn countdown(left: Duration, purpose: Purpose) -> Text {
+  // The screen may be drawn between the alarm's time and the update that rings it.
+  "Alarm in {words.minutes(max(left, 0s))}, for the {purpose.noun()}"
 }

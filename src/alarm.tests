@@ -16,6 +16,7 @@ fn outline(alarm: Alarm) -> Text {
     :off => "off"
     :set(wake) => "set for the {wake.purpose.noun()}"
     :ringing(purpose) => "ringing for the {purpose.noun()}"
+    :snoozed(snooze) => "snoozed for the {snooze.purpose.noun()}"
   }
 }
 

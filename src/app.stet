@@ -166,6 +166,8 @@ pub fn App.set_alarm(edit self, wall: Moment) {
   @put_alarm(alarm.start(@forecast, @seat, @now(wall)))
 }
 
+pub fn App.snooze_alarm(edit self, wall: Moment) { @put_alarm(@alarm.snooze(@now(wall))) }
+
 pub fn App.turn_alarm_off(edit self) { @alarm = :off }
 
 // Moves the alarm with the forecast, and rings it if its time has come.

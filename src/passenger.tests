@@ -2,7 +2,7 @@
 import extra/tui
 import server/scenarios { HostProcess, move_clock, read_file, start_command, wait, write_file }
 import ./main
-import ./samples { cruising }
+import ./samples { at, cruising }
 
 fn on_a_machine(scene: fn()) {
   run_as_written()
@@ -25,9 +25,9 @@ fn follow_log(log: Str, options: Str, from: Int = 10, to: Int = 50) -> Display {
 }
 
 // Adds a line to the log, and waits until it has been read.
-fn report(time: Str, east: F64) {
+fn report(time: Str, east: F64, seconds: Str = "00") {
   log = read_file("log.csv") else panic("there's no log")
-  write_file("log.csv", "{log}2031-03-01T{time}:00Z,0,{east},11000\n")
+  write_file("log.csv", "{log}2031-03-01T{time}:{seconds}Z,0,{east},11000\n")
   wait(1s)
 }
 
@@ -54,8 +54,8 @@ fn Display.alarm_row(self) -> Text {
 fn Display.bells(self) -> Int { @process.terminal_output().count("\x07") }
 
 const before_dawn = "Alarm in 2 h 34 min, for the sunrise"
-const wake_for_sunrise = "Wake up for the sunrise! Press any key."
-const wake_for_landing = "Wake up for the landing! Press any key."
+const wake_for_sunrise = "Wake up for the sunrise! Space to snooze, any other key to stop."
+const wake_for_landing = "Wake up for the landing! Space to snooze, any other key to stop."
 
 test "--wake sets the alarm for first light, and w turns it off and on" with scenarios {
   seat = each("", " --seat left", " --seat right")
@@ -176,14 +176,14 @@ test "a key stops the bell and does nothing else, until I set it again" with sce
   })
 }
 
-test "any key stops it but q, which quits" with scenarios {
+test "any key stops it but the space bar, and q, which quits" with scenarios {
   key = each(
     "w",
     "m",
     "t",
     "s",
     "Q",
-    " ",
+    "\x00",
     "\r",
     "\t",
     "\x1b",
@@ -311,5 +311,125 @@ test "the advice doesn't say to sleep well while the alarm rings" with scenarios
     expect display.alarm_row() == wake_for_landing and display.has_row(no_sunrise)
     display.press("z")
     expect display.has_row("{no_sunrise} Sleep well.")
+  })
+}
+
+fn snoozing(minutes: Int, purpose: Str) -> Text {
+  "Snoozing. Alarm in {minutes} min, for the {purpose}"
+}
+
+// Snoozes the alarm at 02:46, which is 16 minutes before the sunrise.
+fn snoozed_at_first_light() -> Display {
+  display = follow_log(cruising(), "--wake")
+  report("02:46", 41.58)
+  expect display.alarm_row() == wake_for_sunrise and display.bells() == 1
+  display.press(" ")
+  expect display.alarm_row() == "Snoozing. Alarm in 10 min, for the sunrise"
+  display
+}
+
+test "the space bar snoozes it for 10 minutes by the time on board" with scenarios {
+  on_a_machine(() => {
+    display = snoozed_at_first_light()
+    report("02:50", 42.165, seconds: "30")
+    wait(4s)
+    expect display.alarm_row() == snoozing(6, "sunrise") and display.bells() == 1
+    report("02:57", 43.01)
+    expect display.alarm_row() == wake_for_sunrise and display.bells() == 2
+  })
+}
+
+test "an alarm for the landing can be snoozed, and snoozed again" with scenarios {
+  on_a_machine(() => {
+    display = follow_log(cruising(), "--wake", to: 30)
+    report("00:47", 26.11)
+    display.press(" ")
+    expect display.alarm_row() == snoozing(10, "landing") and display.bells() == 1
+    expect display.has_row("{no_sunrise} Sleep well.")
+    report("00:58", 27.54)
+    expect display.alarm_row() == wake_for_landing and display.bells() == 2
+    display.press(" ")
+    expect display.alarm_row() == snoozing(10, "landing")
+  })
+}
+
+test "the keys work as usual during a snooze, and only w ends it" with scenarios {
+  on_a_machine(() => {
+    display = snoozed_at_first_light()
+    map = display.screen().text().lines()[1..11].join("\n")
+    display.press("z")
+    expect not display.shows(map) and display.alarm_row() == snoozing(10, "sunrise")
+    display.press("m")
+    expect display.shows("Your left window") and display.alarm_row() == snoozing(10, "sunrise")
+    display.press(" ")
+    expect display.alarm_row() == snoozing(10, "sunrise")
+
+    // Nor does the space bar start the 10 minutes again.
+    report("02:50", 42.165, seconds: "30")
+    display.press(" ")
+    expect display.alarm_row() == snoozing(6, "sunrise")
+
+    display.press("w")
+    expect display.alarm_row() == ""
+    report("02:57", 43.01)
+    expect display.alarm_row() == "" and display.bells() == 1
+  })
+}
+
+test "a snooze keeps its sunrise when I move across the aisle from it" with scenarios {
+  on_a_machine(() => {
+    june = "{cruising()}2031-03-01T02:36:00Z,0,40.28,11000\n".replace("03-01", "06-10")
+    display = follow_log(june, "--seat left --wake")
+    display.press(" m")
+    expect display.shows("across the aisle") and display.alarm_row() == snoozing(10, "sunrise")
+    move_clock(10m)
+    wait(300ms)
+    expect display.alarm_row() == wake_for_sunrise
+  })
+}
+
+test "the space bar does nothing when the alarm isn't ringing" with scenarios {
+  on_a_machine(() => {
+    display = follow_log(cruising(), "--wake")
+    display.press(" ")
+    expect display.alarm_row() == before_dawn
+    report("02:46", 41.58)
+    display.press("z")
+    display.press(" ")
+    expect display.alarm_row() == ""
+    report("02:57", 43.01)
+    expect display.alarm_row() == "" and display.bells() == 1
+  })
+}
+
+test "a snooze counts down through a paused preview, and then ends it" with scenarios {
+  on_a_machine(() => {
+    move_clock(at("2031-03-01T00:00:00Z") - Clock.now())
+    write_file("route.csv", "name,latitude,longitude\nWest,0,10\nEast,0,13.5\n")
+    display = open_display("route.csv --wake")
+    expect display.shows("Lands in 0:26:32") and display.alarm_row() == wake_for_landing
+    display.press(" \x1b[C-")
+    expect display.shows("Preview paused") and display.alarm_row() == snoozing(10, "landing")
+
+    move_clock(9m + 55s)
+    wait(4s)
+    expect display.shows("Preview paused") and display.alarm_row() == snoozing(1, "landing")
+    expect display.bells() == 1
+    wait(2s)
+    expect display.alarm_row() == wake_for_landing and display.bells() == 2
+    expect display.shows("00:10 UTC") and not display.shows("Preview")
+  })
+}
+
+test "t ends a snooze, and gives the alarm that the new trip would start with" with scenarios {
+  on_a_machine(() => {
+    move_clock(at("2027-01-10T08:10:00Z") - Clock.now())
+    display = open_display("--trip new-york-london --wake --depart 2027-01-10T03:00:00Z")
+    expect display.shows("Sunrise is in 17 min") and display.alarm_row() == wake_for_sunrise
+    display.press(" ")
+    expect display.alarm_row() == snoozing(10, "sunrise")
+    display.press("t")
+    fresh = open_display("--trip london-singapore --wake")
+    expect display.alarm_row().starts_with("Alarm in") and display.alarm_row() == fresh.alarm_row()
   })
 }

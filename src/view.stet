@@ -66,12 +66,17 @@ fn display(app: App, wall: Moment, panel_rows: panel.Layout, look: Look) {
 }
 
 fn handle_keys(edit app: App, wall: Moment) {
-  // Someone who's half asleep may hit any key, so it does nothing but stop the alarm.
+  // Someone who's half asleep may hit any key, so it does nothing but snooze or stop the alarm.
   ui.intercept_keys(event => {
-    stops_alarm =
-      app.alarm is :ringing(_) and event is :key(_, _) and event != :key(:char('q'), :plain)
-    if stops_alarm { app.turn_alarm_off() }
-    stops_alarm
+    if app.alarm is not :ringing(_) { return false }
+    match event {
+      :key(:char('q'), :plain) => return false
+      :key(:char(' '), :plain) => app.snooze_alarm(wall)
+      :key(_, _) => app.turn_alarm_off()
+      else => return false
+    }
+
+    true
   })
 
   if ui.is_pressed(:left) { app.look_by(-look_step, wall) }

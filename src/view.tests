@@ -328,7 +328,8 @@ test "a ringing alarm is reversed, so that it stands out with no color" {
   app.set_alarm(now)
   frame =
     session.render((edit provider) => with ui.View = edit provider { show(edit app, now, :shaded) })
-  expect ui.highlighted_text(frame).contains("Wake up for the sunrise! Press any key.")
+  expect ui.highlighted_text(frame)
+    .contains("Wake up for the sunrise! Space to snooze, any other key to stop.")
 }
 
 test "the screen can be drawn after the alarm's time, before the tick that rings it" {
