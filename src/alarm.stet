@@ -7,10 +7,19 @@ import ./words
 
 const snooze_length = 10m
 
+// A snooze that would last until the sunrise or the landing ends this long before it.
+const last_call = 1m
+
+// A forecast is only good to a second, and the alarm is only looked at a few times in one.
+const too_close = 2s
+
 pub type Alarm = off | set(WakeTime) | ringing(Purpose) | snoozed(Snooze)
 
-// It rings again at `time`, for what it rang for before.
-pub data Snooze { time: Moment, purpose: Purpose }
+pub data Snooze {
+  purpose: Purpose,  // what it rang for
+  runs_out: Moment,  // when its 10 minutes are up
+  time: Moment,      // when it will ring, which may be sooner
+}
 
 // Sets the alarm, unless the flight is over.
 pub fn start(forecast: Forecast, seat: Seat, now: Moment) -> Alarm {
@@ -38,7 +47,7 @@ pub fn Alarm.updated(self, forecast: Forecast, seat: Seat, now: Moment) -> Alarm
     result is :ringing(:sunrise(_))
   }
 
-  if self is :snoozed(snooze) { return snooze.updated(now) }
+  if self is :snoozed(snooze) { return snooze.updated(forecast, now) }
   :set(wake) = self else return self
 
   // The forecast says nothing of a sunrise that a jump has taken us past.
@@ -80,13 +89,30 @@ fn aim(forecast: Forecast, seat: Seat, now: Moment) -> Alarm {
 }
 
 // Returns the alarm once the passenger has asked for a little more sleep.
-pub fn Alarm.snooze(self, now: Moment) -> Alarm {
+pub fn Alarm.snooze(self, forecast: Forecast, now: Moment) -> Alarm {
   :ringing(purpose) = self else return self
-  :snoozed(Snooze { time: now + snooze_length, purpose })
+  snooze_until(now + snooze_length, purpose, forecast, now)
 }
 
-fn Snooze.updated(self, now: Moment) -> Alarm {
-  if now >= @time { :ringing(@purpose) } else { :snoozed(self) }
+fn Snooze.updated(self, forecast: Forecast, now: Moment) -> Alarm {
+  snooze_until(@runs_out, @purpose, forecast, now)
+}
+
+fn snooze_until(runs_out: Moment, purpose: Purpose, forecast: Forecast, now: Moment) -> Alarm {
+  time = match next_deadline(purpose, forecast, now) {
+    some(deadline) if deadline - runs_out < too_close => deadline - last_call
+    else => runs_out
+  }
+
+  if now >= time { :ringing(purpose) } else { :snoozed(Snooze { purpose, runs_out, time }) }
+}
+
+// Returns the next moment that a snooze mustn't sleep through. The seat has no say in it, since
+// that may have changed since the alarm rang.
+fn next_deadline(purpose: Purpose, forecast: Forecast, now: Moment) -> Moment? {
+  if now >= forecast.flight.arrival { return none }
+  sunrise = if purpose is :sunrise(_) { forecast.next(:sunrise, now)?.time } else { none }
+  sunrise else forecast.flight.arrival
 }
 
 pub fn Alarm.sentence(self, now: Moment) -> Text? {

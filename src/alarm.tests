@@ -83,3 +83,47 @@ test "a jump ahead from the night rings it for the sunrise if the sun is up" (
     expect outline(alarm.updated(later, none, time)) == "ringing for the sunrise"
   }
 }
+
+// Its sunrise is over half an hour from each end of the flight.
+fn into_dawn() -> Forecast { from_fix(noon + 17h, -1.0, 16.0) }
+
+// Returns an alarm that's ringing for that sunrise.
+fn at_first_light(forecast: Forecast) -> Alarm {
+  start(forecast, none, forecast.sun_events[0].time - 15m)
+}
+
+fn wait_of(alarm: Alarm, now: Moment) -> Duration? {
+  if alarm is :snoozed(snooze) { snooze.time - now } else { none }
+}
+
+test "a snooze is only cut short if it would reach the sunrise or the landing" {
+  forecast = into_dawn()
+  (ringing, event) = each(
+    (at_first_light(forecast), forecast.sun_events[0].time),
+    (at_first_light(forecast), forecast.flight.arrival),
+    (Alarm.ringing(:landing), forecast.flight.arrival),
+  )
+
+  for (left, wait) in [(10m + 2s, 10m), (10m + 1s, 9m + 1s), (61s, 1s), (0s, 10m), (-5m, 10m)] {
+    expect wait_of(ringing.snooze(forecast, event - left), event - left) == wait
+  }
+
+  for left in [1m, 1ms] { expect ringing.snooze(forecast, event - left) == ringing }
+}
+
+test "a snooze for the landing sleeps through a sunrise" {
+  forecast = into_dawn()
+  now = forecast.sun_events[0].time - 5m
+  snoozed = Alarm.ringing(:landing).snooze(forecast, now)
+  expect wait_of(snoozed.updated(forecast, none, now + 6m), now) == 10m
+}
+
+test "a snooze is cut short and let out again as the forecast moves its sunrise" {
+  forecast = into_dawn()
+  now = forecast.sun_events[0].time - 15m
+  east = globe.longitude(forecast.flight.pose_at(now).position)
+  ahead = from_fix(now, east + 4.0, 16.0)
+  cut = at_first_light(forecast).snooze(forecast, now).updated(ahead, none, now)
+  expect wait_of(cut, now) == ahead.sun_events[0].time - 1m - now
+  expect wait_of(cut.updated(forecast, none, now), now) == 10m
+}

@@ -166,7 +166,9 @@ pub fn App.set_alarm(edit self, wall: Moment) {
   @put_alarm(alarm.start(@forecast, @seat, @now(wall)))
 }
 
-pub fn App.snooze_alarm(edit self, wall: Moment) { @put_alarm(@alarm.snooze(@now(wall))) }
+pub fn App.snooze_alarm(edit self, wall: Moment) {
+  @put_alarm(@alarm.snooze(@forecast, @now(wall)))
+}
 
 pub fn App.turn_alarm_off(edit self) { @alarm = :off }
 

@@ -433,3 +433,32 @@ test "t ends a snooze, and gives the alarm that the new trip would start with" w
     expect display.alarm_row().starts_with("Alarm in") and display.alarm_row() == fresh.alarm_row()
   })
 }
+
+test "a snooze that would last until the sunrise ends a minute before it" with scenarios {
+  on_a_machine(() => {
+    display = snoozed_at_first_light()
+    report("02:57", 43.01)
+    display.press(" ")
+    expect display.shows("Sunrise is in 5 min") and display.alarm_row() == snoozing(4, "sunrise")
+    report("03:01", 43.53)
+    expect display.shows("Sunrise is in 1 min") and display.alarm_row() == wake_for_sunrise
+
+    // There's no time left for another.
+    rung = display.bells()
+    display.press(" ")
+    wait(2s)
+    expect display.alarm_row() == wake_for_sunrise and display.bells() == rung + 1
+  })
+}
+
+test "and so does one that would last until the landing" with scenarios {
+  on_a_machine(() => {
+    display = follow_log(cruising(), "--wake", to: 30)
+    report("01:12", 29.36)
+    display.press(" ")
+    expect display.shows("Lands in 0:04:5") and display.alarm_row() == snoozing(4, "landing")
+    move_clock(4m)
+    wait(300ms)
+    expect display.shows("Lands in 0:00:5") and display.alarm_row() == wake_for_landing
+  })
+}
