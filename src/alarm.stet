@@ -2,7 +2,7 @@
 import ./forecast { Forecast }
 import ./light
 import ./seat { Seat }
-import ./wake_time { Night, Purpose, WakeTime }
+import ./wake_time { Purpose, WakeTime }
 import ./words
 
 const snooze_length = 10m
@@ -19,6 +19,10 @@ pub data Snooze {
   purpose: Purpose,  // what it rang for
   runs_out: Moment,  // when its 10 minutes are up
   time: Moment,      // when it will ring, which may be sooner
+
+  // How things stood at the last update, so that the next one can tell what a jump has passed.
+  is_past_sunrise: Bool,
+  has_landed: Bool,
 }
 
 // Sets the alarm, unless the flight is over.
@@ -51,16 +55,15 @@ pub fn Alarm.updated(self, forecast: Forecast, seat: Seat, now: Moment) -> Alarm
   :set(wake) = self else return self
 
   // The forecast says nothing of a sunrise that a jump has taken us past.
-  if wake.purpose is :sunrise(night) and is_over(night, forecast, now) {
-    return :ringing(wake.purpose)
-  }
+  if is_past_sunrise(wake.purpose, forecast, now) { return :ringing(wake.purpose) }
 
   aim(forecast, seat, now)
 }
 
 // Whether we're in the daylight after a night that was forecast earlier. The daylight before it
 // doesn't count, and a new position or a clock that's set back can return us to that.
-fn is_over(night: Night, forecast: Forecast, now: Moment) -> Bool {
+fn is_past_sunrise(purpose: Purpose, forecast: Forecast, now: Moment) -> Bool {
+  :sunrise(night) = purpose else return false
   flight = forecast.flight
   is_daylight = now >= flight.start and light.sun_height_from(flight, now) > 0.0
   has_got_there = now >= night.begins or flight.km_left(now) <= night.km_left_at_sunrise
@@ -95,6 +98,10 @@ pub fn Alarm.snooze(self, forecast: Forecast, now: Moment) -> Alarm {
 }
 
 fn Snooze.updated(self, forecast: Forecast, now: Moment) -> Alarm {
+  // What had come already doesn't ring it, or there'd be no snoozing after a sunrise or a landing.
+  if is_past_sunrise(@purpose, forecast, now) and not @is_past_sunrise { return :ringing(@purpose) }
+  if now >= forecast.flight.arrival and not @has_landed { return :ringing(@purpose) }
+
   snooze_until(@runs_out, @purpose, forecast, now)
 }
 
@@ -104,7 +111,14 @@ fn snooze_until(runs_out: Moment, purpose: Purpose, forecast: Forecast, now: Mom
     else => runs_out
   }
 
-  if now >= time { :ringing(purpose) } else { :snoozed(Snooze { purpose, runs_out, time }) }
+  if now >= time { return :ringing(purpose) }
+  :snoozed(Snooze {
+    purpose,
+    runs_out,
+    time,
+    is_past_sunrise: is_past_sunrise(purpose, forecast, now),
+    has_landed: now >= forecast.flight.arrival,
+  })
 }
 
 // Returns the next moment that a snooze mustn't sleep through. The seat has no say in it, since

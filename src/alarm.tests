@@ -127,3 +127,21 @@ test "a snooze is cut short and let out again as the forecast moves its sunrise"
   expect wait_of(cut, now) == ahead.sun_events[0].time - 1m - now
   expect wait_of(cut.updated(forecast, none, now), now) == 10m
 }
+
+test "a snooze that a jump takes back into the night rings at the next jump into daylight" {
+  forecast = into_dawn()
+  now = forecast.sun_events[0].time + 1m
+  snoozed = at_first_light(forecast).snooze(forecast, now)
+  expect outline(snoozed.updated(forecast, none, now + 2m)) == "snoozed for the sunrise"
+  in_the_dark = snoozed.updated(from_fix(now + 1m, -20.0, 16.0), none, now + 1m)
+  expect outline(in_the_dark) == "snoozed for the sunrise"
+  expect outline(in_the_dark.updated(forecast, none, now + 2m)) == "ringing for the sunrise"
+}
+
+test "a snooze for the sunrise rings if we land in the dark, or jump over a whole day" {
+  forecast = into_dawn()
+  now = forecast.sun_events[0].time - 15m
+  snoozed = at_first_light(forecast).snooze(forecast, now)
+  expect after_fix(snoozed, now + 1m, -20.0, -20.0) == "ringing for the sunrise"
+  expect after_fix(snoozed, now + 20h, 0.0, 100.0) == "ringing for the sunrise"
+}

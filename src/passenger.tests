@@ -462,3 +462,49 @@ test "and so does one that would last until the landing" with scenarios {
     expect display.shows("Lands in 0:00:5") and display.alarm_row() == wake_for_landing
   })
 }
+
+test "a jump during a snooze rings it only if the sun is up or we've landed" with scenarios {
+  (east, row, bells) = each(
+    (48.0, wake_for_sunrise, 2),
+    (30.0, snoozing(8, "sunrise"), 1),
+    (40.0, snoozing(8, "sunrise"), 1),
+  )
+
+  on_a_machine(() => {
+    display = snoozed_at_first_light()
+    report("02:47", east, seconds: "30")
+    expect display.shows("Skipped log line 15") and display.alarm_row() == snoozing(10, "sunrise")
+    report("02:48", east + 0.13, seconds: "30")
+    expect display.alarm_row() == row and display.bells() == bells
+  })
+}
+
+test "a jump to the destination rings a snooze, and the next one has 10 minutes" with scenarios {
+  on_a_machine(() => {
+    display = follow_log(cruising(), "--wake", to: 30)
+    report("00:47", 26.11)
+    display.press(" ")
+    report("00:48", 30.0)
+    report("00:49", 30.0)
+    expect display.shows("Landed") and display.alarm_row() == wake_for_landing
+
+    display.press(" ")
+    report("00:54", 30.0, seconds: "30")
+    expect display.alarm_row() == snoozing(5, "landing") and display.bells() == 2
+    move_clock(5m)
+    wait(300ms)
+    expect display.alarm_row() == wake_for_landing and display.bells() == 3
+  })
+}
+
+test "a snooze that starts once the sun is up has its 10 minutes" with scenarios {
+  on_a_machine(() => {
+    display = follow_log(cruising(), "--wake")
+    report("03:10", 44.7)
+    display.press(" ")
+    report("03:15", 45.415, seconds: "30")
+    expect display.alarm_row() == snoozing(5, "sunrise") and display.bells() == 1
+    report("03:21", 46.13)
+    expect display.alarm_row() == wake_for_sunrise and display.bells() == 2
+  })
+}
