@@ -102,7 +102,8 @@ fn Snooze.updated(self, forecast: Forecast, now: Moment) -> Alarm {
   if is_past_sunrise(@purpose, forecast, now) and not @is_past_sunrise { return :ringing(@purpose) }
   if now >= forecast.flight.arrival and not @has_landed { return :ringing(@purpose) }
 
-  snooze_until(@runs_out, @purpose, forecast, now)
+  // The time on board can be set back by years, as when a recorded log is emptied.
+  snooze_until(min(@runs_out, now + snooze_length), @purpose, forecast, now)
 }
 
 fn snooze_until(runs_out: Moment, purpose: Purpose, forecast: Forecast, now: Moment) -> Alarm {

@@ -508,3 +508,16 @@ test "a snooze that starts once the sun is up has its 10 minutes" with scenarios
     expect display.alarm_row() == wake_for_sunrise and display.bells() == 2
   })
 }
+
+test "a snooze still rings within 10 minutes if the time on board is set back" with scenarios {
+  is_log_emptied = each(false, true)
+  on_a_machine(() => {
+    display = snoozed_at_first_light()
+    if is_log_emptied { write_file("log.csv", "") } else { move_clock(-24h) }
+    wait(2s)
+    expect display.alarm_row() == snoozing(10, "sunrise") and display.bells() == 1
+    move_clock(10m)
+    wait(300ms)
+    expect display.alarm_row() == wake_for_sunrise and display.bells() == 2
+  })
+}
