@@ -25,6 +25,34 @@ pub data Snooze {
   has_landed: Bool,
 }
 
+// Whether the snooze ends within 10 minutes, and before anything that it mustn't sleep through.
+spec fn Snooze.is_in_time(self, forecast: Forecast, now: Moment) -> Bool {
+  now < @time <= @runs_out <= now + 10m
+    and (now >= forecast.flight.arrival or @time < forecast.flight.arrival)
+    and every event in forecast.sun_events {
+      if @purpose is :sunrise(_) and event.crossing is :sunrise and event.time > now {
+        @time < event.time
+      }
+    }
+}
+
+// Whether it only takes the sunrise or the landing to have come if it has.
+spec fn Snooze.is_up_to_date(self, forecast: Forecast, now: Moment) -> Bool {
+  @has_landed == (now >= forecast.flight.arrival)
+    and (not @is_past_sunrise or light.sun_height_from(forecast.flight, now) > 0.0)
+}
+
+// Whether 10 more minutes of sleep would miss nothing, with 2 seconds to spare.
+spec fn has_time_to_snooze(purpose: Purpose, forecast: Forecast, now: Moment) -> Bool {
+  (now + 10m) - now == 10m  // A Moment stops at the year 20237, which no clock or log can give.
+    and not (0s < forecast.flight.arrival - now < 10m + 2s)
+    and every event in forecast.sun_events {
+      not (purpose is :sunrise(_)
+        and event.crossing is :sunrise
+        and 0s < event.time - now < 10m + 2s)
+    }
+}
+
 // Sets the alarm, unless the flight is over.
 pub fn start(forecast: Forecast, seat: Seat, now: Moment) -> Alarm {
   claim (result is :off) == (now >= forecast.flight.arrival)
@@ -49,6 +77,41 @@ pub fn Alarm.updated(self, forecast: Forecast, seat: Seat, now: Moment) -> Alarm
       and now >= max(night.sunrise, forecast.flight.start)
       and light.sun_height_from(forecast.flight, now) > 0.0 {
     result is :ringing(:sunrise(_))
+  }
+
+  // A snooze keeps what it's for and is never put off, so it rings once its 10 minutes are up.
+  claim if self is :snoozed(before) {
+    match result {
+      :ringing(purpose) => identical(purpose, before.purpose)
+      :snoozed(after) =>
+        identical(after.purpose, before.purpose) and now < after.runs_out <= before.runs_out
+      else => false
+    }
+  }
+
+  claim if result is :snoozed(after) {
+    self is :snoozed(_) and after.is_in_time(forecast, now) and after.is_up_to_date(forecast, now)
+  }
+
+  // Neither first light nor a landing that's half an hour away shortens it.
+  claim if self is :snoozed(before)
+      and now < min(before.runs_out, forecast.flight.arrival)
+      and has_time_to_snooze(before.purpose, forecast, now)
+      and (before.purpose is :landing or light.sun_height_from(forecast.flight, now) <= 0.0) {
+    result is :snoozed(after) and after.time == min(before.runs_out, now + 10m)
+  }
+
+  // No jump takes a snooze quietly past the landing, or from the dark to after its sunrise.
+  claim if self is :snoozed(before) and not before.has_landed and now >= forecast.flight.arrival {
+    result is :ringing(_)
+  }
+
+  claim if self is :snoozed(before)
+      and not before.is_past_sunrise
+      and before.purpose is :sunrise(night)
+      and now >= max(night.sunrise, forecast.flight.start)
+      and light.sun_height_from(forecast.flight, now) > 0.0 {
+    result is :ringing(_)
   }
 
   if self is :snoozed(snooze) { return snooze.updated(forecast, now) }
@@ -93,6 +156,19 @@ fn aim(forecast: Forecast, seat: Seat, now: Moment) -> Alarm {
 
 // Returns the alarm once the passenger has asked for a little more sleep.
 pub fn Alarm.snooze(self, forecast: Forecast, now: Moment) -> Alarm {
+  // Only a ringing alarm is snoozed. It keeps what it's for, and goes on ringing if it's too late.
+  claim match (self, result) {
+    (:ringing(purpose), :snoozed(snooze)) => identical(snooze.purpose, purpose)
+      and snooze.is_in_time(forecast, now)
+      and snooze.is_up_to_date(forecast, now)
+    else => identical(result, self)
+  }
+
+  // I get my 10 minutes whenever they're to be had.
+  claim if self is :ringing(purpose) and has_time_to_snooze(purpose, forecast, now) {
+    result is :snoozed(snooze) and snooze.time == now + 10m
+  }
+
   :ringing(purpose) = self else return self
   snooze_until(now + snooze_length, purpose, forecast, now)
 }

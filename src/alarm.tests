@@ -145,3 +145,29 @@ test "a snooze for the sunrise rings if we land in the dark, or jump over a whol
   expect after_fix(snoozed, now + 1m, -20.0, -20.0) == "ringing for the sunrise"
   expect after_fix(snoozed, now + 20h, 0.0, 100.0) == "ringing for the sunrise"
 }
+
+// The aircraft is fast, so that the forecasts are cheap. Time goes up to 2 hours either way.
+test "wherever the log and the clock jump, a snooze rings within 10 minutes of the last jump" (
+  jumps: [(i8, u8); 3],
+  seat: Seat,
+) {
+  cruise = Cruise { ..airliner, speed: 5000.0 }
+  var now = noon + 17h, forecast = from_fix(now, -1.0, 26.0, cruise)
+  var alarm = at_first_light(into_dawn())
+  for (minutes, tenths) in jumps {
+    alarm = alarm.snooze(forecast, now)
+    now += 1m * minutes
+    forecast = from_fix(now, F64(tenths) / 10.0, 26.0, cruise)
+    alarm = alarm.updated(forecast, seat, now)
+  }
+
+  // It doesn't sleep through the landing or the sunrise either.
+  alarm = alarm.snooze(forecast, now)
+  latest = min(now + 10m, (forecast.next(:sunrise, now)?.time else forecast.flight.arrival) - 1s)
+  while alarm is :snoozed(_) and now < latest {
+    now += 1s
+    alarm = alarm.updated(forecast, seat, now)
+  }
+
+  expect outline(alarm) == "ringing for the sunrise"
+}

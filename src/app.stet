@@ -167,6 +167,8 @@ pub fn App.set_alarm(edit self, wall: Moment) {
 }
 
 pub fn App.snooze_alarm(edit self, wall: Moment) {
+  claim identical(@alarm, (old @alarm).snooze(@forecast, @time_on_board(wall)))
+
   @put_alarm(@alarm.snooze(@forecast, @now(wall)))
 }
 
