@@ -20,7 +20,7 @@ class Display:
             except OSError:  # The program has ended.
                 pass
 
-    def wait_for(self, text):
+    def wait_for(self, text, redraws=True):
         start = time.monotonic()
         while text.encode() not in re.sub(rb"\x1b\[[0-9;]*m", b"", self.output):
             assert self.process.poll() is None, f"it ended before {text!r}: {self.output[-500:]}"
@@ -30,7 +30,16 @@ class Display:
         self.output = b""
 
         # Ctrl-L redraws everything, so the next wait can find what's already on the screen.
-        os.write(self.terminal, b"\x0c")
+        if redraws:
+            os.write(self.terminal, b"\x0c")
+
+    def wait_for_bells(self, count):
+        # This doesn't use wait_for, whose Ctrl-L would stop the bell as any key does.
+        start = time.monotonic()
+        while self.output.count(b"\a") < count or b"Wake up for the sunrise!" not in self.output:
+            assert time.monotonic() - start < 60, f"it didn't ring {count} times for the sunrise"
+            self.read()
+        self.output = b""
 
     def __enter__(self):
         return self
@@ -87,7 +96,13 @@ def a_long_log_and_many_landmarks():
         display.wait_for("0.5°N 150.0°W")
         display.wait_for("Alarm in")
         write("log.csv", "2020-01-09T14:30:00Z,0.7,-145,11000\n", "a")
-        display.wait_for("0.7°N 145.0°W")
+        display.wait_for("0.7°N 145.0°W", redraws=False)
+        write("log.csv", "2020-01-09T14:55:00Z,0.7,-141.7,11000\n", "a")
+        display.wait_for_bells(1)
+        os.write(display.terminal, b" ")
+        display.wait_for("Snoozing. Alarm in 10 min, for the sunrise", redraws=False)
+        write("log.csv", "2020-01-09T15:06:00Z,0.7,-140.25,11000\n", "a")
+        display.wait_for_bells(1)
 
 
 def a_long_log_that_keeps_jumping():
@@ -118,12 +133,7 @@ def an_alarm_that_keeps_ringing():
     write("route.csv", places([("West", 0, 10), ("East", 0, 50)]))
     write("log.csv", "2031-03-01T02:46:00Z,0,41.58,11000\n")
     with Display("route.csv", "--log", "log.csv", "--wake") as display:
-        # This doesn't use wait_for, whose Ctrl-L would stop the bell as any key does.
-        start = time.monotonic()
-        while display.output.count(b"\a") < 2:
-            assert time.monotonic() - start < 60, "it didn't ring twice"
-            display.read()
-        assert b"Wake up for the sunrise!" in display.output
+        display.wait_for_bells(2)
 
 
 random.seed(1)
