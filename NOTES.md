@@ -82,7 +82,7 @@
 - Neither time is before the departure, or before the latest logged position. A tie is for the
   sunrise, so the alarm is for the sunrise if both had come by then.
 - The alarm goes by the time on board and the latest forecast, and rings at once if its time has
-  come. After the landing, `w` and `--wake` do nothing.
+  come. After the landing, `w` and `--wake` don't set it.
 - An alarm for a sunrise also rings when a jump takes us past that sunrise into daylight. That's
   when the sun is up, and we've reached either the time when its night was to begin or the place
   where it was to rise. But if the sun will set again in the first half of what was left of that
