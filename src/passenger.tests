@@ -521,3 +521,21 @@ test "a snooze still rings within 10 minutes if the time on board is set back" w
     expect display.alarm_row() == wake_for_sunrise and display.bells() == 2
   })
 }
+
+test "it rings at once after a suspension, though a line was written meanwhile" with scenarios {
+  on_a_machine(() => {
+    move_clock(at("2027-01-09T14:18:29Z") - Clock.now())
+    first = "2027-01-09T14:18:29Z,0,-134.65,11000\n"
+    display = follow_log(first, "--wake", from: -145, to: -105)
+    expect display.alarm_row() == "Alarm in 3 min, for the sunrise"
+
+    display.process.signal(:stop)
+    wait(30s)
+    write_file("log.csv", "{first}2027-01-09T14:18:59Z,0,-134.584,11000\n")
+    wait(20m + 30s)
+    display.process.signal(:cont)
+    wait(100ms)
+    expect display.alarm_row() == wake_for_sunrise and display.bells() == 1
+    expect display.shows("14:39 UTC") and not display.shows("Following a recorded log")
+  })
+}
