@@ -75,6 +75,17 @@ pub fn App.follow(edit self, log: PositionLog, read_error: Text?, wall: Moment) 
   claim globe.longitude never called
   claim @has_updated_alarm(old @alarm, wall)
 
+  // A suspension never sets the time on board back. Only a line that's ahead of it moves it at all,
+  // so a live log stays live, and a recording runs on.
+  claim @tracking?.read_at == wall
+  claim if old @tracking is some(before)
+      and wall - before.read_at > 3s
+      and before.log.latest is not none
+      and log.latest is some(fix) {
+    @time_on_board(wall) == (old self).time_on_board(wall)
+      or @time_on_board(wall) == max((old self).time_on_board(wall), fix.time)
+  }
+
   // A log that's replaced may end with the same fix, and still give another course.
   expected = @plan.rest_of_flight(log) else @plan.flight()
   if expected != @forecast.flight {
@@ -88,7 +99,7 @@ pub fn App.follow(edit self, log: PositionLog, read_error: Text?, wall: Moment) 
     some(fix) => tracking.clock_offset(fix.time, expected.arrival, previous is none, wall)
   }
 
-  @tracking = Tracking { log, clock_offset, read_error }
+  @tracking = Tracking { log, clock_offset, read_error, read_at: wall }
   @update_alarm(wall)
 }
 

@@ -99,6 +99,64 @@ test "a log is live if it's opened up to an hour after the landing" {
   expect app.now(wall) == if is_live { wall } else { departure + 1h }
 }
 
+// A display on a short flight, which is cheap to forecast, and whose aircraft never moves.
+fn hop() -> App {
+  route = route_over([(0.0, 0.0), (0.0, 1.0)])
+  App.new(Plan { route, landmarks: [], cruise: airliner, departure, is_scheduled: false })
+}
+
+fn report_at(edit app: App, edit log: PositionLog, time: Moment, wall: Moment) {
+  log.add("{time},0,0.5,11000\n")
+  app.follow(log, none, wall)
+}
+
+// Each line is on time by the log's own clock, which is `ahead` of the computer's. The read that
+// the suspension cut into may have missed the line, and then the next read finds it.
+test "however long a suspension lasts, the time on board is what it would have been without it" (
+  suspensions: List<(u16, u8)>,
+  is_found_late: Bool,
+) {
+  ahead = each(0s, 2s, 5m, 24h * 400, -24h * 400)
+  var app = hop(), log = PositionLog.new(), wall = departure
+  report_at(edit app, edit log, wall + ahead, wall)
+  for (seconds, share) in suspensions {
+    length = 4s + 1s * seconds
+    written = wall + 1s + (length - 1s) * share / 255
+    wall += length
+    if is_found_late {
+      app.follow(log, none, wall)
+      wall += 1s
+    }
+
+    report_at(edit app, edit log, written + ahead, wall)
+    expect app.now(wall) == wall + ahead
+  }
+}
+
+test "a live log that begins during a suspension is live, even if its flight is long over" (
+  minutes: u16,
+) {
+  var app = hop(), log = PositionLog.new()
+  app.follow(log, none, departure)
+  wall = departure + 1m + 1m * minutes
+  report_at(edit app, edit log, departure + 30s, wall)
+  expect app.now(wall) == wall
+}
+
+// Whatever writes the log was asleep too, and catches up a little after the display.
+test "the time that the computer was asleep doesn't count toward a line's being late" (
+  minutes_asleep: u16,
+) {
+  (delay, is_live) = each((1m, true), (15m, true), (15m + 1s, false))
+  var app = hop(), log = PositionLog.new()
+  report_at(edit app, edit log, departure - 1h, departure)
+  resumed = departure + 1m + 1m * minutes_asleep
+  for second in 0..3 { app.follow(log, none, resumed + 1s * second) }
+  (time, wall) = (departure + 3s - delay, resumed + 3s)
+  report_at(edit app, edit log, time, wall)
+  expect app.now(wall) == if is_live { wall } else { time }
+}
+
 test "the next trip keeps the landmarks and the cruise" {
   (trip, cruise) = (Trip.auckland_santiago, Cruise { speed: 700.0, altitude: 6000.0 })
   landmarks = trips.landmarks()

@@ -8,9 +8,10 @@ const longest_delay = 15m
 const longest_overrun = 1h
 
 pub data Tracking {
-  log: PositionLog = PositionLog.new(),
-  clock_offset: Duration = 0s,  // the flight's time, less the computer's
-  read_error: Text? = none,
+  log: PositionLog,
+  clock_offset: Duration,  // the flight's time, less the computer's
+  read_error: Text?,
+  read_at: Moment,  // by the computer's clock
 }
 
 // Returns what to add to the computer's clock, once there's a new fix and the landing that it
