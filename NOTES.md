@@ -29,6 +29,7 @@
     again. A snooze isn't a stop.
 12. A snoozed alarm always rings again, unless I turn it off or take another trip.
 13. The space bar never sets an alarm that's off.
+14. A suspension never sets the time on board back.
 
 ## Other rules
 - Every time is shown in UTC.
@@ -74,6 +75,9 @@
 - The clock is the computer's, unless the log is a recording. Then it runs on from the latest line.
   A log is a recording if that line is in the future, arrives over 15 minutes late, or is the first
   that's seen and belongs to a flight that landed over an hour ago.
+- Over 3 seconds between two reads of the log is a suspension. A line that was written during one
+  moves the clock only if it's ahead of it, or is the first of a recording. So a live log stays live,
+  and a recording runs on. Nor does the latest suspension count toward how late a live line is.
 - A log that's cut short, edited or replaced is read again from the top.
 - My sunrise is the first to come that isn't across the aisle. First light is the last time before
   it, in the same night, that the sun climbs to 6° below where it rises at our height.

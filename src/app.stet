@@ -92,14 +92,8 @@ pub fn App.follow(edit self, log: PositionLog, read_error: Text?, wall: Moment) 
     @forecast = Frozen.of(Forecast.new(expected, @plan.landmarks))
   }
 
-  previous = @tracking?.log.latest
-  clock_offset = match log.latest {
-    none => 0s
-    some(fix) if previous == fix => @tracking?.clock_offset else 0s
-    some(fix) => tracking.clock_offset(fix.time, expected.arrival, previous is none, wall)
-  }
-
-  @tracking = Tracking { log, clock_offset, read_error, read_at: wall }
+  previous = @tracking.take() else Tracking { read_at: wall }
+  @tracking = previous.after_read(log, read_error, expected.arrival, wall)
   @update_alarm(wall)
 }
 

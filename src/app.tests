@@ -85,8 +85,8 @@ test "so does one from earlier today, once it's seen to be played back" {
 
 test "a line is live if it's up to 15 minutes late" {
   var app = pacific(), log = PositionLog.new()
-  report(edit app, edit log, departure + 1h, departure + 1h)
   (delay, offset) = each((15m, 0s), (15m + 1s, -15m - 1s))
+  report(edit app, edit log, departure + 1h, departure + 2h + delay - 1s)
   report(edit app, edit log, departure + 2h, departure + 2h + delay)
   expect app.now(departure) == departure + offset
 }

@@ -9,9 +9,6 @@ import ./words
 // A log that's quiet for longer than this is pointed out.
 const quiet_limit = 2m
 
-// Two clocks that both tell the real time are closer than this.
-const clock_tolerance = 1m
-
 const muted = Style { dim: true }
 const notice = Style { color: :yellow }
 
@@ -51,8 +48,7 @@ fn source(app: App, wall: Moment) -> (Text, Style) {
     return ("Estimated, no position for {words.minutes(quiet)}", notice)
   }
 
-  is_live = logged.clock_offset.abs() < clock_tolerance
-  (if is_live { "Following the log" } else { "Following a recorded log" }, muted)
+  (if logged.is_live() { "Following the log" } else { "Following a recorded log" }, muted)
 }
 
 fn warning(tracking: Tracking) -> Text? {
