@@ -25,9 +25,9 @@ fn follow_log(log: Str, options: Str, from: Int = 10, to: Int = 50) -> Display {
 }
 
 // Adds a line to the log, and waits until it has been read.
-fn report(time: Str, east: F64, seconds: Str = "00") {
+fn report(time: Str, east: F64, seconds: Str = "00", altitude: Int = 11_000) {
   log = read_file("log.csv") else panic("there's no log")
-  write_file("log.csv", "{log}2031-03-01T{time}:{seconds}Z,0,{east},11000\n")
+  write_file("log.csv", "{log}2031-03-01T{time}:{seconds}Z,0,{east},{altitude}\n")
   wait(1s)
 }
 
@@ -537,5 +537,47 @@ test "it rings at once after a suspension, though a line was written meanwhile" 
     wait(100ms)
     expect display.alarm_row() == wake_for_sunrise and display.bells() == 1
     expect display.shows("14:39 UTC") and not display.shows("Following a recorded log")
+  })
+}
+
+// Waits at the gate through the sunset, which is at 17:33, with a line a minute.
+fn waiting_until(minute: Int, to: Int) -> Display {
+  display = follow_log("2031-03-01T17:30:00Z,0,10,0\n", "--wake", to: to)
+  for passed in 31..=minute { report("17:{passed}", 10.0, altitude: 0) }
+  display
+}
+
+test "waiting at the gate through the sunset never rings it" with scenarios {
+  to = each(110, 50)
+  on_a_machine(() => {
+    display = waiting_until(45, to)
+    expect display.bells() == 0 and display.alarm_row().starts_with("Alarm in")
+  })
+}
+
+test "the advice tells of the sun that a climb at dusk brings back, and the alarm goes on"
+    with scenarios {
+  (to, row) = each(
+    (110, "Alarm in 7 h 22 min, for the sunrise"),
+    (50, "Alarm in 4 h 34 min, for the landing"),
+  )
+
+  on_a_machine(() => {
+    display = waiting_until(37, to)
+    expect display.shows("Stay awake! Sunrise is in 1 min, behind us.")
+    expect display.shows("│ Sunrise behind us") and display.alarm_row() == row
+  })
+}
+
+test "so it does on an invented trip that leaves at dusk" with scenarios {
+  on_a_machine(() => {
+    move_clock(at("2027-06-10T00:00:00Z") - Clock.now())
+    display = open_display("--trip new-york-london --wake --depart 2027-06-10T00:29:00Z")
+    expect display.alarm_row() == "Alarm in 4 h 11 min, for the sunrise"
+    move_clock(at("2027-06-10T04:10:00Z") - Clock.now())
+    wait(1s)
+    expect display.alarm_row() == "Alarm in 1 min, for the sunrise" and display.bells() == 0
+    wait(58s)
+    expect display.alarm_row() == wake_for_sunrise and display.shows("Sunrise is in 36 min")
   })
 }
