@@ -1,6 +1,7 @@
-import ./flight { Cruise, Flight, airliner }
+import ./flight { Altitude, Cruise, Flight, airliner }
 import ./globe
-import ./samples { at, flight_over }
+import ./samples { at, flight_over, sundial_hours }
+import ./sun
 
 // At this equinox the sun sets on an aircraft over 0°E at 18:24, and rises on it at 05:51.
 const noon = at("2027-03-20T12:00:00Z")
@@ -170,4 +171,52 @@ test "wherever the log and the clock jump, a snooze rings within 10 minutes of t
   }
 
   expect outline(alarm) == "ringing for the sunrise"
+}
+
+// Returns the forecast from this height over a place on the Greenwich meridian, for a flight east.
+fn climbing_from(time: Moment, north: F64, altitude: Altitude, cruise: Cruise) -> Forecast {
+  path = [globe.point(north, 0.0), globe.point(north, 40.0), globe.point(north, 80.0)]
+  Forecast.new(Flight.new(path, time, altitude, cruise), [])
+}
+
+// The real climb may be nothing like the forecast one, and the log may miss it. Far north in the
+// summer, the sun that it brings back may not set again.
+test "no climb at dusk rings it, wherever it is and however high it goes" (
+  north: u8,
+  day: u8,
+  minutes_after_sunset: u8,
+  planned: Altitude,
+  reached: Altitude,
+) {
+  latitude = F64(north % 65)
+  var now = noon + 24h * day
+  while sun.is_up(sun.position(now), globe.point(latitude, 0.0), 0.0) { now += 1m }
+  now += 1m * (minutes_after_sunset % 20)
+  cruise = Cruise { ..airliner, altitude: planned }
+  before = climbing_from(now, latitude, 0.0, cruise)
+  after = climbing_from(now + 10m, latitude, reached, cruise)
+
+  // The shortest of these nights has its dawn within 45 minutes.
+  if start(before, none, now).updated(after, none, now + 10m) is :ringing(:sunrise(night)) {
+    places = [before, after].map(forecast => forecast.flight.pose_at(night.sunrise).position)
+    expect places.any(place => sundial_hours(night.sunrise, place) < 12.0)
+    expect night.sunrise <= now + 55m
+  }
+}
+
+test "not even one that the forecast didn't expect, into a sun that won't set again" {
+  dusk = at("2027-06-21T23:20:00Z")
+  low = Cruise { speed: 300.0, altitude: 1000.0 }
+  alarm = start(climbing_from(dusk, 64.0, 1000.0, low), none, dusk)
+  expect outline(alarm) == "set for the sunrise"
+  high = climbing_from(dusk + 10m, 64.0, 11_000.0, low)
+  expect light.sun_height_from(high.flight, dusk + 10m) > 0.0
+  expect outline(alarm.updated(high, none, dusk + 10m)) == "set for the landing"
+}
+
+test "a snooze isn't cut short for the sun that a climb at dusk brings back" {
+  dusk = noon + 6h + 11m
+  forecast = climbing_from(dusk, 0.0, 0.0, airliner)
+  expect forecast.next(:sunrise, dusk) is some(sunrise) and sunrise.time < dusk + 10m
+  expect wait_of(at_first_light(into_dawn()).snooze(forecast, dusk), dusk) == 10m
 }

@@ -1,9 +1,10 @@
 // Routes and times that the tests share.
 import time
 import ./flight { Flight, airliner }
-import ./globe
+import ./globe { Point }
 import ./places { Place }
 import ./route { Route }
+import ./sun
 
 pub fn at(timestamp: Str) -> Moment { time.parse(timestamp) else panic("that's not a time") }
 
@@ -35,6 +36,11 @@ pub fn log_line(flight: Flight, time: Moment) -> Text {
   pose = flight.pose_at(time)
   (north, east) = (globe.latitude(pose.position), globe.longitude(pose.position))
   "{time},{north.to_fixed(6)},{east.to_fixed(6)},{pose.altitude.to_fixed(0)}\n"
+}
+
+// Returns the time of day by the sun on the ground, in hours from 0 to 24.
+pub fn sundial_hours(time: Moment, position: Point) -> F64 {
+  (12.0 + (globe.longitude(position) - globe.longitude(sun.position(time))) / 15.0).floor_mod(24.0)
 }
 
 // Returns 13 lines on the equator, one a minute from midnight.

@@ -1,5 +1,6 @@
 import ./flight { Cruise }
-import ./samples { at, flight_over, london, new_york, route_over }
+import ./globe
+import ./samples { at, flight_over, london, new_york, route_over, sundial_hours }
 import ./sun
 import ./window { Side }
 
@@ -58,17 +59,20 @@ test "it's never before the departure, and a tie is for the sunrise" {
 fn watched(flight: Flight, seat: Seat) -> (Moment, Moment?) {
   for_landing = max(flight.arrival - 30m, flight.start)
   var last_dark: Moment? = none, was_up = true, time = flight.start
+  var altitude_before = F64.infinity()
   while time <= flight.arrival {
     pose = flight.pose_at(time)
     height = sun.elevation(sun.position(time), pose.position) - sun.rising_elevation(pose.altitude)
     side = window.side_facing(pose, sun.position(time))
     is_hidden = (seat, side) == (:left, :right) or (seat, side) == (:right, :left)
-    if height > 0.0 and not was_up and not is_hidden {
+    is_only_the_climb =
+      pose.altitude > altitude_before and sundial_hours(time, pose.position) > 12.0
+    if height > 0.0 and not was_up and not is_hidden and not is_only_the_climb {
       for_sunrise = max(max(last_dark else flight.start, time - 45m), flight.start)
       return if for_sunrise <= for_landing { (for_sunrise, time) } else { (for_landing, none) }
     }
 
-    was_up = height > 0.0
+    (was_up, altitude_before) = (height > 0.0, pose.altitude)
     if was_up { last_dark = none } else if height <= -6.0 { last_dark = time }
     time += 1s
   }
@@ -89,4 +93,30 @@ test "it agrees with watching the sky" (
   departure = at("2027-03-20T02:00:00Z") + 24h * day + 1m * minutes
   flight = Flight.planned(route, departure, Cruise { speed: 4000.0, altitude: 11_000.0 })
   expect outline(Forecast.new(flight, []), seat) == watched(flight, seat)
+}
+
+// Few departures are within minutes of a sunset or a sunrise, so these are chosen to be.
+test "it agrees with watching the sky on a departure in the twilight, at dusk or at dawn" (
+  north: i8,
+  toward: (i8, i8),
+  day: u8,
+  is_dusk: Bool,
+  seconds: u8,
+  seat: Seat,
+) {
+  origin = (F64(north) * 0.45, 0.0)
+  var departure = at("2027-03-20T12:00:00Z") + 24h * day
+  step = if is_dusk { 1m } else { -1m }
+  while sun.is_up(sun.position(departure), globe.point(origin.0, 0.0), 0.0) { departure += step }
+  route = route_over([origin, (F64(toward.0) * 0.6, F64(toward.1) + 0.5)])
+  cruise = Cruise { speed: 2000.0, altitude: 11_000.0 }
+  flight = Flight.planned(route, departure + step / 20 * seconds, cruise)
+  expect outline(Forecast.new(flight, []), seat) == watched(flight, seat)
+}
+
+test "a sunrise in the west is mine if we overtake the sun in level flight" {
+  route = route_over([(0.0, 0.0), (0.0, -90.0)])
+  cruise = Cruise { speed: 3000.0, altitude: 11_000.0 }
+  forecast = Forecast.new(Flight.planned(route, at("2027-03-20T19:30:00Z"), cruise), [])
+  expect outline(forecast).1 == forecast.sun_events[0].time
 }
