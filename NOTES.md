@@ -30,6 +30,7 @@
 12. A snoozed alarm always rings again, unless I turn it off or take another trip.
 13. The space bar never sets an alarm that's off.
 14. A suspension never sets the time on board back.
+15. The alarm never rings for a sunrise that's only our climb at dusk, and I still get it for the dawn.
 
 ## Other rules
 - Every time is shown in UTC.
@@ -79,8 +80,11 @@
   moves the clock only if it's ahead of it, or is the first of a recording. So a live log stays live,
   and a recording runs on. Nor does the latest suspension count toward how late a live line is.
 - A log that's cut short, edited or replaced is read again from the top.
-- My sunrise is the first to come that isn't across the aisle. First light is the last time before
-  it, in the same night, that the sun climbs to 6° below where it rises at our height.
+- My sunrise is the first to come that's neither across the aisle nor a climb at dusk. That's one
+  that comes while we're climbing, between noon and midnight by the sun on the ground below. The
+  advice and the panels still tell of it.
+- First light is the last time before my sunrise, in the same night, that the sun climbs to 6° below
+  where it rises at our height.
 - The alarm is for first light, but at most 45 minutes before my sunrise, and just that long before
   if the night never gets that dark. It's for 30 minutes before the landing if that's earlier.
 - Neither time is before the departure, or before the latest logged position. A tie is for the
@@ -90,13 +94,15 @@
 - An alarm for a sunrise also rings when a jump takes us past that sunrise into daylight. That's
   when the sun is up, and we've reached either the time when its night was to begin or the place
   where it was to rise. But if the sun will set again in the first half of what was left of that
-  night, it's still the evening before, and the alarm waits.
+  night, it's still the evening before, and the alarm waits. So it does before that sunrise's time, if
+  it's between noon and midnight, and the sun would be down at the height that was logged before.
 - A ringing alarm ends any preview, sounds the bell every 2 seconds, and keeps what it's for. The
   advice then leaves out "Sleep well." The space bar snoozes it, `q` quits, and any other key only
   turns it off, even Ctrl-C. The mouse and a paste don't stop it.
 - A snooze lasts 10 minutes by the time on board, and keeps what it's for, whatever the seat or the
   forecast. If that time is set back, the snooze never has more than 10 minutes left.
 - A snooze that would end after the landing, or under 2 seconds before it, ends a minute before it.
-  One for the sunrise does the same for the next sunrise, on either side. Both follow the forecast.
+  One for the sunrise does the same for the next sunrise on either side, unless that's a climb at
+  dusk. Both follow the forecast.
 - A snooze rings at once when a jump lands us, or takes us past its sunrise into daylight. A landing
   or a sunrise that had come before I pressed the space bar doesn't shorten it.

@@ -1,8 +1,10 @@
 // The alarm. `now` is always the time on board, and never that of a preview.
+import ./flight { Pose }
 import ./forecast { Forecast }
 import ./light
 import ./seat { Seat }
-import ./wake_time { Purpose, WakeTime }
+import ./sun
+import ./wake_time { Night, Purpose, WakeTime }
 import ./words
 
 const snooze_length = 10m
@@ -30,9 +32,7 @@ spec fn Snooze.is_in_time(self, forecast: Forecast, now: Moment) -> Bool {
   now < @time <= @runs_out <= now + 10m
     and (now >= forecast.flight.arrival or @time < forecast.flight.arrival)
     and every event in forecast.sun_events {
-      if @purpose is :sunrise(_) and event.crossing is :sunrise and event.time > now {
-        @time < event.time
-      }
+      if @purpose is :sunrise(_) and wake_time.is_mine(event, none, now) { @time < event.time }
     }
 }
 
@@ -48,8 +48,8 @@ spec fn has_time_to_snooze(purpose: Purpose, forecast: Forecast, now: Moment) ->
     and not (0s < forecast.flight.arrival - now < 10m + 2s)
     and every event in forecast.sun_events {
       not (purpose is :sunrise(_)
-        and event.crossing is :sunrise
-        and 0s < event.time - now < 10m + 2s)
+        and wake_time.is_mine(event, none, now)
+        and event.time - now < 10m + 2s)
     }
 }
 
@@ -134,7 +134,19 @@ fn is_past_sunrise(purpose: Purpose, forecast: Forecast, now: Moment) -> Bool {
   dark_from = max(now, night.begins)
   halfway = dark_from + (night.sunrise - dark_from) / 2
   is_evening = forecast.next(:sunset, now) is some(sunset) and sunset.time < halfway
-  is_daylight and has_got_there and not is_evening
+  is_daylight
+    and has_got_there
+    and not is_evening
+    and not is_lit_by_climb(night, flight.pose_at(now), now)
+}
+
+// Whether it's still the evening, and the sun would be down if we hadn't climbed. Near a pole, a
+// climb can bring back a sun that doesn't set again.
+fn is_lit_by_climb(night: Night, pose: Pose, now: Moment) -> Bool {
+  toward = sun.position(now)
+  now < night.sunrise
+    and sun.is_past_noon(toward, pose.position)
+    and not sun.is_up(toward, pose.position, night.known_altitude)
 }
 
 // While the forecast holds, it rings from the time that it shows until what it's for has come.
@@ -202,7 +214,12 @@ fn snooze_until(runs_out: Moment, purpose: Purpose, forecast: Forecast, now: Mom
 // that may have changed since the alarm rang.
 fn next_deadline(purpose: Purpose, forecast: Forecast, now: Moment) -> Moment? {
   if now >= forecast.flight.arrival { return none }
-  sunrise = if purpose is :sunrise(_) { forecast.next(:sunrise, now)?.time } else { none }
+  sunrise = if purpose is :sunrise(_) {
+    wake_time.my_sunrise(forecast.sun_events, none, now)
+  } else {
+    none
+  }
+
   sunrise else forecast.flight.arrival
 }
 

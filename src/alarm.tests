@@ -179,6 +179,11 @@ fn climbing_from(time: Moment, north: F64, altitude: Altitude, cruise: Cruise) -
   Forecast.new(Flight.new(path, time, altitude, cruise), [])
 }
 
+fn is_dawn_by(limit: Moment, sunrise: Moment, forecasts: [Forecast]) -> Bool {
+  places = forecasts.map(forecast => forecast.flight.pose_at(sunrise).position)
+  sunrise <= limit and places.any(place => sundial_hours(sunrise, place) < 12.0)
+}
+
 // The real climb may be nothing like the forecast one, and the log may miss it. Far north in the
 // summer, the sun that it brings back may not set again.
 test "no climb at dusk rings it, wherever it is and however high it goes" (
@@ -197,11 +202,9 @@ test "no climb at dusk rings it, wherever it is and however high it goes" (
   after = climbing_from(now + 10m, latitude, reached, cruise)
 
   // The shortest of these nights has its dawn within 45 minutes.
-  if start(before, none, now).updated(after, none, now + 10m) is :ringing(:sunrise(night)) {
-    places = [before, after].map(forecast => forecast.flight.pose_at(night.sunrise).position)
-    expect places.any(place => sundial_hours(night.sunrise, place) < 12.0)
-    expect night.sunrise <= now + 55m
-  }
+  alarm = start(before, none, now).updated(after, none, now + 10m)
+  expect not (alarm is :ringing(:sunrise(night))
+    and not is_dawn_by(now + 55m, night.sunrise, [before, after]))
 }
 
 test "not even one that the forecast didn't expect, into a sun that won't set again" {

@@ -31,6 +31,10 @@ pub fn elevation(sun: Point, place: Point) -> F64 {
   sun.dot(place).atan2(sun.cross(place).length()).to_degrees()
 }
 
+// Whether it's between noon and midnight by the sun at `place`, which is when the sun is to its
+// west.
+pub fn is_past_noon(sun: Point, place: Point) -> Bool { sun.cross(place).z > 0.0 }
+
 // Returns the elevation at which the sun rises and sets, for someone at this many meters.
 pub fn rising_elevation(altitude: F64) -> F64 { -rim_degrees - globe.horizon_degrees(altitude) }
 

@@ -11,7 +11,13 @@ pub table Crossing | title: Str {
 }
 
 // `side` is none if it happens ahead of the nose or behind the tail.
-pub data SunEvent { crossing: Crossing, time: Moment, side: Side?, bearing: F64 }
+pub data SunEvent {
+  crossing: Crossing,
+  time: Moment,
+  side: Side?,
+  bearing: F64,
+  is_in_evening_climb: Bool,  // A sunrise then is only the climb bringing back the sun.
+}
 
 // Whether the top of the sun is above the horizon, which is lower from the aircraft's height.
 pub spec fn sees_sun(sample: Sample) -> Bool {
@@ -40,12 +46,19 @@ pub spec fn points_to_sun(event: SunEvent, pose: Pose) -> Bool {
     and every side: Side { (event.side == side) == window.faces(pose, toward, side) }
 }
 
-// Whether the event happens, and says where to look at that moment.
+// Whether the aircraft climbs to this sample, between noon and midnight by the sun below it.
+spec fn climbs_in_evening(before: Sample, sample: Sample) -> Bool {
+  sample.pose.altitude > before.pose.altitude
+    and sun.is_past_noon(sun.position(sample.time), sample.pose.position)
+}
+
+// Whether the event happens, and says where to look at that moment, and whether we're climbing.
 pub spec fn is_real(event: SunEvent, samples: [Sample]) -> Bool {
   any i in 1..samples.size {
     crosses_at(samples, i, event.crossing)
       and event.time == samples[i].time
       and points_to_sun(event, samples[i].pose)
+      and event.is_in_evening_climb == climbs_in_evening(samples[i - 1], samples[i])
   }
 }
 
@@ -67,23 +80,34 @@ pub fn find(samples: [Sample]) -> List<SunEvent> {
   var events = List<SunEvent>(), was_daylight = is_daylight(samples[0])
   for i in 1..samples.size {
     invariant was_daylight == sees_sun(samples[i - 1])
+    invariant every passed in 1..i {
+      every crossing: Crossing {
+        if crosses_at(samples, passed, crossing) {
+          any event in events {
+            event.crossing == crossing and event.time == samples[passed].time
+          }
+        }
+      }
+    }
 
     if is_daylight(samples[i]) == was_daylight { continue }
     was_daylight = not was_daylight
-    found = event_at(samples[i], if was_daylight { :sunrise } else { :sunset })
+    found = event_at(samples[i - 1], samples[i], if was_daylight { :sunrise } else { :sunset })
     events.push(found)
   }
 
   events
 }
 
-fn event_at(sample: Sample, crossing: Crossing) -> SunEvent {
+fn event_at(before: Sample, sample: Sample, crossing: Crossing) -> SunEvent {
   toward = sun.position(sample.time)
   SunEvent {
     crossing,
     time: sample.time,
     side: window.side_facing(sample.pose, toward),
     bearing: window.bearing(sample.pose, toward),
+    is_in_evening_climb: sample.pose.altitude > before.pose.altitude
+      and sun.is_past_noon(toward, sample.pose.position),
   }
 }
 

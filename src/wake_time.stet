@@ -12,7 +12,12 @@ const most_before_sunrise = 45m
 const before_landing = 30m
 
 // The darkness that ends in the passenger's sunrise. It `begins` at a sunset, or with the forecast.
-pub data Night { begins: Moment, sunrise: Moment, km_left_at_sunrise: F64 } where begins <= sunrise
+pub data Night {
+  begins: Moment,
+  sunrise: Moment,
+  km_left_at_sunrise: F64,
+  known_altitude: F64,  // our height at the start of the forecast
+} where begins <= sunrise
 
 pub type Purpose = sunrise(Night) | landing
 
@@ -25,10 +30,12 @@ pub fn Purpose.noun(self) -> Str {
 
 pub data WakeTime { time: Moment, purpose: Purpose }
 
-// Whether this is a sunrise that's still to come, and isn't across the aisle.
+// Whether this is a sunrise that's still to come, and is neither across the aisle nor only our
+// climb at dusk.
 pub spec fn is_mine(event: SunEvent, seat: Seat, now: Moment) -> Bool {
   event.crossing is :sunrise
     and event.time > now
+    and not event.is_in_evening_climb
     and not (seat == :left and event.side == :right)
     and not (seat == :right and event.side == :left)
 }
@@ -59,7 +66,7 @@ pub fn of(forecast: Forecast, seat: Seat, now: Moment) -> WakeTime {
   if time <= landing.time { WakeTime { time, purpose: :sunrise(night) } } else { landing }
 }
 
-fn my_sunrise(events: [SunEvent], seat: Seat, now: Moment) -> Moment? {
+pub fn my_sunrise(events: [SunEvent], seat: Seat, now: Moment) -> Moment? {
   claim if result is some(time) {
     any event in events { is_mine(event, seat, now) and event.time == time }
   }
@@ -68,8 +75,9 @@ fn my_sunrise(events: [SunEvent], seat: Seat, now: Moment) -> Moment? {
     if is_mine(event, seat, now) { result is some(time) and time <= event.time }
   }
 
-  visible = events.filter(event => not is_across_aisle(seat, event.side))
-  sun_events.next(visible, :sunrise, now)?.time
+  wanted =
+    events.filter(event => not is_across_aisle(seat, event.side) and not event.is_in_evening_climb)
+  sun_events.next(wanted, :sunrise, now)?.time
 }
 
 fn night_before(sunrise: Moment, forecast: Forecast) -> Night {
@@ -79,6 +87,7 @@ fn night_before(sunrise: Moment, forecast: Forecast) -> Night {
     begins: sunset?.time else forecast.flight.start,
     sunrise,
     km_left_at_sunrise: forecast.flight.km_left(sunrise),
+    known_altitude: forecast.flight.pose_at(forecast.flight.start).altitude,
   }
 }
 
