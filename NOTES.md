@@ -1,10 +1,7 @@
 # Notes
 
 ## Open questions
-- **Should a snooze be able to run past the sunrise or the landing?** The ticket gives 10 minutes
-  every time, but rule 9 says that I never sleep through them, and the ticket doesn't lift it. So
-  rule 9 wins: such a snooze ends a minute before, and in that minute the space bar leaves the alarm
-  ringing. The minute is my choice.
+None.
 
 ## Rules that must always hold
 1. I'm promised a landmark only while it's within the horizon, and on my side of the aircraft.
@@ -103,6 +100,7 @@
   forecast. If that time is set back, the snooze never has more than 10 minutes left.
 - A snooze that would end after the landing, or under 2 seconds before it, ends a minute before it.
   One for the sunrise does the same for the next sunrise on either side, unless that's a climb at
-  dusk. Both follow the forecast.
+  dusk. Both follow the forecast. In that last minute, the space bar leaves the alarm ringing, and its
+  row says that it's too late to snooze.
 - A snooze rings at once when a jump lands us, or takes us past its sunrise into daylight. A landing
   or a sunrise that had come before I pressed the space bar doesn't shorten it.

@@ -223,10 +223,12 @@ fn next_deadline(purpose: Purpose, forecast: Forecast, now: Moment) -> Moment? {
   sunrise else forecast.flight.arrival
 }
 
-pub fn Alarm.sentence(self, now: Moment) -> Text? {
+pub fn Alarm.sentence(self, forecast: Forecast, now: Moment) -> Text? {
   match self {
     :off => none
     :set(wake) => countdown(wake.time - now, wake.purpose)
+    :ringing(purpose) if @snooze(forecast, now) is :ringing(_) =>
+      "Wake up for the {purpose.noun()}! Too late to snooze. Any key but space stops it."
     :ringing(purpose) => "Wake up for the {purpose.noun()}! Space to snooze, any other key to stop."
     :snoozed(snooze) => "Snoozing. {countdown(snooze.time - now, snooze.purpose)}"
   }

@@ -56,6 +56,7 @@ fn Display.bells(self) -> Int { @process.terminal_output().count("\x07") }
 const before_dawn = "Alarm in 2 h 34 min, for the sunrise"
 const wake_for_sunrise = "Wake up for the sunrise! Space to snooze, any other key to stop."
 const wake_for_landing = "Wake up for the landing! Space to snooze, any other key to stop."
+const too_late = "Too late to snooze. Any key but space stops it."
 
 test "--wake sets the alarm for first light, and w turns it off and on" with scenarios {
   seat = each("", " --seat left", " --seat right")
@@ -441,13 +442,14 @@ test "a snooze that would last until the sunrise ends a minute before it" with s
     display.press(" ")
     expect display.shows("Sunrise is in 5 min") and display.alarm_row() == snoozing(4, "sunrise")
     report("03:01", 43.53)
-    expect display.shows("Sunrise is in 1 min") and display.alarm_row() == wake_for_sunrise
+    last_call = "Wake up for the sunrise! {too_late}"
+    expect display.shows("Sunrise is in 1 min") and display.alarm_row() == last_call
 
     // There's no time left for another.
     rung = display.bells()
     display.press(" ")
     wait(2s)
-    expect display.alarm_row() == wake_for_sunrise and display.bells() == rung + 1
+    expect display.alarm_row() == last_call and display.bells() == rung + 1
   })
 }
 
@@ -459,7 +461,23 @@ test "and so does one that would last until the landing" with scenarios {
     expect display.shows("Lands in 0:04:5") and display.alarm_row() == snoozing(4, "landing")
     move_clock(4m)
     wait(300ms)
-    expect display.shows("Lands in 0:00:5") and display.alarm_row() == wake_for_landing
+    expect display.shows("Lands in 0:00:5")
+    expect display.alarm_row() == "Wake up for the landing! {too_late}"
+  })
+}
+
+test "the row offers a snooze just while the space bar would give one" with scenarios {
+  on_a_machine(() => {
+    display = snoozed_at_first_light()
+    report("03:00", 43.465, seconds: "30")
+    expect display.alarm_row() == "Wake up for the sunrise! {too_late}"
+    display.press(" ")
+    expect display.alarm_row() == "Wake up for the sunrise! {too_late}"
+
+    report("03:03", 43.79)
+    expect display.alarm_row() == wake_for_sunrise
+    display.press(" ")
+    expect display.alarm_row() == snoozing(10, "sunrise")
   })
 }
 

@@ -100,7 +100,7 @@ fn handle_keys(edit app: App, wall: Moment) {
 }
 
 fn alarm_row(app: App, wall: Moment) {
-  sentence = app.alarm.sentence(app.now(wall)) else return
+  sentence = app.alarm.sentence(app.forecast, app.now(wall)) else return
   ui.label(sentence, if app.alarm is :ringing(_) { alerting } else { bold }, align: :center)
 }
 

@@ -329,7 +329,7 @@ test "a ringing alarm is reversed, so that it stands out with no color" {
   frame =
     session.render((edit provider) => with ui.View = edit provider { show(edit app, now, :shaded) })
   expect ui.highlighted_text(frame)
-    .contains("Wake up for the sunrise! Space to snooze, any other key to stop.")
+    .contains("Wake up for the sunrise! Too late to snooze. Any key but space stops it.")
 }
 
 test "the screen can be drawn after the alarm's time, before the tick that rings it" {
