@@ -24,6 +24,14 @@ fn follow_log(log: Str, options: Str, from: Int = 10, to: Int = 50) -> Display {
   open_display("route.csv --log log.csv {options}")
 }
 
+// The places are pairs of latitude and longitude.
+fn follow_route(places: [(F64, F64)], log: Str) -> Display {
+  rows = places.map(((north, east)) => "Place,{north},{east}\n").join("")
+  write_file("route.csv", "name,latitude,longitude\n{rows}")
+  write_file("log.csv", log)
+  open_display("route.csv --log log.csv --wake")
+}
+
 // Adds a line to the log, and waits until it has been read.
 fn report(time: Str, east: F64, seconds: Str = "00", altitude: Int = 11_000) {
   log = read_file("log.csv") else panic("there's no log")
@@ -597,5 +605,51 @@ test "so it does on an invented trip that leaves at dusk" with scenarios {
     expect display.alarm_row() == "Alarm in 1 min, for the sunrise" and display.bells() == 0
     wait(58s)
     expect display.alarm_row() == wake_for_sunrise and display.shows("Sunrise is in 36 min")
+  })
+}
+
+fn march(time: Str) -> Moment { at("2031-03-01T{time}:00Z") }
+
+// Returns a line a minute from `first` to `last`. Each is a step of degrees on from the one before.
+fn lines(
+  first: Moment,
+  last: Moment,
+  start: (F64, F64),
+  step: (F64, F64) = (0.0, 0.13),
+  altitude: Int = 11_000,
+) -> Text {
+  List
+    .filled_by((last - first) / 1m + 1, i => {
+      (north, east) = (start.0 + step.0 * F64(i), start.1 + step.1 * F64(i))
+      "{first + 1m * i},{north},{east},{min(altitude + 650 * i, 11_000)}\n"
+    })
+    .join("")
+}
+
+const round_trip = [(0.0, 10.0), (0.0, 20.0), (0.0, 10.0)]
+
+test "circling on the way out uses up none of a round trip" with scenarios {
+  circles = each(3, 1)
+  takeoff = march("03:10") - 8m * circles
+  var log = lines(takeoff, takeoff + 30m, (0.0, 10.0), altitude: 0)
+  for k in 1..=8 * circles {
+    angle = F64(45 * k).to_radians()
+    log.add(
+      "{takeoff + 30m + 1m * k},{0.17 * (1.0 - angle.cos())},{13.9 + 0.17 * angle.sin()},11000\n"
+    )
+  }
+
+  on_a_machine(() => {
+    log.add(lines(march("03:41"), march("04:06"), (0.0, 14.03)))
+    display = follow_route(round_trip, log)
+    expect display.shows(" 1,414 km to go") and display.shows("Lands in 1:37:51")
+    expect display.shows("Sunrise is in 39 min")
+    expect display.alarm_row() == "Alarm in 11 min, for the sunrise"
+
+    log.add(lines(march("04:07"), march("04:20"), (0.0, 17.41)))
+    expect follow_route(round_trip, log).shows(" 1,212 km to go")
+    log.add(lines(march("04:21"), march("04:26"), (0.0, 19.23)))
+    log.add(lines(march("04:27"), march("04:48"), (0.0, 19.99), (0.0, -0.13)))
+    expect follow_route(round_trip, log).shows(" 807 km to go")
   })
 }
