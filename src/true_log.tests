@@ -1,0 +1,131 @@
+// These tests fly a route, log where the aircraft truly was, and compare the forecast with what
+// was truly left.
+import math { pi, tau }
+import ./flight { Cruise, Flight, Pose, airliner }
+import ./globe { Arc, Point }
+import ./position_log { PositionLog }
+import ./rejoin
+import ./route { Route }
+import ./samples { at, route_over }
+
+const noon = at("2027-01-09T12:00:00Z")
+
+table Shape    | places: List<(F64, F64)> {
+  out_and_back | [(0.0, 175.0), (0.0, -175.0), (0.0, 175.0)]
+  corner       | [(0.0, 10.0), (0.0, 20.0), (10.0, 20.0)]
+  bent_return  | [(50.0, 0.0), (55.0, 5.0), (55.0, 14.0), (55.0, 5.0), (50.0, 0.0)]
+  zigzag       | [(0.0, 10.0), (0.0, 20.0), (0.4, 10.0), (0.4, 20.0)]
+  lollipop     | [(0.0, 1.0), (0.0, 9.0), (2.0, 11.0), (-2.0, 11.0), (0.0, 9.0), (0.0, 1.0)]
+  two_laps     | [(0.0, 1.0), (0.0, 6.0), (4.0, 3.0), (0.0, 1.0), (0.0, 6.0), (4.0, 3.0)]
+}
+
+type Percent = Int where 1 <= it <= 99
+
+// An aircraft on its route, and the log that it has written so far.
+type Voyage { route: Route, real: Flight, log: PositionLog = PositionLog.new() }
+
+fn Voyage.new(shape: Shape, speed: F64 = airliner.speed) -> Voyage {
+  route = route_over(shape.places)
+  Voyage { real: Flight.planned(route, noon, Cruise { ..airliner, speed }), route }
+}
+
+fn Voyage.time_at(self, flown: Percent) -> Moment {
+  noon + 1m * ((@real.arrival - noon) / 1m * flown / 100)
+}
+
+fn Voyage.write(edit self, time: Moment, position: Point, altitude: F64) {
+  @log.add("{time},{globe.latitude(position)},{globe.longitude(position)},{altitude}\n")
+}
+
+// Logs the route up to where it is at `last`. The lines are `delay` later than that.
+fn Voyage.fly(edit self, first: Moment, last: Moment, interval: Duration, delay: Duration = 0s) {
+  for back in reverse 0..=(last - first) / interval {
+    time = last - interval * back
+    pose = @real.pose_at(time)
+    @write(time + delay, pose.position, pose.altitude)
+  }
+}
+
+fn Voyage.forecast(self) -> Flight {
+  rejoin.rest_of_flight(@route, airliner, @log) else panic("there's a fix")
+}
+
+// Holding the course for a minute overshoots a sharp turn, and has to come back.
+const overshoot_km = 30.0
+
+fn Voyage.km_wrong(self, time: Moment) -> F64 {
+  (@forecast().length_km - @real.km_left(time)).abs()
+}
+
+fn Voyage.is_near_turn(self, time: Moment, km: F64) -> Bool {
+  @route.points().any(point => globe.distance_km(point, @real.pose_at(time).position) < km)
+}
+
+// A racetrack: half a circle, a straight back, half a circle, and a straight to where it began.
+data Hold { radius_km: Radius, straight_km: Straight, is_to_left: Bool, laps: Laps }
+type Radius = Int where 1 <= it <= 20
+type Straight = Int where 0 <= it <= 50
+type Laps = Int where 1 <= it <= 8
+
+fn Hold.lap_km(self) -> F64 { tau * F64(@radius_km) + 2.0 * F64(@straight_km) }
+
+fn Hold.length(self, speed: F64) -> Duration {
+  1s * (F64(@laps) * @lap_km() / speed * 3600.0).round().to_int_clamped(0, 1_000_000)
+}
+
+fn Hold.position_after(self, from: Pose, km: F64) -> Point {
+  (radius, straight) = (F64(@radius_km), F64(@straight_km))
+  half = @lap_km() / 2.0
+  into_half = km.floor_mod(half)
+  angle = min(into_half / radius, pi)
+  (x, y) = (radius * angle.sin() - max(into_half - pi * radius, 0.0), radius * (1.0 - angle.cos()))
+  (ahead, aside) = if km.floor_mod(@lap_km()) < half {
+    (x, y)
+  } else {
+    (-straight - x, 2.0 * radius - y)
+  }
+
+  left = from.position.cross(from.heading) * (if @is_to_left { 1.0 } else { -1.0 })
+  moved = from.position * globe.earth_radius_km + from.heading * ahead + left * aside
+  moved.normalize() else panic("it's far from the Earth's center")
+}
+
+// Logs the hold from where the route is at `time`, and calls `check` after each line.
+fn Voyage.hold(edit self, hold: Hold, time: Moment, interval: Duration, check: fn(Voyage)) {
+  (from, speed) = (@real.pose_at(time), @real.cruise.speed)
+  for line in 1..=hold.length(speed) / interval {
+    km = speed * (interval * line).float_seconds() / 3600.0
+    @write(time + interval * line, hold.position_after(from, km), from.altitude)
+    check(self)
+  }
+}
+
+test "wherever we hold, and for however long, it uses up none of the route" (
+  shape: Shape,
+  flown: Percent,
+  hold: Hold,
+) {
+  interval = each(1m, 4m)
+  var voyage = Voyage.new(shape)
+  began = voyage.time_at(flown)
+  voyage.fly(noon, noon, interval)
+  voyage.fly(noon + 1m, began, interval)
+  var straight_on = copy voyage
+
+  // Close to a turn of the route, half of a hold may look like that turn.
+  is_clear = not voyage.is_near_turn(began, 200.0)
+  voyage.hold(hold, began, interval, holding => {
+    expect not is_clear or holding.km_wrong(began) <= hold.lap_km() / 2.0 + overshoot_km
+  })
+
+  var now = began + interval
+  while now < min(began + 30m, voyage.real.arrival) {
+    voyage.fly(now, now, interval, delay: hold.length(airliner.speed))
+    straight_on.fly(now, now, interval)
+    if is_clear or now >= began + 8m {
+      expect voyage.km_wrong(now) <= straight_on.km_wrong(now) + overshoot_km
+    }
+
+    now += interval
+  }
+}
