@@ -61,6 +61,8 @@ None.
   flies on by estimate, and the screen says so after 2 minutes.
 - From a logged position, the aircraft holds its course for a minute, or for half of the way that's
   left if that's less, and then makes for the next waypoint.
+- Circling or holding uses up none of the route. An aircraft that has gone 100 km back along its leg,
+  and goes on for 50 km more, is on any leg nearby that leads that way.
 - While the last 10 minutes have been level, the logged speed and height replace the planned ones.
   A silence of over 30 minutes doesn't count as level flight. Nor does flight below half of the
   planned height, while over half of the route's length is still to go.

@@ -38,12 +38,14 @@ pub const recent_span = 10m
 pub const recent_spacing = 10s
 
 const trail_spacing_km = 10.0
+const history_spacing = 30s
 
 pub type PositionLog {
   pub readonly planned_speed: Speed,
   pub readonly latest: Fix? = none,
   pub readonly recent: List<Fix> = [],
   pub readonly trail: List<Fix> = [],  // the whole way flown, thinned out
+  history: List<Fix> = [],  // the same, thinned by time, so that it shows a hold or a wait
   pub readonly skipped_count: Int = 0,
   pub readonly last_skipped: Skipped? = none,
   line_count: Int = 0,
@@ -106,7 +108,10 @@ pub proof fn two_lines_are_believed(lines: [Line], first: Fix, second: Fix, spee
 
 // Whether all that places and steers the aircraft is the same in both logs.
 spec fn PositionLog.flies_like(self, other: PositionLog) -> Bool {
-  identical((@latest, @recent, @trail), (other.latest, other.recent, other.trail))
+  identical(
+    (@latest, @recent, @trail, @history),
+    (other.latest, other.recent, other.trail, other.history),
+  )
 }
 
 pub fn PositionLog.new(planned_speed: Speed = airliner.speed) -> PositionLog {
@@ -186,6 +191,7 @@ fn PositionLog.add_fix(edit self, fix: Fix) {
 
     @recent.retain(kept => kept.time < fix.time)
     @trail.retain(kept => kept.time < fix.time)
+    @history.retain(kept => kept.time < fix.time)
   } else if @latest is some(latest) and not is_within_reach(fix, latest, @planned_speed) {
     is_confirmed = doubted is some(earlier)
       and latest.time < earlier.time < fix.time
@@ -197,6 +203,7 @@ fn PositionLog.add_fix(edit self, fix: Fix) {
 
     // The latest may have been the stray, since nothing checks the first line of a log.
     if @trail.last() == latest { _ = @trail.pop() }
+    if @history.last() == latest { _ = @history.pop() }
     @recent.clear()
   }
 
@@ -205,6 +212,16 @@ fn PositionLog.add_fix(edit self, fix: Fix) {
   is_near = @trail.last() is some(last)
     and globe.distance_km(last.position, fix.position) < trail_spacing_km
   if not is_near { @trail.push(fix) }
+  is_soon = @history.last() is some(last) and fix.time - last.time < history_spacing
+  if not is_soon { @history.push(fix) }
+}
+
+// Returns the whole way flown, in order. It ends with all of `recent`, and then the latest fix.
+pub fn PositionLog.way_flown(self) -> List<Fix> {
+  latest = @latest else return []
+  @history.filter(fix => fix.time < @recent[0].time)
+    + @recent.filter(fix => fix.time < latest.time)
+    + [latest]
 }
 
 // Whether an aircraft could have flown to `fix` from an earlier one.

@@ -2,6 +2,7 @@
 import ./flight { Cruise, Flight, Speed }
 import ./globe { Arc, Point, distance_km }
 import ./position_log { Fix, PositionLog }
+import ./progress
 import ./route { Route, same_place_km }
 
 // Below this many km/h, an aircraft is taken to be on the ground. A slow one cruises at less than
@@ -44,10 +45,12 @@ pub fn rest_of_flight(
   }
 
   fix = try log.latest
-  flown_km = km_flown(route, log.trail)
-  cruise = cruise_ahead(log.recent, fix, planned, has_most_to_go(route, fix.position, flown_km))
+  km_along = progress.km_along(route, log.way_flown())
+  has_been_away =
+    km_through([route.origin().point] + log.trail.map(each => each.position)) > 2.0 * airfield_km
+  cruise = cruise_ahead(log.recent, fix, planned, has_most_to_go(route, fix.position, km_along))
   heading = course(log.recent, fix, planned)
-  path = path_ahead(route, fix.position, heading, flown_km, cruise)
+  path = path_ahead(route, fix.position, heading, km_along, has_been_away, cruise)
   is_at_gate = heading is none and distance_km(fix.position, route.origin().point) < airfield_km
   start = if is_at_gate and scheduled is some(departure) {
     max(departure, fix.time)
@@ -62,7 +65,8 @@ fn path_ahead(
   route: Route,
   position: Point,
   heading: Point?,
-  flown_km: F64,
+  km_along: F64,
+  has_been_away: Bool,
   cruise: Cruise,
 ) -> List<Point> {
   claim result.size >= 2 and identical(result[0], position)
@@ -72,11 +76,11 @@ fn path_ahead(
     or (heading is none and distance_km(position, route.destination().point) < 8.0)
 
   waypoints = route.points()
-  next = next_waypoint(waypoints, position, flown_km)
+  next = next_waypoint(waypoints, position, km_along)
   direct: List<Point> = [position] + waypoints[next..]
   forward = heading else {
     // A round trip is at its destination before it leaves, too.
-    has_left = next == waypoints.size - 1 or flown_km > 2.0 * airfield_km
+    has_left = next == waypoints.size - 1 or has_been_away
     has_landed = has_left and distance_km(position, route.destination().point) < airfield_km
     return if has_landed { [position, position] } else { direct }
   }
@@ -86,34 +90,21 @@ fn path_ahead(
   held = Arc { start: position, heading: forward, length_km: km_held }
   turning_point = held.after(km_held).0
   [position, turning_point]
-    + waypoints[next_waypoint(waypoints, turning_point, flown_km + km_held)..]
+    + waypoints[next_waypoint(waypoints, turning_point, km_along + km_held)..]
 }
 
-// How much a kilometer of disagreement with the distance flown counts against a leg, compared with
-// a kilometer to the side of it. It's only meant to tell the way out from the way back.
-const progress_weight = 0.05
-
-// Where an aircraft is on a route: the waypoint that ends its leg, how far it is from the origin
-// along the route, and how far it is to the side.
-data Progress { next: Size, km_along: F64, km_aside: F64 }
-
-// If the aircraft is known to have gone `onward` from here, it's on a leg that leads that way.
-fn progress(waypoints: [Point], position: Point, flown_km: F64, onward: Point? = none) -> Progress {
+// Returns the index of the waypoint that ends the aircraft's leg, and how far it is to the side.
+fn leg_at(waypoints: [Point], position: Point, km_along: F64) -> (Size, F64) {
   require waypoints.size >= 2
-  claim 1 <= result.next < waypoints.size
+  claim 1 <= result.0 < waypoints.size
 
-  var best = Progress { next: 1, km_along: flown_km, km_aside: 0.0 }
-  var best_score = F64.infinity(), leg_starts_at = 0.0
+  var best: (Size, F64) = (1, 0.0), best_score = F64.infinity(), leg_starts_at = 0.0
   for next in 1..waypoints.size {
     leg = Arc.between(waypoints[next - 1], waypoints[next])
     along = leg.nearest_km(position)
-    (km_along, km_aside) = (leg_starts_at + along, distance_km(position, leg.after(along).0))
-    score = km_aside + progress_weight * (km_along - flown_km).abs()
-    leads_away = onward is some(later) and leg.nearest_km(later) <= along
-    if score < best_score and not leads_away {
-      (best, best_score) = (Progress { next, km_along, km_aside }, score)
-    }
-
+    km_aside = distance_km(position, leg.after(along).0)
+    score = km_aside + progress.weight * (leg_starts_at + along - km_along).abs()
+    if score < best_score { (best, best_score) = ((next, km_aside), score) }
     leg_starts_at += leg.length_km
   }
 
@@ -121,53 +112,28 @@ fn progress(waypoints: [Point], position: Point, flown_km: F64, onward: Point? =
 }
 
 // Returns the index of the waypoint that an aircraft at `position` is making for.
-fn next_waypoint(waypoints: [Point], position: Point, flown_km: F64) -> Size {
+fn next_waypoint(waypoints: [Point], position: Point, km_along: F64) -> Size {
   require waypoints.size >= 2
   claim 1 <= result < waypoints.size
 
-  found = progress(waypoints, position, flown_km)
-  var next = found.next
+  (leg_end, km_aside) = leg_at(waypoints, position, km_along)
+  var next = leg_end
 
   // An aircraft that's off the route doesn't swerve by more than about 45° to touch a waypoint.
   while next < waypoints.size - 1
-      and distance_km(position, waypoints[next]) <= 1.4 * found.km_aside + same_place_km {
+      and distance_km(position, waypoints[next]) <= 1.4 * km_aside + same_place_km {
     next += 1
   }
 
   next
 }
 
-fn has_most_to_go(route: Route, position: Point, flown_km: F64) -> Bool {
+fn has_most_to_go(route: Route, position: Point, km_along: F64) -> Bool {
   waypoints = route.points()
-  km_left = km_through([position] + waypoints[next_waypoint(waypoints, position, flown_km)..])
+  km_left = km_through([position] + waypoints[next_waypoint(waypoints, position, km_along)..])
 
   // At the halfway point itself, rounding mustn't decide.
   km_left > km_through(waypoints) / 2.0 + same_place_km
-}
-
-// This is longer than a holding pattern, or a departure the wrong way. So a move this long shows
-// which way the aircraft is going along the route.
-const stretch_km = 50.0
-
-// The distance flown. Nobody saw how far the aircraft went before the log began, or in a gap. So
-// this counts from where the latest gap left it on the route, once it's seen to go on from there.
-fn km_flown(route: Route, trail: [Fix]) -> F64 {
-  origin = route.origin().point
-  seen = trail.map(fix => fix.position)
-  for i in reverse 0..trail.size {
-    if i > 0 and not is_gap(trail[i - 1], trail[i]) { continue }
-    if distance_km(origin, seen[i]) < stretch_km { continue }
-    onward = seen[i..].first_where(later => distance_km(seen[i], later) >= stretch_km) else continue
-    resumed = progress(route.points(), seen[i], km_through([origin] + seen[..=i]), onward)
-    return resumed.km_along + km_through(seen[i..])
-  }
-
-  km_through([origin] + seen)
-}
-
-// An aircraft may come back from a long silence just where it was before it.
-fn is_gap(from: Fix, to: Fix) -> Bool {
-  to.time - from.time > 5m or distance_km(from.position, to.position) >= stretch_km
 }
 
 fn km_through(points: [Point]) -> F64 {

@@ -79,6 +79,15 @@ test "nor does one that comes back on the way home, where it went quiet on the w
   expect rest_after([(0.0, 0.0), (0.0, 30.0), (0.0, 0.0)], fixes).length_km.is_near(260.0, 1.0)
 }
 
+test "nor does one that's given up on the way out, once it has gone too far back for a hold" {
+  interval = each(1, 10)
+  fixes = List.filled_by(60 / interval + 1, i => {
+    (i * interval, 0.0, 6.0 - 0.13 * F64((i * interval - 40).abs()), 11_000.0)
+  })
+
+  expect rest_after([(0.0, 0.0), (0.0, 30.0), (0.0, 0.0)], fixes).length_km.is_near(378.0, 1.0)
+}
+
 test "a round trip that takes off the wrong way, or holds on the way out, still goes all the way" {
   easts: List<F64> = each([0.0, 0.1, -0.1, -0.3, -0.4, -0.2], [9.0, 9.1, 9.2, 9.3, 9.2, 9.1, 9.0])
   fixes = List.filled_by(easts.size, i => (i, 0.0, easts[i], 3000.0))
