@@ -653,3 +653,24 @@ test "circling on the way out uses up none of a round trip" with scenarios {
     expect follow_route(round_trip, log).shows(" 807 km to go")
   })
 }
+
+const zigzag = [(0.0, 10.0), (0.0, 20.0), (0.4, 10.0), (0.4, 20.0)]
+
+test "a log that misses the start is on the leg that it follows" with scenarios {
+  takeoff = march("00:00") - 42m
+  before = each("", lines(takeoff, takeoff + 30m, (0.0, 10.0), altitude: 0))
+  on_a_machine(() => {
+    display = follow_route(zigzag, before + lines(march("02:00"), march("02:30"), (0.4, 11.0)))
+    expect display.shows("Lands in 0:39:14") and display.shows(" 567 km to go")
+    expect display.shows(no_sunrise) and display.alarm_row() == "Alarm in 10 min, for the landing"
+  })
+}
+
+test "that may be the first leg, and an aircraft that only drifts stays on its own" with scenarios {
+  (log, left) = each(
+    (lines(march("02:00"), march("02:30"), (0.0, 11.0)), "2,792"),
+    (lines(march("02:00"), march("02:30"), (0.0, 10.0), (0.01, 0.13), altitude: 0), "2,904"),
+  )
+
+  on_a_machine(() => { expect follow_route(zigzag, log).shows(" {left} km to go") })
+}
