@@ -24,8 +24,8 @@ type Percent = Int where 1 <= it <= 99
 // An aircraft on its route, and the log that it has written so far.
 type Voyage { route: Route, real: Flight, log: PositionLog = PositionLog.new() }
 
-fn Voyage.new(shape: Shape, speed: F64 = airliner.speed) -> Voyage {
-  route = route_over(shape.places)
+fn Voyage.new(places: [(F64, F64)], speed: F64 = airliner.speed) -> Voyage {
+  route = route_over(places)
   Voyage { real: Flight.planned(route, noon, Cruise { ..airliner, speed }), route }
 }
 
@@ -106,7 +106,7 @@ test "wherever we hold, and for however long, it uses up none of the route" (
   hold: Hold,
 ) {
   interval = each(1m, 4m)
-  var voyage = Voyage.new(shape)
+  var voyage = Voyage.new(shape.places)
   began = voyage.time_at(flown)
   voyage.fly(noon, noon, interval)
   voyage.fly(noon + 1m, began, interval)
@@ -127,5 +127,80 @@ test "wherever we hold, and for however long, it uses up none of the route" (
     }
 
     now += interval
+  }
+}
+
+// Three legs run east and two run back between them, with this many hundredths of a degree from one
+// that runs east to the next.
+type Spacing = Int where 6 <= it <= 200
+
+fn survey(spacing: Spacing) -> List<(F64, F64)> {
+  List.filled_by(6, i => (F64(i / 2 * spacing) / 100.0, 175.0 + F64(i % 2) * 4.0))
+}
+
+// How the log comes to be where the test begins.
+type Opening = first_line | silence(since: Percent) | jump(from: Percent)
+
+// Logs until `last`, for long enough to follow a leg for 50 km.
+fn Voyage.resume(edit self, opening: Opening, last: Moment, interval: Duration) {
+  resumed = last - max(4m, interval)
+  match opening {
+    :first_line => {}
+    :silence(since) => @fly(noon, noon + (resumed - 20m - noon) * since / 100, 1m)
+    :jump(from) => {
+      @fly(noon, @time_at(from), 1m, delay: resumed - 20s - @time_at(from))
+      @fly(resumed - 10s, resumed - 10s, 1m)
+    }
+  }
+
+  @fly(resumed, last, interval)
+}
+
+fn Voyage.km_between(self, first: Moment, last: Moment) -> F64 {
+  globe.distance_km(@real.pose_at(first).position, @real.pose_at(last).position)
+}
+
+// Whether the aircraft has been on one leg since `first`.
+fn Voyage.is_straight(self, first: Moment, last: Moment) -> Bool {
+  first >= noon and @real.corners(@real.km_flown(first), @real.km_flown(last)).size == 2
+}
+
+test "once the log has followed a leg for 50 km, we're on it, however near the others run" (
+  spacing: Spacing,
+  flown: Percent,
+  opening: Opening,
+) {
+  interval = each(10s, 1m, 10m)
+  var voyage = Voyage.new(survey(spacing))
+  now = voyage.time_at(flown)
+  if not voyage.is_straight(now - max(4m, interval), now) { return }
+
+  // An aircraft could have flown a shorter way than this, so the log wouldn't take it for a jump.
+  if opening is :jump(from)
+      and voyage.km_between(voyage.time_at(from), now - max(4m, interval)) < 15.0 {
+    return
+  }
+
+  voyage.resume(opening, now, interval)
+  expect voyage.km_wrong(now) <= overshoot_km
+}
+
+test "if two legs begin alike, we're on the one that the log goes on to follow" (flown: Percent) {
+  var voyage = Voyage.new([(0.0, 10.0), (0.0, 20.0), (0.0, 10.0), (0.4, 20.0)])
+  (first, last) = (voyage.time_at(67 + flown / 10), voyage.time_at(80 + flown / 6))
+  voyage.fly(first, last, each(1m, 10m))
+  expect voyage.km_wrong(last) <= overshoot_km
+}
+
+// It's on its leg for the first 50 km, and may end up on another that runs beside it.
+test "an aircraft that only drifts stays on its leg" (spacing: Spacing, hundredths_aside: u8) {
+  var voyage =
+    Voyage.new(each(survey(spacing), [(0.0, 175.0), (0.0, 179.0), (0.0, 175.0), (0.4, 179.0)]))
+  interval = each(1, 5)
+  for minute in 0..=20 by interval {
+    north = F64(hundredths_aside % 41) / 100.0 * min(F64(minute) / 15.0, 1.0).powi(3)
+    position = globe.point(north, 175.0 + 0.13 * F64(minute))
+    voyage.write(noon + 1m * minute, position, min(650.0 * F64(minute), 11_000.0))
+    expect voyage.km_wrong(noon + 1m * minute) <= overshoot_km
   }
 }
