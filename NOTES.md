@@ -61,6 +61,10 @@ None.
   flies on by estimate, and the screen says so after 2 minutes.
 - From a logged position, the aircraft holds its course for a minute, or for half of the way that's
   left if that's less, and then makes for the next waypoint.
+- Once the log has followed one leg for 50 km since its first line, a gap or a jump, we're on that
+  leg, unless another fits about as well. An aircraft that only drifts then stays on it.
+- A gap is over 5 minutes or at least 50 km between two lines, and half as long again as the time
+  between the two before or the two after. So a log that's always sparse has none.
 - Circling or holding uses up none of the route. An aircraft that has gone 100 km back along its leg,
   and goes on for 50 km more, is on any leg nearby that leads that way.
 - While the last 10 minutes have been level, the logged speed and height replace the planned ones.

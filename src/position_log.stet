@@ -46,6 +46,7 @@ pub type PositionLog {
   pub readonly recent: List<Fix> = [],
   pub readonly trail: List<Fix> = [],  // the whole way flown, thinned out
   history: List<Fix> = [],  // the same, thinned by time, so that it shows a hold or a wait
+  jumps: List<Moment> = [],  // the time of the fix that each one came to
   pub readonly skipped_count: Int = 0,
   pub readonly last_skipped: Skipped? = none,
   line_count: Int = 0,
@@ -109,8 +110,8 @@ pub proof fn two_lines_are_believed(lines: [Line], first: Fix, second: Fix, spee
 // Whether all that places and steers the aircraft is the same in both logs.
 spec fn PositionLog.flies_like(self, other: PositionLog) -> Bool {
   identical(
-    (@latest, @recent, @trail, @history),
-    (other.latest, other.recent, other.trail, other.history),
+    (@latest, @recent, @trail, @history, @jumps),
+    (other.latest, other.recent, other.trail, other.history, other.jumps),
   )
 }
 
@@ -192,6 +193,7 @@ fn PositionLog.add_fix(edit self, fix: Fix) {
     @recent.retain(kept => kept.time < fix.time)
     @trail.retain(kept => kept.time < fix.time)
     @history.retain(kept => kept.time < fix.time)
+    @jumps.retain(time => time < fix.time)
   } else if @latest is some(latest) and not is_within_reach(fix, latest, @planned_speed) {
     is_confirmed = doubted is some(earlier)
       and latest.time < earlier.time < fix.time
@@ -205,6 +207,7 @@ fn PositionLog.add_fix(edit self, fix: Fix) {
     if @trail.last() == latest { _ = @trail.pop() }
     if @history.last() == latest { _ = @history.pop() }
     @recent.clear()
+    @jumps.push(fix.time)
   }
 
   @latest = fix
@@ -224,11 +227,22 @@ pub fn PositionLog.way_flown(self) -> List<Fix> {
     + [latest]
 }
 
+pub fn PositionLog.jumps_between(self, from: Fix, to: Fix) -> Bool {
+  @jumps.get(@jumps.partition_point(time => time <= from.time)) is some(time) and time <= to.time
+}
+
+// Returns the furthest that this aircraft could fly in that time.
+pub fn PositionLog.reach_km(self, time: Duration) -> F64 { furthest_km(time, @planned_speed) }
+
+fn furthest_km(time: Duration, planned_speed: Speed) -> F64 {
+  speed = max(top_speed, top_share_of_planned_speed * planned_speed)
+  slack_km + speed * time.float_seconds() / 3600.0
+}
+
 // Whether an aircraft could have flown to `fix` from an earlier one.
 fn is_within_reach(fix: Fix, from: Fix, planned_speed: Speed) -> Bool {
   seconds = (fix.time - from.time).float_seconds()
-  speed = max(top_speed, top_share_of_planned_speed * planned_speed)
-  globe.distance_km(from.position, fix.position) <= slack_km + speed * seconds / 3600.0
+  globe.distance_km(from.position, fix.position) <= furthest_km(fix.time - from.time, planned_speed)
     and (fix.altitude - from.altitude).abs() <= slack_meters + top_meters_a_second * seconds
 }
 

@@ -1,117 +1,154 @@
 // How far along its route a logged aircraft has got.
 //
 // A position alone can't say that where the route doubles back. So this follows the log from fix to
-// fix, and keeps a few guesses, each of which goes on from an earlier one.
+// fix, and keeps a few guesses, each of which goes on from an earlier one. Where the log begins or
+// resumes, the guesses may all be on the wrong leg, and the next stretch that's flown settles it.
+import ./doubt
+import ./flight { Cruise }
 import ./globe { Point, distance_km }
 import ./legs { Legs, Pass }
-import ./position_log { Fix }
+import ./position_log { Fix, PositionLog }
 import ./route { Route }
-
-// How much a kilometer of the route that's skipped, or flown backward, counts against a leg,
-// compared with a kilometer to the side of it.
-pub const weight = 0.05
-
-// This is longer than most holding patterns, or a departure the wrong way. So a move this long
-// shows which way the aircraft is going along the route.
-const stretch_km = 50.0
+import ./stretch { Stretch }
 
 // No holding pattern goes back this far.
-const turned_back_km = 2.0 * stretch_km
+const turned_back_km = 100.0
 
-// A guess is kept while it's among the best few, and scores within this much of the best.
+// A guess is kept while it's among the best few, and its doubt is within this much of the least.
 const most_guesses = 8
-const margin_km = 10.0
+const margin = 10.0
 
 data Guess {
   pass: Pass,
-  doubt: F64 = 0.0,    // what counts against the moves that led here
+  doubt: F64 = 0.0,    // for the moves that led here
   km_back: F64 = 0.0,  // how far those moves have come back along the route
 }
 
-fn Guess.score(self) -> F64 { @doubt + @pass.km_aside }
+fn Guess.total_doubt(self) -> F64 { @doubt + doubt.for_being_aside(@pass.km_aside) }
 
 // Returns the guess that the aircraft went on to `pass` in a move of `km`.
 fn Guess.moved_to(self, pass: Pass, km: F64) -> Guess {
-  km_gained = pass.km_along - @pass.km_along
   Guess {
     pass,
-    doubt: @doubt + weight * (km_gained - km).abs(),
-    km_back: max(@km_back - km_gained, 0.0),
+    doubt: @doubt + doubt.for_move(@pass, pass, km),
+    km_back: max(@km_back + @pass.km_along - pass.km_along, 0.0),
   }
 }
 
-// Returns how far the last of the fixes is from the origin, along the route.
-pub fn km_along(route: Route, fixes: [Fix]) -> F64 {
-  (legs, origin) = (Legs.new(route), route.origin().point)
-  var guesses: List<Guess> = [Guess { pass: Pass { km_along: 0.0, km_aside: 0.0 } }]
+// The leg is in question from this fix on.
+data Unsettled {
+  from: Size,
+  km_unseen: F64,  // how far along the route the aircraft may have gone without the guesses
+  has_turned_back: Bool = false,
+  is_first: Bool = true,  // No earlier stretch has been tried.
+}
 
-  // The guesses may be on the wrong leg since this fix, so the next stretch has to settle it.
-  var unsettled: Size? = none
+// Returns how far the latest fix is from the origin, along the route.
+pub fn km_along(route: Route, planned: Cruise, log: PositionLog) -> F64 {
+  (legs, origin, fixes) = (Legs.new(route), route.origin().point, log.way_flown())
+  var guesses: List<Guess> = [Guess { pass: Pass { km_along: 0.0, km_aside: 0.0 } }]
+  var unsettled: Unsettled? = none
   for i, fix in fixes {
     km = distance_km(if i == 0 { origin } else { fixes[i - 1].position }, fix.position)
-    guesses = likeliest(moves(legs, guesses, fix.position, km))
-    while unsettled is some(from)
-        and distance_km(fixes[from].position, fix.position) >= stretch_km {
-      fitting = fit(legs, guesses, fixes[from..=i])
-      unsettled = if fitting.is_empty() { from + 1 } else { none }
-      if not fitting.is_empty() { guesses = likeliest(fitting) }
+    is_jump = i > 0 and log.jumps_between(fixes[i - 1], fix)
+    km_unseen: F64? = if i == 0 or is_jump {
+      is_takeoff = i == 0 and km < stretch.shortest_km and not is_high(fix, planned)
+      if is_takeoff { 0.0 } else { F64.infinity() }
+    } else if follows_gap(fixes, i) {
+      log.reach_km(fix.time - fixes[i - 1].time)
+    } else {
+      none
     }
 
-    is_away = distance_km(origin, fix.position) >= stretch_km
-    has_turned_back = unsettled is none and guesses[0].km_back > turned_back_km
-    if (is_away and resumes_at(fixes, i)) or has_turned_back { unsettled = i }
+    guesses = likeliest(moves(legs, guesses, fix.position, km, is_afresh: km_unseen is not none))
+    if not is_jump { settle(edit unsettled, edit guesses, legs, fixes[..=i], log) }
+    if km_unseen is some(unseen) { unsettled = Unsettled { from: i, km_unseen: unseen } }
   }
 
   guesses[0].pass.km_along
 }
 
-// Whether this is the first fix, or the first after a gap. A log that's always sparse has no gaps.
-fn resumes_at(fixes: [Fix], i: Size) -> Bool {
-  if i == 0 { return true }
-  (before, fix) = (fixes[i - 1], fixes[i])
-  silence = fix.time - before.time
-  (silence > 5m or distance_km(before.position, fix.position) >= stretch_km)
-    and fixes.get(i + 1) is some(next)
-    and silence * 2 > (next.time - fix.time) * 3
+fn is_high(fix: Fix, planned: Cruise) -> Bool { fix.altitude >= planned.altitude / 2.0 }
+
+// A log that's always sparse has no gaps.
+fn follows_gap(fixes: [Fix], i: Size) -> Bool {
+  silence = fixes[i].time - fixes[i - 1].time
+  is_long =
+    silence > 5m or distance_km(fixes[i - 1].position, fixes[i].position) >= stretch.shortest_km
+  beside = [i - 1, i + 1].filter_map(to => (try fixes.get(to)).time - (try fixes.get(to - 1)).time)
+  is_long and silence > (beside.min() else 0s) * 3 / 2
 }
 
-// Returns where each guess may have gone in a move of `km` to this position.
-fn moves(legs: Legs, guesses: [Guess], position: Point, km: F64) -> List<Guess> {
+// Returns where each guess may have gone in a move of `km` to this position. Where the log starts
+// afresh, there's no way flown to go by, so every kilometer to the side counts in full.
+fn moves(legs: Legs, guesses: [Guess], position: Point, km: F64, is_afresh: Bool) -> List<Guess> {
   guesses.flat_map(guess => {
-    // Any further skip would score too badly to be kept.
-    skip_km = km + (guess.pass.km_aside + km + margin_km) / weight
+    // Any further skip would be doubted too much to be kept.
+    skip_km = km + (guess.pass.km_aside + km + margin) / doubt.per_km_skipped
     passes = legs.passes(position, guess.pass.km_along - skip_km, guess.pass.km_along + skip_km)
-    passes.map(pass => guess.moved_to(pass, km))
+    passes.map(pass => {
+      var moved = guess.moved_to(pass, km)
+      if is_afresh {
+        moved.doubt += pass.km_aside - doubt.for_being_aside(pass.km_aside)
+      }
+
+      moved
+    })
   })
 }
 
 // The best comes first.
 fn likeliest(guesses: [Guess]) -> List<Guess> {
-  sorted = guesses.sorted_by(guess => guess.score())
+  sorted = guesses.sorted_by(guess => guess.total_doubt())
   var kept = List<Guess>()
   for guess in sorted {
-    if kept.size == most_guesses or guess.score() > sorted[0].score() + margin_km { break }
+    if kept.size == most_guesses or guess.total_doubt() > sorted[0].total_doubt() + margin { break }
     if not kept.any(other => other.pass == guess.pass) { kept.push(guess) }
   }
 
   kept
 }
 
-// Returns a guess, wherever it is on the route, for each leg that leads the way that the stretch
-// does.
-fn fit(legs: Legs, guesses: [Guess], stretch: [Fix]) -> List<Guess> {
-  [first, .., last] = stretch else panic("a stretch has two ends")
-  km = distance_km(first.position, last.position)
-  starts = legs.passes(first.position)
-  near(legs.passes(last.position)).filter_map(end => {
-    _ = try starts.first_where(
-      start => 0.0 < end.km_along - start.km_along <= 2.0 * km + 2.0 * stretch_km
-    )
-    Guess { pass: end, doubt: try guesses.map(guess => guess.moved_to(end, 0.0).doubt).min() }
-  })
-}
+// While the leg is in question, replaces the guesses with what fits each stretch that ends with the
+// last of the fixes.
+fn settle(
+  edit unsettled: Unsettled?,
+  edit guesses: List<Guess>,
+  legs: Legs,
+  fixes: [Fix],
+  log: PositionLog,
+) {
+  last = fixes.size - 1
+  if guesses[0].km_back > turned_back_km {
+    from = unsettled?.from else last
+    unsettled = Unsettled { from, km_unseen: F64.infinity(), has_turned_back: true }
+  }
 
-fn near(passes: [Pass]) -> List<Pass> {
-  nearest_km = passes.map(pass => pass.km_aside).min() else panic("a route passes everywhere")
-  passes.filter(pass => pass.km_aside <= nearest_km + 2.0 * stretch_km)
+  while unsettled is some(open) {
+    km = distance_km(fixes[open.from].position, fixes[last].position)
+    if km < stretch.shortest_km { return }
+
+    // The route may have turned back within the stretch, or in a silence before its last fix.
+    longest_km =
+      max(km + 2.0 * stretch.shortest_km, log.reach_km(fixes[last].time - fixes[last - 1].time))
+    fits = Stretch {
+      first: fixes[open.from].position,
+      last: fixes[last].position,
+      longest_km,
+      expected_at_km: guesses[0].pass.km_along,
+      km_unseen: open.km_unseen,
+      has_turned_back: open.has_turned_back,
+      is_first: open.is_first,
+    }.best_fits(legs)
+
+    if not fits.is_empty() {
+      guesses = likeliest(fits.map(fit => Guess { pass: fit.end, doubt: fit.doubt }))
+    }
+
+    unsettled = if stretch.is_decisive(fits) {
+      none
+    } else {
+      Unsettled { ..open, from: open.from + 1, is_first: false }
+    }
+  }
 }

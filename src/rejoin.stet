@@ -1,4 +1,5 @@
 // Works out the rest of a flight from where the log says that the aircraft is.
+import ./doubt
 import ./flight { Cruise, Flight, Speed }
 import ./globe { Arc, Point, distance_km }
 import ./position_log { Fix, PositionLog }
@@ -45,7 +46,7 @@ pub fn rest_of_flight(
   }
 
   fix = try log.latest
-  km_along = progress.km_along(route, log.way_flown())
+  km_along = progress.km_along(route, planned, log)
   has_been_away =
     km_through([route.origin().point] + log.trail.map(each => each.position)) > 2.0 * airfield_km
   cruise = cruise_ahead(log.recent, fix, planned, has_most_to_go(route, fix.position, km_along))
@@ -103,7 +104,8 @@ fn leg_at(waypoints: [Point], position: Point, km_along: F64) -> (Size, F64) {
     leg = Arc.between(waypoints[next - 1], waypoints[next])
     along = leg.nearest_km(position)
     km_aside = distance_km(position, leg.after(along).0)
-    score = km_aside + progress.weight * (leg_starts_at + along - km_along).abs()
+    km_skipped = (leg_starts_at + along - km_along).abs()
+    score = doubt.for_being_aside(km_aside) + doubt.per_km_skipped * km_skipped
     if score < best_score { (best, best_score) = ((next, km_aside), score) }
     leg_starts_at += leg.length_km
   }
