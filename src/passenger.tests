@@ -674,3 +674,49 @@ test "that may be the first leg, and an aircraft that only drifts stays on its o
 
   on_a_machine(() => { expect follow_route(zigzag, log).shows(" {left} km to go") })
 }
+
+const right_angle = [(0.0, 10.0), (0.0, 20.0), (10.0, 20.0)]
+
+fn Display.lands_near(self, left: Duration) -> Bool {
+  (_, some(rest)) = @screen().text().cut_text("Lands in ") else return false
+  parts = rest[..7].split(':').filter_map(part => part.to_int())
+  (1h * parts[0] + 1m * parts[1] + 1s * parts[2] - left).abs() <= 2m
+}
+
+test "a turn in a silence doesn't change the speed, whether or not we cut it" with scenarios {
+  time = march(each("03:24", "03:16"))
+  on_a_machine(() => {
+    log = lines(march("02:30"), march("02:56"), (0.0, 14.8)) + lines(time, time, (1.82, 20.0))
+    display = follow_route(right_angle, log)
+    expect display.lands_near(1h + 2m + 55s) and display.shows(no_sunrise)
+    expect display.alarm_row().ends_with("for the landing")
+  })
+}
+
+test "nor does one in a log that has a line every 10 minutes" with scenarios {
+  places = [(0.0, 15.45), (0.0, 16.75), (0.0, 18.05), (0.0, 19.35), (0.65, 20.0)]
+  times = List.filled_by(5, i => march("02:35") + 10m * i)
+  log = List.filled_by(5, i => lines(times[i], times[i], places[i])).join("")
+  on_a_machine(() => {
+    expect follow_route(right_angle, log).lands_near(1h + 11m + 55s)
+  })
+}
+
+test "nor does the far end of a round trip" with scenarios {
+  out = lines(march("02:20"), march("02:52"), (0.0, 14.8))
+  back = lines(march("03:14"), march("03:19"), (0.0, 18.18), (0.0, -0.13))
+  on_a_machine(() => {
+    display = follow_route(round_trip, out + back)
+    expect display.shows(" 837 km to go") and display.shows(no_sunrise)
+    expect display.lands_near(57m + 55s)
+  })
+}
+
+test "an aircraft that really is slow is still taken to be" with scenarios {
+  before = lines(march("02:30"), march("02:56"), (0.0, 12.0), (0.0, 0.09))
+  on_a_machine(() => {
+    display =
+      follow_route(right_angle, before + lines(march("03:24"), march("03:24"), (0.0, 16.86)))
+    expect display.shows("Lands in 2:26:00")
+  })
+}
