@@ -204,3 +204,88 @@ test "an aircraft that only drifts stays on its leg" (spacing: Spacing, hundredt
     expect voyage.km_wrong(noon + 1m * minute) <= overshoot_km
   }
 }
+
+type TrueSpeed = Int where 400 <= it <= 1400
+type Seconds = Int where 10 <= it <= 900
+type Minutes = Int where 0 <= it <= 30
+
+fn Voyage.is_cruising(self, time: Moment) -> Bool {
+  @real.pose_at(time).altitude == airliner.altitude
+}
+
+test "no turn of the route between two lines moves the landing" (
+  shape: Shape,
+  speed: TrueSpeed,
+  flown: Percent,
+  seconds: Seconds,
+  silence: Minutes,
+) {
+  var voyage = Voyage.new(shape.places, F64(speed))
+  (interval, quiet) = (1s * seconds, voyage.time_at(flown))
+  resumes = quiet + max(1m * silence, interval)
+
+  // The log has to have shown the speed once, in level flight with no turn near.
+  shown = noon + Duration.from_seconds(250 * 3600 / speed)
+  if quiet < shown + 10m + interval * 2 or voyage.real.km_flown(shown + interval * 2) > 550.0 {
+    return
+  }
+
+  voyage.fly(noon, quiet, interval)
+  for now in List.filled_by(4, i => resumes + interval * i) {
+    if not voyage.is_cruising(now) { return }
+    voyage.fly(now, now, interval)
+    forecast = voyage.forecast()
+    expect forecast.cruise.speed.is_near(F64(speed), F64(speed) / 100.0)
+    expect voyage.km_wrong(now) <= overshoot_km * F64(max(speed, 880)) / 880.0
+  }
+}
+
+test "nor does a corner that we really cut make us faster or slower" (
+  speed: TrueSpeed,
+  minutes_before: Minutes,
+  silence: Minutes,
+  degrees_of_turn: u8,
+) {
+  turn = F64(degrees_of_turn % 150).to_radians()
+  end = (10.0 * turn.sin(), 20.0 + 10.0 * turn.cos())
+  var voyage = Voyage.new([(0.0, 10.0), (0.0, 20.0), end], F64(speed))
+
+  // The aircraft leaves the route this long before the corner, and makes straight for the end.
+  quiet = noon + Duration.from_seconds(1112 * 3600 / speed) - 30s * minutes_before
+  voyage.fly(noon, quiet, 1m)
+  path = [voyage.real.pose_at(quiet).position, voyage.route.destination().point]
+  voyage.real = Flight.new(path, quiet, airliner.altitude, voyage.real.cruise)
+  resumes = quiet + 1m * max(silence, 1)
+  if not voyage.is_cruising(resumes) { return }
+  voyage.fly(resumes, resumes, 1m)
+  expect voyage.forecast().cruise.speed.is_near(F64(speed), F64(speed) / 100.0)
+}
+
+test "a speed that the lines do show replaces the plan, and the speed that was logged before" (
+  shape: Shape,
+  before: TrueSpeed,
+  after: TrueSpeed,
+) {
+  var voyage = Voyage.new(shape.places), km = 0.0
+  leg = Arc.between(voyage.route.origin().point, voyage.route.waypoints[1].point)
+  minutes = each(1, 2, 5, 10)
+  for minute in 0..=20 by minutes {
+    voyage.write(noon + 1m * minute, leg.after(km).0, airliner.altitude)
+    km += F64(if minute < 10 { before } else { after }) * F64(minutes) / 60.0
+  }
+
+  expect voyage.forecast().cruise.speed.is_near(F64(after), 1.0)
+}
+
+test "flying in circles isn't taken for flying slowly" (radius_km: Radius, seconds: Seconds) {
+  hold = Hold { radius_km, straight_km: 0, is_to_left: true, laps: 8 }
+  var voyage = Voyage.new(Shape.corner.places)
+  (began, interval) = (voyage.time_at(25), 1s * seconds)
+
+  // Lines that are further apart can't show the circle.
+  if interval * 3 > hold.length(airliner.speed) / 8 { return }
+  voyage.fly(noon, began, interval)
+  voyage.hold(hold, began, interval, holding => {
+    expect holding.forecast().cruise.speed.is_near(airliner.speed, airliner.speed / 25.0)
+  })
+}
