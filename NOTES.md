@@ -28,6 +28,8 @@ None.
 13. The space bar never sets an alarm that's off.
 14. A suspension never sets the time on board back.
 15. The alarm never rings for a sunrise that's only our climb at dusk, and I still get it for the dawn.
+16. While a true log follows the route, turns and circles don't make me sleep through the landing, or
+    tell me that there's no sunrise when there is one.
 
 ## Other rules
 - Every time is shown in UTC.
@@ -70,6 +72,9 @@ None.
 - While the last 10 minutes have been level, the logged speed and height replace the planned ones.
   A silence of over 30 minutes doesn't count as level flight. Nor does flight below half of the
   planned height, while over half of the route's length is still to go.
+- Between two lines, the aircraft flew at least a straight line, and at most the way around the turns
+  that the route or the log makes there. Within that, it kept the speed of its last 10 minutes of
+  level flight, or else the planned one. That also says whether it has passed a round trip's far end.
 - An aircraft that has come down over 700 m in the last 10 minutes isn't forecast to climb again.
 - An aircraft is seen to be flying once two lines show it at 150 km/h, or at half of its planned
   speed if that's less.

@@ -52,3 +52,8 @@ pub fn Legs.passes(
 fn Leg.pass(self, position: Point, km: F64) -> Pass {
   Pass { km_along: @starts_at_km + km, km_aside: globe.distance_km(position, @arc.after(km).0) }
 }
+
+// Returns how near the nearest of them is.
+pub fn nearest_km(passes: [Pass]) -> F64 {
+  passes.map(pass => pass.km_aside).min() else panic("there's always a pass")
+}

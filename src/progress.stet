@@ -6,7 +6,8 @@
 import ./doubt
 import ./flight { Cruise }
 import ./globe { Point, distance_km }
-import ./legs { Legs, Pass }
+import ./legs { Legs, Pass, nearest_km }
+import ./pace { Step }
 import ./position_log { Fix, PositionLog }
 import ./route { Route }
 import ./stretch { Stretch }
@@ -43,32 +44,51 @@ data Unsettled {
   is_first: Bool = true,  // No earlier stretch has been tried.
 }
 
-// Returns how far the latest fix is from the origin, along the route.
-pub fn km_along(route: Route, planned: Cruise, log: PositionLog) -> F64 {
-  (legs, origin, fixes) = (Legs.new(route), route.origin().point, log.way_flown())
-  var guesses: List<Guess> = [Guess { pass: Pass { km_along: 0.0, km_aside: 0.0 } }]
-  var unsettled: Unsettled? = none
-  for i, fix in fixes {
-    km = distance_km(if i == 0 { origin } else { fixes[i - 1].position }, fix.position)
-    is_jump = i > 0 and log.jumps_between(fixes[i - 1], fix)
-    km_unseen: F64? = if i == 0 or is_jump {
-      is_takeoff = i == 0 and km < stretch.shortest_km and not is_high(fix, planned)
-      if is_takeoff { 0.0 } else { F64.infinity() }
-    } else if follows_gap(fixes, i) {
-      log.reach_km(fix.time - fixes[i - 1].time)
-    } else {
-      none
-    }
-
-    guesses = likeliest(moves(legs, guesses, fix.position, km, is_afresh: km_unseen is not none))
-    if not is_jump { settle(edit unsettled, edit guesses, legs, fixes[..=i], log) }
-    if km_unseen is some(unseen) { unsettled = Unsettled { from: i, km_unseen: unseen } }
-  }
-
-  guesses[0].pass.km_along
+pub data Progress {
+  km_along: F64,      // from the origin to the latest fix
+  steps: List<Step>,  // since the latest jump
 }
 
-fn is_high(fix: Fix, planned: Cruise) -> Bool { fix.altitude >= planned.altitude / 2.0 }
+pub fn of(route: Route, planned: Cruise, log: PositionLog) -> Progress {
+  (legs, fixes) = (Legs.new(route), log.way_flown())
+  var guesses: List<Guess> = [Guess { pass: Pass { km_along: 0.0, km_aside: 0.0 } }]
+  var unsettled: Unsettled? = none, steps = List<Step>()
+  for i, fix in fixes {
+    if i == 0 or log.jumps_between(fixes[i - 1], fix) {
+      km = distance_km(
+        if i == 0 { route.origin().point } else { fixes[i - 1].position },
+        fix.position,
+      )
+      guesses = likeliest(moves(legs, guesses, fix.position, km, is_afresh: true))
+      is_takeoff = i == 0 and km < stretch.shortest_km and not pace.is_high(fix, planned)
+      unsettled = Unsettled { from: i, km_unseen: if is_takeoff { 0.0 } else { F64.infinity() } }
+      steps.clear()
+      continue
+    }
+
+    reach_km = log.reach_km(fix.time - fixes[i - 1].time)
+    km_by_route = longest_way(legs, guesses[0].pass, fix.position, reach_km)
+    step = pace.step(steps, fixes[i - 1], fix, km_by_route, planned)
+    steps.push(step)
+    is_gap = follows_gap(fixes, i)
+    guesses = likeliest(moves(legs, guesses, fix.position, step.km, is_afresh: is_gap))
+    settle(edit unsettled, edit guesses, legs, fixes[..=i], step, reach_km)
+    if is_gap { unsettled = Unsettled { from: i, km_unseen: reach_km } }
+  }
+
+  Progress { km_along: guesses[0].pass.km_along, steps }
+}
+
+// Returns the most of the route, within reach, that may lie between a pass and this position. It
+// looks both ways, since the pass may be on the way out when it should be on the way back.
+fn longest_way(legs: Legs, from: Pass, position: Point, reach_km: F64) -> F64 {
+  passes = legs.passes(position, from.km_along - reach_km, from.km_along + reach_km)
+  near_km = nearest_km(passes) + stretch.shortest_km / 2.0
+  ways = passes
+    .filter(pass => pass.km_aside <= near_km)
+    .map(pass => (pass.km_along - from.km_along).abs())
+  ways.filter(km => km <= reach_km).max() else 0.0
+}
 
 // A log that's always sparse has no gaps.
 fn follows_gap(fixes: [Fix], i: Size) -> Bool {
@@ -110,13 +130,14 @@ fn likeliest(guesses: [Guess]) -> List<Guess> {
 }
 
 // While the leg is in question, replaces the guesses with what fits each stretch that ends with the
-// last of the fixes.
+// last of the fixes. `step` led to that one, and could have been `reach_km` long.
 fn settle(
   edit unsettled: Unsettled?,
   edit guesses: List<Guess>,
   legs: Legs,
   fixes: [Fix],
-  log: PositionLog,
+  step: Step,
+  reach_km: F64,
 ) {
   last = fixes.size - 1
   if guesses[0].km_back > turned_back_km {
@@ -129,11 +150,11 @@ fn settle(
     if km < stretch.shortest_km { return }
 
     // The route may have turned back within the stretch, or in a silence before its last fix.
-    longest_km =
-      max(km + 2.0 * stretch.shortest_km, log.reach_km(fixes[last].time - fixes[last - 1].time))
+    longest_km = max(km + 2.0 * stretch.shortest_km, reach_km)
     fits = Stretch {
       first: fixes[open.from].position,
       last: fixes[last].position,
+      likeliest_km: km + step.km_of_turning(),
       longest_km,
       expected_at_km: guesses[0].pass.km_along,
       km_unseen: open.km_unseen,

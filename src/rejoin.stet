@@ -2,13 +2,10 @@
 import ./doubt
 import ./flight { Cruise, Flight, Speed }
 import ./globe { Arc, Point, distance_km }
+import ./pace { flying_speed, hours_between, level_meters }
 import ./position_log { Fix, PositionLog }
-import ./progress
+import ./progress { Progress }
 import ./route { Route, same_place_km }
-
-// Below this many km/h, an aircraft is taken to be on the ground. A slow one cruises at less than
-// an airliner takes off at.
-fn flying_speed(planned: Cruise) -> F64 { min(150.0, planned.speed / 2.0) }
 
 // An aircraft that's on the ground this near its origin or its destination is at that airfield.
 const airfield_km = 8.0
@@ -16,12 +13,6 @@ const airfield_km = 8.0
 // The aircraft holds its logged course for this long before it turns back to the route. So what
 // the windows show now goes by where it's really pointing.
 const hours_on_course = 1.0 / 60.0
-
-// Level flight may include a step of 2,000 feet.
-const level_meters = 700.0
-
-// Two fixes that are further apart than this don't say how the aircraft flew between them.
-const longest_silence = 30m
 
 // Whether the flight leaves from this fix: at once, or from the origin at the scheduled time.
 pub spec fn goes_on_from(flight: Flight, fix: Fix, route: Route, scheduled: Moment?) -> Bool {
@@ -46,12 +37,11 @@ pub fn rest_of_flight(
   }
 
   fix = try log.latest
-  km_along = progress.km_along(route, planned, log)
-  has_been_away =
-    km_through([route.origin().point] + log.trail.map(each => each.position)) > 2.0 * airfield_km
-  cruise = cruise_ahead(log.recent, fix, planned, has_most_to_go(route, fix.position, km_along))
+  Progress { km_along, steps } = progress.of(route, planned, log)
+  is_early = has_most_to_go(route, fix.position, km_along)
+  cruise = cruise_ahead(log.recent, fix, pace.average_speed(steps, log.recent), planned, is_early)
   heading = course(log.recent, fix, planned)
-  path = path_ahead(route, fix.position, heading, km_along, has_been_away, cruise)
+  path = path_ahead(route, fix.position, heading, km_along, has_been_away(route, log.trail), cruise)
   is_at_gate = heading is none and distance_km(fix.position, route.origin().point) < airfield_km
   start = if is_at_gate and scheduled is some(departure) {
     max(departure, fix.time)
@@ -67,7 +57,7 @@ fn path_ahead(
   position: Point,
   heading: Point?,
   km_along: F64,
-  has_been_away: Bool,
+  was_away: Bool,
   cruise: Cruise,
 ) -> List<Point> {
   claim result.size >= 2 and identical(result[0], position)
@@ -81,7 +71,7 @@ fn path_ahead(
   direct: List<Point> = [position] + waypoints[next..]
   forward = heading else {
     // A round trip is at its destination before it leaves, too.
-    has_left = next == waypoints.size - 1 or has_been_away
+    has_left = next == waypoints.size - 1 or was_away
     has_landed = has_left and distance_km(position, route.destination().point) < airfield_km
     return if has_landed { [position, position] } else { direct }
   }
@@ -138,13 +128,15 @@ fn has_most_to_go(route: Route, position: Point, km_along: F64) -> Bool {
   km_left > km_through(waypoints) / 2.0 + same_place_km
 }
 
+fn has_been_away(route: Route, trail: [Fix]) -> Bool {
+  km_through([route.origin().point] + trail.map(fix => fix.position)) > 2.0 * airfield_km
+}
+
 fn km_through(points: [Point]) -> F64 {
   var km = 0.0
   for i in 1..points.size { km += distance_km(points[i - 1], points[i]) }
   km
 }
-
-fn hours_between(from: Fix, to: Fix) -> F64 { (to.time - from.time).float_seconds() / 3600.0 }
 
 // Returns the way that the aircraft is going, or none if it isn't known to be flying.
 fn course(recent: [Fix], latest: Fix, planned: Cruise) -> Point? {
@@ -154,7 +146,13 @@ fn course(recent: [Fix], latest: Fix, planned: Cruise) -> Point? {
   arc.after(arc.length_km).1
 }
 
-fn cruise_ahead(recent: [Fix], latest: Fix, planned: Cruise, is_early: Bool) -> Cruise {
+fn cruise_ahead(
+  recent: [Fix],
+  latest: Fix,
+  logged_speed: Speed?,
+  planned: Cruise,
+  is_early: Bool,
+) -> Cruise {
   // An aircraft that's coming down doesn't go back up to the planned height.
   if recent.any(fix => fix.altitude - latest.altitude > level_meters) {
     return Cruise { ..planned, altitude: latest.altitude }
@@ -165,20 +163,9 @@ fn cruise_ahead(recent: [Fix], latest: Fix, planned: Cruise, is_early: Bool) -> 
 
   // After a stretch of level flight, the log knows the wind and the height better than the plan.
   is_climbing = recent.any(fix => latest.altitude - fix.altitude > level_meters)
-  if not is_climbing and average_speed(recent) is some(speed) and speed >= flying_speed(planned) {
+  if not is_climbing and logged_speed is some(speed) and speed >= flying_speed(planned) {
     return Cruise { speed, altitude: latest.altitude }
   }
 
   planned
-}
-
-// Returns none unless the fixes have followed the aircraft for long enough.
-fn average_speed(recent: [Fix]) -> Speed? {
-  [first, second, ..] = recent else return none
-  last = recent[recent.size - 1]
-  if last.time - first.time < position_log.recent_span { return none }
-
-  // All but the first are from the last few minutes, so only it can be before a long silence.
-  if second.time - first.time > longest_silence { return none }
-  Speed.of(km_through(recent.map(fix => fix.position)) / hours_between(first, last))
 }

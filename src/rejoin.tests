@@ -36,13 +36,8 @@ test "an aircraft that keeps to the plan keeps its landing time, all the way" {
     log.add(log_line(planned, now))
     rest = rest_of_flight(route, airliner, log) else panic("there's a fix")
 
-    // Holding the course for a minute overshoots a sharp turn, and has to come back. The log cuts
-    // that corner too, which makes the aircraft seem a little slow.
-    slack = if route.origin().point == route.destination().point {
-      2m + planned.time_left(now) / 25
-    } else {
-      30s
-    }
+    // Holding the course for a minute overshoots a sharp turn, and has to come back.
+    slack = if route.origin().point == route.destination().point { 2m + 5s } else { 30s }
 
     expect (rest.arrival - planned.arrival).abs() <= slack
     now += 20s

@@ -1,7 +1,7 @@
 // Which part of the whole route a stretch of the log was flown along.
 import ./doubt
 import ./globe { Point, distance_km }
-import ./legs { Legs, Pass }
+import ./legs { Legs, Pass, nearest_km }
 
 // This is longer than most holding patterns, or a departure the wrong way. So a move this long
 // shows which leg the aircraft is on, and which way it's going.
@@ -16,7 +16,8 @@ const tie_break = 0.5
 pub data Stretch {
   first: Point,
   last: Point,
-  longest_km: F64,        // of the route, between those two
+  likeliest_km: F64,  // how much of the route lies between those two
+  longest_km: F64,
   expected_at_km: F64,    // where on the route the aircraft was taken to be at the end
   km_unseen: F64,         // how far from there it may have got
   has_turned_back: Bool,  // for too long to be holding
@@ -55,9 +56,9 @@ pub fn Stretch.best_fits(self, legs: Legs) -> List<Fit> {
 }
 
 fn Stretch.fit(self, starts: [Pass], end: Pass) -> Fit? {
-  km = distance_km(@first, @last)
+  (km, km_apart) = (@likeliest_km, distance_km(@first, @last))
   earliest = starts.partition_point(start => start.km_along < end.km_along - @longest_km)
-  latest = starts.partition_point(start => start.km_along <= end.km_along + km / 2.0)
+  latest = starts.partition_point(start => start.km_along <= end.km_along + km_apart / 2.0)
   start = try starts[earliest..latest].min_by(each => each.km_aside + doubt.for_move(each, end, km))
   Fit { end, km_aside: max(start.km_aside, end.km_aside), doubt: doubt.for_move(start, end, km) }
 }
@@ -67,10 +68,6 @@ fn Stretch.km_skipped(self, fit: Fit) -> F64 { (fit.end.km_along - @expected_at_
 // Within the stretch, the aircraft may have been taken to be going the wrong way.
 fn Stretch.is_in_reach(self, fit: Fit) -> Bool {
   @km_skipped(fit) <= @km_unseen + 2.0 * shortest_km
-}
-
-fn nearest_km(passes: [Pass]) -> F64 {
-  passes.map(pass => pass.km_aside).min() else panic("there's always a pass")
 }
 
 // Whether the stretch has followed a leg, or else only one part of the route fits it.

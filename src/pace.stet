@@ -1,0 +1,81 @@
+// How far a logged aircraft flew from each fix to the next, and so how fast it's going.
+import ./flight { Cruise, Speed }
+import ./globe { Arc, distance_km }
+import ./position_log { Fix, recent_span }
+
+// Below this many km/h, an aircraft is taken to be on the ground. A slow one cruises at less than
+// an airliner takes off at.
+pub fn flying_speed(planned: Cruise) -> F64 { min(150.0, planned.speed / 2.0) }
+
+// Level flight may include a step of 2,000 feet.
+pub const level_meters = 700.0
+
+// Two fixes that are further apart than this don't say how the aircraft flew between them.
+const longest_silence = 30m
+
+pub fn is_high(fix: Fix, planned: Cruise) -> Bool { fix.altitude >= planned.altitude / 2.0 }
+
+pub fn hours_between(from: Fix, to: Fix) -> F64 { (to.time - from.time).float_seconds() / 3600.0 }
+
+pub data Step { from: Fix, to: Fix, km: F64 }
+
+// Returns how much longer it was than a straight line.
+pub fn Step.km_of_turning(self) -> F64 { @km - distance_km(@from.position, @to.position) }
+
+// Returns the step that comes after the `earlier` ones. It's `km_by_route` if it kept to the route.
+//
+// It's no shorter than a straight line, and no longer than the turns of the route or of the log
+// allow. Between the two, the fixes can't say, so the aircraft is taken to have kept its speed.
+pub fn step(earlier: [Step], from: Fix, to: Fix, km_by_route: F64, planned: Cruise) -> Step {
+  straight = Arc.between(from.position, to.position)
+  km_if_circling = if earlier.last() is some(last) { around_turn(last, straight) } else { 0.0 }
+  most_km = max(straight.length_km, max(km_by_route, km_if_circling))
+  km = speed_expected(earlier, from, to, planned) * hours_between(from, to)
+  Step { from, to, km: km.clamp(straight.length_km, most_km) }
+}
+
+// Returns the length of a way that turns at its middle, as sharply as `straight` does from `last`.
+fn around_turn(last: Step, straight: Arc) -> F64 {
+  arrival = Arc.between(last.from.position, last.to.position)
+  cosine_of_half = (arrival.after(arrival.length_km).1 + straight.heading).length() / 2.0
+  straight.length_km / max(cosine_of_half, F64.epsilon())
+}
+
+fn speed_expected(earlier: [Step], from: Fix, to: Fix, planned: Cruise) -> F64 {
+  logged = level_speed(earlier, from)
+  if is_high(from, planned) { return logged else planned.speed }
+
+  // An aircraft that's low may be on the ground, or about to be.
+  if to.time - from.time > longest_silence { return 0.0 }
+  is_flying =
+    distance_km(from.position, to.position) >= flying_speed(planned) * hours_between(from, to)
+  logged else if is_flying { planned.speed } else { 0.0 }
+}
+
+// Returns the speed over the last few minutes of level flight up to `latest`, if there are any.
+fn level_speed(steps: [Step], latest: Fix) -> F64? {
+  last_left_out = steps.find_last_where(step => {
+    latest.time - step.to.time >= recent_span
+      or step.to.time - step.from.time > longest_silence
+      or (step.from.altitude - latest.altitude).abs() > level_meters
+  })
+
+  speed_over(steps[(last_left_out else -1) + 1..])
+}
+
+fn speed_over(steps: [Step]) -> F64? {
+  (first, last) = (try steps.first(), try steps.last())
+  steps.sum(step => step.km) / hours_between(first.from, last.to)
+}
+
+// Returns the speed over the `recent` fixes, or none unless they have followed the aircraft for
+// long enough.
+pub fn average_speed(steps: [Step], recent: [Fix]) -> Speed? {
+  [first, second, ..] = recent else return none
+  last = recent[recent.size - 1]
+  if last.time - first.time < recent_span { return none }
+
+  // All but the first are from the last few minutes, so only it can be before a long silence.
+  if second.time - first.time > longest_silence { return none }
+  Speed.of(try speed_over(steps.filter(step => first.time < step.to.time <= last.time)))
+}
