@@ -6,34 +6,58 @@ import ./route { Route }
 // how far the position is to the side of it.
 pub data Pass { km_along: F64, km_aside: F64 }
 
-type Leg { arc: Arc, starts_at_km: F64, last_heading: Point }
+// Short legs that don't turn back are joined into one of up to this length, so that a route with a
+// great many is quick to search.
+const joined_leg_km = 5.0
+
+// `km_of_route` is longer than the arc if the leg stands for several that bend.
+type Leg { arc: Arc, last_heading: Point, starts_at_km: F64, km_of_route: F64 }
 
 pub type Legs { legs: List<Leg> }
 
 pub fn Legs.new(route: Route) -> Legs {
   waypoints = route.points()
-  var legs = List<Leg>(), starts_at_km = 0.0
+  var legs = List<Leg>(), start = waypoints[0], starts_at_km = 0.0, km_of_route = 0.0
   for i in 1..waypoints.size {
-    arc = Arc.between(waypoints[i - 1], waypoints[i])
-    legs.push(Leg { arc, starts_at_km, last_heading: arc.after(arc.length_km).1 })
-    starts_at_km += arc.length_km
+    km_of_route += globe.distance_km(waypoints[i - 1], waypoints[i])
+    goes_on = waypoints.get(i + 1) is some(next)
+      and globe.distance_km(start, waypoints[i]) < globe.distance_km(start, next) < joined_leg_km
+    if goes_on { continue }
+    arc = Arc.between(start, waypoints[i])
+    legs.push(Leg { arc, last_heading: arc.after(arc.length_km).1, starts_at_km, km_of_route })
+    (start, starts_at_km, km_of_route) = (waypoints[i], starts_at_km + km_of_route, 0.0)
   }
 
   Legs { legs }
 }
 
-// Returns, in order, each place where the route stops getting nearer to `position`. It looks at the
-// legs that reach between two distances from the origin, and always finds one.
-pub fn Legs.passes(
+pub fn Legs.count(self) -> Size { @legs.size }
+
+// Returns, in order, each place where the route stops getting nearer to `position`.
+pub fn Legs.passes(self, position: Point) -> List<Pass> { passes_on(@legs, position) }
+
+// Looks only within `km` of a place along the route, and at `most_legs` on each side of it.
+pub fn Legs.passes_around(
   self,
   position: Point,
-  from_km: F64 = 0.0,
-  to_km: F64 = F64.infinity(),
+  km_along: F64,
+  km: F64,
+  most_legs: Size,
 ) -> List<Pass> {
-  first = @legs[1..].partition_point(leg => leg.starts_at_km <= from_km)
-  searched = @legs[first..@legs.partition_point(leg => leg.starts_at_km <= to_km)]
+  middle = @index_at(km_along)
+  first = max(@index_at(km_along - km), middle - most_legs)
+  last = min(@index_at(km_along + km), middle + most_legs)
+  passes_on(@legs[first..=last], position)
+}
+
+fn Legs.index_at(self, km_along: F64) -> Size {
+  @legs[1..].partition_point(leg => leg.starts_at_km <= km_along)
+}
+
+// There's always one, since an end of these legs counts.
+fn passes_on(legs: [Leg], position: Point) -> List<Pass> {
   var passes = List<Pass>(), was_nearing = true
-  for leg in searched {
+  for leg in legs {
     starts_nearing = position.dot(leg.arc.heading) > 0.0
     ends_nearing = position.dot(leg.last_heading) > 0.0
     if was_nearing and not starts_nearing { passes.push(leg.pass(position, 0.0)) }
@@ -44,13 +68,17 @@ pub fn Legs.passes(
     was_nearing = ends_nearing
   }
 
-  last = searched[searched.size - 1]
+  last = legs[legs.size - 1]
   if was_nearing { passes.push(last.pass(position, last.arc.length_km)) }
   passes
 }
 
 fn Leg.pass(self, position: Point, km: F64) -> Pass {
-  Pass { km_along: @starts_at_km + km, km_aside: globe.distance_km(position, @arc.after(km).0) }
+  share = if km > 0.0 { km / @arc.length_km } else { 0.0 }
+  Pass {
+    km_along: @starts_at_km + share * @km_of_route,
+    km_aside: globe.distance_km(position, @arc.after(km).0),
+  }
 }
 
 // Returns how near the nearest of them is.

@@ -19,6 +19,11 @@ const turned_back_km = 100.0
 const most_guesses = 8
 const margin = 10.0
 
+// These keep a route with thousands of legs quick. A guess skips only so many from one fix to the
+// next, and the guesses stand once this many have been searched in vain for a stretch's leg.
+const most_legs_skipped = 100
+const most_legs_searched = 500_000
+
 data Guess {
   pass: Pass,
   doubt: F64 = 0.0,    // for the moves that led here
@@ -41,7 +46,7 @@ data Unsettled {
   from: Size,
   km_unseen: F64,  // how far along the route the aircraft may have gone without the guesses
   has_turned_back: Bool = false,
-  is_first: Bool = true,  // No earlier stretch has been tried.
+  tries: Int = 0,  // stretches that haven't settled it
 }
 
 pub data Progress {
@@ -82,7 +87,7 @@ pub fn of(route: Route, planned: Cruise, log: PositionLog) -> Progress {
 // Returns the most of the route, within reach, that may lie between a pass and this position. It
 // looks both ways, since the pass may be on the way out when it should be on the way back.
 fn longest_way(legs: Legs, from: Pass, position: Point, reach_km: F64) -> F64 {
-  passes = legs.passes(position, from.km_along - reach_km, from.km_along + reach_km)
+  passes = legs.passes_around(position, from.km_along, reach_km, legs.count())
   near_km = nearest_km(passes) + stretch.shortest_km / 2.0
   ways = passes
     .filter(pass => pass.km_aside <= near_km)
@@ -102,10 +107,11 @@ fn follows_gap(fixes: [Fix], i: Size) -> Bool {
 // Returns where each guess may have gone in a move of `km` to this position. Where the log starts
 // afresh, there's no way flown to go by, so every kilometer to the side counts in full.
 fn moves(legs: Legs, guesses: [Guess], position: Point, km: F64, is_afresh: Bool) -> List<Guess> {
+  most_legs = if is_afresh { legs.count() } else { most_legs_skipped }
   guesses.flat_map(guess => {
     // Any further skip would be doubted too much to be kept.
-    skip_km = km + (guess.pass.km_aside + km + margin) / doubt.per_km_skipped
-    passes = legs.passes(position, guess.pass.km_along - skip_km, guess.pass.km_along + skip_km)
+    skip_km = (guess.pass.km_aside + km + margin) / doubt.per_km_skipped
+    passes = legs.passes_around(position, guess.pass.km_along + km, skip_km, most_legs)
     passes.map(pass => {
       var moved = guess.moved_to(pass, km)
       if is_afresh {
@@ -141,8 +147,8 @@ fn settle(
 ) {
   last = fixes.size - 1
   if guesses[0].km_back > turned_back_km {
-    from = unsettled?.from else last
-    unsettled = Unsettled { from, km_unseen: F64.infinity(), has_turned_back: true }
+    earlier = unsettled else Unsettled { from: last, km_unseen: 0.0 }
+    unsettled = Unsettled { ..earlier, km_unseen: F64.infinity(), has_turned_back: true }
   }
 
   while unsettled is some(open) {
@@ -159,17 +165,17 @@ fn settle(
       expected_at_km: guesses[0].pass.km_along,
       km_unseen: open.km_unseen,
       has_turned_back: open.has_turned_back,
-      is_first: open.is_first,
+      is_first: open.tries == 0,
     }.best_fits(legs)
 
     if not fits.is_empty() {
       guesses = likeliest(fits.map(fit => Guess { pass: fit.end, doubt: fit.doubt }))
     }
 
-    unsettled = if stretch.is_decisive(fits) {
+    unsettled = if stretch.is_decisive(fits) or open.tries > most_legs_searched / legs.count() {
       none
     } else {
-      Unsettled { ..open, from: open.from + 1, is_first: false }
+      Unsettled { ..open, from: open.from + 1, tries: open.tries + 1 }
     }
   }
 }

@@ -3,6 +3,7 @@
 import math { pi, tau }
 import ./flight { Cruise, Flight, Pose, airliner }
 import ./globe { Arc, Point }
+import ./places { Place }
 import ./position_log { PositionLog }
 import ./rejoin
 import ./route { Route }
@@ -288,4 +289,19 @@ test "flying in circles isn't taken for flying slowly" (radius_km: Radius, secon
   voyage.hold(hold, began, interval, holding => {
     expect holding.forecast().cruise.speed.is_near(airliner.speed, airliner.speed / 25.0)
   })
+}
+
+test "it makes no difference if the route has a waypoint every kilometer" (
+  shape: Shape,
+  flown: Percent,
+) {
+  var voyage = Voyage.new(shape.places)
+  now = voyage.time_at(flown)
+  voyage.fly(noon, now, 1m)
+  few = voyage.forecast()
+  times = List.filled_by((voyage.real.arrival - noon) / 4s + 2, i => noon + 4s * i)
+  voyage.route =
+    Route.new(times.map(time => Place { name: "Here", point: voyage.real.pose_at(time).position }))
+  expect voyage.forecast().length_km.is_near(few.length_km, overshoot_km)
+  expect voyage.forecast().cruise.speed.is_near(few.cruise.speed, airliner.speed / 50.0)
 }

@@ -116,6 +116,21 @@ def a_long_log_that_keeps_jumping():
         display.wait_for("line 499999 and 166665 more: no aircraft could have got there")
 
 
+def a_long_log_beside_a_route_with_many_legs():
+    start = datetime.datetime(2090, 1, 9, tzinfo=datetime.timezone.utc)
+    laps = ((0, 100 + i % 2 * 10) for i in range(50_001))
+    wiggles = ((random.uniform(-0.01, 0.01), 100 + i / 5000 + random.uniform(-0.01, 0.01)) for i in range(50_001))
+
+    # It flies out and back for 14 hours, and is never near enough to a leg to settle which it's on.
+    write("log.csv", "".join(
+        f"{(start + datetime.timedelta(seconds=i)).isoformat()},0.1,{110 - abs(i * 0.0021 % 20 - 10)},11000\n"
+        for i in range(50_001)))
+    for route in laps, wiggles:
+        write("route.csv", places(("Point", north, east) for north, east in route))
+        with Display("route.csv", "--log", "log.csv") as display:
+            display.wait_for("0.1°N 105.0°E")
+
+
 def a_route_that_takes_a_year():
     write("route.csv", places(
         (f"Stop {i}", random.uniform(-90, 90), random.uniform(-180, 180)) for i in range(800)))
@@ -140,5 +155,6 @@ random.seed(1)
 a_log_that_grows_and_is_replaced()
 a_long_log_and_many_landmarks()
 a_long_log_that_keeps_jumping()
+a_long_log_beside_a_route_with_many_legs()
 a_route_that_takes_a_year()
 an_alarm_that_keeps_ringing()
