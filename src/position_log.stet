@@ -170,7 +170,8 @@ fn PositionLog.add_fix(edit self, fix: Fix) {
     if before.time - fix.time <= 1h or old @doubted is none { identical(@latest, old @latest) }
   } else if old @latest is some(before) and not is_within_reach(fix, before, @planned_speed) {
     // Nothing is ever measured across a jump.
-    @flies_like(old self) or (@recent.size == 1 and identical(@recent[0], fix))
+    @flies_like(old self)
+      or (@recent.size == 1 and identical(@recent[0], fix) and @jumps.last() == fix.time)
   } else {
     // Any other is always taken.
     @latest is some(after) and identical(after, fix)

@@ -125,6 +125,7 @@ test "a date far in the future doesn't freeze the aircraft" {
   expect log.latest == log_of(second).latest
   expect log.trail == log_of("{first}{second}").trail
   expect log.recent == log_of("{first}{second}").recent
+  expect (log.way_flown(), log.jumps) == (log_of("{first}{second}").way_flown(), [])
 }
 
 const very_late = "2027-01-09T09:00:00Z,1,2,3\n"
@@ -204,6 +205,7 @@ test "in a good log, one stray line changes nothing but the warning" (
   var marred = log_of(cruiser.lines(count) + cruiser.line(count, stray))
   for index in (if is_extra { count } else { count + 1 })..count + 20 {
     expect (marred.latest, marred.recent, marred.trail) == (good.latest, good.recent, good.trail)
+    expect (marred.history, marred.jumps) == (good.history, good.jumps)
     good.add(cruiser.line(index))
     marred.add(cruiser.line(index))
   }

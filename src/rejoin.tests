@@ -89,6 +89,19 @@ test "a round trip that takes off the wrong way, or holds on the way out, still 
   expect rest_after([(0.0, 0.0), (0.0, 30.0), (0.0, 0.0)], fixes).length_km > 5000.0
 }
 
+test "after a jump, the speed logged before it doesn't say how fast we went around a corner" {
+  fixes = List.filled_by(12, i => (i, 0.0, 1.0 + 0.09 * F64(i), 11_000.0))
+    + [(12, 0.0, 18.05, 11_000.0), (13, 0.0, 18.18, 11_000.0), (33, 1.82, 20.0, 11_000.0)]
+  speed = rest_after([(0.0, 0.0), (0.0, 20.0), (10.0, 20.0)], fixes).cruise.speed
+  expect speed.is_near(airliner.speed, 0.001)
+}
+
+test "waiting at the gate for hours, with or without lines, isn't a round trip" {
+  minutes = each(1, 20, 300)
+  fixes = List.filled_by(600 / minutes + 1, i => (i * minutes, 0.0, 0.001 * F64(i % 2), 20.0))
+  expect rest_after([(0.0, 0.0), (0.0, 1.0), (0.0, 0.0)], fixes).length_km > 220.0
+}
+
 test "a long silence isn't taken for level flight in a straight line" {
   fixes = each(
     [(0, 0.0, 20.0, 11_000.0), (240, 0.0, 8.0, 11_000.0)],  // It turned around at 30°.

@@ -111,10 +111,9 @@ test "wherever we hold, and for however long, it uses up none of the route" (
   began = voyage.time_at(flown)
   voyage.fly(noon, noon, interval)
   voyage.fly(noon + 1m, began, interval)
-  var straight_on = copy voyage
 
   // Close to a turn of the route, half of a hold may look like that turn.
-  is_clear = not voyage.is_near_turn(began, 200.0)
+  is_clear = not voyage.is_near_turn(began, 50.0 + 1.5 * F64(2 * hold.radius_km + hold.straight_km))
   voyage.hold(hold, began, interval, holding => {
     expect not is_clear or holding.km_wrong(began) <= hold.lap_km() / 2.0 + overshoot_km
   })
@@ -122,10 +121,15 @@ test "wherever we hold, and for however long, it uses up none of the route" (
   var now = began + interval
   while now < min(began + 30m, voyage.real.arrival) {
     voyage.fly(now, now, interval, delay: hold.length(airliner.speed))
-    straight_on.fly(now, now, interval)
-    if is_clear or now >= began + 8m {
-      expect voyage.km_wrong(now) <= straight_on.km_wrong(now) + overshoot_km
+
+    // A hold between two lines looks like slow flight, so the first line after a turn may too.
+    step_km = if voyage.is_straight(now - interval, now) {
+      0.0
+    } else {
+      airliner.speed * F64(interval / 1m) / 60.0
     }
+
+    if is_clear or now >= began + 8m { expect voyage.km_wrong(now) <= overshoot_km + step_km }
 
     now += interval
   }
@@ -142,9 +146,7 @@ fn survey(spacing: Spacing) -> List<(F64, F64)> {
 // How the log comes to be where the test begins.
 type Opening = first_line | silence(since: Percent) | jump(from: Percent)
 
-// Logs until `last`, for long enough to follow a leg for 50 km.
-fn Voyage.resume(edit self, opening: Opening, last: Moment, interval: Duration) {
-  resumed = last - max(4m, interval)
+fn Voyage.resume(edit self, opening: Opening, resumed: Moment, last: Moment, interval: Duration) {
   match opening {
     :first_line => {}
     :silence(since) => @fly(noon, noon + (resumed - 20m - noon) * since / 100, 1m)
@@ -157,8 +159,10 @@ fn Voyage.resume(edit self, opening: Opening, last: Moment, interval: Duration) 
   @fly(resumed, last, interval)
 }
 
-fn Voyage.km_between(self, first: Moment, last: Moment) -> F64 {
-  globe.distance_km(@real.pose_at(first).position, @real.pose_at(last).position)
+// Whether an aircraft could have flown this jump, so that the log wouldn't take it for one.
+fn Voyage.is_too_near(self, opening: Opening, resumed: Moment) -> Bool {
+  :jump(from) = opening else return false
+  globe.distance_km(@real.pose_at(@time_at(from)).position, @real.pose_at(resumed).position) < 15.0
 }
 
 // Whether the aircraft has been on one leg since `first`.
@@ -174,16 +178,28 @@ test "once the log has followed a leg for 50 km, we're on it, however near the o
   interval = each(10s, 1m, 10m)
   var voyage = Voyage.new(survey(spacing))
   now = voyage.time_at(flown)
-  if not voyage.is_straight(now - max(4m, interval), now) { return }
-
-  // An aircraft could have flown a shorter way than this, so the log wouldn't take it for a jump.
-  if opening is :jump(from)
-      and voyage.km_between(voyage.time_at(from), now - max(4m, interval)) < 15.0 {
-    return
-  }
-
-  voyage.resume(opening, now, interval)
+  resumed = now - max(4m, interval)
+  if not voyage.is_straight(resumed, now) or voyage.is_too_near(opening, resumed) { return }
+  voyage.resume(opening, resumed, now, interval)
   expect voyage.km_wrong(now) <= overshoot_km
+}
+
+test "so we are if it begins, resumes or jumps just before some circles" (
+  spacing: Spacing,
+  flown: Percent,
+  opening: Opening,
+  radius_km: Radius,
+  laps: Laps,
+  is_to_left: Bool,
+) {
+  var voyage = Voyage.new(survey(spacing))
+  began = voyage.time_at(flown)
+  if not voyage.is_straight(began - 4m, began + 8m) or voyage.is_too_near(opening, began) { return }
+  voyage.resume(opening, began, began, 1m)
+  hold = Hold { radius_km, straight_km: 0, is_to_left, laps }
+  voyage.hold(hold, began, 1m, _ => {})
+  voyage.fly(began + 1m, began + 5m, 1m, delay: hold.length(airliner.speed))
+  expect voyage.km_wrong(began + 5m) <= overshoot_km
 }
 
 test "if two legs begin alike, we're on the one that the log goes on to follow" (flown: Percent) {

@@ -1,6 +1,6 @@
 #!/usr/bin/env python3
 """Runs the built program on a pseudo-terminal, with a real log that grows and with large files."""
-import datetime, fcntl, os, pty, random, re, select, struct, subprocess, termios, time
+import datetime, fcntl, os, pty, random, re, select, signal, struct, subprocess, termios, time
 
 
 class Display:
@@ -144,6 +144,24 @@ def a_route_that_takes_a_year():
         display.wait_for("Your right window")
 
 
+def a_line_during_a_suspension():
+    def line(east):
+        late = datetime.datetime.now(datetime.timezone.utc) - datetime.timedelta(minutes=14, seconds=58)
+        return f"{late.isoformat()},0,{east},11000\n"
+
+    # The second line is just in time when it's written, and over 15 minutes old when it's read.
+    write("route.csv", places([("West", 0, 10), ("East", 0, 50)]))
+    write("log.csv", line(20))
+    with Display("route.csv", "--log", "log.csv") as display:
+        display.wait_for("Estimated, no position for", redraws=False)
+        display.process.send_signal(signal.SIGSTOP)
+        write("log.csv", line(20.001) + "junk\n", "a")
+        time.sleep(4)
+        display.process.send_signal(signal.SIGCONT)
+        display.wait_for("Skipped log line 3")
+        display.wait_for("Estimated, no position for 16 min")
+
+
 def an_alarm_that_keeps_ringing():
     write("route.csv", places([("West", 0, 10), ("East", 0, 50)]))
     write("log.csv", "2031-03-01T02:46:00Z,0,41.58,11000\n")
@@ -157,4 +175,5 @@ a_long_log_and_many_landmarks()
 a_long_log_that_keeps_jumping()
 a_long_log_beside_a_route_with_many_legs()
 a_route_that_takes_a_year()
+a_line_during_a_suspension()
 an_alarm_that_keeps_ringing()
