@@ -75,6 +75,8 @@ None.
 - Between two lines, the aircraft flew at least a straight line, and at most the way around the turns
   that the route or the log makes there. Within that, it kept the speed of its last 10 minutes of
   level flight, or else the planned one. That also says whether it has passed a round trip's far end.
+  A high aircraft that turns by over 15° and gets less than half as far as expected is circling, and
+  keeps its speed too.
 - An aircraft that has come down over 700 m in the last 10 minutes isn't forecast to climb again.
 - An aircraft is seen to be flying once two lines show it at 150 km/h, or at half of its planned
   speed if that's less.

@@ -13,6 +13,9 @@ pub const level_meters = 700.0
 // Two fixes that are further apart than this don't say how the aircraft flew between them.
 const longest_silence = 30m
 
+// A smaller turn than this may only be a correction of the course.
+const least_turn = 15.0.to_radians()
+
 pub fn is_high(fix: Fix, planned: Cruise) -> Bool { fix.altitude >= planned.altitude / 2.0 }
 
 pub fn hours_between(from: Fix, to: Fix) -> F64 { (to.time - from.time).float_seconds() / 3600.0 }
@@ -28,17 +31,25 @@ pub fn Step.km_of_turning(self) -> F64 { @km - distance_km(@from.position, @to.p
 // allow. Between the two, the fixes can't say, so the aircraft is taken to have kept its speed.
 pub fn step(earlier: [Step], from: Fix, to: Fix, km_by_route: F64, planned: Cruise) -> Step {
   straight = Arc.between(from.position, to.position)
-  km_if_circling = if earlier.last() is some(last) { around_turn(last, straight) } else { 0.0 }
-  most_km = max(straight.length_km, max(km_by_route, km_if_circling))
   km = speed_expected(earlier, from, to, planned) * hours_between(from, to)
+  turn = if earlier.last() is some(last) { turn_between(last, straight) } else { 0.0 }
+
+  // An aircraft that turns off its course, and gets less than half as far as it would have, may
+  // have flown whole circles.
+  if is_high(from, planned) and turn > least_turn and straight.length_km < km / 2.0 {
+    return Step { from, to, km }
+  }
+
+  km_if_turning = straight.length_km / (turn / 2.0).cos()
+  most_km = max(straight.length_km, max(km_by_route, km_if_turning))
   Step { from, to, km: km.clamp(straight.length_km, most_km) }
 }
 
-// Returns the length of a way that turns at its middle, as sharply as `straight` does from `last`.
-fn around_turn(last: Step, straight: Arc) -> F64 {
+// Returns the angle in radians, from 0 to π.
+fn turn_between(last: Step, next: Arc) -> F64 {
   arrival = Arc.between(last.from.position, last.to.position)
-  cosine_of_half = (arrival.after(arrival.length_km).1 + straight.heading).length() / 2.0
-  straight.length_km / max(cosine_of_half, F64.epsilon())
+  heading = arrival.after(arrival.length_km).1
+  heading.cross(next.heading).length().atan2(heading.dot(next.heading))
 }
 
 fn speed_expected(earlier: [Step], from: Fix, to: Fix, planned: Cruise) -> F64 {

@@ -307,6 +307,16 @@ test "flying in circles isn't taken for flying slowly" (radius_km: Radius, secon
   })
 }
 
+test "nor is a hold whose lines are too far apart to show its circles" {
+  hold = Hold { radius_km: 19, straight_km: 0, is_to_left: true, laps: 8 }
+  var voyage = Voyage.new(Shape.corner.places)
+  (began, interval) = (voyage.time_at(25), 1m * each(4, 5, 6, 7, 10, 12, 15))
+  voyage.fly(noon, began, interval)
+  voyage.hold(hold, began, interval, holding => {
+    expect holding.forecast().cruise.speed.is_near(airliner.speed, airliner.speed / 10.0)
+  })
+}
+
 test "it makes no difference if the route has a waypoint every kilometer" (
   shape: Shape,
   flown: Percent,
