@@ -7,6 +7,9 @@ import ./position_log { Fix, recent_span }
 // an airliner takes off at.
 pub fn flying_speed(planned: Cruise) -> F64 { min(150.0, planned.speed / 2.0) }
 
+// An aircraft that's on the ground this near its origin or its destination is at that airfield.
+pub const airfield_km = 8.0
+
 // Level flight may include a step of 2,000 feet.
 pub const level_meters = 700.0
 
@@ -52,15 +55,16 @@ fn turn_between(last: Step, next: Arc) -> F64 {
   heading.cross(next.heading).length().atan2(heading.dot(next.heading))
 }
 
+// Returns 0 if the aircraft may have been on the ground.
 fn speed_expected(earlier: [Step], from: Fix, to: Fix, planned: Cruise) -> F64 {
-  logged = level_speed(earlier, from)
-  if is_high(from, planned) { return logged else planned.speed }
+  if not is_high(from, planned) and to.time - from.time > longest_silence { return 0.0 }
+  if level_speed(earlier, from) is some(speed) { return speed }
 
-  // An aircraft that's low may be on the ground, or about to be.
-  if to.time - from.time > longest_silence { return 0.0 }
-  is_flying =
-    distance_km(from.position, to.position) >= flying_speed(planned) * hours_between(from, to)
-  logged else if is_flying { planned.speed } else { 0.0 }
+  // An airfield may be high too.
+  km = distance_km(from.position, to.position)
+  is_flying = km >= flying_speed(planned) * hours_between(from, to)
+    or (is_high(from, planned) and km >= airfield_km)
+  if is_flying { planned.speed } else { 0.0 }
 }
 
 // Returns the speed over the last few minutes of level flight up to `latest`, if there are any.

@@ -2,13 +2,10 @@
 import ./doubt
 import ./flight { Cruise, Flight, Speed }
 import ./globe { Arc, Point, distance_km }
-import ./pace { flying_speed, hours_between, level_meters }
+import ./pace { airfield_km, flying_speed, hours_between, level_meters }
 import ./position_log { Fix, PositionLog }
 import ./progress { Progress }
 import ./route { Route, same_place_km }
-
-// An aircraft that's on the ground this near its origin or its destination is at that airfield.
-const airfield_km = 8.0
 
 // The aircraft holds its logged course for this long before it turns back to the route. So what
 // the windows show now goes by where it's really pointing.

@@ -97,8 +97,9 @@ test "after a jump, the speed logged before it doesn't say how fast we went arou
 }
 
 test "waiting at the gate for hours, with or without lines, isn't a round trip" {
-  minutes = each(1, 20, 300)
-  fixes = List.filled_by(600 / minutes + 1, i => (i * minutes, 0.0, 0.001 * F64(i % 2), 20.0))
+  // The second airfield is over half as high as the flight will be.
+  (minutes, altitude) = (each(1, 20, 300), each(20.0, 6000.0))
+  fixes = List.filled_by(600 / minutes + 1, i => (i * minutes, 0.0, 0.001 * F64(i % 2), altitude))
   expect rest_after([(0.0, 0.0), (0.0, 1.0), (0.0, 0.0)], fixes).length_km > 220.0
 }
 
