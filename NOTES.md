@@ -27,9 +27,10 @@ None.
 12. A snoozed alarm always rings again, unless I turn it off or take another trip.
 13. The space bar never sets an alarm that's off.
 14. A suspension never sets the time on board back.
-15. The alarm never rings for a sunrise that's only our climb at dusk, and I still get it for the dawn.
-16. While a true log follows the route, turns and circles don't make me sleep through the landing, or
-    tell me that there's no sunrise when there is one.
+15. The alarm never rings for a sunrise that's only our climb at dusk, and I still get it for the
+    dawn.
+16. While a true log follows the route, turns and circles don't make me sleep through the landing,
+    or tell me that there's no sunrise when there is one.
 
 ## Other rules
 - Every time is shown in UTC.
@@ -67,16 +68,16 @@ None.
   leg, unless another fits about as well. An aircraft that only drifts then stays on it.
 - A gap is over 5 minutes or at least 50 km between two lines, and half as long again as the time
   between the two before or the two after. So a log that's always sparse has none.
-- Circling or holding uses up none of the route. An aircraft that has gone 100 km back along its leg,
-  and goes on for 50 km more, is on any leg nearby that leads that way.
+- Circling or holding uses up none of the route. An aircraft that has gone 100 km back along its
+  leg, and goes on for 50 km more, is on any leg nearby that leads that way.
 - While the last 10 minutes have been level, the logged speed and height replace the planned ones.
   A silence of over 30 minutes doesn't count as level flight. Nor does flight below half of the
   planned height, while over half of the route's length is still to go.
-- Between two lines, the aircraft flew at least a straight line, and at most the way around the turns
-  that the route or the log makes there. Within that, it kept the speed of its last 10 minutes of
-  level flight, or else the planned one. That also says whether it has passed a round trip's far end.
-  A high aircraft that turns by over 15° and gets less than half as far as expected is circling, and
-  keeps its speed too.
+- Between two lines, the aircraft flew at least a straight line, and at most the way around the
+  turns that the route or the log makes there. Within that, it kept the speed of its last 10 minutes
+  of level flight, or else the planned one. That also says whether it has passed a round trip's far
+  end. A high aircraft that turns by over 15° and gets less than half as far as expected is
+  circling, and keeps its speed too.
 - An aircraft that has come down over 700 m in the last 10 minutes isn't forecast to climb again.
 - An aircraft is seen to be flying once two lines show it at 150 km/h, or at half of its planned
   speed if that's less.
@@ -87,8 +88,9 @@ None.
   A log is a recording if that line is in the future, arrives over 15 minutes late, or is the first
   that's seen and belongs to a flight that landed over an hour ago.
 - Over 3 seconds between two reads of the log is a suspension. A line that was written during one
-  moves the clock only if it's ahead of it, or is the first of a recording. So a live log stays live,
-  and a recording runs on. Nor does the latest suspension count toward how late a live line is.
+  moves the clock only if it's ahead of it, or is the first of a recording. So a live log stays
+  live, and a recording runs on. Nor does the latest suspension count toward how late a live line
+  is.
 - A log that's cut short, edited or replaced is read again from the top.
 - My sunrise is the first to come that's neither across the aisle nor a climb at dusk. That's one
   that comes while we're climbing, between noon and midnight by the sun on the ground below. The
@@ -104,8 +106,8 @@ None.
 - An alarm for a sunrise also rings when a jump takes us past that sunrise into daylight. That's
   when the sun is up, and we've reached either the time when its night was to begin or the place
   where it was to rise. But if the sun will set again in the first half of what was left of that
-  night, it's still the evening before, and the alarm waits. So it does before that sunrise's time, if
-  it's between noon and midnight, and the sun would be down at the height that was logged before.
+  night, it's still the evening before, and the alarm waits. So it does before that sunrise's time,
+  if it's between noon and midnight, and the sun would be down at the height that was logged before.
 - A ringing alarm ends any preview, sounds the bell every 2 seconds, and keeps what it's for. The
   advice then leaves out "Sleep well." The space bar snoozes it, `q` quits, and any other key only
   turns it off, even Ctrl-C. The mouse and a paste don't stop it.
@@ -113,7 +115,7 @@ None.
   forecast. If that time is set back, the snooze never has more than 10 minutes left.
 - A snooze that would end after the landing, or under 2 seconds before it, ends a minute before it.
   One for the sunrise does the same for the next sunrise on either side, unless that's a climb at
-  dusk. Both follow the forecast. In that last minute, the space bar leaves the alarm ringing, and its
-  row says that it's too late to snooze.
+  dusk. Both follow the forecast. In that last minute, the space bar leaves the alarm ringing, and
+  its row says that it's too late to snooze.
 - A snooze rings at once when a jump lands us, or takes us past its sunrise into daylight. A landing
   or a sunrise that had come before I pressed the space bar doesn't shorten it.

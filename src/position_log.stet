@@ -45,10 +45,10 @@ pub type PositionLog {
   pub readonly latest: Fix? = none,
   pub readonly recent: List<Fix> = [],
   pub readonly trail: List<Fix> = [],  // the whole way flown, thinned out
-  history: List<Fix> = [],  // the same, thinned by time, so that it shows a hold or a wait
-  jumps: List<Moment> = [],  // the time of the fix that each one came to
   pub readonly skipped_count: Int = 0,
   pub readonly last_skipped: Skipped? = none,
+  history: List<Fix> = [],   // like the trail, but thinned by time, so that it shows a hold
+  jumps: List<Moment> = [],  // the time of the fix that each one came to
   line_count: Int = 0,
   unfinished: List<u8> = [],                      // what has arrived of the next line
   doubted: Fix? = none,                           // the last line, if very late or out of reach
