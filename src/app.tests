@@ -1,5 +1,6 @@
 import ./flight { airliner }
-import ./samples { at, log_line, place, route_over, seattle, tokyo }
+import ./log_lines { line_of, line_on, lines_between }
+import ./samples { at, place, route_over, seattle, tokyo }
 
 const departure = at("2027-01-09T08:00:00Z")
 
@@ -9,7 +10,7 @@ fn pacific() -> App {
 
 // Has the aircraft report that it's where the plan has it at `time`, when the clock says `wall`.
 fn report(edit app: App, edit log: PositionLog, time: Moment, wall: Moment) {
-  log.add(log_line(app.plan.flight(), time))
+  log.add(line_on(app.plan.flight(), time))
   app.follow(log, none, wall)
 }
 
@@ -106,7 +107,7 @@ fn hop() -> App {
 }
 
 fn report_at(edit app: App, edit log: PositionLog, time: Moment, wall: Moment) {
-  log.add("{time},0,0.5,11000\n")
+  log.add(line_of(time, 0.0, 0.5))
   app.follow(log, none, wall)
 }
 
@@ -187,9 +188,9 @@ fn following(lines: Str, wall: Moment) -> App {
 // The peak is 222 km away, and the horizon is 113 km away from 1,000 m and 374 km from 11,000 m.
 // The sun is 3° below level, and shows from 1.8° below it at one height and 4.2° at the other.
 test "an aircraft that's logged low has the horizon and the sunrise of that height" {
-  (altitude, is_high) = each((1000, false), (11_000, true))
+  (altitude, is_high) = each((1000.0, false), (11_000.0, true))
   now = at("2027-03-20T04:35:30Z")
-  forecast = following("{now},0,20,{altitude}\n", now).forecast
+  forecast = following(line_of(now, 0.0, 20.0, altitude), now).forecast
   expect forecast.promised(:left, now).any(sighting => sighting.first == now) == is_high
   expect (forecast.next(:sunrise, now) is none) == is_high
 }
@@ -200,21 +201,18 @@ test "an aircraft that's coming down early isn't promised what it could only see
   var app =
     App.new(Plan { route, landmarks: [place("Peak", 2.07, 19.2)], cruise: airliner, departure })
   var log = PositionLog.new()
-  for minute in 0..=10 {
-    log.add("{departure + 1m * minute},0,{17.6 + 0.11 * F64(minute)},{9000 - 600 * minute}\n")
-  }
-
+  log.add(lines_between(departure, departure + 10m, (0.0, 17.6), (0.0, 0.11), 9000.0, -600.0))
   app.follow(log, none, departure + 10m)
   expect app.forecast.promised(:left, departure + 10m).size == 0
 }
 
 test "a log that's replaced gives a new course, even if it ends with the same line" {
   now = at("2027-03-20T12:01:00Z")
-  var app = following("{now - 1m},0,19.87,11000\n{now},0,20,11000\n", now)
+  var app = following(line_of(now - 1m, 0.0, 19.87) + line_of(now, 0.0, 20.0), now)
   expect app.forecast.promised(:left, now)[0].first == now
 
   var westbound = PositionLog.new()
-  westbound.add("{now - 1m},0,20.13,11000\n{now},0,20,11000\n")
+  westbound.add(line_of(now - 1m, 0.0, 20.13) + line_of(now, 0.0, 20.0))
   app.follow(westbound, none, now)
   expect app.forecast.promised(:right, now).first()?.first == now
 }

@@ -1,10 +1,12 @@
 import system { FakeDisk }
 import ./flight { airliner }
+import ./log_lines { line_of }
+import ./samples { at }
 
 with Fs, Disk, FileInfo, FileControl = FakeDisk.new()
 
 fn line(minute: Int) -> Text {
-  "2027-01-09T12:{minute.zero_pad(2)}:00Z,0,{F64(minute) / 10.0},11000\n"
+  line_of(at("2027-01-09T12:00:00Z") + 1m * minute, 0.0, F64(minute) / 10.0)
 }
 
 // Writes the file, and returns the minute of the latest fix once it has been read.
@@ -19,7 +21,7 @@ test "each line is read once, even if it's written in two parts" {
   var follower = LogFile.new(airliner.speed)
   expect minute_after(edit follower, "") is none
   expect minute_after(edit follower, line(1)) == 1
-  expect minute_after(edit follower, line(1) + line(2)[..28]) == 1
+  expect minute_after(edit follower, line(1) + line(2)[..line(2).size - 5]) == 1
   expect minute_after(edit follower, line(1) + line(2) + line(3)) == 3
   expect minute_after(edit follower, line(1) + line(2) + line(3)) == 3
   expect follower.log.skipped_count == 0 and follower.log.trail.size == 3

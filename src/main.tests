@@ -4,7 +4,8 @@ import sockets { FakeSignals }
 import system { FakeDisk, FakeEnv, FakeLog, FakeStdin, FakeStdout }
 import tasks
 import unix { FakeTerminal }
-import ./samples { at, cruising, level_lines }
+import ./log_lines { cruising, lines_between, march }
+import ./samples { at }
 
 fn disk_with_route() -> FakeDisk {
   var disk = FakeDisk.new()
@@ -188,8 +189,8 @@ test "a receiver that has no position moves neither the aircraft nor the clock" 
 
 test "one wrong digit in the log doesn't cancel the sunrise" {
   is_wrong = each(false, true)
-  shown =
-    west_to_east(if is_wrong { cruising().replace("09:00Z,0,", "09:00Z,1,") } else { cruising() })
+  north = if is_wrong { 1 } else { 0 }
+  shown = west_to_east(cruising().replace("{march("00:09")},0,", "{march("00:09")},{north},"))
   expect shown.contains("Lands in 3:38:46")
   expect shown.contains("There's time to sleep. Sunrise is in 2 h 50 min, dead ahead.")
   expect shown.contains("Skipped log line 10: no aircraft could have got there") == is_wrong
@@ -234,7 +235,7 @@ test "a line that's just over the date line is within reach" {
 test "a low level-off after takeoff doesn't double the flight" {
   (first_east, planned_height, left) =
     each((10.2, 11_000, "4:55:22"), (10.2, 3600, "9:16:34"), (40.2, 11_000, "2:08:00"))
-  log = level_lines(1800, first_east, 0.07).join("")
+  log = lines_between(march("00:00"), march("00:12"), (0.0, first_east), (0.0, 0.07), 1800.0)
   expect west_to_east(log, ["--altitude", "{planned_height}"]).contains("Lands in {left}")
 }
 

@@ -1,8 +1,9 @@
 // These tests use the display while it runs, as a passenger would, on a simulated machine.
 import extra/tui
 import server/scenarios { HostProcess, move_clock, read_file, start_command, wait, write_file }
+import ./log_lines { cruising, line_of, lines_between, march }
 import ./main
-import ./samples { at, cruising }
+import ./samples { at }
 
 fn on_a_machine(scene: fn()) {
   run_as_written()
@@ -33,9 +34,9 @@ fn follow_route(places: [(F64, F64)], log: Str) -> Display {
 }
 
 // Adds a line to the log, and waits until it has been read.
-fn report(time: Str, east: F64, seconds: Str = "00", altitude: Int = 11_000) {
+fn report(time: Str, east: F64, altitude: F64 = 11_000.0) {
   log = read_file("log.csv") else panic("there's no log")
-  write_file("log.csv", "{log}2031-03-01T{time}:{seconds}Z,0,{east},{altitude}\n")
+  write_file("log.csv", log + line_of(march(time), 0.0, east, altitude))
   wait(1s)
 }
 
@@ -88,7 +89,7 @@ test "the alarm is for the landing if that comes first" with scenarios {
 
 test "a change of seat changes what the alarm is for" with scenarios {
   on_a_machine(() => {
-    june = "{cruising()}2031-03-01T02:15:00Z,0,37.55,11000\n".replace("03-01", "06-10")
+    june = (cruising() + line_of(march("02:15"), 0.0, 37.55)).replace("03-01", "06-10")
     display = follow_log(june, "--seat left --wake")
     expect display.shows("Your left window")
     expect display.shows("Stay awake! Sunrise is in 37 min, on your side.")
@@ -107,14 +108,15 @@ test "a change of seat changes what the alarm is for" with scenarios {
 
 test "the alarm is at most 45 minutes before the sunrise" with scenarios {
   on_a_machine(() => {
-    display = follow_log("2031-03-01T02:00:00Z,0,45,11000\n", "--wake", from: 50, to: 10)
+    display = follow_log(line_of(march("02:00"), 0.0, 45.0), "--wake", from: 50, to: 10)
     expect display.alarm_row() == "Alarm in 1 h 13 min, for the sunrise"
   })
 }
 
 test "the alarm is never before the departure" with scenarios {
   on_a_machine(() => {
-    display = follow_log("2031-03-01T04:00:00Z,0,10,0\n", "--wake --depart 2031-03-01T05:10:00Z")
+    display =
+      follow_log(line_of(march("04:00"), 0.0, 10.0, 0.0), "--wake --depart 2031-03-01T05:10:00Z")
     expect display.alarm_row() == "Alarm in 1 h 10 min, for the sunrise"
   })
 }
@@ -340,7 +342,7 @@ fn snoozed_at_first_light() -> Display {
 test "the space bar snoozes it for 10 minutes by the time on board" with scenarios {
   on_a_machine(() => {
     display = snoozed_at_first_light()
-    report("02:50", 42.165, seconds: "30")
+    report("02:50:30", 42.165)
     wait(4s)
     expect display.alarm_row() == snoozing(6, "sunrise") and display.bells() == 1
     report("02:57", 43.01)
@@ -374,7 +376,7 @@ test "the keys work as usual during a snooze, and only w ends it" with scenarios
     expect display.alarm_row() == snoozing(10, "sunrise")
 
     // Nor does the space bar start the 10 minutes again.
-    report("02:50", 42.165, seconds: "30")
+    report("02:50:30", 42.165)
     display.press(" ")
     expect display.alarm_row() == snoozing(6, "sunrise")
 
@@ -387,7 +389,7 @@ test "the keys work as usual during a snooze, and only w ends it" with scenarios
 
 test "a snooze keeps its sunrise when I move across the aisle from it" with scenarios {
   on_a_machine(() => {
-    june = "{cruising()}2031-03-01T02:36:00Z,0,40.28,11000\n".replace("03-01", "06-10")
+    june = (cruising() + line_of(march("02:36"), 0.0, 40.28)).replace("03-01", "06-10")
     display = follow_log(june, "--seat left --wake")
     display.press(" m")
     expect display.shows("across the aisle") and display.alarm_row() == snoozing(10, "sunrise")
@@ -477,7 +479,7 @@ test "and so does one that would last until the landing" with scenarios {
 test "the row offers a snooze just while the space bar would give one" with scenarios {
   on_a_machine(() => {
     display = snoozed_at_first_light()
-    report("03:00", 43.465, seconds: "30")
+    report("03:00:30", 43.465)
     expect display.alarm_row() == "Wake up for the sunrise! {too_late}"
     display.press(" ")
     expect display.alarm_row() == "Wake up for the sunrise! {too_late}"
@@ -498,9 +500,9 @@ test "a jump during a snooze rings it only if the sun is up or we've landed" wit
 
   on_a_machine(() => {
     display = snoozed_at_first_light()
-    report("02:47", east, seconds: "30")
+    report("02:47:30", east)
     expect display.shows("Skipped log line 15") and display.alarm_row() == snoozing(10, "sunrise")
-    report("02:48", east + 0.13, seconds: "30")
+    report("02:48:30", east + 0.13)
     expect display.alarm_row() == row and display.bells() == bells
   })
 }
@@ -515,7 +517,7 @@ test "a jump to the destination rings a snooze, and the next one has 10 minutes"
     expect display.shows("Landed") and display.alarm_row() == wake_for_landing
 
     display.press(" ")
-    report("00:54", 30.0, seconds: "30")
+    report("00:54:30", 30.0)
     expect display.alarm_row() == snoozing(5, "landing") and display.bells() == 2
     move_clock(5m)
     wait(300ms)
@@ -528,7 +530,7 @@ test "a snooze that starts once the sun is up has its 10 minutes" with scenarios
     display = follow_log(cruising(), "--wake")
     report("03:10", 44.7)
     display.press(" ")
-    report("03:15", 45.415, seconds: "30")
+    report("03:15:30", 45.415)
     expect display.alarm_row() == snoozing(5, "sunrise") and display.bells() == 1
     report("03:21", 46.13)
     expect display.alarm_row() == wake_for_sunrise and display.bells() == 2
@@ -568,8 +570,8 @@ test "it rings at once after a suspension, though a line was written meanwhile" 
 
 // Waits at the gate through the sunset, which is at 17:33, with a line a minute.
 fn waiting_until(minute: Int, to: Int) -> Display {
-  display = follow_log("2031-03-01T17:30:00Z,0,10,0\n", "--wake", to: to)
-  for passed in 31..=minute { report("17:{passed}", 10.0, altitude: 0) }
+  display = follow_log(line_of(march("17:30"), 0.0, 10.0, 0.0), "--wake", to: to)
+  for passed in 31..=minute { report("17:{passed}", 10.0, altitude: 0.0) }
   display
 }
 
@@ -608,48 +610,28 @@ test "so it does on an invented trip that leaves at dusk" with scenarios {
   })
 }
 
-fn march(time: Str) -> Moment { at("2031-03-01T{time}:00Z") }
-
-// Returns a line a minute from `first` to `last`. Each is a step of degrees on from the one before.
-fn lines(
-  first: Moment,
-  last: Moment,
-  start: (F64, F64),
-  step: (F64, F64) = (0.0, 0.13),
-  altitude: Int = 11_000,
-) -> Text {
-  List
-    .filled_by((last - first) / 1m + 1, i => {
-      (north, east) = (start.0 + step.0 * F64(i), start.1 + step.1 * F64(i))
-      "{first + 1m * i},{north},{east},{min(altitude + 650 * i, 11_000)}\n"
-    })
-    .join("")
-}
-
 const round_trip = [(0.0, 10.0), (0.0, 20.0), (0.0, 10.0)]
 
 test "circling on the way out uses up none of a round trip" with scenarios {
   circles = each(3, 1)
   takeoff = march("03:10") - 8m * circles
-  var log = lines(takeoff, takeoff + 30m, (0.0, 10.0), altitude: 0)
+  var log = lines_between(takeoff, takeoff + 30m, (0.0, 10.0), altitude: 0.0, climb: 650.0)
   for k in 1..=8 * circles {
     angle = F64(45 * k).to_radians()
-    log.add(
-      "{takeoff + 30m + 1m * k},{0.17 * (1.0 - angle.cos())},{13.9 + 0.17 * angle.sin()},11000\n"
-    )
+    log.add(line_of(takeoff + 30m + 1m * k, 0.17 * (1.0 - angle.cos()), 13.9 + 0.17 * angle.sin()))
   }
 
   on_a_machine(() => {
-    log.add(lines(march("03:41"), march("04:06"), (0.0, 14.03)))
+    log.add(lines_between(march("03:41"), march("04:06"), (0.0, 14.03)))
     display = follow_route(round_trip, log)
     expect display.shows(" 1,414 km to go") and display.shows("Lands in 1:37:51")
     expect display.shows("Sunrise is in 39 min")
     expect display.alarm_row() == "Alarm in 11 min, for the sunrise"
 
-    log.add(lines(march("04:07"), march("04:20"), (0.0, 17.41)))
+    log.add(lines_between(march("04:07"), march("04:20"), (0.0, 17.41)))
     expect follow_route(round_trip, log).shows(" 1,212 km to go")
-    log.add(lines(march("04:21"), march("04:26"), (0.0, 19.23)))
-    log.add(lines(march("04:27"), march("04:48"), (0.0, 19.99), (0.0, -0.13)))
+    log.add(lines_between(march("04:21"), march("04:26"), (0.0, 19.23)))
+    log.add(lines_between(march("04:27"), march("04:48"), (0.0, 19.99), (0.0, -0.13)))
     expect follow_route(round_trip, log).shows(" 807 km to go")
   })
 }
@@ -658,9 +640,10 @@ const zigzag = [(0.0, 10.0), (0.0, 20.0), (0.4, 10.0), (0.4, 20.0)]
 
 test "a log that misses the start is on the leg that it follows" with scenarios {
   takeoff = march("00:00") - 42m
-  before = each("", lines(takeoff, takeoff + 30m, (0.0, 10.0), altitude: 0))
+  before = each("", lines_between(takeoff, takeoff + 30m, (0.0, 10.0), altitude: 0.0, climb: 650.0))
   on_a_machine(() => {
-    display = follow_route(zigzag, before + lines(march("02:00"), march("02:30"), (0.4, 11.0)))
+    display =
+      follow_route(zigzag, before + lines_between(march("02:00"), march("02:30"), (0.4, 11.0)))
     expect display.shows("Lands in 0:39:14") and display.shows(" 567 km to go")
     expect display.shows(no_sunrise) and display.alarm_row() == "Alarm in 10 min, for the landing"
   })
@@ -668,8 +651,18 @@ test "a log that misses the start is on the leg that it follows" with scenarios 
 
 test "that may be the first leg, and an aircraft that only drifts stays on its own" with scenarios {
   (log, left) = each(
-    (lines(march("02:00"), march("02:30"), (0.0, 11.0)), "2,792"),
-    (lines(march("02:00"), march("02:30"), (0.0, 10.0), (0.01, 0.13), altitude: 0), "2,904"),
+    (lines_between(march("02:00"), march("02:30"), (0.0, 11.0)), "2,792"),
+    (
+      lines_between(
+        march("02:00"),
+        march("02:30"),
+        (0.0, 10.0),
+        (0.01, 0.13),
+        altitude: 0.0,
+        climb: 650.0,
+      ),
+      "2,904",
+    ),
   )
 
   on_a_machine(() => { expect follow_route(zigzag, log).shows(" {left} km to go") })
@@ -686,7 +679,7 @@ fn Display.lands_near(self, left: Duration) -> Bool {
 test "a turn in a silence doesn't change the speed, whether or not we cut it" with scenarios {
   time = march(each("03:24", "03:16"))
   on_a_machine(() => {
-    log = lines(march("02:30"), march("02:56"), (0.0, 14.8)) + lines(time, time, (1.82, 20.0))
+    log = lines_between(march("02:30"), march("02:56"), (0.0, 14.8)) + line_of(time, 1.82, 20.0)
     display = follow_route(right_angle, log)
     expect display.lands_near(1h + 2m + 55s) and display.shows(no_sunrise)
     expect display.alarm_row().ends_with("for the landing")
@@ -695,16 +688,15 @@ test "a turn in a silence doesn't change the speed, whether or not we cut it" wi
 
 test "nor does one in a log that has a line every 10 minutes" with scenarios {
   places = [(0.0, 15.45), (0.0, 16.75), (0.0, 18.05), (0.0, 19.35), (0.65, 20.0)]
-  times = List.filled_by(5, i => march("02:35") + 10m * i)
-  log = List.filled_by(5, i => lines(times[i], times[i], places[i])).join("")
+  log = List.filled_by(5, i => line_of(march("02:35") + 10m * i, places[i].0, places[i].1)).join("")
   on_a_machine(() => {
     expect follow_route(right_angle, log).lands_near(1h + 11m + 55s)
   })
 }
 
 test "nor does the far end of a round trip" with scenarios {
-  out = lines(march("02:20"), march("02:52"), (0.0, 14.8))
-  back = lines(march("03:14"), march("03:19"), (0.0, 18.18), (0.0, -0.13))
+  out = lines_between(march("02:20"), march("02:52"), (0.0, 14.8))
+  back = lines_between(march("03:14"), march("03:19"), (0.0, 18.18), (0.0, -0.13))
   on_a_machine(() => {
     display = follow_route(round_trip, out + back)
     expect display.shows(" 837 km to go") and display.shows(no_sunrise)
@@ -713,10 +705,9 @@ test "nor does the far end of a round trip" with scenarios {
 }
 
 test "an aircraft that really is slow is still taken to be" with scenarios {
-  before = lines(march("02:30"), march("02:56"), (0.0, 12.0), (0.0, 0.09))
+  before = lines_between(march("02:30"), march("02:56"), (0.0, 12.0), (0.0, 0.09))
   on_a_machine(() => {
-    display =
-      follow_route(right_angle, before + lines(march("03:24"), march("03:24"), (0.0, 16.86)))
+    display = follow_route(right_angle, before + line_of(march("03:24"), 0.0, 16.86))
     expect display.shows("Lands in 2:26:00")
   })
 }

@@ -1,3 +1,4 @@
+import ./log_lines { line_at, line_of }
 import ./samples { at }
 
 const first = "2027-01-09T12:00:00Z,10,179.9,11000\n"
@@ -157,17 +158,13 @@ test "a line that's exactly an hour late doesn't overrule the latest" {
 test "a long log is thinned out" {
   var log = PositionLog.new()
   for tick in 0..7200 {
-    log.add("{at("2027-01-09T12:00:00Z") + 500ms * tick},0,{F64(tick) / 1000.0},11000\n")
+    log.add(line_of(noon + 500ms * tick, 0.0, F64(tick) / 1000.0))
   }
 
   expect log.skipped_count == 0 and log.recent.size == 61 and log.trail.size == 80
 }
 
 const noon = at("2027-01-09T12:00:00Z")
-
-fn line_at(time: Moment, position: Point, altitude: F64) -> Text {
-  "{time},{globe.latitude(position)},{globe.longitude(position)},{altitude}\n"
-}
 
 // An aircraft that flies east at up to 800 km/h, and logs a line this many seconds after the last.
 data Cruiser { north: Latitude, east: Longitude, seconds: Interval }

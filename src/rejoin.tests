@@ -1,7 +1,8 @@
 import ./flight { airliner }
 import ./globe { point }
+import ./log_lines { line_at, line_of, line_on }
 import ./places { Place }
-import ./samples { at, log_line, place, route_over, seattle, tokyo }
+import ./samples { at, place, route_over, seattle, tokyo }
 import ./window
 
 const noon = at("2027-01-09T12:00:00Z")
@@ -10,7 +11,7 @@ const noon = at("2027-01-09T12:00:00Z")
 fn rest_after(places: [(F64, F64)], fixes: [(Int, F64, F64, F64)]) -> Flight {
   var log = PositionLog.new()
   for (minutes, north, east, altitude) in fixes {
-    log.add("{noon + 1m * minutes},{north},{east},{altitude}\n")
+    log.add(line_of(noon + 1m * minutes, north, east, altitude))
   }
 
   rest_of_flight(route_over(places), airliner, log) else panic("there's a fix")
@@ -33,7 +34,7 @@ test "an aircraft that keeps to the plan keeps its landing time, all the way" {
   planned = Flight.planned(route, noon, airliner)
   var log = PositionLog.new(), now = noon
   while now < planned.arrival {
-    log.add(log_line(planned, now))
+    log.add(line_on(planned, now))
     rest = rest_of_flight(route, airliner, log) else panic("there's a fix")
 
     // Holding the course for a minute overshoots a sharp turn, and has to come back.
@@ -49,7 +50,7 @@ test "a tailwind brings the landing forward, once the aircraft is level" {
   real = Flight.planned(route, noon, Cruise { speed: 1050.0, altitude: 9500.0 })
   var log = PositionLog.new()
   for minute in 0..=40 {
-    log.add(log_line(real, noon + 1m * minute))
+    log.add(line_on(real, noon + 1m * minute))
     rest = rest_of_flight(route, airliner, log) else panic("there's a fix")
     if minute <= 12 { expect rest.cruise == airliner }
     if minute >= 23 {
@@ -131,7 +132,7 @@ test "whichever part of a flight the log misses, it soon knows how much is left"
   for minute in 0..(planned.arrival - noon) / 1m {
     now = noon + 1m * minute
     if silent_from <= minute < resumes { continue }
-    log.add(log_line(planned, now))
+    log.add(line_on(planned, now))
 
     // It has to fly a little way to show where it's going, and may have to turn first.
     if resumes <= minute < resumes + 10 { continue }
@@ -161,7 +162,7 @@ test "so they do on the downwind leg, beside the destination" {
 
 test "a slow aircraft is flying too, and has a course" {
   var log = PositionLog.new()
-  log.add("{noon},0,19.968,1000\n{noon + 1m},0,19.95,1000\n")
+  log.add(line_of(noon, 0.0, 19.968, 1000.0) + line_of(noon + 1m, 0.0, 19.95, 1000.0))
   cruise = Cruise { speed: 120.0, altitude: 1000.0 }
   rest =
     rest_of_flight(route_over([(0.0, 0.0), (0.0, 20.0)]), cruise, log) else panic("there's a fix")
@@ -180,10 +181,6 @@ fn leaving(from: Point, bearing: Bearing) -> Arc {
     heading: north * angle.cos() + north.cross(from) * angle.sin(),
     length_km: 0.0,
   }
-}
-
-fn line_at(time: Moment, position: Point, altitude: F64) -> Text {
-  "{time},{globe.latitude(position)},{globe.longitude(position)},{altitude}\n"
 }
 
 test "wherever an aircraft is, and at any cruising speed, it starts out on its logged course" (
@@ -329,7 +326,7 @@ test "only an aircraft that's on the ground at its origin waits, and only until 
   )
 
   var log = PositionLog.new()
-  log.add("{noon - 1m},0,{from},20\n{noon},0,{to},20\n")
+  log.add(line_of(noon - 1m, 0.0, from, 20.0) + line_of(noon, 0.0, to, 20.0))
   rest = rest_of_flight(route_over([(0.0, 0.0), (0.0, 20.0)]), airliner, log, noon + due)
   expect rest?.start == if waits { noon + due } else { noon }
 }
@@ -344,7 +341,8 @@ test "whatever the log says, the flight starts at its latest position and height
   for (minutes, north, east, height) in fixes {
     // It takes a second line to jump there.
     for delay in [0s, 1s].first_items(if is_repeated { 2 } else { 1 }) {
-      log.add("{noon + 1m * minutes + delay},{north},{east * 2},{Int(height) * 100 - 500}\n")
+      altitude = F64(height) * 100.0 - 500.0
+      log.add(line_of(noon + 1m * minutes + delay, F64(north), F64(east * 2), altitude))
     }
   }
 

@@ -31,24 +31,7 @@ pub const london = (51.47, -0.45)
 pub const tokyo = (35.55, 139.78)
 pub const seattle = (47.45, -122.31)
 
-// Returns the line that an aircraft on this flight would log at `time`.
-pub fn log_line(flight: Flight, time: Moment) -> Text {
-  pose = flight.pose_at(time)
-  (north, east) = (globe.latitude(pose.position), globe.longitude(pose.position))
-  "{time},{north.to_fixed(6)},{east.to_fixed(6)},{pose.altitude.to_fixed(0)}\n"
-}
-
 // Returns the time of day by the sun on the ground, in hours from 0 to 24.
 pub fn sundial_hours(time: Moment, position: Point) -> F64 {
   (12.0 + (globe.longitude(position) - globe.longitude(sun.position(time))) / 15.0).floor_mod(24.0)
 }
-
-// Returns 13 lines on the equator, one a minute from midnight.
-pub fn level_lines(altitude: Int, first_east: F64, step: F64) -> List<Text> {
-  List.filled_by(13, i => {
-    "2031-03-01T00:{i.zero_pad(2)}:00Z,0,{(first_east + step * F64(i)).to_fixed(2)},{altitude}\n"
-  })
-}
-
-// Its last line is at 00:12 and 21.56°E.
-pub fn cruising() -> Text { level_lines(11_000, 20.0, 0.13).join("") }

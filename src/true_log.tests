@@ -3,6 +3,7 @@
 import math { pi, tau }
 import ./flight { Cruise, Flight, Pose, airliner }
 import ./globe { Arc, Point }
+import ./log_lines { line_at, line_of }
 import ./places { Place }
 import ./position_log { PositionLog }
 import ./rejoin
@@ -34,16 +35,12 @@ fn Voyage.time_at(self, flown: Percent) -> Moment {
   noon + 1m * ((@real.arrival - noon) / 1m * flown / 100)
 }
 
-fn Voyage.write(edit self, time: Moment, position: Point, altitude: F64) {
-  @log.add("{time},{globe.latitude(position)},{globe.longitude(position)},{altitude}\n")
-}
-
 // Logs the route up to where it is at `last`. The lines are `delay` later than that.
 fn Voyage.fly(edit self, first: Moment, last: Moment, interval: Duration, delay: Duration = 0s) {
   for back in reverse 0..=(last - first) / interval {
     time = last - interval * back
     pose = @real.pose_at(time)
-    @write(time + delay, pose.position, pose.altitude)
+    @log.add(line_at(time + delay, pose.position, pose.altitude))
   }
 }
 
@@ -96,7 +93,7 @@ fn Voyage.hold(edit self, hold: Hold, time: Moment, interval: Duration, check: f
   (from, speed) = (@real.pose_at(time), @real.cruise.speed)
   for line in 1..=hold.length(speed) / interval {
     km = speed * (interval * line).float_seconds() / 3600.0
-    @write(time + interval * line, hold.position_after(from, km), from.altitude)
+    @log.add(line_at(time + interval * line, hold.position_after(from, km), from.altitude))
     check(self)
   }
 }
@@ -216,8 +213,8 @@ test "an aircraft that only drifts stays on its leg" (spacing: Spacing, hundredt
   interval = each(1, 5)
   for minute in 0..=20 by interval {
     north = F64(hundredths_aside % 41) / 100.0 * min(F64(minute) / 15.0, 1.0).powi(3)
-    position = globe.point(north, 175.0 + 0.13 * F64(minute))
-    voyage.write(noon + 1m * minute, position, min(650.0 * F64(minute), 11_000.0))
+    (east, altitude) = (175.0 + 0.13 * F64(minute), min(650.0 * F64(minute), 11_000.0))
+    voyage.log.add(line_of(noon + 1m * minute, north, east, altitude))
     expect voyage.km_wrong(noon + 1m * minute) <= overshoot_km
   }
 }
@@ -287,7 +284,7 @@ test "a speed that the lines do show replaces the plan, and the speed that was l
   leg = Arc.between(voyage.route.origin().point, voyage.route.waypoints[1].point)
   minutes = each(1, 2, 5, 10)
   for minute in 0..=20 by minutes {
-    voyage.write(noon + 1m * minute, leg.after(km).0, airliner.altitude)
+    voyage.log.add(line_at(noon + 1m * minute, leg.after(km).0, airliner.altitude))
     km += F64(if minute < 10 { before } else { after }) * F64(minutes) / 60.0
   }
 

@@ -2,11 +2,12 @@
 import ./app { Plan }
 import ./flight { Altitude, Cruise, airliner }
 import ./globe { Latitude, Longitude }
+import ./log_lines { line_of, line_on }
 import ./places { Place }
 import ./position_log { PositionLog }
 import ./projection { Zoom }
 import ./route { Route }
-import ./samples { at, log_line, london, new_york, place, route_over, seattle, tokyo }
+import ./samples { at, london, new_york, place, route_over, seattle, tokyo }
 import ./trips { Trip }
 
 fn flying(route: Route, landmarks: [Place], departure: Moment) -> App {
@@ -130,7 +131,7 @@ test "a log that keeps to the route over the date line leaves the same line on t
   now = departure + 6h
   by_the_clock = route_columns(screen(edit app, now))
   for minute in 0..=360 {
-    log.add(log_line(app.forecast.flight, departure + 1m * minute))
+    log.add(line_on(app.forecast.flight, departure + 1m * minute))
   }
 
   app.follow(log, none, now)
@@ -143,7 +144,7 @@ test "a log that begins past the date line is joined to the origin" {
   var app = flying(route_over([tokyo, seattle]), [], departure), log = PositionLog.new()
   now = departure + 6h
   by_the_clock = route_columns(screen(edit app, now))
-  log.add(log_line(app.forecast.flight, now))
+  log.add(line_on(app.forecast.flight, now))
   app.follow(log, none, now)
   expect route_columns(screen(edit app, now)) == by_the_clock
 }
@@ -181,7 +182,7 @@ test "a preview shows just what the display will show at that time" {
 test "a recorded log shows just what it showed on the day" {
   var live = red_eye(), recorded = red_eye(), log = PositionLog.new()
   (then, today) = (at("2027-01-10T07:00:00Z"), at("2027-06-01T12:00:00Z"))
-  log.add(log_line(live.forecast.flight, then))
+  log.add(line_on(live.forecast.flight, then))
   live.follow(log, none, then)
   recorded.follow(log, none, today)
   shown = screen(edit recorded, today + 1m)
@@ -284,7 +285,7 @@ test "any position in a log can be shown, even at a pole or opposite the destina
   for (seconds, north, east, altitude) in fixes {
     // It takes a second line to jump there.
     for delay in [0s, 500ms] {
-      log.add("{departure + 1s * seconds + delay},{north},{east},{altitude}\n")
+      log.add(line_of(departure + 1s * seconds + delay, north, east, altitude))
     }
   }
 
