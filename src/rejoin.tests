@@ -2,7 +2,7 @@ import ./flight { airliner }
 import ./globe { point }
 import ./log_lines { line_at, line_of, line_on }
 import ./places { Place }
-import ./samples { at, place, route_over, seattle, tokyo }
+import ./samples { Percent, Shape, at, place, route_over, seattle, tokyo }
 import ./window
 
 const noon = at("2027-01-09T12:00:00Z")
@@ -113,15 +113,11 @@ test "a long silence isn't taken for level flight in a straight line" {
   expect rest_after([(0.0, 0.0), (0.0, 30.0), (0.0, 1.0)], fixes).cruise == airliner
 }
 
-table Shape    | places: List<(F64, F64)> {
-  dogleg       | [(0.0, 170.0), (9.0, 180.0), (0.0, -170.0)]
-  out_and_back | [(0.0, 175.0), (0.0, -173.0), (0.0, 175.0)]
-  sliver       | [(0.0, 1.0), (0.1, 13.0), (-0.1, 13.0), (0.0, 1.0)]
-  lollipop     | [(0.0, 1.0), (0.0, 9.0), (2.0, 11.0), (-2.0, 11.0), (0.0, 9.0), (0.0, 1.0)]
-}
+// No log can say which of two laps it's on, once it has missed enough of them.
+type OneLap = Shape where it is not :two_laps
 
 test "whichever part of a flight the log misses, it soon knows how much is left" (
-  shape: Shape,
+  shape: OneLap,
   silent_from: u8,
   silent_for: u8,
 ) {
@@ -227,7 +223,6 @@ test "an aircraft that has just come down low on the way out isn't forecast to c
   expect rest_after([(0.0, 0.0), (0.0, 20.0)], fixes).cruise.altitude == 1800.0
 }
 
-type Percent = Int where 1 <= it <= 99
 type PlannedHeight = Int where 1000 <= it <= 20_000
 
 // The aircraft has flown the route at 500 km/h, and has got this far along it.

@@ -31,6 +31,22 @@ pub const london = (51.47, -0.45)
 pub const tokyo = (35.55, 139.78)
 pub const seattle = (47.45, -122.31)
 
+// Routes that turn, double back or pass the same place twice.
+pub table Shape | places: List<(F64, F64)> {
+  out_and_back  | [(0.0, 175.0), (0.0, -175.0), (0.0, 175.0)]
+  corner        | [(0.0, 10.0), (0.0, 20.0), (10.0, 20.0)]
+  bent_return   | [(50.0, 0.0), (55.0, 5.0), (55.0, 14.0), (55.0, 5.0), (50.0, 0.0)]
+  zigzag        | [(0.0, 10.0), (0.0, 20.0), (0.4, 10.0), (0.4, 20.0)]
+  lollipop      | [(0.0, 1.0), (0.0, 9.0), (2.0, 11.0), (-2.0, 11.0), (0.0, 9.0), (0.0, 1.0)]
+  two_laps      | [(0.0, 1.0), (0.0, 6.0), (4.0, 3.0), (0.0, 1.0), (0.0, 6.0), (4.0, 3.0)]
+  dogleg        | [(0.0, 170.0), (9.0, 180.0), (0.0, -170.0)]
+  long_return   | [(0.0, 175.0), (0.0, -173.0), (0.0, 175.0)]
+  sliver        | [(0.0, 1.0), (0.1, 13.0), (-0.1, 13.0), (0.0, 1.0)]
+}
+
+// How much of a route has been flown.
+pub type Percent = Int where 1 <= it <= 99
+
 // Returns the time of day by the sun on the ground, in hours from 0 to 24.
 pub fn sundial_hours(time: Moment, position: Point) -> F64 {
   (12.0 + (globe.longitude(position) - globe.longitude(sun.position(time))) / 15.0).floor_mod(24.0)

@@ -8,20 +8,9 @@ import ./places { Place }
 import ./position_log { PositionLog }
 import ./rejoin
 import ./route { Route }
-import ./samples { at, route_over }
+import ./samples { Percent, Shape, at, route_over }
 
 const noon = at("2027-01-09T12:00:00Z")
-
-table Shape    | places: List<(F64, F64)> {
-  out_and_back | [(0.0, 175.0), (0.0, -175.0), (0.0, 175.0)]
-  corner       | [(0.0, 10.0), (0.0, 20.0), (10.0, 20.0)]
-  bent_return  | [(50.0, 0.0), (55.0, 5.0), (55.0, 14.0), (55.0, 5.0), (50.0, 0.0)]
-  zigzag       | [(0.0, 10.0), (0.0, 20.0), (0.4, 10.0), (0.4, 20.0)]
-  lollipop     | [(0.0, 1.0), (0.0, 9.0), (2.0, 11.0), (-2.0, 11.0), (0.0, 9.0), (0.0, 1.0)]
-  two_laps     | [(0.0, 1.0), (0.0, 6.0), (4.0, 3.0), (0.0, 1.0), (0.0, 6.0), (4.0, 3.0)]
-}
-
-type Percent = Int where 1 <= it <= 99
 
 // An aircraft on its route, and the log that it has written so far.
 type Voyage { route: Route, real: Flight, log: PositionLog = PositionLog.new() }
