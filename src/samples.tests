@@ -15,12 +15,19 @@ pub fn place(name: Str, latitude: F64, longitude: F64) -> Place {
 // The places are pairs of latitude and longitude, and are named A, B, C and so on.
 pub fn route_over(places: [(F64, F64)]) -> Route {
   var named = List<Place>()
-  for i, (latitude, longitude) in places {
-    named.push(place("{Char(u8('A' + i))}", latitude, longitude))
-  }
+  for i, (latitude, longitude) in places { named.push(place(name_of(i), latitude, longitude)) }
 
   Route.new(named) catch _ { panic("that's not a route") }
 }
+
+// Returns the same route as a CSV file.
+pub fn route_file(places: [(F64, F64)]) -> Text {
+  var text = "name,latitude,longitude\n"
+  for i, (latitude, longitude) in places { text.add("{name_of(i)},{latitude},{longitude}\n") }
+  text
+}
+
+fn name_of(index: Int) -> Text { "{Char(u8('A' + index))}" }
 
 pub fn flight_over(places: [(F64, F64)], departure: Str) -> Flight {
   Flight.planned(route_over(places), at(departure), airliner)
