@@ -25,7 +25,7 @@ fn after_fix(alarm: Alarm, time: Moment, east: F64, destination: F64) -> Text {
   outline(alarm.updated(from_fix(time, east, destination), none, time))
 }
 
-test "the daylight before my night doesn't ring it, and the daylight after does" {
+test "the daylight before my night doesn't ring the alarm, and the daylight after does" {
   alarm = start(from_fix(noon, 0.0, 220.0), none, noon)
   expect after_fix(alarm, noon + 1m, 0.13, 220.0) == "set for the sunrise"
   expect after_fix(alarm, noon + 1m, 80.0, 220.0) == "set for the sunrise"
@@ -35,7 +35,7 @@ test "the daylight before my night doesn't ring it, and the daylight after does"
   expect after_fix(alarm, noon + 4h, 210.0, 220.0) == "ringing for the sunrise"
 }
 
-test "a sunrise that we'll now land before doesn't ring it in the daylight" {
+test "a sunrise that we'll now land before doesn't ring the alarm in the daylight" {
   alarm = start(from_fix(noon, 0.0, 105.0), none, noon)
   expect outline(alarm) == "set for the sunrise"
   fast = from_fix(noon + 1m, 0.13, 105.0, Cruise { ..airliner, speed: each(1300.0, 5000.0) })
@@ -50,13 +50,13 @@ test "going back to before the sunset isn't a sunrise" {
   expect after_fix(alarm, time, east, 100.0) == "set for the sunrise"
 }
 
-test "nor is the daylight at the gate" {
+test "the daylight at the gate isn't my sunrise" {
   forecast = Forecast.new(flight_over([(0.0, 0.0), (0.0, 60.0)], "2027-03-21T01:00:00Z"), [])
   alarm = start(forecast, none, noon - 12h)
   expect outline(alarm) == "set for the sunrise" and alarm.updated(forecast, none, noon) == alarm
 }
 
-test "nor is a sunrise across the aisle, on the day before mine" {
+test "a sunrise across the aisle, on the day before mine, doesn't ring the alarm" {
   flight = flight_over([(0.0, 0.0), (30.0, 60.0), (-40.0, -150.0)], "2027-03-20T00:00:00Z")
   forecast = Forecast.new(flight, [])
   alarm = start(forecast, :left, flight.start)
@@ -64,14 +64,14 @@ test "nor is a sunrise across the aisle, on the day before mine" {
   expect alarm.updated(forecast, :left, forecast.sun_events[0].time + 1m) == alarm
 }
 
-test "a jump over a whole day leaves it set for what's still to come" {
+test "a jump over a whole day leaves the alarm set for what's still to come" {
   alarm = start(from_fix(noon, 0.0, 220.0), none, noon)
   expect after_fix(alarm, noon + 22h, 174.0, 220.0) == "set for the sunrise"
   expect after_fix(alarm, noon + 22h, 174.0, 200.0) == "set for the landing"
 }
 
 // The aircraft is fast, so that the forecasts are cheap.
-test "a jump ahead from the night rings it for the sunrise if the sun is up" (
+test "a jump ahead from the night rings the alarm for the sunrise if the sun is up" (
   minutes: u8,
   degrees: u8,
 ) {
@@ -186,7 +186,7 @@ fn is_dawn_by(limit: Moment, sunrise: Moment, forecasts: [Forecast]) -> Bool {
 
 // The real climb may be nothing like the forecast one, and the log may miss it. Far north in the
 // summer, the sun that it brings back may not set again.
-test "no climb at dusk rings it, wherever it is and however high it goes" (
+test "no climb at dusk rings the alarm, wherever it is and however high it goes" (
   north: u8,
   day: u8,
   minutes_after_sunset: u8,
@@ -207,7 +207,7 @@ test "no climb at dusk rings it, wherever it is and however high it goes" (
     and not is_dawn_by(now + 55m, night.sunrise, [before, after]))
 }
 
-test "not even one that the forecast didn't expect, into a sun that won't set again" {
+test "an unexpected climb at dusk, into a sun that won't set again, doesn't ring the alarm" {
   dusk = at("2027-06-21T23:20:00Z")
   low = Cruise { speed: 300.0, altitude: 1000.0 }
   alarm = start(climbing_from(dusk, 64.0, 1000.0, low), none, dusk)

@@ -77,7 +77,7 @@ test "a log from another day runs on from its latest fix" {
   expect app.now(wall + 5s) == departure + 1h + 5s
 }
 
-test "so does one from earlier today, once it's seen to be played back" {
+test "a log from earlier today runs on from its latest fix, once it's seen to be played back" {
   var app = pacific(), log = PositionLog.new()
   report(edit app, edit log, departure + 1h, departure + 5h)
   report(edit app, edit log, departure + 2h, departure + 5h)

@@ -9,7 +9,7 @@ test "a flight takes its distance divided by its speed" {
   expect flight.time_left(flight.arrival + 1h) == 0s
 }
 
-test "it waits at the origin, cruises, and ends on the ground at the destination" {
+test "a flight waits at the origin, cruises, and ends on the ground at the destination" {
   flight = flight_over([new_york, london], noon)
   (waiting, landed) = (flight.pose_at(flight.start - 1h), flight.pose_at(flight.arrival + 1h))
   expect distance_km(waiting.position, point(new_york.0, new_york.1)) < 0.001
@@ -18,7 +18,7 @@ test "it waits at the origin, cruises, and ends on the ground at the destination
   expect flight.pose_at(flight.start + 3h).altitude == 11_000.0
 }
 
-test "it climbs 45 m a kilometer, and descends at 3°" {
+test "an aircraft climbs 45 m a kilometer, and descends at 3°" {
   flight = flight_over([new_york, london], noon)
   expect flight.pose_after(100.0).altitude.is_near(4500.0, 1.0)
   expect flight.pose_after(flight.length_km - 100.0).altitude

@@ -36,7 +36,7 @@ test "a file that's replaced is read from the top, whether it's shorter, as long
   expect follower.log.skipped_count == 0 and follower.log.trail.size == count
 }
 
-test "so is one that's mended near the top, and ends just as it did" {
+test "a file that's mended near the top is read again, though it ends just as it did" {
   run_as_written()
   var follower = LogFile.new(airliner.speed)
   rest = List.filled_by(6, i => line(11 + i)).join("")

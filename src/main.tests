@@ -42,7 +42,7 @@ test "the terminal is put back after SIGTERM" {
   expect Terminal.mode is :normal and Signals.exit_signal == :term
 }
 
-test "it says so if there's no terminal" {
+test "the program says so if there's no terminal" {
   Terminal.attached = false
   expect main() == 1 and Log.lines.any(line => line.contains("can't use the terminal"))
 }
@@ -61,7 +61,7 @@ test "the flight goes on by the clock" {
   expect main() == 0 and Stdout.out.contains("Lands in 7:42:")
 }
 
-test "it flies at the height that's given, from the time that's given" {
+test "the aircraft flies at the height that's given, from the time that's given" {
   run_as_written()
   Env.arguments = ["route.csv", "--altitude", "3000", "--depart", "{Clock.now() - 1h}"]
   Stdin.after(1s, "q")

@@ -93,7 +93,7 @@ test "the line between day and night passes the aircraft when the countdown ends
   expect drawn([new_york, london], forecast, sunrise + 4m, :nearby)[8][40] == '░'
 }
 
-test "it does so for a low aircraft too, whose sunrise is later" {
+test "the line between day and night passes a low aircraft at its own, later sunrise" {
   places = [(0.0, -30.0), (10.0, -30.0)]
   cruise = Cruise { speed: 300.0, altitude: 500.0 }
   forecast =

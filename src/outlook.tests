@@ -25,7 +25,7 @@ test "the sun comes up on the horizon of one window, when its countdown ends" {
   expect not seen(forecast, :left, sunrise).contains("☀")
 }
 
-test "it does so from a low aircraft too, whose sunrise is later" {
+test "the sun comes up in a low aircraft's window at its own, later sunrise" {
   route = route_over([(0.0, -30.0), (10.0, -30.0)])
   cruise = Cruise { speed: 300.0, altitude: 500.0 }
   forecast = Forecast.new(Flight.planned(route, at("2027-03-20T07:00:00Z"), cruise), [])

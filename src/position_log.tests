@@ -138,7 +138,7 @@ test "two very late lines that aren't in a row don't move the aircraft" {
   expect log.latest == log_of("{first}{between}").latest
 }
 
-test "nor do two in a row, unless the second is later than the first" {
+test "two very late lines in a row don't move the aircraft unless the second is the later" {
   log = log_of("{first}{each(goes_on + very_late, very_late + very_late)}")
   expect log.latest == log_of(first).latest and log.skipped_count == 2
 }
@@ -250,7 +250,7 @@ test "two lines from somewhere else don't move the aircraft if another line part
   expect log_of("{first}{far}\n{header}\n{far_again}").latest == log_of(far_again).latest
 }
 
-test "nor if the second isn't later than the first, or the first was skipped for being late" {
+test "two lines from somewhere else aren't a jump if they're out of order, or the first was late" {
   lines = each(far + far, far_again + far, "2027-01-09T09:00:00Z,20,179.9,11000\n" + far)
   log = log_of("{first}{lines}")
   expect log.latest == log_of(first).latest and log.skipped_count == 2

@@ -64,18 +64,18 @@ test "a log that begins late in the flight doesn't go back for the waypoints tha
   expect rest.length_km.is_near(555.0, 1.0)
 }
 
-test "one that begins on the way home from a round trip doesn't fly out again" {
+test "a log that begins on the way home from a round trip doesn't fly out again" {
   fixes = List.filled_by(60, i => (i, 0.0, 10.0 - F64(i) * 0.132, 11_000.0))
   expect rest_after([(0.0, 0.0), (0.0, 30.0), (0.0, 0.0)], fixes).length_km.is_near(246.0, 1.0)
 }
 
-test "nor does one that comes back on the way home, where it went quiet on the way out" {
+test "a log that resumes on the way home, where it went quiet on the way out, doesn't fly out again" {
   fixes = [(0, 0.0, 3.0, 11_000.0)][..]
     + List.filled_by(6, i => (400 + i, 0.0, 3.0 - F64(i) * 0.132, 11_000.0))
   expect rest_after([(0.0, 0.0), (0.0, 30.0), (0.0, 0.0)], fixes).length_km.is_near(260.0, 1.0)
 }
 
-test "nor does one that's given up on the way out, once it has gone too far back for a hold" {
+test "a round trip that's given up makes for home, once it has gone too far back for a hold" {
   interval = each(1, 10)
   fixes = List.filled_by(60 / interval + 1, i => {
     (i * interval, 0.0, 6.0 - 0.13 * F64((i * interval - 40).abs()), 11_000.0)
@@ -151,7 +151,7 @@ test "the sides go by the way that the aircraft is really pointing" {
   expect window.side_showing(rest.pose_at(rest.start + 5m), point(1.0, 10.0)) == :left
 }
 
-test "so they do on the downwind leg, beside the destination" {
+test "the sides go by the logged course on the downwind leg, beside the destination" {
   rest = rest_after([(0.0, 0.0), (0.0, 20.0)], [(0, 0.05, 19.98, 1500.0), (1, 0.05, 19.92, 1500.0)])
   expect window.side_showing(rest.pose_at(rest.start), point(0.3, 19.9)) == :right
 }
@@ -284,7 +284,7 @@ test "an aircraft that's parked beside the approach to its destination has lande
   expect parked.arrival == parked.start
 }
 
-test "so has one that's home from a round trip, of which the log saw only the end" {
+test "an aircraft that's home from a round trip has landed, though the log saw only the end" {
   places = [(0.0, 0.0), (0.0, 30.0), (0.0, 0.0)]
   parked = rest_after(places, [(0, 0.0, 0.4, 2000.0), (10, 0.0, 0.0, 20.0), (20, 0.0, 0.0, 20.0)])
   expect parked.arrival == parked.start

@@ -13,12 +13,12 @@ test "a winter red-eye to London has its sunrise on the right" {
   expect outline(flight) == [(:sunrise, :right)]
 }
 
-test "in summer it's on the left" {
+test "a summer red-eye to London has its sunrise on the left" {
   flight = flight_over([new_york, london], "2027-06-21T22:00:00-04:00")
   expect outline(flight) == [(:sunrise, :left)]
 }
 
-test "one that lands before dawn has no sunrise" {
+test "a flight that lands before dawn has no sunrise" {
   expect outline(flight_over([new_york, london], "2027-01-09T18:30:00-05:00")) == []
 }
 

@@ -170,7 +170,7 @@ test "once the log has followed a leg for 50 km, we're on it, however near the o
   expect voyage.km_wrong(now) <= overshoot_km
 }
 
-test "so we are if it begins, resumes or jumps just before some circles" (
+test "we're on the leg that the log follows, though it begins, resumes or jumps just before circles" (
   spacing: Spacing,
   flown: Percent,
   opening: Opening,
@@ -243,7 +243,7 @@ test "no turn of the route between two lines moves the landing" (
   }
 }
 
-test "nor does a corner that we really cut make us faster or slower" (
+test "a corner that we really cut makes us neither faster nor slower" (
   speed: TrueSpeed,
   minutes_before: Minutes,
   silence: Minutes,
@@ -293,7 +293,7 @@ test "flying in circles isn't taken for flying slowly" (radius_km: Radius, secon
   })
 }
 
-test "nor is a hold whose lines are too far apart to show its circles" {
+test "a hold isn't taken for flying slowly when its lines are too far apart to show its circles" {
   hold = Hold { radius_km: 19, straight_km: 0, is_to_left: true, laps: 8 }
   var voyage = Voyage.new(Shape.corner.places)
   (began, interval) = (voyage.time_at(25), 1m * each(4, 5, 6, 7, 10, 12, 15))
@@ -303,7 +303,7 @@ test "nor is a hold whose lines are too far apart to show its circles" {
   })
 }
 
-test "it makes no difference if the route has a waypoint every kilometer" (
+test "a waypoint every kilometer makes no difference to the forecast" (
   shape: Shape,
   flown: Percent,
 ) {

@@ -22,7 +22,7 @@ test "along the equator, first light comes when arithmetic says" {
   expect purpose == sunrise and (sunrise - time - 15m - 43s).abs() <= 2s
 }
 
-test "it's 45 minutes before a slow dawn, or one whose night never gets dark" {
+test "the alarm is 45 minutes before a slow dawn, or one whose night never gets dark" {
   forecast = each(
     forecast_over([(0.0, 0.0), (0.0, -90.0)], "2027-03-20T03:00:00Z"),
     forecast_over([(60.0, 0.0), (60.0, 30.0), (60.0, 90.0)], "2027-06-20T19:00:00Z"),
@@ -33,21 +33,21 @@ test "it's 45 minutes before a slow dawn, or one whose night never gets dark" {
   expect outline(forecast) == (sunrise - 45m, sunrise)
 }
 
-test "it's for the landing if there's no sunrise, or only one across the aisle" {
+test "the alarm is for the landing if there's no sunrise, or only one across the aisle" {
   (departure, seat) =
     each(("2027-01-09T18:30:00-05:00", Side.right), ("2027-01-09T22:00:00-05:00", Side.left))
   forecast = forecast_over([new_york, london], departure)
   expect outline(forecast, seat) == (forecast.flight.arrival - 30m, none)
 }
 
-test "it waits for a later sunrise that's on my side" {
+test "the alarm waits for a later sunrise that's on my side" {
   forecast = forecast_over([(0.0, 0.0), (30.0, 60.0), (-40.0, -150.0)], "2027-03-20T00:00:00Z")
   (first, second) = (forecast.sun_events[0], forecast.sun_events[2])
   expect first.side == :right and second.side == :left
   expect outline(forecast, :right).1 == first.time and outline(forecast, :left).1 == second.time
 }
 
-test "it's never before the departure, and a tie is for the sunrise" {
+test "the alarm is never before the departure, and a tie is for the sunrise" {
   short = [(0.0, 0.0), (0.0, 3.0)]
   dawn = forecast_over(short, "2027-03-20T05:45:00Z")
   expect outline(dawn) == (dawn.flight.start, dawn.sun_events[0].time)
@@ -55,7 +55,8 @@ test "it's never before the departure, and a tie is for the sunrise" {
   expect outline(night) == (night.flight.start, none)
 }
 
-// Follows the ticket's words, by watching the sky each second from the start of the flight.
+// A slow model of README.md's "The alarm", which watches the sky each second from the start of the
+// flight. It returns when the alarm should ring, and the sunrise that it's for.
 fn watched(flight: Flight, seat: Seat) -> (Moment, Moment?) {
   for_landing = max(flight.arrival - 30m, flight.start)
   var last_dark: Moment? = none, was_up = true, time = flight.start
@@ -81,7 +82,7 @@ fn watched(flight: Flight, seat: Seat) -> (Moment, Moment?) {
 }
 
 // The aircraft is fast, so that a flight is cheap to watch and can overtake the sun.
-test "it agrees with watching the sky" (
+test "the alarm's time agrees with watching the sky" (
   norths: [i8; 3],
   turn: i8,
   day: u8,
@@ -96,7 +97,7 @@ test "it agrees with watching the sky" (
 }
 
 // Few departures are within minutes of a sunset or a sunrise, so these are chosen to be.
-test "it agrees with watching the sky on a departure in the twilight, at dusk or at dawn" (
+test "the alarm's time agrees with watching the sky on a departure at dusk or at dawn" (
   north: i8,
   toward: (i8, i8),
   day: u8,
