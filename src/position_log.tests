@@ -1,8 +1,13 @@
 import ./log_lines { line_at, line_of }
 import ./samples { at }
 
+const noon = at("2027-01-09T12:00:00Z")
 const first = "2027-01-09T12:00:00Z,10,179.9,11000\n"
 const second = "2027-01-09T12:01:00Z,10,-179.9,11000\n"
+const very_late = "2027-01-09T09:00:00Z,1,2,3\n"
+const goes_on = "2027-01-09T09:01:00Z,1,2,3\n"
+const far = "2027-01-09T12:00:20Z,20,179.9,11000\n"
+const far_again = "2027-01-09T12:00:40Z,20,179.95,11000\n"
 
 fn log_of(text: Str) -> PositionLog {
   var log = PositionLog.new()
@@ -10,13 +15,57 @@ fn log_of(text: Str) -> PositionLog {
   log
 }
 
+fn is_within(field: [u8], low: F64, high: F64) -> Bool {
+  field.trim().to_float() is some(number) and low <= number <= high
+}
+
+// Whether a line has the form that README.md gives, judged without `parse_line`.
+fn is_sound(line: [u8]) -> Bool {
+  [when, north, east, height] = line.split(',').list() else return false
+  time.parse((when.strip_prefix(byte_order_mark) else when).trim()) is not none
+    and is_within(north, -90.0, 90.0)
+    and is_within(east, -180.0, 180.0)
+    and is_within(height, -500.0, 30_000.0)
+    and not [north, east, height].all(field => is_within(field, 0.0, 0.0))
+}
+
+const zeros = ["0", "0.0", "-0", "+0.000", " 00 ", "0e5"]
+
+// An aircraft that flies east at up to 800 km/h, and logs a line this many seconds after the last.
+data Cruiser { north: Latitude, east: Longitude, seconds: Interval }
+type Interval = Int where 1 <= it <= 120
+
+// In two minutes, an aircraft can't go 60 km, or 7,000 m up or down.
+type Jump = aside(km: JumpKm) | up(meters: JumpMeters) | down(meters: JumpMeters)
+type JumpKm = Int where 60 <= it <= 19_000
+type JumpMeters = Int where 7000 <= it <= 14_000
+
+fn Cruiser.line(self, index: Int, jump: Jump? = none) -> Text {
+  seconds = @seconds * index
+  (km, meters) = match jump {
+    none => (0, 0)
+    some(:aside(km)) => (km, 0)
+    some(:up(meters)) => (0, meters)
+    some(:down(meters)) => (0, -meters)
+  }
+
+  north = @north + (F64(km) / globe.earth_radius_km).to_degrees()
+  position = globe.point(north, @east + 0.002 * F64(seconds))
+  line_at(noon + 1s * seconds, position, 14_001.0 + F64(meters))
+}
+
+fn Cruiser.lines(self, count: Size) -> Text { List.filled_by(count, i => @line(i)).join("") }
+
+type Tenths = Int where 1 <= it <= 5000  // of a second
+
+// Reading the text
+
 test "a header, blank lines, spaces and CR LF are all fine" {
   log = log_of(
     "\u{feff}Time, Latitude, Longitude, Altitude\r\n\r\n 2027-01-09T21:00:00+09:00, -5.5, 20, 300.5\r\n"
   )
   expect log.skipped_count == 0
-  expect log.latest
-    == Fix { time: at("2027-01-09T12:00:00Z"), position: globe.point(-5.5, 20.0), altitude: 300.5 }
+  expect log.latest == Fix { time: noon, position: globe.point(-5.5, 20.0), altitude: 300.5 }
 }
 
 test "a line counts only once it has ended" {
@@ -42,6 +91,8 @@ test "it doesn't matter how the log is cut into pieces" (sizes: List<u8>) {
   expect (log.line_count, log.doubted) == (whole.line_count, whole.doubted)
   expect log.unfinished == whole.unfinished
 }
+
+// Damaged lines
 
 test "a bad line is skipped and reported, and the next is read" {
   (line, problem) = each(
@@ -71,22 +122,6 @@ test "a line that's cut off anywhere, and runs into the next, doesn't move the a
   expect log.latest == log_of(first).latest and log.skipped_count == 1
 }
 
-fn is_within(field: [u8], low: F64, high: F64) -> Bool {
-  field.trim().to_float() is some(number) and low <= number <= high
-}
-
-// Whether a line has the form that README.md gives, judged without `parse_line`.
-fn is_sound(line: [u8]) -> Bool {
-  [when, north, east, height] = line.split(',').list() else return false
-  time.parse((when.strip_prefix(byte_order_mark) else when).trim()) is not none
-    and is_within(north, -90.0, 90.0)
-    and is_within(east, -180.0, 180.0)
-    and is_within(height, -500.0, 30_000.0)
-    and not [north, east, height].all(field => is_within(field, 0.0, 0.0))
-}
-
-const zeros = ["0", "0.0", "-0", "+0.000", " 00 ", "0e5"]
-
 test "zeros are never a position, however they're written and whatever came before" (
   lines: List<(i32, [u8; 3])>,
   is_first: Bool,
@@ -95,7 +130,7 @@ test "zeros are never a position, however they're written and whatever came befo
   var log = log_of(before)
   for (seconds, spellings) in lines {
     fields = spellings.map(choice => zeros[choice % zeros.size]).join(",")
-    log.add("{at("2027-01-09T12:00:00Z") + 1s * seconds},{fields}\n")
+    log.add("{noon + 1s * seconds},{fields}\n")
     expect log.latest == log_of(before).latest
     expect log.last_skipped?.problem.message == "the receiver has no position"
   }
@@ -116,6 +151,8 @@ test "no junk moves the aircraft" (junk: List<u8>) {
   expect log.latest == log_of(first).latest
 }
 
+// Late lines
+
 test "a run of late lines doesn't take the aircraft back" {
   log = log_of("{second}2027-01-09T11:58:00Z,1,2,3\n2027-01-09T11:59:00Z,1,2,3\n{first}")
   expect log.latest == log_of(second).latest and log.skipped_count == 3
@@ -128,9 +165,6 @@ test "a date far in the future doesn't freeze the aircraft" {
   expect log.recent == log_of("{first}{second}").recent
   expect (log.way_flown(), log.jumps) == (log_of("{first}{second}").way_flown(), [])
 }
-
-const very_late = "2027-01-09T09:00:00Z,1,2,3\n"
-const goes_on = "2027-01-09T09:01:00Z,1,2,3\n"
 
 test "two very late lines that aren't in a row don't move the aircraft" {
   between = each(second, first, "2027-01-09T11:30:00Z,1,2,3\n", "junk\n")
@@ -155,41 +189,26 @@ test "a line that's exactly an hour late doesn't overrule the latest" {
     == log_of(if is_followed { line } else { first }).latest
 }
 
-test "a long log is thinned out" {
-  var log = PositionLog.new()
-  for tick in 0..7200 {
-    log.add(line_of(noon + 500ms * tick, 0.0, F64(tick) / 1000.0))
-  }
+// Lines that are out of reach
 
-  expect log.skipped_count == 0 and log.recent.size == 61 and log.trail.size == 80
+test "an aircraft's reach is the same anywhere and in any direction, even over the date line" (
+  from: (Latitude, Longitude),
+  toward: (Latitude, Longitude),
+  tenths: Tenths,
+  planned: Speed,
+) {
+  start = globe.point(from.0, each(from.1, 179.999, -180.0))
+  seconds = F64(tenths) / 10.0
+  (km_over, meters_over) = each((-0.001, -0.01), (0.001, -0.01), (-0.001, 0.01))
+  km = 1.0 + (if planned > 1000.0 { planned * 1.5 } else { 1500.0 }) * seconds / 3600.0 + km_over
+  (end, _) = globe.Arc.between(start, globe.point(toward.0, toward.1)).after(km)
+  (low, high) = (100.0, 100.0 + 300.0 + 50.0 * seconds + meters_over)
+  (before, after) = each((low, high), (high, low))
+  later = noon + 100ms * tenths
+  var log = PositionLog.new(planned)
+  log.add(line_at(noon, start, before) + line_at(later, end, after))
+  expect log.latest?.time == if km_over < 0.0 and meters_over < 0.0 { later } else { noon }
 }
-
-const noon = at("2027-01-09T12:00:00Z")
-
-// An aircraft that flies east at up to 800 km/h, and logs a line this many seconds after the last.
-data Cruiser { north: Latitude, east: Longitude, seconds: Interval }
-type Interval = Int where 1 <= it <= 120
-
-// In two minutes, an aircraft can't go 60 km, or 7,000 m up or down.
-type Jump = aside(km: JumpKm) | up(meters: JumpMeters) | down(meters: JumpMeters)
-type JumpKm = Int where 60 <= it <= 19_000
-type JumpMeters = Int where 7000 <= it <= 14_000
-
-fn Cruiser.line(self, index: Int, jump: Jump? = none) -> Text {
-  seconds = @seconds * index
-  (km, meters) = match jump {
-    none => (0, 0)
-    some(:aside(km)) => (km, 0)
-    some(:up(meters)) => (0, meters)
-    some(:down(meters)) => (0, -meters)
-  }
-
-  north = @north + (F64(km) / globe.earth_radius_km).to_degrees()
-  position = globe.point(north, @east + 0.002 * F64(seconds))
-  line_at(noon + 1s * seconds, position, 14_001.0 + F64(meters))
-}
-
-fn Cruiser.lines(self, count: Size) -> Text { List.filled_by(count, i => @line(i)).join("") }
 
 test "in a good log, one stray line changes nothing but the warning" (
   cruiser: Cruiser,
@@ -234,9 +253,6 @@ test "two lines in a row from somewhere else put the aircraft there, as if the l
   expect log.skipped_count == 1
 }
 
-const far = "2027-01-09T12:00:20Z,20,179.9,11000\n"
-const far_again = "2027-01-09T12:00:40Z,20,179.95,11000\n"
-
 test "two lines from somewhere else don't move the aircraft if another line parts them" {
   between = each(
     first,
@@ -257,29 +273,19 @@ test "two lines from somewhere else aren't a jump if they're out of order, or th
   expect log.last_skipped == Skipped { line_number: 3, problem: :out_of_reach }
 }
 
+// The fixes that are kept
+
+test "a long log is thinned out" {
+  var log = PositionLog.new()
+  for tick in 0..7200 {
+    log.add(line_of(noon + 500ms * tick, 0.0, F64(tick) / 1000.0))
+  }
+
+  expect log.skipped_count == 0 and log.recent.size == 61 and log.trail.size == 80
+}
+
 test "a jump keeps the way flown, but not the position that it overrules" {
   expect log_of("{first}{far}{far_again}").trail == log_of(far_again).trail
   earlier = "2027-01-09T11:00:00Z,10,175,11000\n"
   expect log_of("{earlier}{first}{far}{far_again}").trail == log_of("{earlier}{far_again}").trail
-}
-
-type Tenths = Int where 1 <= it <= 5000  // of a second
-
-test "an aircraft's reach is the same anywhere and in any direction, even over the date line" (
-  from: (Latitude, Longitude),
-  toward: (Latitude, Longitude),
-  tenths: Tenths,
-  planned: Speed,
-) {
-  start = globe.point(from.0, each(from.1, 179.999, -180.0))
-  seconds = F64(tenths) / 10.0
-  (km_over, meters_over) = each((-0.001, -0.01), (0.001, -0.01), (-0.001, 0.01))
-  km = 1.0 + (if planned > 1000.0 { planned * 1.5 } else { 1500.0 }) * seconds / 3600.0 + km_over
-  (end, _) = globe.Arc.between(start, globe.point(toward.0, toward.1)).after(km)
-  (low, high) = (100.0, 100.0 + 300.0 + 50.0 * seconds + meters_over)
-  (before, after) = each((low, high), (high, low))
-  later = noon + 100ms * tenths
-  var log = PositionLog.new(planned)
-  log.add(line_at(noon, start, before) + line_at(later, end, after))
-  expect log.latest?.time == if km_over < 0.0 and meters_over < 0.0 { later } else { noon }
 }

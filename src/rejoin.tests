@@ -17,8 +17,56 @@ fn rest_after(places: [(F64, F64)], fixes: [(Int, F64, F64, F64)]) -> Flight {
   rest_of_flight(route_over(places), airliner, log) else panic("there's a fix")
 }
 
+type Bearing = Int where -180 <= it <= 180
+
+// Returns the way from a point, at this many degrees east of north.
+fn leaving(from: Point, bearing: Bearing) -> Arc {
+  north = Arc.between(from, point(90.0, 0.0)).heading
+  angle = F64(bearing).to_radians()
+  Arc {
+    start: from,
+    heading: north * angle.cos() + north.cross(from) * angle.sin(),
+    length_km: 0.0,
+  }
+}
+
+type AirfieldKm = Int where 0 <= it <= 7
+
+type Degrees = Int where -90 <= it <= 90
+
+// No log can say which of two laps it's on, once it has missed enough of them.
+type OneLap = Shape where it is not :two_laps
+
+type PlannedHeight = Int where 1000 <= it <= 20_000
+
+// Where the flight starts and ends
+
 test "an empty log says nothing of the flight" {
   expect rest_of_flight(route_over([tokyo, seattle]), airliner, PositionLog.new()) is none
+}
+
+test "whatever the log says, the flight starts at its latest position and height" (
+  fixes: List<(u8, Degrees, Degrees, u8)>,
+  is_repeated: Bool,
+) {
+  var log = PositionLog.new()
+  for (minutes, north, east, height) in fixes {
+    // It takes a second line to jump there.
+    for delay in [0s, 1s].first_items(if is_repeated { 2 } else { 1 }) {
+      altitude = F64(height) * 100.0 - 500.0
+      log.add(line_of(noon + 1m * minutes + delay, F64(north), F64(east * 2), altitude))
+    }
+  }
+
+  rest = rest_of_flight(route_over([(0.0, 0.0), (0.0, 90.0), (10.0, 180.0)]), airliner, log)
+  expect (rest is none)
+    == fixes.all(((_, north, east, height)) => (north, east, height) == (0, 0, 5))
+  if rest is some(flight) and log.latest is some(fix) {
+    expect distance_km(flight.pose_at(fix.time).position, fix.position) < 1.0
+    if flight.arrival > fix.time {
+      expect flight.pose_at(fix.time).altitude.is_near(fix.altitude, 0.001)
+    }
+  }
 }
 
 test "an aircraft that keeps to the plan keeps its landing time, all the way" {
@@ -45,19 +93,7 @@ test "an aircraft that keeps to the plan keeps its landing time, all the way" {
   }
 }
 
-test "a tailwind brings the landing forward, once the aircraft is level" {
-  route = route_over([tokyo, seattle])
-  real = Flight.planned(route, noon, Cruise { speed: 1050.0, altitude: 9500.0 })
-  var log = PositionLog.new()
-  for minute in 0..=40 {
-    log.add(line_on(real, noon + 1m * minute))
-    rest = rest_of_flight(route, airliner, log) else panic("there's a fix")
-    if minute <= 12 { expect rest.cruise == airliner }
-    if minute >= 23 {
-      expect (rest.arrival - real.arrival).abs() < 5s and rest.cruise.altitude == 9500.0
-    }
-  }
-}
+// Which leg we're on
 
 test "a log that begins late in the flight doesn't go back for the waypoints that it missed" {
   rest = rest_after([(0.0, 0.0), (0.0, 20.0), (3.0, 20.0), (3.0, 0.0)], [(0, 3.0, 5.0, 11_000.0)])
@@ -90,32 +126,6 @@ test "a round trip that takes off the wrong way, or holds on the way out, still 
   expect rest_after([(0.0, 0.0), (0.0, 30.0), (0.0, 0.0)], fixes).length_km > 5000.0
 }
 
-test "after a jump, the speed logged before it doesn't say how fast we went around a corner" {
-  fixes = List.filled_by(12, i => (i, 0.0, 1.0 + 0.09 * F64(i), 11_000.0))
-    + [(12, 0.0, 18.05, 11_000.0), (13, 0.0, 18.18, 11_000.0), (33, 1.82, 20.0, 11_000.0)]
-  speed = rest_after([(0.0, 0.0), (0.0, 20.0), (10.0, 20.0)], fixes).cruise.speed
-  expect speed.is_near(airliner.speed, 0.001)
-}
-
-test "waiting at the gate for hours, with or without lines, isn't a round trip" {
-  // The second airfield is over half as high as the flight will be.
-  (minutes, altitude) = (each(1, 20, 300), each(20.0, 6000.0))
-  fixes = List.filled_by(600 / minutes + 1, i => (i * minutes, 0.0, 0.001 * F64(i % 2), altitude))
-  expect rest_after([(0.0, 0.0), (0.0, 1.0), (0.0, 0.0)], fixes).length_km > 220.0
-}
-
-test "a long silence isn't taken for level flight in a straight line" {
-  fixes = each(
-    [(0, 0.0, 20.0, 11_000.0), (240, 0.0, 8.0, 11_000.0)],  // It turned around at 30°.
-    [(0, 0.0, 30.0, 20.0), (900, 0.0, 0.0, 20.0)],          // These are two days' gates.
-  )
-
-  expect rest_after([(0.0, 0.0), (0.0, 30.0), (0.0, 1.0)], fixes).cruise == airliner
-}
-
-// No log can say which of two laps it's on, once it has missed enough of them.
-type OneLap = Shape where it is not :two_laps
-
 test "whichever part of a flight the log misses, it soon knows how much is left" (
   shape: OneLap,
   silent_from: u8,
@@ -144,6 +154,8 @@ test "an aircraft that's off the route doesn't swerve to touch a waypoint" {
   expect rest.length_km.is_near(distance_km(point(1.0, 9.8), point(0.0, 20.0)), 0.001)
 }
 
+// The course
+
 test "the sides go by the way that the aircraft is really pointing" {
   // The route runs east, but the aircraft has turned west.
   rest = rest_after([(0.0, 0.0), (0.0, 20.0)], [(0, 0.0, 10.1, 11_000.0), (1, 0.0, 10.0, 11_000.0)])
@@ -164,19 +176,6 @@ test "a slow aircraft is flying too, and has a course" {
     rest_of_flight(route_over([(0.0, 0.0), (0.0, 20.0)]), cruise, log) else panic("there's a fix")
   expect rest.arrival > rest.start
   expect window.side_showing(rest.pose_at(rest.start), point(0.3, 19.9)) == :right
-}
-
-type Bearing = Int where -180 <= it <= 180
-
-// Returns the way from a point, at this many degrees east of north.
-fn leaving(from: Point, bearing: Bearing) -> Arc {
-  north = Arc.between(from, point(90.0, 0.0)).heading
-  angle = F64(bearing).to_radians()
-  Arc {
-    start: from,
-    heading: north * angle.cos() + north.cross(from) * angle.sin(),
-    length_km: 0.0,
-  }
 }
 
 test "wherever an aircraft is, and at any cruising speed, it starts out on its logged course" (
@@ -206,6 +205,38 @@ test "after a long silence, the course is the one that the aircraft arrives on" 
   expect window.bearing(rest.pose_at(rest.start), point(90.0, 0.0)).is_near(-130.9, 0.1)
 }
 
+// The speed and the height
+
+test "a tailwind brings the landing forward, once the aircraft is level" {
+  route = route_over([tokyo, seattle])
+  real = Flight.planned(route, noon, Cruise { speed: 1050.0, altitude: 9500.0 })
+  var log = PositionLog.new()
+  for minute in 0..=40 {
+    log.add(line_on(real, noon + 1m * minute))
+    rest = rest_of_flight(route, airliner, log) else panic("there's a fix")
+    if minute <= 12 { expect rest.cruise == airliner }
+    if minute >= 23 {
+      expect (rest.arrival - real.arrival).abs() < 5s and rest.cruise.altitude == 9500.0
+    }
+  }
+}
+
+test "after a jump, the speed logged before it doesn't say how fast we went around a corner" {
+  fixes = List.filled_by(12, i => (i, 0.0, 1.0 + 0.09 * F64(i), 11_000.0))
+    + [(12, 0.0, 18.05, 11_000.0), (13, 0.0, 18.18, 11_000.0), (33, 1.82, 20.0, 11_000.0)]
+  speed = rest_after([(0.0, 0.0), (0.0, 20.0), (10.0, 20.0)], fixes).cruise.speed
+  expect speed.is_near(airliner.speed, 0.001)
+}
+
+test "a long silence isn't taken for level flight in a straight line" {
+  fixes = each(
+    [(0, 0.0, 20.0, 11_000.0), (240, 0.0, 8.0, 11_000.0)],  // It turned around at 30°.
+    [(0, 0.0, 30.0, 20.0), (900, 0.0, 0.0, 20.0)],          // These are two days' gates.
+  )
+
+  expect rest_after([(0.0, 0.0), (0.0, 30.0), (0.0, 1.0)], fixes).cruise == airliner
+}
+
 test "after a step up in level flight, the new height is kept" {
   fixes = List.filled_by(12, i => (i, 0.0, F64(i) * 0.13, if i < 6 { 9000.0 } else { 9600.0 }))
   expect rest_after([(0.0, 0.0), (0.0, 20.0)], fixes).cruise.altitude == 9600.0
@@ -222,8 +253,6 @@ test "an aircraft that has just come down low on the way out isn't forecast to c
     List.filled_by(13, i => (i, 0.0, 1.0 + F64(i) * 0.07, if i < 6 { 2600.0 } else { 1800.0 }))
   expect rest_after([(0.0, 0.0), (0.0, 20.0)], fixes).cruise.altitude == 1800.0
 }
-
-type PlannedHeight = Int where 1000 <= it <= 20_000
 
 // The aircraft has flown the route at 500 km/h, and has got this far along it.
 test "level flight replaces the plan, unless it's low and has over half of the way to go" (
@@ -270,6 +299,15 @@ test "once a level aircraft starts down, it's never forecast to be higher than i
   }
 }
 
+// At an airfield
+
+test "waiting at the gate for hours, with or without lines, isn't a round trip" {
+  // The second airfield is over half as high as the flight will be.
+  (minutes, altitude) = (each(1, 20, 300), each(20.0, 6000.0))
+  fixes = List.filled_by(600 / minutes + 1, i => (i * minutes, 0.0, 0.001 * F64(i % 2), altitude))
+  expect rest_after([(0.0, 0.0), (0.0, 1.0), (0.0, 0.0)], fixes).length_km > 220.0
+}
+
 test "waiting at the gate isn't a cruise, and at the far gate the flight is over" {
   places = [(0.0, 0.0), (0.0, 20.0), (0.0, 0.0)]
   waiting = rest_after(places, [(0, 0.01, 0.0, 20.0), (30, 0.01, -0.01, 20.0)])
@@ -289,8 +327,6 @@ test "an aircraft that's home from a round trip has landed, though the log saw o
   parked = rest_after(places, [(0, 0.0, 0.4, 2000.0), (10, 0.0, 0.0, 20.0), (20, 0.0, 0.0, 20.0)])
   expect parked.arrival == parked.start
 }
-
-type AirfieldKm = Int where 0 <= it <= 7
 
 test "whatever the route, an aircraft that has been away and is parked at its end has landed" (
   approach: List<(Bearing, u8)>,
@@ -324,30 +360,4 @@ test "only an aircraft that's on the ground at its origin waits, and only until 
   log.add(line_of(noon - 1m, 0.0, from, 20.0) + line_of(noon, 0.0, to, 20.0))
   rest = rest_of_flight(route_over([(0.0, 0.0), (0.0, 20.0)]), airliner, log, noon + due)
   expect rest?.start == if waits { noon + due } else { noon }
-}
-
-type Degrees = Int where -90 <= it <= 90
-
-test "whatever the log says, the flight starts at its latest position and height" (
-  fixes: List<(u8, Degrees, Degrees, u8)>,
-  is_repeated: Bool,
-) {
-  var log = PositionLog.new()
-  for (minutes, north, east, height) in fixes {
-    // It takes a second line to jump there.
-    for delay in [0s, 1s].first_items(if is_repeated { 2 } else { 1 }) {
-      altitude = F64(height) * 100.0 - 500.0
-      log.add(line_of(noon + 1m * minutes + delay, F64(north), F64(east * 2), altitude))
-    }
-  }
-
-  rest = rest_of_flight(route_over([(0.0, 0.0), (0.0, 90.0), (10.0, 180.0)]), airliner, log)
-  expect (rest is none)
-    == fixes.all(((_, north, east, height)) => (north, east, height) == (0, 0, 5))
-  if rest is some(flight) and log.latest is some(fix) {
-    expect distance_km(flight.pose_at(fix.time).position, fix.position) < 1.0
-    if flight.arrival > fix.time {
-      expect flight.pose_at(fix.time).altitude.is_near(fix.altitude, 0.001)
-    }
-  }
 }

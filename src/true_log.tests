@@ -48,6 +48,15 @@ fn Voyage.is_near_turn(self, time: Moment, km: F64) -> Bool {
   @route.points().any(point => globe.distance_km(point, @real.pose_at(time).position) < km)
 }
 
+// Whether the aircraft has been on one leg since `first`.
+fn Voyage.is_straight(self, first: Moment, last: Moment) -> Bool {
+  first >= noon and @real.corners(@real.km_flown(first), @real.km_flown(last)).size == 2
+}
+
+fn Voyage.is_cruising(self, time: Moment) -> Bool {
+  @real.pose_at(time).altitude == airliner.altitude
+}
+
 // A racetrack: half a circle, a straight back, half a circle, and a straight to where it began.
 data Hold { radius_km: Radius, straight_km: Straight, is_to_left: Bool, laps: Laps }
 type Radius = Int where 1 <= it <= 20
@@ -87,6 +96,42 @@ fn Voyage.hold(edit self, hold: Hold, time: Moment, interval: Duration, check: f
   }
 }
 
+// Three legs run east and two run back between them, with this many hundredths of a degree from one
+// that runs east to the next.
+type Spacing = Int where 6 <= it <= 200
+
+fn survey(spacing: Spacing) -> List<(F64, F64)> {
+  List.filled_by(6, i => (F64(i / 2 * spacing) / 100.0, 175.0 + F64(i % 2) * 4.0))
+}
+
+// How the log comes to be where the test begins.
+type Opening = first_line | silence(since: Percent) | jump(from: Percent)
+
+fn Voyage.resume(edit self, opening: Opening, resumed: Moment, last: Moment, interval: Duration) {
+  match opening {
+    :first_line => {}
+    :silence(since) => @fly(noon, noon + (resumed - 20m - noon) * since / 100, 1m)
+    :jump(from) => {
+      @fly(noon, @time_at(from), 1m, delay: resumed - 20s - @time_at(from))
+      @fly(resumed - 10s, resumed - 10s, 1m)
+    }
+  }
+
+  @fly(resumed, last, interval)
+}
+
+// Whether an aircraft could have flown this jump, so that the log wouldn't take it for one.
+fn Voyage.is_too_near(self, opening: Opening, resumed: Moment) -> Bool {
+  :jump(from) = opening else return false
+  globe.distance_km(@real.pose_at(@time_at(from)).position, @real.pose_at(resumed).position) < 15.0
+}
+
+type TrueSpeed = Int where 400 <= it <= 1400
+type Seconds = Int where 10 <= it <= 900
+type Minutes = Int where 0 <= it <= 30
+
+// Which leg we're on
+
 test "wherever we hold, and for however long, it uses up none of the route" (
   shape: Shape,
   flown: Percent,
@@ -119,41 +164,6 @@ test "wherever we hold, and for however long, it uses up none of the route" (
 
     now += interval
   }
-}
-
-// Three legs run east and two run back between them, with this many hundredths of a degree from one
-// that runs east to the next.
-type Spacing = Int where 6 <= it <= 200
-
-fn survey(spacing: Spacing) -> List<(F64, F64)> {
-  List.filled_by(6, i => (F64(i / 2 * spacing) / 100.0, 175.0 + F64(i % 2) * 4.0))
-}
-
-// How the log comes to be where the test begins.
-type Opening = first_line | silence(since: Percent) | jump(from: Percent)
-
-fn Voyage.resume(edit self, opening: Opening, resumed: Moment, last: Moment, interval: Duration) {
-  match opening {
-    :first_line => {}
-    :silence(since) => @fly(noon, noon + (resumed - 20m - noon) * since / 100, 1m)
-    :jump(from) => {
-      @fly(noon, @time_at(from), 1m, delay: resumed - 20s - @time_at(from))
-      @fly(resumed - 10s, resumed - 10s, 1m)
-    }
-  }
-
-  @fly(resumed, last, interval)
-}
-
-// Whether an aircraft could have flown this jump, so that the log wouldn't take it for one.
-fn Voyage.is_too_near(self, opening: Opening, resumed: Moment) -> Bool {
-  :jump(from) = opening else return false
-  globe.distance_km(@real.pose_at(@time_at(from)).position, @real.pose_at(resumed).position) < 15.0
-}
-
-// Whether the aircraft has been on one leg since `first`.
-fn Voyage.is_straight(self, first: Moment, last: Moment) -> Bool {
-  first >= noon and @real.corners(@real.km_flown(first), @real.km_flown(last)).size == 2
 }
 
 test "once the log has followed a leg for 50 km, we're on it, however near the others run" (
@@ -208,13 +218,22 @@ test "an aircraft that only drifts stays on its leg" (spacing: Spacing, hundredt
   }
 }
 
-type TrueSpeed = Int where 400 <= it <= 1400
-type Seconds = Int where 10 <= it <= 900
-type Minutes = Int where 0 <= it <= 30
-
-fn Voyage.is_cruising(self, time: Moment) -> Bool {
-  @real.pose_at(time).altitude == airliner.altitude
+test "a waypoint every kilometer makes no difference to the forecast" (
+  shape: Shape,
+  flown: Percent,
+) {
+  var voyage = Voyage.new(shape.places)
+  now = voyage.time_at(flown)
+  voyage.fly(noon, now, 1m)
+  few = voyage.forecast()
+  times = List.filled_by((voyage.real.arrival - noon) / 4s + 2, i => noon + 4s * i)
+  voyage.route =
+    Route.new(times.map(time => Place { name: "Here", point: voyage.real.pose_at(time).position }))
+  expect voyage.forecast().length_km.is_near(few.length_km, overshoot_km)
+  expect voyage.forecast().cruise.speed.is_near(few.cruise.speed, airliner.speed / 50.0)
 }
+
+// The speed
 
 test "no turn of the route between two lines moves the landing" (
   shape: Shape,
@@ -301,19 +320,4 @@ test "a hold isn't taken for flying slowly when its lines are too far apart to s
   voyage.hold(hold, began, interval, holding => {
     expect holding.forecast().cruise.speed.is_near(airliner.speed, airliner.speed / 10.0)
   })
-}
-
-test "a waypoint every kilometer makes no difference to the forecast" (
-  shape: Shape,
-  flown: Percent,
-) {
-  var voyage = Voyage.new(shape.places)
-  now = voyage.time_at(flown)
-  voyage.fly(noon, now, 1m)
-  few = voyage.forecast()
-  times = List.filled_by((voyage.real.arrival - noon) / 4s + 2, i => noon + 4s * i)
-  voyage.route =
-    Route.new(times.map(time => Place { name: "Here", point: voyage.real.pose_at(time).position }))
-  expect voyage.forecast().length_km.is_near(few.length_km, overshoot_km)
-  expect voyage.forecast().cruise.speed.is_near(few.cruise.speed, airliner.speed / 50.0)
 }
