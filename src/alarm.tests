@@ -25,6 +25,31 @@ fn after_fix(alarm: Alarm, time: Moment, east: F64, destination: F64) -> Text {
   outline(alarm.updated(from_fix(time, east, destination), none, time))
 }
 
+// Its sunrise is over half an hour from each end of the flight.
+fn into_dawn() -> Forecast { from_fix(noon + 17h, -1.0, 16.0) }
+
+// Returns an alarm that's ringing for that sunrise.
+fn at_first_light(forecast: Forecast) -> Alarm {
+  start(forecast, none, forecast.sun_events[0].time - 15m)
+}
+
+fn wait_of(alarm: Alarm, now: Moment) -> Duration? {
+  if alarm is :snoozed(snooze) { snooze.time - now } else { none }
+}
+
+// Returns the forecast from this height over a place on the Greenwich meridian, for a flight east.
+fn climbing_from(time: Moment, north: F64, altitude: Altitude, cruise: Cruise) -> Forecast {
+  path = [globe.point(north, 0.0), globe.point(north, 40.0), globe.point(north, 80.0)]
+  Forecast.new(Flight.new(path, time, altitude, cruise), [])
+}
+
+fn is_dawn_by(limit: Moment, sunrise: Moment, forecasts: [Forecast]) -> Bool {
+  places = forecasts.map(forecast => forecast.flight.pose_at(sunrise).position)
+  sunrise <= limit and places.any(place => sundial_hours(sunrise, place) < 12.0)
+}
+
+// Which daylight rings the alarm
+
 test "the daylight before my night doesn't ring the alarm, and the daylight after does" {
   alarm = start(from_fix(noon, 0.0, 220.0), none, noon)
   expect after_fix(alarm, noon + 1m, 0.13, 220.0) == "set for the sunrise"
@@ -85,17 +110,40 @@ test "a jump ahead from the night rings the alarm for the sunrise if the sun is 
   }
 }
 
-// Its sunrise is over half an hour from each end of the flight.
-fn into_dawn() -> Forecast { from_fix(noon + 17h, -1.0, 16.0) }
+// The real climb may be nothing like the forecast one, and the log may miss it. Far north in the
+// summer, the sun that it brings back may not set again.
+test "no climb at dusk rings the alarm, wherever it is and however high it goes" (
+  north: u8,
+  day: u8,
+  minutes_after_sunset: u8,
+  planned: Altitude,
+  reached: Altitude,
+) {
+  latitude = F64(north % 65)
+  var now = noon + 24h * day
+  while sun.is_up(sun.position(now), globe.point(latitude, 0.0), 0.0) { now += 1m }
+  now += 1m * (minutes_after_sunset % 20)
+  cruise = Cruise { ..airliner, altitude: planned }
+  before = climbing_from(now, latitude, 0.0, cruise)
+  after = climbing_from(now + 10m, latitude, reached, cruise)
 
-// Returns an alarm that's ringing for that sunrise.
-fn at_first_light(forecast: Forecast) -> Alarm {
-  start(forecast, none, forecast.sun_events[0].time - 15m)
+  // The shortest of these nights has its dawn within 45 minutes.
+  alarm = start(before, none, now).updated(after, none, now + 10m)
+  expect not (alarm is :ringing(:sunrise(night))
+    and not is_dawn_by(now + 55m, night.sunrise, [before, after]))
 }
 
-fn wait_of(alarm: Alarm, now: Moment) -> Duration? {
-  if alarm is :snoozed(snooze) { snooze.time - now } else { none }
+test "an unexpected climb at dusk, into a sun that won't set again, doesn't ring the alarm" {
+  dusk = at("2027-06-21T23:20:00Z")
+  low = Cruise { speed: 300.0, altitude: 1000.0 }
+  alarm = start(climbing_from(dusk, 64.0, 1000.0, low), none, dusk)
+  expect outline(alarm) == "set for the sunrise"
+  high = climbing_from(dusk + 10m, 64.0, 11_000.0, low)
+  expect light.sun_height_from(high.flight, dusk + 10m) > 0.0
+  expect outline(alarm.updated(high, none, dusk + 10m)) == "set for the landing"
 }
+
+// The snooze
 
 test "a snooze is only cut short if it would reach the sunrise or the landing" {
   forecast = into_dawn()
@@ -127,6 +175,13 @@ test "a snooze is cut short and let out again as the forecast moves its sunrise"
   cut = at_first_light(forecast).snooze(forecast, now).updated(ahead, none, now)
   expect wait_of(cut, now) == ahead.sun_events[0].time - 1m - now
   expect wait_of(cut.updated(forecast, none, now), now) == 10m
+}
+
+test "a snooze isn't cut short for the sun that a climb at dusk brings back" {
+  dusk = noon + 6h + 11m
+  forecast = climbing_from(dusk, 0.0, 0.0, airliner)
+  expect forecast.next(:sunrise, dusk) is some(sunrise) and sunrise.time < dusk + 10m
+  expect wait_of(at_first_light(into_dawn()).snooze(forecast, dusk), dusk) == 10m
 }
 
 test "a snooze that a jump takes back into the night rings at the next jump into daylight" {
@@ -171,55 +226,4 @@ test "wherever the log and the clock jump, a snooze rings within 10 minutes of t
   }
 
   expect outline(alarm) == "ringing for the sunrise"
-}
-
-// Returns the forecast from this height over a place on the Greenwich meridian, for a flight east.
-fn climbing_from(time: Moment, north: F64, altitude: Altitude, cruise: Cruise) -> Forecast {
-  path = [globe.point(north, 0.0), globe.point(north, 40.0), globe.point(north, 80.0)]
-  Forecast.new(Flight.new(path, time, altitude, cruise), [])
-}
-
-fn is_dawn_by(limit: Moment, sunrise: Moment, forecasts: [Forecast]) -> Bool {
-  places = forecasts.map(forecast => forecast.flight.pose_at(sunrise).position)
-  sunrise <= limit and places.any(place => sundial_hours(sunrise, place) < 12.0)
-}
-
-// The real climb may be nothing like the forecast one, and the log may miss it. Far north in the
-// summer, the sun that it brings back may not set again.
-test "no climb at dusk rings the alarm, wherever it is and however high it goes" (
-  north: u8,
-  day: u8,
-  minutes_after_sunset: u8,
-  planned: Altitude,
-  reached: Altitude,
-) {
-  latitude = F64(north % 65)
-  var now = noon + 24h * day
-  while sun.is_up(sun.position(now), globe.point(latitude, 0.0), 0.0) { now += 1m }
-  now += 1m * (minutes_after_sunset % 20)
-  cruise = Cruise { ..airliner, altitude: planned }
-  before = climbing_from(now, latitude, 0.0, cruise)
-  after = climbing_from(now + 10m, latitude, reached, cruise)
-
-  // The shortest of these nights has its dawn within 45 minutes.
-  alarm = start(before, none, now).updated(after, none, now + 10m)
-  expect not (alarm is :ringing(:sunrise(night))
-    and not is_dawn_by(now + 55m, night.sunrise, [before, after]))
-}
-
-test "an unexpected climb at dusk, into a sun that won't set again, doesn't ring the alarm" {
-  dusk = at("2027-06-21T23:20:00Z")
-  low = Cruise { speed: 300.0, altitude: 1000.0 }
-  alarm = start(climbing_from(dusk, 64.0, 1000.0, low), none, dusk)
-  expect outline(alarm) == "set for the sunrise"
-  high = climbing_from(dusk + 10m, 64.0, 11_000.0, low)
-  expect light.sun_height_from(high.flight, dusk + 10m) > 0.0
-  expect outline(alarm.updated(high, none, dusk + 10m)) == "set for the landing"
-}
-
-test "a snooze isn't cut short for the sun that a climb at dusk brings back" {
-  dusk = noon + 6h + 11m
-  forecast = climbing_from(dusk, 0.0, 0.0, airliner)
-  expect forecast.next(:sunrise, dusk) is some(sunrise) and sunrise.time < dusk + 10m
-  expect wait_of(at_first_light(into_dawn()).snooze(forecast, dusk), dusk) == 10m
 }

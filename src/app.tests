@@ -14,6 +14,30 @@ fn report(edit app: App, edit log: PositionLog, time: Moment, wall: Moment) {
   app.follow(log, none, wall)
 }
 
+// A display on a short flight, which is cheap to forecast, and whose aircraft never moves.
+fn hop() -> App {
+  route = route_over([(0.0, 0.0), (0.0, 1.0)])
+  App.new(Plan { route, landmarks: [], cruise: airliner, departure, is_scheduled: false })
+}
+
+fn report_at(edit app: App, edit log: PositionLog, time: Moment, wall: Moment) {
+  log.add(line_of(time, 0.0, 0.5))
+  app.follow(log, none, wall)
+}
+
+// Returns the display for a flight along the equator, once it has read these lines.
+fn following(lines: Str, wall: Moment) -> App {
+  route = route_over([(0.0, 0.0), (0.0, 40.0)])
+  var app =
+    App.new(Plan { route, landmarks: [place("Peak", 2.0, 20.0)], cruise: airliner, departure })
+  var log = PositionLog.new()
+  log.add(lines)
+  app.follow(log, none, wall)
+  app
+}
+
+// The forecast from a log
+
 test "the landing and the sunrise hold steady as the log crosses the date line" {
   var app = pacific(), log = PositionLog.new()
   (arrival, sunrise) = (app.forecast.flight.arrival, app.forecast.sun_events[0].time)
@@ -63,6 +87,47 @@ test "a log from the gate changes neither the departure nor the landing" (
   }
 }
 
+// The peak is 222 km away, and the horizon is 113 km away from 1,000 m and 374 km from 11,000 m.
+// The sun is 3° below level, and shows from 1.8° below it at one height and 4.2° at the other.
+test "an aircraft that's logged low has the horizon and the sunrise of that height" {
+  (altitude, is_high) = each((1000.0, false), (11_000.0, true))
+  now = at("2027-03-20T04:35:30Z")
+  forecast = following(line_of(now, 0.0, 20.0, altitude), now).forecast
+  expect forecast.promised(:left, now).any(sighting => sighting.first == now) == is_high
+  expect (forecast.next(:sunrise, now) is none) == is_high
+}
+
+// The horizon is 195 km away from 3,000 m, and the peak is 230 km to the side.
+test "an aircraft that's coming down early isn't promised what it could only see from higher up" {
+  route = route_over([(0.0, 0.0), (0.0, 20.0)])
+  var app =
+    App.new(Plan { route, landmarks: [place("Peak", 2.07, 19.2)], cruise: airliner, departure })
+  var log = PositionLog.new()
+  log.add(lines_between(departure, departure + 10m, (0.0, 17.6), (0.0, 0.11), 9000.0, -600.0))
+  app.follow(log, none, departure + 10m)
+  expect app.forecast.promised(:left, departure + 10m).size == 0
+}
+
+test "a log that's replaced gives a new course, even if it ends with the same line" {
+  now = at("2027-03-20T12:01:00Z")
+  var app = following(line_of(now - 1m, 0.0, 19.87) + line_of(now, 0.0, 20.0), now)
+  expect app.forecast.promised(:left, now)[0].first == now
+
+  var westbound = PositionLog.new()
+  westbound.add(line_of(now - 1m, 0.0, 20.13) + line_of(now, 0.0, 20.0))
+  app.follow(westbound, none, now)
+  expect app.forecast.promised(:right, now).first()?.first == now
+}
+
+test "a log that's emptied gives the flight back to the plan" {
+  var app = pacific(), log = PositionLog.new()
+  report(edit app, edit log, departure + 1h, departure + 999h)
+  app.follow(PositionLog.new(), none, departure)
+  expect app.forecast.flight.start == departure and app.now(departure) == departure
+}
+
+// The time on board
+
 test "a live log that has gone quiet leaves the clock alone" {
   var app = pacific(), log = PositionLog.new()
   report(edit app, edit log, departure + 1h, departure + 3h)
@@ -98,17 +163,6 @@ test "a log is live if it's opened up to an hour after the landing" {
   wall = app.forecast.flight.arrival + overrun
   report(edit app, edit log, departure + 1h, wall)
   expect app.now(wall) == if is_live { wall } else { departure + 1h }
-}
-
-// A display on a short flight, which is cheap to forecast, and whose aircraft never moves.
-fn hop() -> App {
-  route = route_over([(0.0, 0.0), (0.0, 1.0)])
-  App.new(Plan { route, landmarks: [], cruise: airliner, departure, is_scheduled: false })
-}
-
-fn report_at(edit app: App, edit log: PositionLog, time: Moment, wall: Moment) {
-  log.add(line_of(time, 0.0, 0.5))
-  app.follow(log, none, wall)
 }
 
 // Each line is on time by the log's own clock, which is `ahead` of the computer's. The read that
@@ -158,6 +212,8 @@ test "the time that the computer was asleep doesn't count toward a line's being 
   expect app.now(wall) == if is_live { wall } else { time }
 }
 
+// The invented trips
+
 test "the next trip keeps the landmarks and the cruise" {
   (trip, cruise) = (Trip.auckland_santiago, Cruise { speed: 700.0, altitude: 6000.0 })
   landmarks = trips.landmarks()
@@ -165,56 +221,6 @@ test "the next trip keeps the landmarks and the cruise" {
   app.next_trip(departure + 1h)
   expect app.forecast.flight.start == departure + 1h and app.forecast.flight.cruise == cruise
   expect app.plan.landmarks == landmarks
-}
-
-test "a log that's emptied gives the flight back to the plan" {
-  var app = pacific(), log = PositionLog.new()
-  report(edit app, edit log, departure + 1h, departure + 999h)
-  app.follow(PositionLog.new(), none, departure)
-  expect app.forecast.flight.start == departure and app.now(departure) == departure
-}
-
-// Returns the display for a flight along the equator, once it has read these lines.
-fn following(lines: Str, wall: Moment) -> App {
-  route = route_over([(0.0, 0.0), (0.0, 40.0)])
-  var app =
-    App.new(Plan { route, landmarks: [place("Peak", 2.0, 20.0)], cruise: airliner, departure })
-  var log = PositionLog.new()
-  log.add(lines)
-  app.follow(log, none, wall)
-  app
-}
-
-// The peak is 222 km away, and the horizon is 113 km away from 1,000 m and 374 km from 11,000 m.
-// The sun is 3° below level, and shows from 1.8° below it at one height and 4.2° at the other.
-test "an aircraft that's logged low has the horizon and the sunrise of that height" {
-  (altitude, is_high) = each((1000.0, false), (11_000.0, true))
-  now = at("2027-03-20T04:35:30Z")
-  forecast = following(line_of(now, 0.0, 20.0, altitude), now).forecast
-  expect forecast.promised(:left, now).any(sighting => sighting.first == now) == is_high
-  expect (forecast.next(:sunrise, now) is none) == is_high
-}
-
-// The horizon is 195 km away from 3,000 m, and the peak is 230 km to the side.
-test "an aircraft that's coming down early isn't promised what it could only see from higher up" {
-  route = route_over([(0.0, 0.0), (0.0, 20.0)])
-  var app =
-    App.new(Plan { route, landmarks: [place("Peak", 2.07, 19.2)], cruise: airliner, departure })
-  var log = PositionLog.new()
-  log.add(lines_between(departure, departure + 10m, (0.0, 17.6), (0.0, 0.11), 9000.0, -600.0))
-  app.follow(log, none, departure + 10m)
-  expect app.forecast.promised(:left, departure + 10m).size == 0
-}
-
-test "a log that's replaced gives a new course, even if it ends with the same line" {
-  now = at("2027-03-20T12:01:00Z")
-  var app = following(line_of(now - 1m, 0.0, 19.87) + line_of(now, 0.0, 20.0), now)
-  expect app.forecast.promised(:left, now)[0].first == now
-
-  var westbound = PositionLog.new()
-  westbound.add(line_of(now - 1m, 0.0, 20.13) + line_of(now, 0.0, 20.0))
-  app.follow(westbound, none, now)
-  expect app.forecast.promised(:right, now).first()?.first == now
 }
 
 // The aircraft is fast, so that the forecasts are cheap, and so that it may overtake the sun.

@@ -21,6 +21,21 @@ with Env = FakeEnv { vars: Map(), arguments: ["route.csv"] },
   Stdout, Console = FakeStdout.new(),
   Terminal = FakeTerminal.new()
 
+// Flies the equator from 10°E to 50°E, and returns what's drawn before a countdown has ticked.
+fn west_to_east(log: Str, options: [Text] = []) -> Text {
+  run_as_written()
+  Fs.write_file("route.csv", "name,latitude,longitude\nWest,0,10\nEast,0,50\n")
+  Fs.write_file("log.csv", log)
+  Env.arguments = ["route.csv"]
+  if not log.is_empty() { Env.arguments.extend(["--log", "log.csv"]) }
+  Env.arguments.extend(options)
+  Stdin.after(500ms, "q")
+  expect main() == 0
+  Stdout.out.utf8_lossy()
+}
+
+// The terminal
+
 test "q quits, and the terminal is put back" {
   // If the q were lost, the program would rightly keep running.
   run_as_written()
@@ -46,6 +61,8 @@ test "the program says so if there's no terminal" {
   Terminal.attached = false
   expect main() == 1 and Log.lines.any(line => line.contains("can't use the terminal"))
 }
+
+// The options and the files
 
 test "a mistake in the route is reported with its file and line" {
   run_as_written()
@@ -99,6 +116,24 @@ test "a route and a trip together are refused" {
   expect main() == 2 and Log.lines[0].contains("not both")
 }
 
+test "a log needs a route" {
+  run_as_written()
+  Env.arguments = ["--log", "log.csv"]
+  expect main() == 2 and Log.lines[0].contains("--log needs")
+}
+
+test "--seat says where I sit" {
+  side = each("left", "right")
+  expect west_to_east("", ["--seat", side]).contains("Your {side} window")
+}
+
+test "a seat in the middle is refused" {
+  Env.arguments = ["route.csv", "--seat", "middle"]
+  expect main() == 2 and Log.lines[0].contains("--seat")
+}
+
+// Which lines of a log are believed
+
 test "a log is followed from before it exists, through a bad line and a silence" {
   run_as_written()
   Env.arguments = ["route.csv", "--log", "log.csv"]
@@ -118,67 +153,6 @@ test "a log is followed from before it exists, through a bad line and a silence"
 
   expect exit_code == 0 and Stdout.out.contains("Skipped log line 2: expected time,")
   expect Stdout.out.contains("Estimated, no position for 3 min")
-}
-
-test "an aircraft that's logged at the gate waits for its departure, and has that flight's sunrise" {
-  run_as_written()
-  Fs.write_file("log.csv", "2090-01-09T23:00:00Z,40.64,-73.78,4\n")
-  Env.arguments = [
-    "--trip", "new-york-london", "--depart", "2090-01-10T02:00:00Z", "--log", "log.csv",
-  ]
-  Stdin.after(1s, "q")
-  expect main() == 0 and Stdout.out.contains("Departs in 3:00:00")
-  expect Stdout.out.contains("Sunrise is in")
-}
-
-test "without --depart, a recording that's at the gate doesn't wait for today" {
-  run_as_written()
-  Fs.write_file("log.csv", "{Clock.now() - 48h},35.6,139.8,4\n")
-  Env.arguments =
-    each(["route.csv", "--log", "log.csv"], ["--trip", "tokyo-seattle", "--log", "log.csv"])
-  Stdin.after(1s, "q")
-  expect main() == 0 and Stdout.out.contains("Lands in") and not Stdout.out.contains("Departs")
-}
-
-test "a log needs a route" {
-  run_as_written()
-  Env.arguments = ["--log", "log.csv"]
-  expect main() == 2 and Log.lines[0].contains("--log needs")
-}
-
-// Flies the equator from 10°E to 50°E, and returns what's drawn before a countdown has ticked.
-fn west_to_east(log: Str, options: [Text] = []) -> Text {
-  run_as_written()
-  Fs.write_file("route.csv", "name,latitude,longitude\nWest,0,10\nEast,0,50\n")
-  Fs.write_file("log.csv", log)
-  Env.arguments = ["route.csv"]
-  if not log.is_empty() { Env.arguments.extend(["--log", "log.csv"]) }
-  Env.arguments.extend(options)
-  Stdin.after(500ms, "q")
-  expect main() == 0
-  Stdout.out.utf8_lossy()
-}
-
-// If it waited for today, the flight wouldn't be over, and the log would be taken to be live.
-test "without --depart, an aircraft at the gate is leaving at its line's time"
-    with Clock = FakeClock { ms: at("2027-01-09T12:00:00Z").ms() } {
-  shown = west_to_east("2026-12-01T12:00:00Z,0,10,0\n")
-  expect shown.contains("2026-12-01 12:00 UTC") and shown.contains("Lands in 5:03:16")
-  expect shown.contains("Following a recorded log")
-}
-
-// The peak is 367 km from the route. The horizon is 362 km away, and 374 km from the plan's height.
-test "an aircraft that has come down over 700 m isn't promised what it would have to climb for" {
-  (altitude, is_promised) = each((10_299, false), (10_300, true))
-  Fs.write_file("sights.csv", "name,latitude,longitude\nPeak,3.3,45\n")
-  log = "2031-03-01T12:00:00Z,0,40,11000\n2031-03-01T12:02:00Z,0,40.25,{altitude}\n"
-  expect west_to_east(log, ["--landmarks", "sights.csv"]).contains("Peak") == is_promised
-}
-
-test "a silence of over 30 minutes isn't level flight" {
-  (time, left) = each(("12:31:00", "3:32:17"), ("12:30:01", "3:32:17"), ("12:30:00", "7:00:00"))
-  log = "2031-03-01T12:00:00Z,0,20,11000\n2031-03-01T{time}Z,0,22,11000\n"
-  expect west_to_east(log).contains("Lands in {left}")
 }
 
 test "a receiver that has no position moves neither the aircraft nor the clock" {
@@ -232,11 +206,34 @@ test "a line that's just over the date line is within reach" {
   expect main() == 0 and Stdout.out.contains("0.0°N 179.9°W") and not Stdout.out.contains("Skipped")
 }
 
-test "a low level-off after takeoff doesn't double the flight" {
-  (first_east, planned_height, left) =
-    each((10.2, 11_000, "4:55:22"), (10.2, 3600, "9:16:34"), (40.2, 11_000, "2:08:00"))
-  log = lines_between(march("00:00"), march("00:12"), (0.0, first_east), (0.0, 0.07), 1800.0)
-  expect west_to_east(log, ["--altitude", "{planned_height}"]).contains("Lands in {left}")
+// Before the departure
+
+test "an aircraft that's logged at the gate waits for its departure, and has that flight's sunrise" {
+  run_as_written()
+  Fs.write_file("log.csv", "2090-01-09T23:00:00Z,40.64,-73.78,4\n")
+  Env.arguments = [
+    "--trip", "new-york-london", "--depart", "2090-01-10T02:00:00Z", "--log", "log.csv",
+  ]
+  Stdin.after(1s, "q")
+  expect main() == 0 and Stdout.out.contains("Departs in 3:00:00")
+  expect Stdout.out.contains("Sunrise is in")
+}
+
+test "without --depart, a recording that's at the gate doesn't wait for today" {
+  run_as_written()
+  Fs.write_file("log.csv", "{Clock.now() - 48h},35.6,139.8,4\n")
+  Env.arguments =
+    each(["route.csv", "--log", "log.csv"], ["--trip", "tokyo-seattle", "--log", "log.csv"])
+  Stdin.after(1s, "q")
+  expect main() == 0 and Stdout.out.contains("Lands in") and not Stdout.out.contains("Departs")
+}
+
+// If it waited for today, the flight wouldn't be over, and the log would be taken to be live.
+test "without --depart, an aircraft at the gate is leaving at its line's time"
+    with Clock = FakeClock { ms: at("2027-01-09T12:00:00Z").ms() } {
+  shown = west_to_east("2026-12-01T12:00:00Z,0,10,0\n")
+  expect shown.contains("2026-12-01 12:00 UTC") and shown.contains("Lands in 5:03:16")
+  expect shown.contains("Following a recorded log")
 }
 
 test "before the departure, the advice is about the sky when we leave" {
@@ -249,12 +246,25 @@ test "before the departure, the advice is about the sky when we leave" {
   expect shown.contains("No sunrise during this flight. {sky}")
 }
 
-test "--seat says where I sit" {
-  side = each("left", "right")
-  expect west_to_east("", ["--seat", side]).contains("Your {side} window")
+// The logged speed and height
+
+// The peak is 367 km from the route. The horizon is 362 km away, and 374 km from the plan's height.
+test "an aircraft that has come down over 700 m isn't promised what it would have to climb for" {
+  (altitude, is_promised) = each((10_299, false), (10_300, true))
+  Fs.write_file("sights.csv", "name,latitude,longitude\nPeak,3.3,45\n")
+  log = "2031-03-01T12:00:00Z,0,40,11000\n2031-03-01T12:02:00Z,0,40.25,{altitude}\n"
+  expect west_to_east(log, ["--landmarks", "sights.csv"]).contains("Peak") == is_promised
 }
 
-test "a seat in the middle is refused" {
-  Env.arguments = ["route.csv", "--seat", "middle"]
-  expect main() == 2 and Log.lines[0].contains("--seat")
+test "a silence of over 30 minutes isn't level flight" {
+  (time, left) = each(("12:31:00", "3:32:17"), ("12:30:01", "3:32:17"), ("12:30:00", "7:00:00"))
+  log = "2031-03-01T12:00:00Z,0,20,11000\n2031-03-01T{time}Z,0,22,11000\n"
+  expect west_to_east(log).contains("Lands in {left}")
+}
+
+test "a low level-off after takeoff doesn't double the flight" {
+  (first_east, planned_height, left) =
+    each((10.2, 11_000, "4:55:22"), (10.2, 3600, "9:16:34"), (40.2, 11_000, "2:08:00"))
+  log = lines_between(march("00:00"), march("00:12"), (0.0, first_east), (0.0, 0.07), 1800.0)
+  expect west_to_east(log, ["--altitude", "{planned_height}"]).contains("Lands in {left}")
 }

@@ -10,8 +10,16 @@ import ./route { Route }
 import ./samples { at, london, new_york, place, route_over, seattle, tokyo }
 import ./trips { Trip }
 
+const right_key = "\x1b[C"
+const left_key = "\x1b[D"
+const escape = "\x1b"
+
 fn flying(route: Route, landmarks: [Place], departure: Moment) -> App {
   App.new(Plan { route, landmarks, cruise: airliner, departure })
+}
+
+fn red_eye() -> App {
+  flying(route_over([new_york, london]), trips.landmarks(), at("2027-01-10T03:00:00Z"))
 }
 
 // Types the keys, and returns the text on the screen.
@@ -22,6 +30,38 @@ fn screen(edit app: App, now: Moment, keys: Str = "") -> Text {
     .render((edit provider) => with ui.View = edit provider { show(edit app, now, :shaded) })
     .text()
 }
+
+// Returns the text in the left and the right half of the screen.
+fn halves(text: Str) -> (Text, Text) {
+  var left = "", right = ""
+  for line in text.lines() {
+    for column, char in line.char_list() {
+      if column < 40 { left.push_char(char) } else { right.push_char(char) }
+    }
+  }
+
+  (left, right)
+}
+
+// Returns the columns in which each row of the screen has a piece of the route.
+fn route_columns(text: Str) -> List<List<Int>> {
+  text.lines().map(line => {
+    var columns = List<Int>()
+    for column, char in line.char_list() {
+      if char is '⠁'..='⣿' | '●' { columns.push(column) }
+    }
+
+    columns
+  })
+}
+
+// Leaves out the keys, and the right of the line above them, which says how the display knows.
+fn without_source(text: Str) -> List<Text> {
+  lines = text.lines()
+  lines[..22].map(line => "{line}") + [halves(lines[22]).0]
+}
+
+// The header and the panels
 
 test "the header counts down to the departure, and then to the landing" {
   departure = at("2027-01-09T12:00:00Z")
@@ -40,18 +80,6 @@ test "the time remaining falls by a second each second, over the date line eithe
   for seconds in 450..460 {
     expect screen(edit app, departure + 1s * seconds).contains("Lands in 0:07:{490 - seconds}")
   }
-}
-
-// Returns the text in the left and the right half of the screen.
-fn halves(text: Str) -> (Text, Text) {
-  var left = "", right = ""
-  for line in text.lines() {
-    for column, char in line.char_list() {
-      if column < 40 { left.push_char(char) } else { right.push_char(char) }
-    }
-  }
-
-  (left, right)
 }
 
 test "each panel has its own side's sunrise and landmarks" {
@@ -112,17 +140,16 @@ test "landmarks that don't fit are counted" {
   expect shown.contains("Peak 2") and not shown.contains("Peak 3") and shown.contains("and 6 more")
 }
 
-// Returns the columns in which each row of the screen has a piece of the route.
-fn route_columns(text: Str) -> List<List<Int>> {
-  text.lines().map(line => {
-    var columns = List<Int>()
-    for column, char in line.char_list() {
-      if char is '⠁'..='⣿' | '●' { columns.push(column) }
-    }
-
-    columns
-  })
+test "the advice and both panels pass the sunrise in the same second" {
+  var app = red_eye()
+  sunrise = app.forecast.sun_events[0].time
+  (dark, risen) = (screen(edit app, sunrise - 1s), screen(edit app, sunrise))
+  expect dark.contains("Stay awake!") and dark.count("in 0:00:01") == 2
+  expect not dark.contains("No sunrise") and not dark.contains("sun on this side")
+  expect risen.contains("The sun is rising now") and risen.count("No sunrise before landing") == 2
 }
+
+// With a log
 
 test "a log that keeps to the route over the date line leaves the same line on the map" {
   departure = at("2027-01-09T12:00:00Z")
@@ -149,36 +176,6 @@ test "a log that begins past the date line is joined to the origin" {
   expect route_columns(screen(edit app, now)) == by_the_clock
 }
 
-const right_key = "\x1b[C"
-const left_key = "\x1b[D"
-const escape = "\x1b"
-
-fn red_eye() -> App {
-  flying(route_over([new_york, london]), trips.landmarks(), at("2027-01-10T03:00:00Z"))
-}
-
-test "the advice and both panels pass the sunrise in the same second" {
-  var app = red_eye()
-  sunrise = app.forecast.sun_events[0].time
-  (dark, risen) = (screen(edit app, sunrise - 1s), screen(edit app, sunrise))
-  expect dark.contains("Stay awake!") and dark.count("in 0:00:01") == 2
-  expect not dark.contains("No sunrise") and not dark.contains("sun on this side")
-  expect risen.contains("The sun is rising now") and risen.count("No sunrise before landing") == 2
-}
-
-// Leaves out the keys, and the right of the line above them, which says how the display knows.
-fn without_source(text: Str) -> List<Text> {
-  lines = text.lines()
-  lines[..22].map(line => "{line}") + [halves(lines[22]).0]
-}
-
-test "a preview shows just what the display will show at that time" {
-  var waiting = red_eye(), previewing = red_eye()
-  now = at("2027-01-10T04:00:00Z")
-  expect without_source(screen(edit previewing, now, right_key.repeat(24)))
-    == without_source(screen(edit waiting, now + 4h))
-}
-
 test "a recorded log shows just what it showed on the day" {
   var live = red_eye(), recorded = red_eye(), log = PositionLog.new()
   (then, today) = (at("2027-01-10T07:00:00Z"), at("2027-06-01T12:00:00Z"))
@@ -188,6 +185,54 @@ test "a recorded log shows just what it showed on the day" {
   shown = screen(edit recorded, today + 1m)
   expect shown.contains("Following a recorded log")
   expect without_source(shown) == without_source(screen(edit live, then + 1m))
+}
+
+// The proofs rely on positions and heights that are checked as the program runs.
+test "any position in a log can be shown, even at a pole or opposite the destination" (
+  fixes: [(u8, Latitude, Longitude, Altitude); 2],
+  zoom: Zoom,
+) {
+  departure = at("2027-01-10T18:00:00Z")
+  var app = App.new(Plan {
+    route: route_over([(0.0, 179.0), (0.0, -180.0)]),
+    landmarks: [place("Pole", 90.0, 0.0), place("Reef", 1.0, 180.0)],
+    cruise: Cruise { speed: 5000.0, altitude: 30_000.0 },
+    departure,
+  })
+
+  var log = PositionLog.new(app.plan.cruise.speed)
+  for (seconds, north, east, altitude) in fixes {
+    // It takes a second line to jump there.
+    for delay in [0s, 500ms] {
+      log.add(line_of(departure + 1s * seconds + delay, north, east, altitude))
+    }
+  }
+
+  app.zoom = zoom
+  app.follow(log, none, departure)
+  shown = screen(edit app, departure)
+  expect shown.contains(
+    if log.latest is some(fix) { words.clock(fix.time) } else { "No position yet" }
+  )
+  expect (log.latest is none)
+    == fixes.all(((_, north, east, altitude)) => (north, east, altitude) == (0.0, 0.0, 0.0))
+}
+
+// The keys
+
+test "the key help has every key, in 80 columns" {
+  (trip, now) = (Trip.auckland_santiago, at("2027-01-10T03:00:00Z"))
+  var app =
+    App.new(Plan { route: trip.route(), trip, landmarks: [], cruise: airliner, departure: now })
+  expect screen(edit app, now).lines()[23].trim()
+    == "q quit  ← → time  + - speed  s sun  l landmark  z zoom  t trip  m seat  w alarm"
+}
+
+test "a preview shows just what the display will show at that time" {
+  var waiting = red_eye(), previewing = red_eye()
+  now = at("2027-01-10T04:00:00Z")
+  expect without_source(screen(edit previewing, now, right_key.repeat(24)))
+    == without_source(screen(edit waiting, now + 4h))
 }
 
 test "the arrows look ahead and back, and Esc returns to the real time" {
@@ -268,37 +313,6 @@ test "any keys can be pressed at any time, on a screen of any size" (
   }
 }
 
-// The proofs rely on positions and heights that are checked as the program runs.
-test "any position in a log can be shown, even at a pole or opposite the destination" (
-  fixes: [(u8, Latitude, Longitude, Altitude); 2],
-  zoom: Zoom,
-) {
-  departure = at("2027-01-10T18:00:00Z")
-  var app = App.new(Plan {
-    route: route_over([(0.0, 179.0), (0.0, -180.0)]),
-    landmarks: [place("Pole", 90.0, 0.0), place("Reef", 1.0, 180.0)],
-    cruise: Cruise { speed: 5000.0, altitude: 30_000.0 },
-    departure,
-  })
-
-  var log = PositionLog.new(app.plan.cruise.speed)
-  for (seconds, north, east, altitude) in fixes {
-    // It takes a second line to jump there.
-    for delay in [0s, 500ms] {
-      log.add(line_of(departure + 1s * seconds + delay, north, east, altitude))
-    }
-  }
-
-  app.zoom = zoom
-  app.follow(log, none, departure)
-  shown = screen(edit app, departure)
-  expect shown.contains(
-    if log.latest is some(fix) { words.clock(fix.time) } else { "No position yet" }
-  )
-  expect (log.latest is none)
-    == fixes.all(((_, north, east, altitude)) => (north, east, altitude) == (0.0, 0.0, 0.0))
-}
-
 test "m steps from no seat to the left, the right and none again" {
   var app = red_eye()
   now = app.forecast.sun_events[0].time
@@ -315,13 +329,7 @@ test "m steps from no seat to the left, the right and none again" {
   expect screen(edit app, now, "m") == unseated
 }
 
-test "the key help has every key, in 80 columns" {
-  (trip, now) = (Trip.auckland_santiago, at("2027-01-10T03:00:00Z"))
-  var app =
-    App.new(Plan { route: trip.route(), trip, landmarks: [], cruise: airliner, departure: now })
-  expect screen(edit app, now).lines()[23].trim()
-    == "q quit  ← → time  + - speed  s sun  l landmark  z zoom  t trip  m seat  w alarm"
-}
+// The alarm's row
 
 test "a ringing alarm is reversed, so that it stands out with no color" {
   var app = red_eye(), session = ui.Session.new((80, 24))
