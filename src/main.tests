@@ -268,3 +268,10 @@ test "a low level-off after takeoff doesn't double the flight" {
   log = lines_between(march("00:00"), march("00:12"), (0.0, first_east), (0.0, 0.07), 1800.0)
   expect west_to_east(log, ["--altitude", "{planned_height}"]).contains("Lands in {left}")
 }
+
+// These are 133 and 167 km/h.
+test "level flight that's too slow to be flying doesn't replace the plan" {
+  (step, left) = each((0.02, "3:45:37"), (0.025, "19:48:00"))
+  log = lines_between(march("00:00"), march("00:12"), (0.0, 20.0), (0.0, step))
+  expect west_to_east(log).contains("Lands in {left}")
+}

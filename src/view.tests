@@ -2,7 +2,7 @@
 import ./app { Plan }
 import ./flight { Altitude, Cruise, airliner }
 import ./globe { Latitude, Longitude }
-import ./log_lines { line_of, line_on }
+import ./log_lines { line_of, line_on, march }
 import ./places { Place }
 import ./position_log { PositionLog }
 import ./projection { Zoom }
@@ -22,9 +22,17 @@ fn red_eye() -> App {
   flying(route_over([new_york, london]), trips.landmarks(), at("2027-01-10T03:00:00Z"))
 }
 
+// Flies the equator from 10°E to 50°E, with a live log whose one line is at 20°E.
+fn logged_at(time: Moment, landmarks: [Place] = []) -> App {
+  var app = flying(route_over([(0.0, 10.0), (0.0, 50.0)]), landmarks, time), log = PositionLog.new()
+  log.add(line_of(time, 0.0, 20.0))
+  app.follow(log, none, time)
+  app
+}
+
 // Types the keys, and returns the text on the screen.
-fn screen(edit app: App, now: Moment, keys: Str = "") -> Text {
-  var session = ui.Session.new((80, 24))
+fn screen(edit app: App, now: Moment, keys: Str = "", rows: Size = 24) -> Text {
+  var session = ui.Session.new((80, rows))
   session.send_keys(keys)
   session
     .render((edit provider) => with ui.View = edit provider { show(edit app, now, :shaded) })
@@ -149,7 +157,43 @@ test "the advice and both panels pass the sunrise in the same second" {
   expect risen.contains("The sun is rising now") and risen.count("No sunrise before landing") == 2
 }
 
+// The sun is 6.7° below level at the peak at the first time, and 5.4° at the second.
+test "a landmark is marked as dark until the sun is within 6° of level there" {
+  (now, mark) = each((march("04:26"), "☾"), (march("04:31"), "▲"))
+  var app = logged_at(now, [place("Peak", 1.0, 20.0)])
+  expect halves(screen(edit app, now)).0.contains("│ {mark} Peak ")
+}
+
+test "a taller screen gives each panel more rows of text, and then a view above them" {
+  (rows, view_rows, text_rows) = each(
+    (19, 0, 3),
+    (20, 0, 6),
+    (29, 0, 6),
+    (30, 5, 6),
+    (39, 5, 6),
+    (40, 7, 7),
+    (49, 7, 7),
+    (50, 9, 9),
+  )
+
+  // There are enough landmarks to fill either panel.
+  landmarks = List.filled_by(20, i => place("Peak", F64(i % 2 * 2 - 1), 25.0 + F64(i)))
+  var app = logged_at(march("00:00"), landmarks)
+  lines = screen(edit app, march("00:00"), rows: rows).lines().map(line => "{line}")
+  top = lines.find_where(line => line.count("╭") == 2) else panic("there are no panels")
+  text = lines[top + 1 + view_rows..]
+  expect text[0].count("│ Sunrise") == 2 and text[1].count("│ No sunset") == 2
+  expect text[2..text_rows].all(line => line.count(" Peak ") + line.count(" more ") == 2)
+  expect text[text_rows].count("╰") == 2
+}
+
 // With a log
+
+test "a live log is followed until its latest line is over 2 minutes old" {
+  var app = logged_at(march("00:00"))
+  expect screen(edit app, march("00:02")).contains("Following the log")
+  expect screen(edit app, march("00:02:01")).contains("Estimated, no position for 3 min")
+}
 
 test "a log that keeps to the route over the date line leaves the same line on the map" {
   departure = at("2027-01-09T12:00:00Z")
@@ -253,6 +297,12 @@ test "a preview runs at its own pace, and stops at each end of the flight" {
   expect screen(edit app, now + 1h, left_key.repeat(20) + right_key).contains("03:10 UTC")
   expect screen(edit app, now + 1h, right_key.repeat(99)).contains("Landed")
   expect screen(edit app, now + 1h, left_key).contains("Lands in 0:10:00")
+}
+
+test "= speeds up a preview, as + does" {
+  var app = logged_at(march("00:00"))
+  expect screen(edit app, march("00:00"), "==").contains("Preview at 120×")
+  expect screen(edit app, march("00:00"), "-").contains("Preview at 20×")
 }
 
 test "a flight that hasn't left, or is long over, can be previewed" {

@@ -1,8 +1,8 @@
-// What the screen says of a log whose route turns or doubles back.
+// What the screen says of where a log is on its route, and of when it will land.
 import server/scenarios
 import ../log_lines { line_of, lines_between, march }
 import ../samples { Shape }
-import ./display { Display, follow_log, no_sunrise, on_a_machine }
+import ./display { Display, equator, follow_log, no_sunrise, on_a_machine }
 
 const round_trip = [(0.0, 10.0), (0.0, 20.0), (0.0, 10.0)]
 
@@ -10,6 +10,11 @@ fn Display.lands_near(self, left: Duration) -> Bool {
   (_, some(rest)) = @screen().text().cut_text("Lands in ") else return false
   parts = rest[..7].split(':').filter_map(part => part.to_int())
   (1h * parts[0] + 1m * parts[1] + 1s * parts[2] - left).abs() <= 2m
+}
+
+fn Display.km_to_go(self) -> Int? {
+  (before, some(_)) = @screen().text().cut_text(" km to go") else return none
+  (try before.words().last()).replace(",", "").to_int()
 }
 
 // Which leg we're on
@@ -70,6 +75,24 @@ test "a log that follows a zigzag's first leg, or only drifts from it, is on tha
 
   on_a_machine(() => {
     expect follow_log(log, Shape.zigzag.places).shows(" {left} km to go")
+  })
+}
+
+test "between two legs, we're on the one that skips less, while it fits about as well"
+    with scenarios {
+  (north, km_left, slack) = each((0.25, 2792, 2), (0.3, 567, 0))
+  on_a_machine(() => {
+    log = lines_between(march("02:00"), march("02:30"), (north, 11.0))
+    expect follow_log(log, Shape.zigzag.places).km_to_go() is some(km)
+      and (km - km_left).abs() <= slack
+  })
+}
+
+test "on a short hop, an aircraft on the ground has landed only within 8 km of the destination"
+    with scenarios {
+  (east, header) = each((10.08, "Landed"), (10.02, "Lands in 0:00:36"))
+  on_a_machine(() => {
+    expect follow_log(line_of(march("12:00"), 0.0, east, 0.0), equator(to: 10.1)).shows(header)
   })
 }
 
