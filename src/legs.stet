@@ -6,6 +6,10 @@ import ./route { Route }
 // how far the position is to the side of it.
 pub data Pass { km_along: F64, km_aside: F64 }
 
+// An aircraft can be this much nearer to another part of the route than to its own, as when it
+// holds or cuts a corner. It's the radius of a wide hold.
+pub const leeway_km = 25.0
+
 // Short legs that don't turn back are joined into one of up to this length, so that a route with a
 // great many is quick to search.
 const joined_leg_km = 5.0

@@ -6,11 +6,18 @@
 import ./doubt
 import ./flight { Cruise }
 import ./globe { Point, distance_km }
-import ./legs { Legs, Pass, nearest_km }
+import ./legs { Legs, Pass, leeway_km, nearest_km }
 import ./pace { Step }
 import ./position_log { Fix, PositionLog }
 import ./route { Route }
 import ./stretch { Stretch }
+
+// A log that begins low, and this near the origin, has seen the takeoff.
+const takeoff_km = 50.0
+
+// Between two lines that are this far apart, the aircraft may have changed legs unseen.
+const gap_time = 5m
+const gap_km = 50.0
 
 // No holding pattern goes back this far.
 const turned_back_km = 100.0
@@ -65,7 +72,7 @@ pub fn of(route: Route, planned: Cruise, log: PositionLog) -> Progress {
         fix.position,
       )
       guesses = likeliest(moves(legs, guesses, fix.position, km, is_afresh: true))
-      is_takeoff = i == 0 and km < stretch.shortest_km and not pace.is_high(fix, planned)
+      is_takeoff = i == 0 and km < takeoff_km and not pace.is_high(fix, planned)
       unsettled = Unsettled { from: i, km_unseen: if is_takeoff { 0.0 } else { F64.infinity() } }
       steps.clear()
       continue
@@ -88,7 +95,7 @@ pub fn of(route: Route, planned: Cruise, log: PositionLog) -> Progress {
 // looks both ways, since the pass may be on the way out when it should be on the way back.
 fn longest_way(legs: Legs, from: Pass, position: Point, reach_km: F64) -> F64 {
   passes = legs.passes_around(position, from.km_along, reach_km, legs.count())
-  near_km = nearest_km(passes) + stretch.shortest_km / 2.0
+  near_km = nearest_km(passes) + leeway_km
   ways = passes
     .filter(pass => pass.km_aside <= near_km)
     .map(pass => (pass.km_along - from.km_along).abs())
@@ -98,14 +105,12 @@ fn longest_way(legs: Legs, from: Pass, position: Point, reach_km: F64) -> F64 {
 // A log that's always sparse has no gaps.
 fn follows_gap(fixes: [Fix], i: Size) -> Bool {
   silence = fixes[i].time - fixes[i - 1].time
-  is_long =
-    silence > 5m or distance_km(fixes[i - 1].position, fixes[i].position) >= stretch.shortest_km
+  is_long = silence > gap_time or distance_km(fixes[i - 1].position, fixes[i].position) >= gap_km
   beside = [i - 1, i + 1].filter_map(to => (try fixes.get(to)).time - (try fixes.get(to - 1)).time)
   is_long and silence > (beside.min() else 0s) * 3 / 2
 }
 
-// Returns where each guess may have gone in a move of `km` to this position. Where the log starts
-// afresh, there's no way flown to go by, so every kilometer to the side counts in full.
+// Returns where each guess may have gone in a move of `km` to this position.
 fn moves(legs: Legs, guesses: [Guess], position: Point, km: F64, is_afresh: Bool) -> List<Guess> {
   most_legs = if is_afresh { legs.count() } else { most_legs_skipped }
   guesses.flat_map(guess => {
@@ -114,9 +119,7 @@ fn moves(legs: Legs, guesses: [Guess], position: Point, km: F64, is_afresh: Bool
     passes = legs.passes_around(position, guess.pass.km_along + km, skip_km, most_legs)
     passes.map(pass => {
       var moved = guess.moved_to(pass, km)
-      if is_afresh {
-        moved.doubt += pass.km_aside - doubt.for_being_aside(pass.km_aside)
-      }
+      if is_afresh { moved.doubt += doubt.for_appearing_aside(pass.km_aside) }
 
       moved
     })
@@ -156,7 +159,7 @@ fn settle(
     if km < stretch.shortest_km { return }
 
     // The route may have turned back within the stretch, or in a silence before its last fix.
-    longest_km = max(km + 2.0 * stretch.shortest_km, reach_km)
+    longest_km = max(km + stretch.km_hidden_by_turn, reach_km)
     fits = Stretch {
       first: fixes[open.from].position,
       last: fixes[last].position,

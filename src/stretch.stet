@@ -1,11 +1,22 @@
 // Which part of the whole route a stretch of the log was flown along.
 import ./doubt
 import ./globe { Point, distance_km }
-import ./legs { Legs, Pass, nearest_km }
+import ./legs { Legs, Pass, leeway_km, nearest_km }
 
 // This is longer than most holding patterns, or a departure the wrong way. So a move this long
 // shows which leg the aircraft is on, and which way it's going.
 pub const shortest_km = 50.0
+
+// Where the route turns back, a stretch's ends don't show the way to the turn and back again. Each
+// half of that is shorter than a stretch, or it would have been one.
+pub const km_hidden_by_turn = 2.0 * shortest_km
+
+// While the aircraft flew a stretch one way, it may have been taken to be flying it the other way.
+const km_if_wrong_way = 2.0 * shortest_km
+
+// An aircraft that has turned back isn't holding, and may be well to the side of the leg that leads
+// its way. So it gets this in place of the usual leeway.
+const leeway_once_turned_back_km = 100.0
 
 // An aircraft that's this near a leg is following it.
 const on_leg_km = 5.0
@@ -41,7 +52,10 @@ pub fn Stretch.best_fits(self, legs: Legs) -> List<Fit> {
   // A stretch that runs against a much nearer leg may be part of a hold on that leg.
   best_km = fits.map(fit => fit.km_aside).min() else return []
   km_further = best_km - max(nearest_km(starts), nearest_km(ends))
-  if km_further > shortest_km * (if @has_turned_back { 2.0 } else { 0.5 }) { return [] }
+  if km_further > (if @has_turned_back { leeway_once_turned_back_km } else { leeway_km }) {
+    return []
+  }
+
   fits.retain(fit => fit.km_aside <= 2.0 * best_km + on_leg_km)
 
   // The one that's nearest to where we were taken to be is the likeliest.
@@ -65,10 +79,7 @@ fn Stretch.fit(self, starts: [Pass], end: Pass) -> Fit? {
 
 fn Stretch.km_skipped(self, fit: Fit) -> F64 { (fit.end.km_along - @expected_at_km).abs() }
 
-// Within the stretch, the aircraft may have been taken to be going the wrong way.
-fn Stretch.is_in_reach(self, fit: Fit) -> Bool {
-  @km_skipped(fit) <= @km_unseen + 2.0 * shortest_km
-}
+fn Stretch.is_in_reach(self, fit: Fit) -> Bool { @km_skipped(fit) <= @km_unseen + km_if_wrong_way }
 
 // Whether the stretch has followed a leg, or else only one part of the route fits it.
 pub fn is_decisive(fits: [Fit]) -> Bool {
