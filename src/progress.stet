@@ -9,8 +9,8 @@ import ./globe { Point, distance_km }
 import ./legs { Legs, Pass, leeway_km, nearest_km }
 import ./pace { Step }
 import ./position_log { Fix, PositionLog }
+import ./question { Question }
 import ./route { Route }
-import ./stretch { Stretch }
 
 // A log that begins low, and this near the origin, has seen the takeoff.
 const takeoff_km = 50.0
@@ -26,10 +26,9 @@ const turned_back_km = 100.0
 const most_guesses = 8
 const margin = 10.0
 
-// These keep a route with thousands of legs quick. A guess skips only so many from one fix to the
-// next, and the guesses stand once this many have been searched in vain for a stretch's leg.
+// This keeps a route with thousands of legs quick. A guess skips only so many from one fix to the
+// next.
 const most_legs_skipped = 100
-const most_legs_searched = 500_000
 
 data Guess {
   pass: Pass,
@@ -48,14 +47,6 @@ fn Guess.moved_to(self, pass: Pass, km: F64) -> Guess {
   }
 }
 
-// The leg is in question from this fix on.
-data Unsettled {
-  from: Size,
-  km_unseen: F64,  // how far along the route the aircraft may have gone without the guesses
-  has_turned_back: Bool = false,
-  tries: Int = 0,  // stretches that haven't settled it
-}
-
 pub data Progress {
   km_along: F64,      // from the origin to the latest fix
   steps: List<Step>,  // since the latest jump
@@ -64,7 +55,7 @@ pub data Progress {
 pub fn of(route: Route, planned: Cruise, log: PositionLog) -> Progress {
   (legs, fixes) = (Legs.new(route), log.way_flown())
   var guesses: List<Guess> = [Guess { pass: Pass { km_along: 0.0, km_aside: 0.0 } }]
-  var unsettled: Unsettled? = none, steps = List<Step>()
+  var open: Question? = none, steps = List<Step>()
   for i, fix in fixes {
     if i == 0 or log.jumps_between(fixes[i - 1], fix) {
       km = distance_km(
@@ -73,7 +64,7 @@ pub fn of(route: Route, planned: Cruise, log: PositionLog) -> Progress {
       )
       guesses = likeliest(moves(legs, guesses, fix.position, km, is_afresh: true))
       is_takeoff = i == 0 and km < takeoff_km and not pace.is_high(fix, planned)
-      unsettled = Unsettled { from: i, km_unseen: if is_takeoff { 0.0 } else { F64.infinity() } }
+      open = Question.new(if is_takeoff { :takeoff } else { :appearance }, fix.position)
       steps.clear()
       continue
     }
@@ -84,8 +75,17 @@ pub fn of(route: Route, planned: Cruise, log: PositionLog) -> Progress {
     steps.push(step)
     is_gap = follows_gap(fixes, i)
     guesses = likeliest(moves(legs, guesses, fix.position, step.km, is_afresh: is_gap))
-    settle(edit unsettled, edit guesses, legs, fixes[..=i], step, reach_km)
-    if is_gap { unsettled = Unsettled { from: i, km_unseen: reach_km } }
+    if edit open is some(asked) { asked.add(fix.position) }
+    if guesses[0].km_back > turned_back_km {
+      if edit open is some(asked) {
+        asked.cause = :turning_back
+      } else {
+        open = Question.new(:turning_back, fix.position)
+      }
+    }
+
+    if open.take() is some(asked) { open = settle(asked, edit guesses, legs, step, reach_km) }
+    if is_gap { open = Question.new(:gap(reach_km), fix.position) }
   }
 
   Progress { km_along: guesses[0].pass.km_along, steps }
@@ -138,47 +138,25 @@ fn likeliest(guesses: [Guess]) -> List<Guess> {
   kept
 }
 
-// While the leg is in question, replaces the guesses with what fits each stretch that ends with the
-// last of the fixes. `step` led to that one, and could have been `reach_km` long.
+// Replaces the guesses with what fits each stretch that ends with this step. Returns the question
+// if it's still open.
 fn settle(
-  edit unsettled: Unsettled?,
+  take asked: Question,
   edit guesses: List<Guess>,
   legs: Legs,
-  fixes: [Fix],
   step: Step,
   reach_km: F64,
-) {
-  last = fixes.size - 1
-  if guesses[0].km_back > turned_back_km {
-    earlier = unsettled else Unsettled { from: last, km_unseen: 0.0 }
-    unsettled = Unsettled { ..earlier, km_unseen: F64.infinity(), has_turned_back: true }
-  }
-
-  while unsettled is some(open) {
-    km = distance_km(fixes[open.from].position, fixes[last].position)
-    if km < stretch.shortest_km { return }
-
-    // The route may have turned back within the stretch, or in a silence before its last fix.
-    longest_km = max(km + stretch.km_hidden_by_turn, reach_km)
-    fits = Stretch {
-      first: fixes[open.from].position,
-      last: fixes[last].position,
-      likeliest_km: km + step.km_of_turning(),
-      longest_km,
-      expected_at_km: guesses[0].pass.km_along,
-      km_unseen: open.km_unseen,
-      has_turned_back: open.has_turned_back,
-      is_first: open.tries == 0,
-    }.best_fits(legs)
-
+) -> Question? {
+  var open = asked
+  while open.next_stretch(step, reach_km) is some(flown) {
+    fits = open.best_fits(flown, legs, guesses[0].pass.km_along)
     if not fits.is_empty() {
       guesses = likeliest(fits.map(fit => Guess { pass: fit.end, doubt: fit.doubt }))
     }
 
-    unsettled = if stretch.is_decisive(fits) or open.tries > most_legs_searched / legs.count() {
-      none
-    } else {
-      Unsettled { ..open, from: open.from + 1, tries: open.tries + 1 }
-    }
+    if open.is_closed_by(fits, legs) { return none }
+    open.skip_stretch()
   }
+
+  open
 }
