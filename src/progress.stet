@@ -3,9 +3,9 @@
 // A position alone can't say that where the route doubles back. So this follows the log from fix to
 // fix, and keeps a few guesses, each of which goes on from an earlier one. Where the log begins or
 // resumes, the guesses may all be on the wrong leg, and the next stretch that's flown settles it.
-import ./doubt
 import ./flight { Cruise }
 import ./globe { Point, distance_km }
+import ./guesses { Guesses }
 import ./legs { Legs, Pass, leeway_km, nearest_km }
 import ./pace { Step }
 import ./position_log { Fix, PositionLog }
@@ -19,34 +19,6 @@ const takeoff_km = 50.0
 const gap_time = 5m
 const gap_km = 50.0
 
-// No holding pattern goes back this far.
-const turned_back_km = 100.0
-
-// A guess is kept while it's among the best few, and its doubt is within this much of the least.
-const most_guesses = 8
-const margin = 10.0
-
-// This keeps a route with thousands of legs quick. A guess skips only so many from one fix to the
-// next.
-const most_legs_skipped = 100
-
-data Guess {
-  pass: Pass,
-  doubt: F64 = 0.0,    // for the moves that led here
-  km_back: F64 = 0.0,  // how far those moves have come back along the route
-}
-
-fn Guess.total_doubt(self) -> F64 { @doubt + doubt.for_being_aside(@pass.km_aside) }
-
-// Returns the guess that the aircraft went on to `pass` in a move of `km`.
-fn Guess.moved_to(self, pass: Pass, km: F64) -> Guess {
-  Guess {
-    pass,
-    doubt: @doubt + doubt.for_move(@pass, pass, km),
-    km_back: max(@km_back + @pass.km_along - pass.km_along, 0.0),
-  }
-}
-
 pub data Progress {
   km_along: F64,      // from the origin to the latest fix
   steps: List<Step>,  // since the latest jump
@@ -54,7 +26,7 @@ pub data Progress {
 
 pub fn of(route: Route, planned: Cruise, log: PositionLog) -> Progress {
   (legs, fixes) = (Legs.new(route), log.way_flown())
-  var guesses: List<Guess> = [Guess { pass: Pass { km_along: 0.0, km_aside: 0.0 } }]
+  var guesses = Guesses.at_origin()
   var open: Question? = none, steps = List<Step>()
   for i, fix in fixes {
     if i == 0 or log.jumps_between(fixes[i - 1], fix) {
@@ -62,7 +34,7 @@ pub fn of(route: Route, planned: Cruise, log: PositionLog) -> Progress {
         if i == 0 { route.origin().point } else { fixes[i - 1].position },
         fix.position,
       )
-      guesses = likeliest(moves(legs, guesses, fix.position, km, is_afresh: true))
+      guesses = guesses.after_appearing(legs, fix.position, km)
       is_takeoff = i == 0 and km < takeoff_km and not pace.is_high(fix, planned)
       open = Question.new(if is_takeoff { :takeoff } else { :appearance }, fix.position)
       steps.clear()
@@ -70,13 +42,18 @@ pub fn of(route: Route, planned: Cruise, log: PositionLog) -> Progress {
     }
 
     reach_km = log.reach_km(fix.time - fixes[i - 1].time)
-    km_by_route = longest_way(legs, guesses[0].pass, fix.position, reach_km)
+    km_by_route = longest_way(legs, guesses.best(), fix.position, reach_km)
     step = pace.step(steps, fixes[i - 1], fix, km_by_route, planned)
     steps.push(step)
     is_gap = follows_gap(fixes, i)
-    guesses = likeliest(moves(legs, guesses, fix.position, step.km, is_afresh: is_gap))
+    guesses = if is_gap {
+      guesses.after_appearing(legs, fix.position, step.km)
+    } else {
+      guesses.after_flying(legs, fix.position, step.km)
+    }
+
     if edit open is some(asked) { asked.add(fix.position) }
-    if guesses[0].km_back > turned_back_km {
+    if guesses.has_turned_back() {
       if edit open is some(asked) {
         asked.cause = :turning_back
       } else {
@@ -88,7 +65,7 @@ pub fn of(route: Route, planned: Cruise, log: PositionLog) -> Progress {
     if is_gap { open = Question.new(:gap(reach_km), fix.position) }
   }
 
-  Progress { km_along: guesses[0].pass.km_along, steps }
+  Progress { km_along: guesses.best().km_along, steps }
 }
 
 // Returns the most of the route, within reach, that may lie between a pass and this position. It
@@ -110,49 +87,19 @@ fn follows_gap(fixes: [Fix], i: Size) -> Bool {
   is_long and silence > (beside.min() else 0s) * 3 / 2
 }
 
-// Returns where each guess may have gone in a move of `km` to this position.
-fn moves(legs: Legs, guesses: [Guess], position: Point, km: F64, is_afresh: Bool) -> List<Guess> {
-  most_legs = if is_afresh { legs.count() } else { most_legs_skipped }
-  guesses.flat_map(guess => {
-    // Any further skip would be doubted too much to be kept.
-    skip_km = (guess.pass.km_aside + km + margin) / doubt.per_km_skipped
-    passes = legs.passes_around(position, guess.pass.km_along + km, skip_km, most_legs)
-    passes.map(pass => {
-      var moved = guess.moved_to(pass, km)
-      if is_afresh { moved.doubt += doubt.for_appearing_aside(pass.km_aside) }
-
-      moved
-    })
-  })
-}
-
-// The best comes first.
-fn likeliest(guesses: [Guess]) -> List<Guess> {
-  sorted = guesses.sorted_by(guess => guess.total_doubt())
-  var kept = List<Guess>()
-  for guess in sorted {
-    if kept.size == most_guesses or guess.total_doubt() > sorted[0].total_doubt() + margin { break }
-    if not kept.any(other => other.pass == guess.pass) { kept.push(guess) }
-  }
-
-  kept
-}
-
 // Replaces the guesses with what fits each stretch that ends with this step. Returns the question
 // if it's still open.
 fn settle(
   take asked: Question,
-  edit guesses: List<Guess>,
+  edit guesses: Guesses,
   legs: Legs,
   step: Step,
   reach_km: F64,
 ) -> Question? {
   var open = asked
   while open.next_stretch(step, reach_km) is some(flown) {
-    fits = open.best_fits(flown, legs, guesses[0].pass.km_along)
-    if not fits.is_empty() {
-      guesses = likeliest(fits.map(fit => Guess { pass: fit.end, doubt: fit.doubt }))
-    }
+    fits = open.best_fits(flown, legs, guesses.best().km_along)
+    if not fits.is_empty() { guesses = Guesses.from_fits(fits) }
 
     if open.is_closed_by(fits, legs) { return none }
     open.skip_stretch()
