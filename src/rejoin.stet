@@ -34,7 +34,7 @@ pub fn rest_of_flight(
   }
 
   fix = try log.latest
-  Progress { km_along, steps } = progress.of(route, planned, log)
+  Progress { km_along, steps } = progress.of(route, planned, log, fix)
   is_early = has_most_to_go(route, fix.position, km_along)
   cruise = cruise_ahead(log.recent, fix, pace.average_speed(steps, log.recent), planned, is_early)
   heading = course(log.recent, fix, planned)
