@@ -21,3 +21,8 @@ pub fn for_appearing_aside(km: F64) -> F64 { km_explained_by_drift(km) }
 pub fn for_move(from: Pass, to: Pass, km: F64) -> F64 {
   per_km_skipped * (to.km_along - from.km_along - km).abs()
 }
+
+// The aircraft was taken to be `km_along` the route.
+pub fn for_pass(pass: Pass, km_along: F64) -> F64 {
+  for_being_aside(pass.km_aside) + per_km_skipped * (pass.km_along - km_along).abs()
+}

@@ -31,6 +31,13 @@ pub fn distance_km(from: Point, to: Point) -> F64 {
   from.cross(to).length().atan2(from.dot(to)) * earth_radius_km
 }
 
+// The distance from the first point to the last, by way of the others.
+pub fn km_through(points: [Point]) -> F64 {
+  var km = 0.0
+  for i in 1..points.size { km += distance_km(points[i - 1], points[i]) }
+  km
+}
+
 // A stretch of a great circle, which leaves `start` in the direction `heading`.
 pub data Arc { start: Point, heading: Point, length_km: F64 }
 

@@ -85,6 +85,25 @@ fn Leg.pass(self, position: Point, km: F64) -> Pass {
   }
 }
 
+// Returns where each leg between these waypoints comes nearest to `position`, with none joined.
+pub fn nearest_on_each(waypoints: [Point], position: Point) -> List<Pass> {
+  claim result.size == max(waypoints.size - 1, 0)
+
+  var passes = List<Pass>(), starts_at_km = 0.0
+  for i in 1..waypoints.size {
+    arc = Arc.between(waypoints[i - 1], waypoints[i])
+    km = arc.nearest_km(position)
+    passes.push(Pass {
+      km_along: starts_at_km + km,
+      km_aside: globe.distance_km(position, arc.after(km).0),
+    })
+
+    starts_at_km += arc.length_km
+  }
+
+  passes
+}
+
 // Returns how near the nearest of them is.
 pub fn nearest_km(passes: [Pass]) -> F64 {
   passes.map(pass => pass.km_aside).min() else panic("there's always a pass")

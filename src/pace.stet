@@ -1,4 +1,5 @@
 // How far a logged aircraft flew from each fix to the next, and so how fast it's going.
+import ./airfield
 import ./flight { Cruise, Speed }
 import ./globe { Arc, distance_km }
 import ./position_log { Fix, recent_span }
@@ -6,9 +7,6 @@ import ./position_log { Fix, recent_span }
 // Below this many km/h, an aircraft is taken to be on the ground. A slow one cruises at less than
 // an airliner takes off at.
 pub fn flying_speed(planned: Cruise) -> F64 { min(150.0, planned.speed / 2.0) }
-
-// An aircraft that's on the ground this near its origin or its destination is at that airfield.
-pub const airfield_km = 8.0
 
 // Level flight may include a step of 2,000 feet.
 pub const level_meters = 700.0
@@ -63,7 +61,7 @@ fn speed_expected(earlier: [Step], from: Fix, to: Fix, planned: Cruise) -> F64 {
   // An airfield may be high too.
   km = distance_km(from.position, to.position)
   is_flying = km >= flying_speed(planned) * hours_between(from, to)
-    or (is_high(from, planned) and km >= airfield_km)
+    or (is_high(from, planned) and km >= airfield.radius_km)
   if is_flying { planned.speed } else { 0.0 }
 }
 

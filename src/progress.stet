@@ -8,14 +8,17 @@ import ./moves
 import ./pace { Step }
 import ./position_log { Fix, PositionLog }
 import ./route { Route }
+import ./route_ahead { RouteAhead }
 
 pub data Progress {
-  km_along: F64,      // from the origin to the latest fix
+  ahead: RouteAhead,  // from the latest fix
   steps: List<Step>,  // since the latest jump
 }
 
 // `latest` is the log's latest fix, and also its first if it has no moves yet.
 pub fn of(route: Route, planned: Cruise, log: PositionLog, latest: Fix) -> Progress {
+  claim route_ahead.leads_from(result.ahead.path, latest.position, route)
+
   logged = moves.of(log)
   var locator = Locator.new(route, planned, logged.first()?.from else latest)
   var steps = List<Step>()
@@ -30,5 +33,5 @@ pub fn of(route: Route, planned: Cruise, log: PositionLog, latest: Fix) -> Progr
     }
   }
 
-  Progress { km_along: locator.km_along(), steps }
+  Progress { ahead: RouteAhead.new(route, latest.position, locator.km_along()), steps }
 }
