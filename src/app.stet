@@ -100,11 +100,11 @@ pub fn App.follow(edit self, log: PositionLog, read_error: Text?, wall: Moment) 
 // Returns the way from the origin to where the forecast starts.
 pub fn App.trail(self) -> List<Point> {
   logged = @tracking else return []
-  [@plan.route.origin().point] + logged.log.trail.map(fix => fix.position)
+  [@plan.route.origin().point] + logged.log.history.trail.map(fix => fix.position)
 }
 
 pub fn App.advice_at(self, now: Moment) -> Advice {
-  advice.at(@forecast, now, @tracking?.log.recent else [])
+  advice.at(@forecast, now, @tracking?.log.history.recent else [])
 }
 
 // Returns the time on board.

@@ -24,7 +24,7 @@ test "each line is read once, even if it's written in two parts" {
   expect minute_after(edit follower, line(1) + line(2)[..line(2).size - 5]) == 1
   expect minute_after(edit follower, line(1) + line(2) + line(3)) == 3
   expect minute_after(edit follower, line(1) + line(2) + line(3)) == 3
-  expect follower.log.skipped_count == 0 and follower.log.trail.size == 3
+  expect follower.log.skipped_count == 0 and follower.log.history.trail.size == 3
 }
 
 test "a file that's replaced is read from the top, whether it's shorter, as long or longer" {
@@ -33,7 +33,7 @@ test "a file that's replaced is read from the top, whether it's shorter, as long
   expect minute_after(edit follower, line(40) + line(41)) == 41
   count = each(1, 2, 9)
   expect minute_after(edit follower, List.filled_by(count, i => line(10 + i)).join("")) == 9 + count
-  expect follower.log.skipped_count == 0 and follower.log.trail.size == count
+  expect follower.log.skipped_count == 0 and follower.log.history.trail.size == count
 }
 
 test "a file that's mended near the top is read again, though it ends just as it did" {
@@ -72,7 +72,7 @@ test "however the file is changed, the log is what a fresh reading of it gives" 
     var fresh = PositionLog.new()
     fresh.add(contents)
     log = follower.log
-    expect (log.latest, log.recent, log.trail) == (fresh.latest, fresh.recent, fresh.trail)
+    expect (log.latest, log.history) == (fresh.latest, fresh.history)
     expect (log.skipped_count, log.last_skipped) == (fresh.skipped_count, fresh.last_skipped)
   }
 }
@@ -95,5 +95,5 @@ test "a read that fails loses nothing, and repeats nothing" {
     }
   )
   follower.catch_up("log.csv")
-  expect follower.log.skipped_count == 0 and follower.log.trail.size == 9
+  expect follower.log.skipped_count == 0 and follower.log.history.trail.size == 9
 }

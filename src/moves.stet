@@ -15,11 +15,11 @@ pub type Kind =
 pub data Move { from: Fix, to: Fix, kind: Kind, reach_km: F64 }
 
 pub fn of(log: PositionLog) -> List<Move> {
-  fixes = log.way_flown()
+  fixes = log.history.fixes_up_to(log.latest else return [])
   var moves = List<Move>()
   for i in 1..fixes.size {
     (from, to) = (fixes[i - 1], fixes[i])
-    kind: Kind = if log.jumps_between(from, to) {
+    kind: Kind = if log.history.jumps_between(from, to) {
       :jump
     } else if follows_gap(fixes, i) {
       :gap

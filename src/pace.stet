@@ -2,7 +2,8 @@
 import ./airfield
 import ./flight { Cruise, Speed }
 import ./globe { Arc, distance_km }
-import ./position_log { Fix, recent_span }
+import ./history { recent_span }
+import ./position_log { Fix }
 
 // Below this many km/h, an aircraft is taken to be on the ground. A slow one cruises at less than
 // an airliner takes off at.

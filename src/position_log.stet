@@ -2,6 +2,7 @@
 import time
 import ./flight { Altitude, Speed, airliner }
 import ./globe { Latitude, Longitude, Point }
+import ./history { History }
 
 // One line of the log.
 pub data Fix { time: Moment, position: Point, altitude: Altitude }
@@ -33,22 +34,12 @@ const top_meters_a_second = 50.0
 const slack_km = 1.0
 const slack_meters = 300.0
 
-// `recent` reaches back this far, and has a fix at most this often.
-pub const recent_span = 10m
-pub const recent_spacing = 10s
-
-const trail_spacing_km = 10.0
-const history_spacing = 30s
-
 pub type PositionLog {
   pub readonly planned_speed: Speed,
   pub readonly latest: Fix? = none,
-  pub readonly recent: List<Fix> = [],
-  pub readonly trail: List<Fix> = [],  // the whole way flown, thinned out
+  pub readonly history: History = History.new(),
   pub readonly skipped_count: Int = 0,
   pub readonly last_skipped: Skipped? = none,
-  history: List<Fix> = [],   // like the trail, but thinned by time, so that it shows a hold
-  jumps: List<Moment> = [],  // the time of the fix that each one came to
   line_count: Int = 0,
   unfinished: List<u8> = [],                      // what has arrived of the next line
   doubted: Fix? = none,                           // the last line, if very late or out of reach
@@ -109,10 +100,7 @@ pub proof fn two_lines_are_believed(lines: [Line], first: Fix, second: Fix, spee
 
 // Whether all that places and steers the aircraft is the same in both logs.
 spec fn PositionLog.flies_like(self, other: PositionLog) -> Bool {
-  identical(
-    (@latest, @recent, @trail, @history, @jumps),
-    (other.latest, other.recent, other.trail, other.history, other.jumps),
-  )
+  identical((@latest, @history), (other.latest, other.history))
 }
 
 pub fn PositionLog.new(planned_speed: Speed = airliner.speed) -> PositionLog {
@@ -169,9 +157,11 @@ fn PositionLog.add_fix(edit self, fix: Fix) {
     // An older position isn't taken, unless it's the second in a row from over an hour before.
     if before.time - fix.time <= 1h or old @doubted is none { identical(@latest, old @latest) }
   } else if old @latest is some(before) and not is_within_reach(fix, before, @planned_speed) {
-    // Nothing is ever measured across a jump.
+    // If it's taken, the jump is marked, and the recent fixes start afresh.
     @flies_like(old self)
-      or (@recent.size == 1 and identical(@recent[0], fix) and @jumps.last() == fix.time)
+      or (@history.recent.size == 1
+        and identical(@history.recent[0], fix)
+        and @history.jumps.last() == fix.time)
   } else {
     // Any other is always taken.
     @latest is some(after) and identical(after, fix)
@@ -181,55 +171,41 @@ fn PositionLog.add_fix(edit self, fix: Fix) {
   claim if not moves_aircraft(fix, old @lines, @planned_speed) { @flies_like(old self) }
   claim identical(@lines, old @lines + [:fix(fix)]) and @unfinished == old @unfinished
 
+  verdict = @judge(fix)
   @lines = proof_only(@lines + [:fix(fix)])
-  doubted = @doubted.take()
-  if @latest is some(latest) and fix.time <= latest.time {
-    if latest.time - fix.time <= wrong_clock { return @skip(:late) }
-    is_confirmed = doubted is some(earlier) and earlier.time < fix.time
-    if not is_confirmed {
-      @doubted = fix
-      return @skip(:late)
-    }
-
-    @recent.retain(kept => kept.time < fix.time)
-    @trail.retain(kept => kept.time < fix.time)
-    @history.retain(kept => kept.time < fix.time)
-    @jumps.retain(time => time < fix.time)
-  } else if @latest is some(latest) and not is_within_reach(fix, latest, @planned_speed) {
-    is_confirmed = doubted is some(earlier)
-      and latest.time < earlier.time < fix.time
-      and is_within_reach(fix, earlier, @planned_speed)
-    if not is_confirmed {
-      @doubted = fix
-      return @skip(:out_of_reach)
-    }
-
-    // The latest may have been the stray, since nothing checks the first line of a log.
-    if @trail.last() == latest { _ = @trail.pop() }
-    if @history.last() == latest { _ = @history.pop() }
-    @recent.clear()
-    @jumps.push(fix.time)
+  @doubted = if verdict is :doubted(_) { fix } else { none }
+  match verdict {
+    :refused(problem) | :doubted(problem) => return @skip(problem)
+    :goes_on => {}
+    :corrects_date => @history.forget_from(fix.time)
+    :jumps(from) => @history.jump(from, fix)
   }
 
   @latest = fix
-  remember(edit @recent, fix)
-  is_near = @trail.last() is some(last)
-    and globe.distance_km(last.position, fix.position) < trail_spacing_km
-  if not is_near { @trail.push(fix) }
-  is_soon = @history.last() is some(last) and fix.time - last.time < history_spacing
-  if not is_soon { @history.push(fix) }
+  @history.add(fix)
 }
 
-// Returns the whole way flown, in order. It ends with all of `recent`, and then the latest fix.
-pub fn PositionLog.way_flown(self) -> List<Fix> {
-  latest = @latest else return []
-  @history.filter(fix => fix.time < @recent[0].time)
-    + @recent.filter(fix => fix.time < latest.time)
-    + [latest]
-}
+// What a line with a position in it does.
+type Verdict =
+  | goes_on
+  | corrects_date     // It's the second in a row from long before the latest.
+  | jumps(from: Fix)  // It's the second in a row from out of reach.
+  | doubted(Problem)  // It's skipped, but the next line may agree with it.
+  | refused(Problem)
 
-pub fn PositionLog.jumps_between(self, from: Fix, to: Fix) -> Bool {
-  @jumps.get(@jumps.partition_point(time => time <= from.time)) is some(time) and time <= to.time
+fn PositionLog.judge(self, fix: Fix) -> Verdict {
+  latest = @latest else return :goes_on
+  if fix.time <= latest.time {
+    if latest.time - fix.time <= wrong_clock { return :refused(:late) }
+    is_confirmed = @doubted is some(earlier) and earlier.time < fix.time
+    return if is_confirmed { :corrects_date } else { :doubted(:late) }
+  }
+
+  if is_within_reach(fix, latest, @planned_speed) { return :goes_on }
+  is_confirmed = @doubted is some(earlier)
+    and latest.time < earlier.time < fix.time
+    and is_within_reach(fix, earlier, @planned_speed)
+  if is_confirmed { :jumps(latest) } else { :doubted(:out_of_reach) }
 }
 
 // Returns the furthest that this aircraft could fly in that time.
@@ -245,12 +221,6 @@ fn is_within_reach(fix: Fix, from: Fix, planned_speed: Speed) -> Bool {
   seconds = (fix.time - from.time).float_seconds()
   globe.distance_km(from.position, fix.position) <= furthest_km(fix.time - from.time, planned_speed)
     and (fix.altitude - from.altitude).abs() <= slack_meters + top_meters_a_second * seconds
-}
-
-fn remember(edit recent: List<Fix>, fix: Fix) {
-  if recent.last() is some(last) and fix.time - last.time < recent_spacing { return }
-  recent.push(fix)
-  while recent.size > 1 and fix.time - recent[1].time >= recent_span { _ = recent.remove(0) }
 }
 
 fn PositionLog.skip(edit self, problem: Problem) {

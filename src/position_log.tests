@@ -86,7 +86,7 @@ test "it doesn't matter how the log is cut into pieces" (sizes: List<u8>) {
 
   log.add(rest)
   whole = log_of(text)
-  expect (log.latest, log.recent, log.trail) == (whole.latest, whole.recent, whole.trail)
+  expect (log.latest, log.history) == (whole.latest, whole.history)
   expect (log.skipped_count, log.last_skipped) == (whole.skipped_count, whole.last_skipped)
   expect (log.line_count, log.doubted) == (whole.line_count, whole.doubted)
   expect log.unfinished == whole.unfinished
@@ -161,9 +161,7 @@ test "a run of late lines doesn't take the aircraft back" {
 test "a date far in the future doesn't freeze the aircraft" {
   log = log_of("{first}2099-01-01T00:00:00Z,1,2,3\n2027-01-09T12:00:30Z,10,180,11000\n{second}")
   expect log.latest == log_of(second).latest
-  expect log.trail == log_of("{first}{second}").trail
-  expect log.recent == log_of("{first}{second}").recent
-  expect (log.way_flown(), log.jumps) == (log_of("{first}{second}").way_flown(), [])
+  expect log.history == log_of("{first}{second}").history and log.history.jumps == []
 }
 
 test "two very late lines that aren't in a row don't move the aircraft" {
@@ -220,8 +218,7 @@ test "in a good log, one stray line changes nothing but the warning" (
   var good = log_of(cruiser.lines(count))
   var marred = log_of(cruiser.lines(count) + cruiser.line(count, stray))
   for index in (if is_extra { count } else { count + 1 })..count + 20 {
-    expect (marred.latest, marred.recent, marred.trail) == (good.latest, good.recent, good.trail)
-    expect (marred.history, marred.jumps) == (good.history, good.jumps)
+    expect (marred.latest, marred.history) == (good.latest, good.history)
     good.add(cruiser.line(index))
     marred.add(cruiser.line(index))
   }
@@ -247,7 +244,7 @@ test "two lines in a row from somewhere else put the aircraft there, as if the l
   for index in count + 1..count + 20 {
     log.add(cruiser.line(index, jump))
     expected.add(cruiser.line(index, jump))
-    expect (log.latest, log.recent) == (expected.latest, expected.recent)
+    expect (log.latest, log.history.recent) == (expected.latest, expected.history.recent)
   }
 
   expect log.skipped_count == 1
@@ -281,11 +278,12 @@ test "a long log is thinned out" {
     log.add(line_of(noon + 500ms * tick, 0.0, F64(tick) / 1000.0))
   }
 
-  expect log.skipped_count == 0 and log.recent.size == 61 and log.trail.size == 80
+  expect log.skipped_count == 0 and log.history.recent.size == 61 and log.history.trail.size == 80
 }
 
 test "a jump keeps the way flown, but not the position that it overrules" {
-  expect log_of("{first}{far}{far_again}").trail == log_of(far_again).trail
+  expect log_of("{first}{far}{far_again}").history.trail == log_of(far_again).history.trail
   earlier = "2027-01-09T11:00:00Z,10,175,11000\n"
-  expect log_of("{earlier}{first}{far}{far_again}").trail == log_of("{earlier}{far_again}").trail
+  expect log_of("{earlier}{first}{far}{far_again}").history.trail
+    == log_of("{earlier}{far_again}").history.trail
 }

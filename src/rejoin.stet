@@ -2,6 +2,7 @@
 import ./airfield
 import ./flight { Cruise, Flight, Speed }
 import ./globe { Arc, Point, distance_km }
+import ./history { recent_spacing }
 import ./pace { flying_speed, hours_between, level_meters }
 import ./position_log { Fix, PositionLog }
 import ./progress { Progress }
@@ -38,15 +39,16 @@ pub fn rest_of_flight(
   claim before Flight.new(points, _, _, _) {
     log.latest is some(fix)
       and (leads_from(points, fix.position, route)
-        or (course(log.recent, fix, planned) is none
+        or (course(log.history.recent, fix, planned) is none
           and distance_km(fix.position, route.destination().point) < 8.0))
   }
 
   fix = try log.latest
+  recent = log.history.recent
   Progress { ahead, steps } = progress.of(route, planned, log, fix)
-  logged_speed = pace.average_speed(steps, log.recent)
-  cruise = cruise_ahead(log.recent, fix, logged_speed, planned, ahead.is_most_of(route))
-  if course(log.recent, fix, planned) is some(heading) {
+  logged_speed = pace.average_speed(steps, recent)
+  cruise = cruise_ahead(recent, fix, logged_speed, planned, ahead.is_most_of(route))
+  if course(recent, fix, planned) is some(heading) {
     path = ahead.after_holding(route, heading, cruise.speed * hours_on_course)
     return Flight.new(path, fix.time, fix.altitude, cruise)
   }
@@ -57,7 +59,7 @@ pub fn rest_of_flight(
     fix.time
   }
 
-  has_landed = airfield.has_landed(route, ahead, log.trail)
+  has_landed = airfield.has_landed(route, ahead, log.history.trail)
   Flight.new(
     if has_landed { [fix.position, fix.position] } else { ahead.path },
     start,
@@ -68,7 +70,7 @@ pub fn rest_of_flight(
 
 // Returns the way that the aircraft is going, or none if it isn't known to be flying.
 fn course(recent: [Fix], latest: Fix, planned: Cruise) -> Point? {
-  before = try recent.last_where(fix => latest.time - fix.time >= position_log.recent_spacing)
+  before = try recent.last_where(fix => latest.time - fix.time >= recent_spacing)
   arc = Arc.between(before.position, latest.position)
   if arc.length_km < flying_speed(planned) * hours_between(before, latest) { return none }
   arc.after(arc.length_km).1
