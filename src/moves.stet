@@ -15,6 +15,13 @@ pub type Kind =
 pub data Move { from: Fix, to: Fix, kind: Kind, reach_km: F64 }
 
 pub fn of(log: PositionLog) -> List<Move> {
+  // Each goes on from the one before, up to the latest fix, and none hides a jump.
+  claim every i in 1..result.size { result[i].from.time == result[i - 1].to.time }
+  claim if result.last() is some(last) { log.latest?.time == last.to.time }
+  claim every move in result {
+    (move.kind is :jump) == not log.history.is_unbroken(move.from, move.to)
+  }
+
   fixes = log.history.fixes_up_to(log.latest else return [])
   var moves = List<Move>()
   for i in 1..fixes.size {

@@ -47,6 +47,8 @@ pub type PositionLog {
 }
   claim identical(@latest, position_after(@lines, @planned_speed))
   claim identical(@doubted, doubted_fix(@lines, @planned_speed))
+  claim @history.jumps == jumps_in(@lines, @planned_speed)
+  claim if @latest is some(fix) { @history.is_since_jumps(fix) } else { @history.jumps.is_empty() }
   claim not @unfinished.has('\n')
 
 // Where these lines leave the aircraft.
@@ -70,6 +72,19 @@ spec fn moves_aircraft(fix: Fix, before: [Line], speed: Speed) -> Bool {
       and previous.time < fix.time
       and (latest.time - fix.time > 1h
         or (previous.time > latest.time and is_within_reach(fix, previous, speed))))
+}
+
+// When these lines have moved the aircraft to somewhere out of reach. A correction of the date
+// takes back all that came after it, jumps and positions alike.
+spec fn jumps_in(lines: [Line], speed: Speed) -> [Moment] {
+  last = lines.last() else return []
+  before = lines[..lines.size - 1]
+  earlier = jumps_in(before, speed)
+  :fix(fix) = last else return earlier
+  latest = position_after(before, speed) else return earlier
+  if not moves_aircraft(fix, before, speed) { return earlier }
+  if fix.time <= latest.time { return earlier.filter(jump => jump < fix.time) }
+  if is_within_reach(fix, latest, speed) { earlier } else { earlier + [fix.time] }
 }
 
 spec fn doubted_fix(lines: [Line], speed: Speed) -> Fix? {

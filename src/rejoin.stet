@@ -43,6 +43,12 @@ pub fn rest_of_flight(
           and distance_km(fix.position, route.destination().point) < 8.0))
   }
 
+  // The speed goes by no position from before a jump.
+  claim before pace.average_speed(measured, fixes) {
+    progress.are_since_jumps(measured, log.history)
+      and every fix in fixes { log.history.is_since_jumps(fix) }
+  }
+
   fix = try log.latest
   recent = log.history.recent
   Progress { ahead, steps } = progress.of(route, planned, log, fix)
