@@ -1,12 +1,12 @@
 // The answer to the passenger's question: sleep, or wait for the dawn?
 import ./forecast { Forecast }
-import ./light
 import ./position_log { Fix }
 import ./seat { Seat, is_across_aisle }
 import ./sun
 import ./sun_events { SunEvent }
 import ./window { Side }
 import ./words
+import ./daylight
 
 // A sunrise that's closer than this isn't worth falling asleep before.
 const worth_waiting = 45m
@@ -42,14 +42,14 @@ pub fn at(forecast: Forecast, now: Moment, logged: [Fix] = []) -> Advice {
 // Describes the sky once no sunrise is left. Until the aircraft leaves, it's that of the departure.
 fn sky_at(forecast: Forecast, now: Moment, logged: [Fix]) -> Sky {
   // What's said of the sky now is true now.
-  claim if result is :dawn(_, _) | :day { not (light.sun_height_from(forecast.flight, now) <= 0.0) }
-  claim if result is :dark { light.sun_height_from(forecast.flight, now) <= 0.0 }
+  claim if result is :dawn(_, _) | :day { daylight.sun_height_from(forecast.flight, now) > 0.0 }
+  claim if result is :dark { not (daylight.sun_height_from(forecast.flight, now) > 0.0) }
 
   // The departure is spoken of just while it's still to come.
   claim (result is :leaves_in_dark | :leaves_in_day) == (now < forecast.flight.start)
 
   flight = forecast.flight
-  is_dark = light.sun_height_from(flight, max(now, flight.start)) <= 0.0
+  is_dark = not daylight.is_sun_up(flight, max(now, flight.start))
   if now < flight.start {
     return if is_dark { :leaves_in_dark } else { :leaves_in_day }
   }

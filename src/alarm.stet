@@ -1,11 +1,11 @@
 // The alarm. `now` is always the time on board, and never that of a preview.
 import ./flight { Pose }
 import ./forecast { Forecast }
-import ./light
 import ./seat { Seat }
 import ./sun
 import ./wake_time { Night, Purpose, WakeTime }
 import ./words
+import ./daylight
 
 const snooze_length = 10m
 
@@ -39,7 +39,7 @@ spec fn Snooze.is_in_time(self, forecast: Forecast, now: Moment) -> Bool {
 // Whether it only takes the sunrise or the landing to have come if it has.
 spec fn Snooze.is_up_to_date(self, forecast: Forecast, now: Moment) -> Bool {
   @has_landed == (now >= forecast.flight.arrival)
-    and (not @is_past_sunrise or light.sun_height_from(forecast.flight, now) > 0.0)
+    and (not @is_past_sunrise or daylight.sun_height_from(forecast.flight, now) > 0.0)
 }
 
 // Whether 10 more minutes of sleep would miss nothing, with 2 seconds to spare.
@@ -75,7 +75,7 @@ pub fn Alarm.updated(self, forecast: Forecast, seat: Seat, now: Moment) -> Alarm
   claim if self is :set(before)
       and before.purpose is :sunrise(night)
       and now >= max(night.sunrise, forecast.flight.start)
-      and light.sun_height_from(forecast.flight, now) > 0.0 {
+      and daylight.sun_height_from(forecast.flight, now) > 0.0 {
     result is :ringing(:sunrise(_))
   }
 
@@ -97,7 +97,7 @@ pub fn Alarm.updated(self, forecast: Forecast, seat: Seat, now: Moment) -> Alarm
   claim if self is :snoozed(before)
       and now < min(before.runs_out, forecast.flight.arrival)
       and has_time_to_snooze(before.purpose, forecast, now)
-      and (before.purpose is :landing or light.sun_height_from(forecast.flight, now) <= 0.0) {
+      and (before.purpose is :landing or daylight.sun_height_from(forecast.flight, now) <= 0.0) {
     result is :snoozed(after) and after.time == min(before.runs_out, now + 10m)
   }
 
@@ -110,7 +110,7 @@ pub fn Alarm.updated(self, forecast: Forecast, seat: Seat, now: Moment) -> Alarm
       and not before.is_past_sunrise
       and before.purpose is :sunrise(night)
       and now >= max(night.sunrise, forecast.flight.start)
-      and light.sun_height_from(forecast.flight, now) > 0.0 {
+      and daylight.sun_height_from(forecast.flight, now) > 0.0 {
     result is :ringing(_)
   }
 
@@ -128,7 +128,7 @@ pub fn Alarm.updated(self, forecast: Forecast, seat: Seat, now: Moment) -> Alarm
 fn is_past_sunrise(purpose: Purpose, forecast: Forecast, now: Moment) -> Bool {
   :sunrise(night) = purpose else return false
   flight = forecast.flight
-  is_daylight = now >= flight.start and light.sun_height_from(flight, now) > 0.0
+  is_daylight = now >= flight.start and daylight.is_sun_up(flight, now)
   has_got_there = now >= night.begins or flight.km_left(now) <= night.km_left_at_sunrise
 
   dark_from = max(now, night.begins)

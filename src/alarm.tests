@@ -2,6 +2,7 @@ import ./flight { Altitude, Cruise, Flight, airliner }
 import ./globe
 import ./samples { at, flight_over, sundial_hours }
 import ./sun
+import ./daylight
 
 // At this equinox the sun sets on an aircraft over 0°E at 18:24, and rises on it at 05:51.
 const noon = at("2027-03-20T12:00:00Z")
@@ -71,7 +72,7 @@ test "going back to before the sunset isn't a sunrise" {
   dusk = noon + 6h + 30m
   alarm = start(from_fix(dusk, 0.0, 100.0), none, dusk)
   (time, east) = each((dusk + 1m, -3.0), (dusk + 1m, -30.0), (dusk - 2h, 0.0))
-  expect light.sun_height_from(from_fix(time, east, 100.0).flight, time) > 0.0
+  expect daylight.sun_height_from(from_fix(time, east, 100.0).flight, time) > 0.0
   expect after_fix(alarm, time, east, 100.0) == "set for the sunrise"
 }
 
@@ -105,7 +106,7 @@ test "a jump ahead from the night rings the alarm for the sunrise if the sun is 
   time = night + 2m * minutes
   later = from_fix(time, F64(degrees) * 0.7, 300.0, cruise)
   expect outline(alarm) == "set for the sunrise"
-  if light.sun_height_from(later.flight, time) > 0.0 {
+  if daylight.sun_height_from(later.flight, time) > 0.0 {
     expect outline(alarm.updated(later, none, time)) == "ringing for the sunrise"
   }
 }
@@ -139,7 +140,7 @@ test "an unexpected climb at dusk, into a sun that won't set again, doesn't ring
   alarm = start(climbing_from(dusk, 64.0, 1000.0, low), none, dusk)
   expect outline(alarm) == "set for the sunrise"
   high = climbing_from(dusk + 10m, 64.0, 11_000.0, low)
-  expect light.sun_height_from(high.flight, dusk + 10m) > 0.0
+  expect daylight.sun_height_from(high.flight, dusk + 10m) > 0.0
   expect outline(alarm.updated(high, none, dusk + 10m)) == "set for the landing"
 }
 

@@ -1,8 +1,5 @@
 // How daylight and darkness are drawn.
 import extra/tui { Color }
-import ./flight { Flight }
-import ./globe { Point }
-import ./sun
 
 // A terminal with few colors or none gets shaded characters in place of the colors here.
 pub type Look = colored | shaded
@@ -23,17 +20,6 @@ pub fn Rgb.toward(self, other: Rgb, share: F64) -> Rgb {
 pub fn Rgb.color(self) -> Color { :rgb(channel(@red), channel(@green), channel(@blue)) }
 
 fn channel(level: F64) -> u8 { u8(level.round().to_int_clamped(0, 255)) }
-
-// Returns how many degrees the sun is above the horizon, for someone who's this high over `place`.
-// It's above 0 where the forecast says that the sun is up.
-pub fn sun_height(sun_position: Point, place: Point, altitude: F64) -> F64 {
-  sun.elevation(sun_position, place) - sun.rising_elevation(altitude)
-}
-
-pub fn sun_height_from(flight: Flight, time: Moment) -> F64 {
-  pose = flight.pose_at(time)
-  sun_height(sun.position(time), pose.position, pose.altitude)
-}
 
 pub data Palette { night: Rgb, twilight: Rgb, dawn: Rgb, day: Rgb }
 

@@ -11,6 +11,7 @@ import ./projection { Spot, Viewport, Zoom }
 import ./route { Route }
 import ./sun
 import ./window { Side }
+import ./daylight
 
 const flown_ink = rgb(255.0, 96.0, 96.0)
 const sun_ink = rgb(255.0, 232.0, 80.0)
@@ -94,7 +95,7 @@ fn ground(
     spot = viewport.spot_at(across, down)
     is_land = parallels.get_or_insert_by(down.bits(), () => Parallel(spot.north)).is_land(spot.east)
     place = globe.point(spot.north, spot.east)
-    height = light.sun_height(sun_position, place, pose.altitude)
+    height = daylight.sun_height(sun_position, place, pose.altitude)
     color = (if is_land { light.land } else { light.sea }).at(height)
     is_in_sight = place.dot(pose.position) > globe.horizon_cosine(pose.altitude)
     Pixel {

@@ -8,6 +8,7 @@ import ./light { Look, Palette, Rgb, landmark_ink, rgb, white }
 import ./picture { Picture, Pixel }
 import ./sun
 import ./window { Side }
+import ./daylight
 
 // The picture spans all that a side can see, from the nose to the tail.
 const span_degrees = 180.0 - 2.0 * window.blind_degrees
@@ -41,7 +42,7 @@ type Outlook { pose: Pose, side: Side, sun_position: Point, sun_height: F64, hor
 pub fn draw(edit frame: Frame, forecast: Forecast, side: Side, now: Moment, look: Look) {
   if frame.rows < 2 { return }
   (pose, sun_position) = (forecast.flight.pose_at(now), sun.position(now))
-  sun_height = light.sun_height(sun_position, pose.position, pose.altitude)
+  sun_height = daylight.sun_height(sun_position, pose.position, pose.altitude)
 
   // The horizon is between two rows, so that a symbol is never half in the sky.
   horizon = F64(frame.rows * 2 / 3) / F64(frame.rows)
@@ -111,7 +112,7 @@ fn Outlook.ground(self, across: F64, down: F64) -> Pixel {
   is_land = Parallel(globe.latitude(place)).is_land(globe.longitude(place))
 
   // The ground is lit later than the aircraft is.
-  height = light.sun_height(@sun_position, place, 0.0)
+  height = daylight.sun_height(@sun_position, place, 0.0)
   palette = if is_land { light.land } else { light.sea }
   color = palette.night.toward(
     palette.day * 0.75,

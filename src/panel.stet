@@ -10,6 +10,7 @@ import ./sun
 import ./sun_events { Crossing }
 import ./window { Side }
 import ./words
+import ./daylight
 
 // The ground is too dark to make out once the sun is this many degrees up, as at the end of dusk.
 const dark_elevation = -6.0
@@ -55,7 +56,7 @@ pub fn show(forecast: Forecast, side: Side, seat: Seat, now: Moment, rows: Layou
 
 fn heading(forecast: Forecast, side: Side, seat: Seat, now: Moment) -> Text {
   title: Text = if seat == side { "Your {side.name} window" } else { side.title }
-  is_sunny = light.sun_height_from(forecast.flight, now) > 0.0
+  is_sunny = daylight.is_sun_up(forecast.flight, now)
     and window.side_facing(forecast.flight.pose_at(now), sun.position(now)) == side
   if is_sunny { "{title}: sun on this side" } else { title }
 }

@@ -7,6 +7,7 @@ import ./forecast { Forecast }
 import ./light { Look, white }
 import ./picture { Picture, Pixel }
 import ./words
+import ./daylight
 
 pub fn show(forecast: Forecast, now: Moment, look: Look) {
   ui.row(height: :fixed(1), gap: 1, () => {
@@ -21,7 +22,7 @@ fn draw(edit frame: Frame, forecast: Forecast, now: Moment, look: Look) {
   var picture = Picture.new(frame.columns, frame.rows, (across, _) => {
     time =
       flight.start + (flight.arrival - flight.start) * (across * 1000.0).to_int_clamped() / 1000
-    height = light.sun_height_from(flight, time)
+    height = daylight.sun_height_from(flight, time)
     Pixel { color: light.sea.at(height), shade: if height > 0.0 { '░' } else { '─' } }
   })
 

@@ -1,9 +1,9 @@
 // When to wake the passenger, and what for, by one forecast.
 import ./flight { Flight }
 import ./forecast { Forecast }
-import ./light
 import ./seat { Seat, is_across_aisle }
 import ./sun_events { SunEvent }
+import ./daylight
 
 // The colors begin when the sun is 6° below where it rises.
 const first_light_degrees = -6.0
@@ -96,7 +96,7 @@ fn first_light(flight: Flight, night: Night) -> Moment? {
   earliest = max(night.begins, night.sunrise - most_before_sunrise)
   var time = night.sunrise - 1s
   while time >= earliest {
-    if light.sun_height_from(flight, time) <= first_light_degrees { return time }
+    if daylight.sun_height_from(flight, time) <= first_light_degrees { return time }
     time -= 1s
   }
 
