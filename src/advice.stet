@@ -1,4 +1,5 @@
 // The answer to the passenger's question: sleep, or wait for the dawn?
+import ./daylight
 import ./forecast { Forecast }
 import ./position_log { Fix }
 import ./seat { Seat, is_across_aisle }
@@ -6,7 +7,6 @@ import ./sun
 import ./sun_events { SunEvent }
 import ./window { Side }
 import ./words
-import ./daylight
 
 // A sunrise that's closer than this isn't worth falling asleep before.
 const worth_waiting = 45m

@@ -1,11 +1,9 @@
 // The alarm. `now` is always the time on board, and never that of a preview.
-import ./flight { Pose }
+import ./daylight
 import ./forecast { Forecast }
 import ./seat { Seat }
-import ./sun
-import ./wake_time { Night, Purpose, WakeTime }
+import ./wake_time { Purpose, WakeTime }
 import ./words
-import ./daylight
 
 const snooze_length = 10m
 
@@ -23,8 +21,8 @@ pub data Snooze {
   time: Moment,      // when it will ring, which may be sooner
 
   // How things stood at the last update, so that the next one can tell what a jump has passed.
-  is_past_sunrise: Bool,
-  has_landed: Bool,
+  was_night_over: Bool,
+  had_landed: Bool,
 }
 
 // Whether the snooze ends within 10 minutes, and before anything that it mustn't sleep through.
@@ -38,8 +36,8 @@ spec fn Snooze.is_in_time(self, forecast: Forecast, now: Moment) -> Bool {
 
 // Whether it only takes the sunrise or the landing to have come if it has.
 spec fn Snooze.is_up_to_date(self, forecast: Forecast, now: Moment) -> Bool {
-  @has_landed == (now >= forecast.flight.arrival)
-    and (not @is_past_sunrise or daylight.sun_height_from(forecast.flight, now) > 0.0)
+  @had_landed == (now >= forecast.flight.arrival)
+    and (not @was_night_over or daylight.sun_height_from(forecast.flight, now) > 0.0)
 }
 
 // Whether 10 more minutes of sleep would miss nothing, with 2 seconds to spare.
@@ -102,12 +100,12 @@ pub fn Alarm.updated(self, forecast: Forecast, seat: Seat, now: Moment) -> Alarm
   }
 
   // No jump takes a snooze quietly past the landing, or from the dark to after its sunrise.
-  claim if self is :snoozed(before) and not before.has_landed and now >= forecast.flight.arrival {
+  claim if self is :snoozed(before) and not before.had_landed and now >= forecast.flight.arrival {
     result is :ringing(_)
   }
 
   claim if self is :snoozed(before)
-      and not before.is_past_sunrise
+      and not before.was_night_over
       and before.purpose is :sunrise(night)
       and now >= max(night.sunrise, forecast.flight.start)
       and daylight.sun_height_from(forecast.flight, now) > 0.0 {
@@ -118,35 +116,14 @@ pub fn Alarm.updated(self, forecast: Forecast, seat: Seat, now: Moment) -> Alarm
   :set(wake) = self else return self
 
   // The forecast says nothing of a sunrise that a jump has taken us past.
-  if is_past_sunrise(wake.purpose, forecast, now) { return :ringing(wake.purpose) }
+  if is_night_over(wake.purpose, forecast, now) { return :ringing(wake.purpose) }
 
   aim(forecast, seat, now)
 }
 
-// Whether we're in the daylight after a night that was forecast earlier. The daylight before it
-// doesn't count, and a new position or a clock that's set back can return us to that.
-fn is_past_sunrise(purpose: Purpose, forecast: Forecast, now: Moment) -> Bool {
-  :sunrise(night) = purpose else return false
-  flight = forecast.flight
-  is_daylight = now >= flight.start and daylight.is_sun_up(flight, now)
-  has_got_there = now >= night.begins or flight.km_left(now) <= night.km_left_at_sunrise
-
-  dark_from = max(now, night.begins)
-  halfway = dark_from + (night.sunrise - dark_from) / 2
-  is_evening = forecast.next(:sunset, now) is some(sunset) and sunset.time < halfway
-  is_daylight
-    and has_got_there
-    and not is_evening
-    and not is_lit_by_climb(night, flight.pose_at(now), now)
-}
-
-// Whether it's still the evening, and the sun would be down if we hadn't climbed. Near a pole, a
-// climb can bring back a sun that doesn't set again.
-fn is_lit_by_climb(night: Night, pose: Pose, now: Moment) -> Bool {
-  toward = sun.position(now)
-  now < night.sunrise
-    and sun.is_past_noon(toward, pose.position)
-    and not sun.is_up(toward, pose.position, night.known_altitude)
+// Whether the alarm is for a sunrise, and we're in the daylight after it.
+fn is_night_over(purpose: Purpose, forecast: Forecast, now: Moment) -> Bool {
+  purpose is :sunrise(night) and night.is_over(forecast, now)
 }
 
 // While the forecast holds, it rings from the time that it shows until what it's for has come.
@@ -187,8 +164,8 @@ pub fn Alarm.snooze(self, forecast: Forecast, now: Moment) -> Alarm {
 
 fn Snooze.updated(self, forecast: Forecast, now: Moment) -> Alarm {
   // What had come already doesn't ring it, or there'd be no snoozing after a sunrise or a landing.
-  if is_past_sunrise(@purpose, forecast, now) and not @is_past_sunrise { return :ringing(@purpose) }
-  if now >= forecast.flight.arrival and not @has_landed { return :ringing(@purpose) }
+  if is_night_over(@purpose, forecast, now) and not @was_night_over { return :ringing(@purpose) }
+  if now >= forecast.flight.arrival and not @had_landed { return :ringing(@purpose) }
 
   // The time on board can be set back by years, as when a recorded log is emptied.
   snooze_until(min(@runs_out, now + snooze_length), @purpose, forecast, now)
@@ -205,8 +182,8 @@ fn snooze_until(runs_out: Moment, purpose: Purpose, forecast: Forecast, now: Mom
     purpose,
     runs_out,
     time,
-    is_past_sunrise: is_past_sunrise(purpose, forecast, now),
-    has_landed: now >= forecast.flight.arrival,
+    was_night_over: is_night_over(purpose, forecast, now),
+    had_landed: now >= forecast.flight.arrival,
   })
 }
 

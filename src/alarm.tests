@@ -1,8 +1,8 @@
+import ./daylight
 import ./flight { Altitude, Cruise, Flight, airliner }
 import ./globe
 import ./samples { at, flight_over, sundial_hours }
 import ./sun
-import ./daylight
 
 // At this equinox the sun sets on an aircraft over 0°E at 18:24, and rises on it at 05:51.
 const noon = at("2027-03-20T12:00:00Z")

@@ -1,6 +1,7 @@
 // The map: the route over daylight and darkness, with the line between them as it is at the
 // aircraft's height. So the aircraft crosses that line just as a countdown ends.
 import extra/tui { Frame }
+import ./daylight
 import ./flight { Pose }
 import ./forecast { Forecast }
 import ./globe { Point }
@@ -11,7 +12,6 @@ import ./projection { Spot, Viewport, Zoom }
 import ./route { Route }
 import ./sun
 import ./window { Side }
-import ./daylight
 
 const flown_ink = rgb(255.0, 96.0, 96.0)
 const sun_ink = rgb(255.0, 232.0, 80.0)

@@ -1,5 +1,6 @@
 // The view from a window: the sky, the sun, the ground as far as the horizon, and the landmarks.
 import extra/tui { Frame }
+import ./daylight
 import ./flight { Pose }
 import ./forecast { Forecast }
 import ./globe { Arc, Point }
@@ -8,7 +9,6 @@ import ./light { Look, Palette, Rgb, landmark_ink, rgb, white }
 import ./picture { Picture, Pixel }
 import ./sun
 import ./window { Side }
-import ./daylight
 
 // The picture spans all that a side can see, from the nose to the tail.
 const span_degrees = 180.0 - 2.0 * window.blind_degrees

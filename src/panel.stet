@@ -1,6 +1,7 @@
 // The panel for one side of the aircraft, with its countdowns.
 import extra/term_ui as ui
 import extra/tui { Style }
+import ./daylight
 import ./forecast { Forecast }
 import ./light { Look }
 import ./outlook
@@ -10,7 +11,6 @@ import ./sun
 import ./sun_events { Crossing }
 import ./window { Side }
 import ./words
-import ./daylight
 
 // The ground is too dark to make out once the sun is this many degrees up, as at the end of dusk.
 const dark_elevation = -6.0

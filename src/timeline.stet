@@ -2,12 +2,12 @@
 // will be in at each moment.
 import extra/term_ui as ui
 import extra/tui { Frame, Style }
+import ./daylight
 import ./flight { Flight }
 import ./forecast { Forecast }
 import ./light { Look, white }
 import ./picture { Picture, Pixel }
 import ./words
-import ./daylight
 
 pub fn show(forecast: Forecast, now: Moment, look: Look) {
   ui.row(height: :fixed(1), gap: 1, () => {

@@ -1,23 +1,16 @@
 // When to wake the passenger, and what for, by one forecast.
+import ./daylight
 import ./flight { Flight }
 import ./forecast { Forecast }
+import ./night { Night }
 import ./seat { Seat, is_across_aisle }
 import ./sun_events { SunEvent }
-import ./daylight
 
 // The colors begin when the sun is 6° below where it rises.
 const first_light_degrees = -6.0
 
 const most_before_sunrise = 45m
 const before_landing = 30m
-
-// The darkness that ends in the passenger's sunrise. It `begins` at a sunset, or with the forecast.
-pub data Night {
-  begins: Moment,
-  sunrise: Moment,
-  km_left_at_sunrise: F64,
-  known_altitude: F64,  // our height at the start of the forecast
-} where begins <= sunrise
 
 pub type Purpose = sunrise(Night) | landing
 
@@ -61,7 +54,7 @@ pub fn of(forecast: Forecast, seat: Seat, now: Moment) -> WakeTime {
   flight = forecast.flight
   landing = WakeTime { time: max(flight.arrival - before_landing, flight.start), purpose: :landing }
   sunrise = my_sunrise(forecast.sun_events, seat, now) else return landing
-  night = night_before(sunrise, forecast)
+  night = Night.before(sunrise, forecast)
   time = max(first_light(flight, night) else (sunrise - most_before_sunrise), flight.start)
   if time <= landing.time { WakeTime { time, purpose: :sunrise(night) } } else { landing }
 }
@@ -78,17 +71,6 @@ pub fn my_sunrise(events: [SunEvent], seat: Seat, now: Moment) -> Moment? {
   wanted =
     events.filter(event => not is_across_aisle(seat, event.side) and not event.is_in_evening_climb)
   sun_events.next(wanted, :sunrise, now)?.time
-}
-
-fn night_before(sunrise: Moment, forecast: Forecast) -> Night {
-  sunset =
-    forecast.sun_events.last_where(event => event.crossing is :sunset and event.time < sunrise)
-  Night {
-    begins: sunset?.time else forecast.flight.start,
-    sunrise,
-    km_left_at_sunrise: forecast.flight.km_left(sunrise),
-    known_altitude: forecast.flight.pose_at(forecast.flight.start).altitude,
-  }
 }
 
 // Returns the night's last second of full darkness, unless that's too long before the sunrise.
