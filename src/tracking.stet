@@ -17,6 +17,15 @@ const longest_pause = 3s
 // These are the times of the reads on each side of it.
 pub data Suspension { began: Moment, ended: Moment }
 
+// Whether a line that's found after a read at this time may have been written during the
+// suspension. That may have begun in the middle of a read, so the read after that one counts too.
+fn Suspension.hides_line_after(self, read_at: Moment) -> Bool {
+  read_at == @began or read_at == @ended
+}
+
+// Returns how much of the suspension came after this time.
+fn Suspension.length_after(self, time: Moment) -> Duration { max(@ended - max(@began, time), 0s) }
+
 // All but the log's own times are by the computer's clock.
 pub data Tracking {
   log: PositionLog = PositionLog.new(),
@@ -45,48 +54,45 @@ pub fn Tracking.after_read(
   clock_offset = match log.latest {
     none => 0s
     some(fix) if @log.latest == fix => @clock_offset
+    some(fix) => match @deadline_for(fix.time, landing, suspension) {
+      :at(deadline) => offset_for(fix.time, deadline, wall)
 
-    // Nobody saw when this line came, so it says nothing against the clock that we have.
-    some(fix) if @log.latest is not none and @may_have_missed(suspension) =>
-      max(@clock_offset, fix.time - wall)
-    some(fix) => offset_for(
-      fix.time,
-      landing,
-      @log.latest is none,
-      wall,
-      if @is_live() { suspension } else { none },
-    )
+      // The line says nothing against the clock that we have, unless it's ahead of that.
+      :unknown => max(@clock_offset, fix.time - wall)
+    }
   }
 
   Tracking { log, clock_offset, read_error, read_at: wall, suspension }
 }
 
-// Whether a line that the next read finds may have been written during the suspension. That may
-// have begun in the middle of a read, so the read after that one counts too.
-fn Tracking.may_have_missed(self, suspension: Suspension?) -> Bool {
-  suspension is some(span) and (@read_at == span.began or @read_at == span.ended)
-}
+// When a new line has to be found, for the log to be live.
+type Deadline = at(Moment) | unknown
 
-// Returns what to add to the computer's clock, once there's a new fix and the landing that it
-// gives. That's nothing for a live log, even one that has gone quiet. A recording runs on from its
-// latest fix.
-fn offset_for(
+// A suspension can make a line look late in two ways. Either we were asleep when it was written, or
+// its writer was asleep too, and is catching up.
+fn Tracking.deadline_for(
+  self,
   fix_time: Moment,
   landing: Moment,
-  is_first_fix: Bool,
-  wall: Moment,
-  excused: Suspension?,
-) -> Duration {
+  suspension: Suspension?,
+) -> Deadline {
+  is_first = @log.latest is none
+  usual = if is_first { landing + longest_overrun } else { fix_time + longest_delay }
+  span = suspension else return :at(usual)
+
+  // If we were asleep, nobody saw when it came. A first line has to set the clock all the same.
+  if not is_first and span.hides_line_after(@read_at) { return :unknown }
+
+  // A live log's writer is given the time that it lost. A recording isn't made live by that.
+  :at(if @is_live() { usual + span.length_after(fix_time) } else { usual })
+}
+
+// Returns what to add to the computer's clock, once there's a new fix. That's nothing for a live
+// log, even one that has gone quiet. A recording runs on from its latest fix.
+fn offset_for(fix_time: Moment, deadline: Moment, wall: Moment) -> Duration {
   // The display is never behind the log, and goes by one of the two clocks.
   claim wall + result >= fix_time
   claim result == 0s or wall + result == fix_time
 
-  live_until = if is_first_fix { landing + longest_overrun } else { fix_time + longest_delay }
-  time_lost = if excused is some(span) {
-    max(span.ended - max(span.began, fix_time), 0s)
-  } else {
-    0s
-  }
-
-  if fix_time <= wall <= live_until + time_lost { 0s } else { fix_time - wall }
+  if fix_time <= wall <= deadline { 0s } else { fix_time - wall }
 }
