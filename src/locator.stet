@@ -5,10 +5,11 @@
 // them.
 import ./flight { Cruise }
 import ./globe { Point, distance_km }
+import ./ground_speed { Step }
 import ./guesses { Guesses }
 import ./legs { Legs, leeway_km, nearest_km }
 import ./moves { Move }
-import ./pace { Step }
+import ./phase
 import ./position_log { Fix }
 import ./question { Question }
 import ./route { Route }
@@ -21,7 +22,7 @@ pub type Locator { legs: Legs, guesses: Guesses, question: Question? }
 pub fn Locator.new(route: Route, planned: Cruise, first: Fix) -> Locator {
   legs = Legs.new(route)
   km = distance_km(route.origin().point, first.position)
-  is_takeoff = km < takeoff_km and not pace.is_high(first, planned)
+  is_takeoff = km < takeoff_km and not phase.is_high(first, planned)
   Locator {
     guesses: Guesses.at_origin().after_appearing(legs, first.position, km),
     question: Question.new(if is_takeoff { :takeoff } else { :appearance }, first.position),

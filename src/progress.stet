@@ -3,10 +3,10 @@
 // Each depends on the other: the route says how far a move may have gone around a turn, and the
 // move's length says where on the route it ended. So both are worked out a move at a time.
 import ./flight { Cruise }
+import ./ground_speed { Step }
 import ./history { History }
 import ./locator { Locator }
 import ./moves
-import ./pace { Step }
 import ./position_log { Fix, PositionLog }
 import ./route { Route }
 import ./route_ahead { RouteAhead }
@@ -36,8 +36,7 @@ pub fn of(route: Route, planned: Cruise, log: PositionLog, latest: Fix) -> Progr
   // Nothing is measured across a jump. No step has a position from before one, or is worked out
   // from a step that has.
   claim are_since_jumps(result.steps, log.history)
-
-  claim before pace.step(earlier, from, to, _, _) {
+  claim before ground_speed.step(earlier, from, to, _, _) {
     log.history.is_unbroken(from, to) and lead_to(earlier, to, log.history)
   }
 
@@ -51,7 +50,7 @@ pub fn of(route: Route, planned: Cruise, log: PositionLog, latest: Fix) -> Progr
       locator.jump(move)
       steps.clear()
     } else {
-      step = pace.step(steps, move.from, move.to, locator.longest_way(move), planned)
+      step = ground_speed.step(steps, move.from, move.to, locator.longest_way(move), planned)
       locator.fly(move, step)
       steps.push(step)
     }

@@ -4,8 +4,8 @@
 // flown from then on is compared with the whole route, until one of them settles it.
 import ./doubt
 import ./globe { Point }
+import ./ground_speed { Step }
 import ./legs { Legs, leeway_km }
-import ./pace { Step }
 import ./stretch { Fit, Stretch }
 
 // An aircraft that's this near a leg is following it.

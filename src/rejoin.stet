@@ -2,8 +2,9 @@
 import ./airfield
 import ./flight { Cruise, Flight, Speed }
 import ./globe { Arc, Point, distance_km }
+import ./ground_speed { hours_between }
 import ./history { recent_spacing }
-import ./pace { flying_speed, hours_between, level_meters }
+import ./phase
 import ./position_log { Fix, PositionLog }
 import ./progress { Progress }
 import ./route { Route }
@@ -44,7 +45,7 @@ pub fn rest_of_flight(
   }
 
   // The speed goes by no position from before a jump.
-  claim before pace.average_speed(measured, fixes) {
+  claim before ground_speed.average(measured, fixes) {
     progress.are_since_jumps(measured, log.history)
       and every fix in fixes { log.history.is_since_jumps(fix) }
   }
@@ -52,7 +53,7 @@ pub fn rest_of_flight(
   fix = try log.latest
   recent = log.history.recent
   Progress { ahead, steps } = progress.of(route, planned, log, fix)
-  logged_speed = pace.average_speed(steps, recent)
+  logged_speed = ground_speed.average(steps, recent)
   cruise = cruise_ahead(recent, fix, logged_speed, planned, ahead.is_most_of(route))
   if course(recent, fix, planned) is some(heading) {
     path = ahead.after_holding(route, heading, cruise.speed * hours_on_course)
@@ -78,7 +79,7 @@ pub fn rest_of_flight(
 fn course(recent: [Fix], latest: Fix, planned: Cruise) -> Point? {
   before = try recent.last_where(fix => latest.time - fix.time >= recent_spacing)
   arc = Arc.between(before.position, latest.position)
-  if arc.length_km < flying_speed(planned) * hours_between(before, latest) { return none }
+  if arc.length_km < phase.flying_speed(planned) * hours_between(before, latest) { return none }
   arc.after(arc.length_km).1
 }
 
@@ -90,16 +91,16 @@ fn cruise_ahead(
   is_early: Bool,
 ) -> Cruise {
   // An aircraft that's coming down doesn't go back up to the planned height.
-  if recent.any(fix => fix.altitude - latest.altitude > level_meters) {
+  if recent.any(fix => fix.altitude - latest.altitude > phase.level_meters) {
     return Cruise { ..planned, altitude: latest.altitude }
   }
 
   // One that's low with most of the way to go is only waiting to climb.
-  if is_early and latest.altitude < planned.altitude / 2.0 { return planned }
+  if is_early and not phase.is_high(latest, planned) { return planned }
 
   // After a stretch of level flight, the log knows the wind and the height better than the plan.
-  is_climbing = recent.any(fix => latest.altitude - fix.altitude > level_meters)
-  if not is_climbing and logged_speed is some(speed) and speed >= flying_speed(planned) {
+  is_climbing = recent.any(fix => latest.altitude - fix.altitude > phase.level_meters)
+  if not is_climbing and logged_speed is some(speed) and speed >= phase.flying_speed(planned) {
     return Cruise { speed, altitude: latest.altitude }
   }
 

@@ -1,8 +1,8 @@
 // Which parts of the whole route a stretch of the log may have been flown along.
 import ./doubt
 import ./globe { Point, distance_km }
+import ./ground_speed { Step }
 import ./legs { Legs, Pass, nearest_km }
-import ./pace { Step }
 
 // This is longer than most holding patterns, or a departure the wrong way. So a move this long
 // shows which leg the aircraft is on, and which way it's going.

@@ -122,11 +122,11 @@ fn header(app: App, now: Moment) {
   ui.row(gap: 2, () => {
     ui.label("{route.origin().name} → {route.destination().name}", bold, width: :fill)
     ui.label(words.date_and_time(now))
-    ui.label(progress(app.forecast.flight, now), bold)
+    ui.label(departure_or_landing(app.forecast.flight, now), bold)
   })
 }
 
-fn progress(flight: Flight, now: Moment) -> Text {
+fn departure_or_landing(flight: Flight, now: Moment) -> Text {
   if now >= flight.arrival { return "Landed" }
   if now < flight.start { return "Departs in {words.countdown(flight.start - now)}" }
   "Lands in {words.countdown(flight.time_left(now))}"

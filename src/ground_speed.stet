@@ -3,22 +3,14 @@ import ./airfield
 import ./flight { Cruise, Speed }
 import ./globe { Arc, distance_km }
 import ./history { recent_span }
+import ./phase
 import ./position_log { Fix }
-
-// Below this many km/h, an aircraft is taken to be on the ground. A slow one cruises at less than
-// an airliner takes off at.
-pub fn flying_speed(planned: Cruise) -> F64 { min(150.0, planned.speed / 2.0) }
-
-// Level flight may include a step of 2,000 feet.
-pub const level_meters = 700.0
 
 // Two fixes that are further apart than this don't say how the aircraft flew between them.
 const longest_silence = 30m
 
 // A smaller turn than this may only be a correction of the course.
 const least_turn = 15.0.to_radians()
-
-pub fn is_high(fix: Fix, planned: Cruise) -> Bool { fix.altitude >= planned.altitude / 2.0 }
 
 pub fn hours_between(from: Fix, to: Fix) -> F64 { (to.time - from.time).float_seconds() / 3600.0 }
 
@@ -38,7 +30,7 @@ pub fn step(earlier: [Step], from: Fix, to: Fix, km_by_route: F64, planned: Crui
 
   // An aircraft that turns off its course, and gets less than half as far as it would have, may
   // have flown whole circles.
-  if is_high(from, planned) and turn > least_turn and straight.length_km < km / 2.0 {
+  if phase.is_high(from, planned) and turn > least_turn and straight.length_km < km / 2.0 {
     return Step { from, to, km }
   }
 
@@ -56,13 +48,13 @@ fn turn_between(last: Step, next: Arc) -> F64 {
 
 // Returns 0 if the aircraft may have been on the ground.
 fn speed_expected(earlier: [Step], from: Fix, to: Fix, planned: Cruise) -> F64 {
-  if not is_high(from, planned) and to.time - from.time > longest_silence { return 0.0 }
+  if not phase.is_high(from, planned) and to.time - from.time > longest_silence { return 0.0 }
   if level_speed(earlier, from) is some(speed) { return speed }
 
   // An airfield may be high too.
   km = distance_km(from.position, to.position)
-  is_flying = km >= flying_speed(planned) * hours_between(from, to)
-    or (is_high(from, planned) and km >= airfield.radius_km)
+  is_flying = km >= phase.flying_speed(planned) * hours_between(from, to)
+    or (phase.is_high(from, planned) and km >= airfield.radius_km)
   if is_flying { planned.speed } else { 0.0 }
 }
 
@@ -71,7 +63,7 @@ fn level_speed(steps: [Step], latest: Fix) -> F64? {
   last_left_out = steps.find_last_where(step => {
     latest.time - step.to.time >= recent_span
       or step.to.time - step.from.time > longest_silence
-      or (step.from.altitude - latest.altitude).abs() > level_meters
+      or (step.from.altitude - latest.altitude).abs() > phase.level_meters
   })
 
   speed_over(steps[(last_left_out else -1) + 1..])
@@ -84,7 +76,7 @@ fn speed_over(steps: [Step]) -> F64? {
 
 // Returns the speed over the `recent` fixes, or none unless they have followed the aircraft for
 // long enough.
-pub fn average_speed(steps: [Step], recent: [Fix]) -> Speed? {
+pub fn average(steps: [Step], recent: [Fix]) -> Speed? {
   [first, second, ..] = recent else return none
   last = recent[recent.size - 1]
   if last.time - first.time < recent_span { return none }
