@@ -1,7 +1,14 @@
 # Notes
 
 ## Open questions
-None.
+Should these two be mended? A longer search by the test "wherever we hold, and for however long, it
+uses up none of the route" finds them, with lines 4 minutes apart. Both are among README.md's
+limits, but that test doesn't allow for them, so on a rare draw it fails.
+- A long hold at a sharp turn can skip a lap, for good, and so hide a sunrise. The input is
+  `two_laps`, 20% flown, and 8 laps to the left with a radius of 7 km and straights of 49 km. The
+  hold is taken for turning back, and after that the second lap fits as well as the first.
+- A hold that's hidden just before a sharp turn is taken for that turn, for one line. The input is
+  `out_and_back`, 46% flown, and 1 lap to the right with a radius of 5 km and straights of 6 km.
 
 ## Rules that must always hold
 1. I'm promised a landmark only while it's within the horizon, and on my side of the aircraft.
@@ -13,7 +20,7 @@ None.
 5. The log's first position is believed. After that, a line that's half-written, damaged, late or
    out of reach of the latest position changes nothing but the warning, unless it's the second of
    two in a row like these, which always moves the aircraft:
-   - They go on from over an hour before the latest position, which so had the wrong date.
+   - They go on from over an hour before the latest position. So that had the wrong date.
    - The first was skipped as out of reach, and the second is later and within reach of it. That's a
      jump, and the speed, height and course start afresh, as if the log began at the second.
 6. I never sleep through what the alarm is set for. It rings before that sunrise or landing, or as
